@@ -1,0 +1,27 @@
+// What a snapshot holds. Hard links give one stored copy many names, in many snapshots.
+import system { FileTime }
+
+// A snapshot's position, from 0 for the oldest.
+pub type Night = Size
+
+pub data Owner { user: Int, group: Int }
+
+// One inode of a regular file.
+pub data Stored {
+  id: Size,        // the same for all of the inode's names
+  contents: Size,  // the same for copies that are known to hold the same bytes
+  size: Size,
+  cost: Size,  // the bytes that it takes on the disk
+  modified: FileTime,
+  mode: Int,
+  owner: Owner,
+  device: Int,
+}
+
+// The path is relative to the top of the snapshot.
+pub data File { path: Text, stored: Stored }
+
+pub data Snapshot {
+  files: List<File>,
+  unread: List<Text> = [],  // the files and folders that couldn't be examined, with "" for the top
+}
