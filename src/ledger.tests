@@ -1,0 +1,41 @@
+import ./samples { stored }
+
+fn named(path: Str, past: Past) -> Name { Name { path, past } }
+
+// Returns the verdict on a second copy of contents 0.
+fn second_copy(names: [Name]) -> Verdict {
+  var ledger = Ledger.new()
+  ledger.enter(0, stored(0, 0), [named("a", :unseen)])
+  ledger.enter(1, stored(9, 0, seconds: 60), names)
+  expect ledger.entries[0].verdict == :first
+  ledger.entries[1].verdict
+}
+
+test "a copy that later nights share is entered once" {
+  var ledger = Ledger.new()
+  for night in 0..3 { ledger.enter(night, stored(0, 0), [named("a", :unseen)]) }
+  expect ledger.entries.size == 1
+}
+
+test "a copy with several names is charged under one that explains it" {
+  expect second_copy([named("a copy", :unseen), named("a", :stayed(stored(0, 0)))])
+    is :needless(Charge { path: "a", cause: :shifted_time(_, _), cost: 4096, .. })
+}
+
+test "a real change under any of its names lets a copy off" {
+  expect second_copy([named("a", :stayed(stored(0, 0))), named("b", :stayed(stored(1, 1)))])
+    == :changed
+}
+
+test "a copy isn't charged if the night before couldn't be examined" {
+  expect second_copy([named("a", :hidden)]) == :unsure
+}
+
+test "empty files are never charged" {
+  var ledger = Ledger.new()
+  for id in 0..2 {
+    ledger.enter(0, Stored { ..stored(id, 0), size: 0 }, [named("{id}", :unseen)])
+  }
+
+  expect ledger.entries.all(entry => entry.verdict == :empty)
+}
