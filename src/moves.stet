@@ -1,0 +1,108 @@
+// Works out which files moved where, from the names that went and the names that came.
+import ./causes { Rename }
+import ./copies { File }
+
+// Returns the folder, which is "" at the top of a snapshot, and the name in it.
+pub fn split(path: Str) -> (Str, Str) {
+  (before, after) = path.cut_last('/')
+  if after is some(name) { (before, name) } else { ("", path) }
+}
+
+// Returns the folders that hold a path, from the nearest up to "".
+pub fn folders_above(path: Str) -> List<Str> {
+  var folders = List<Str>(), rest = path
+  while not rest.is_empty() {
+    rest = split(rest).0
+    folders.push(rest)
+  }
+
+  folders
+}
+
+// Returns each renaming of a folder that would take a file from one path to the other, nearest
+// first. So a/x/f to b/x/f gives a/x to b/x, and a to b.
+fn folder_renames(from: Str, to: Str) -> List<(Text, Text)> {
+  var renames = List<(Text, Text)>(), source = from, target = to
+  while not source.is_empty() and split(source).1 == split(target).1 {
+    source = split(source).0
+    target = split(target).0
+    renames.push((source, target))
+  }
+
+  renames
+}
+
+// Blames a move on the highest folder that it fits, of those that are no longer there.
+pub fn describe(from: Str, to: Str, folders_tonight: Set<Text>) -> Rename {
+  renames = folder_renames(from, to)
+  (source, target) =
+    renames.last_where(((folder, _)) => not folders_tonight.has(folder)) else return :file(from, to)
+  :folder(source, target)
+}
+
+type Pairing {
+  sources: Map<Text, Text> = Map(),  // the old path, by the new one
+  taken: Set<Text> = Set(),          // the old paths in `sources`
+}
+
+fn Pairing.add(edit self, from: Str, to: Str) {
+  @sources[to] = from
+  @taken.add(from)
+}
+
+fn Pairing.add_unambiguous(edit self, departures: [File], arrivals: [File]) {
+  departed = departures.group_by(file => file.stored.contents)
+  for contents, arrived in arrivals.group_by(file => file.stored.contents) {
+    if arrived is [to] and departed.get(contents) is some([from]) { @add(from.path, to.path) }
+  }
+}
+
+// Supposes that a file with twins went along with the other files of its folder.
+fn Pairing.add_by_folder(edit self, departures: [File], arrivals: [File]) {
+  var old_folders = Map<Text, Text>()
+  for to, from in @sources {
+    for (source, target) in folder_renames(from, to) { old_folders[target] = source }
+  }
+
+  contents_at = Map.of(departures, file => (file.path, file.stored.contents))
+  for file in arrivals {
+    if @sources.has(file.path) { continue }
+    for folder in folders_above(file.path) {
+      old_folder = old_folders.get(folder) else continue
+      below = file.path[folder.size..].trim_prefix("/")
+      from = if old_folder.is_empty() { "{below}" } else { "{old_folder}/{below}" }
+      if contents_at.get(from) == file.stored.contents and not @taken.has(from) {
+        @add(from, file.path)
+        break
+      }
+    }
+  }
+}
+
+// Pairs what's left in the order given, among files that have the same contents and `label`.
+fn Pairing.add_in_order(edit self, departures: [File], arrivals: [File], label: fn(File) -> Text) {
+  var waiting = Map<(Size, Text), Deque<Text>>()
+  for file in arrivals {
+    if @sources.has(file.path) { continue }
+    waiting.get_or_insert((file.stored.contents, label(file)), Deque()).push_back(file.path)
+  }
+
+  for file in departures {
+    if @taken.has(file.path) { continue }
+    edit paths = waiting.get((file.stored.contents, label(file))) else continue
+    @add(file.path, paths.pop_front() else continue)
+  }
+}
+
+// Returns the old path of each arrival that has one. A departure explains one arrival at most, and
+// only one with the same contents. `long_gone` are the files that left before last night, as when a
+// folder is renamed around an incomplete night. They count only if the file's own name is the same.
+pub fn find_sources(arrivals: [File], departures: [File], long_gone: [File]) -> Map<Text, Text> {
+  var pairing = Pairing {}
+  pairing.add_unambiguous(departures, arrivals)
+  pairing.add_by_folder(departures, arrivals)
+  pairing.add_in_order(departures, arrivals, file => split(file.path).1)
+  pairing.add_in_order(departures, arrivals, _ => "")
+  pairing.add_in_order(long_gone, arrivals, file => split(file.path).1)
+  pairing.sources
+}
