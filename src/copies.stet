@@ -22,6 +22,6 @@ pub data Stored {
 pub data File { path: Text, stored: Stored }
 
 pub data Snapshot {
-  files: List<File>,
-  unread: List<Text> = [],  // the files and folders that couldn't be examined, with "" for the top
+  files: Map<Text, Stored>,   // by path
+  unread: Set<Text> = Set(),  // the paths that could not be examined, with "" for the top
 }

@@ -125,3 +125,7 @@ pub fn Ledger.enter(edit self, night: Night, stored: Stored, names: [Name]) {
   if not @first_stored.has(stored.contents) { @first_stored[stored.contents] = night }
   @entries.push(Entry { id: stored.id, contents: stored.contents, cost: stored.cost, verdict })
 }
+
+pub fn Ledger.charges(self) -> List<Charge> {
+  @entries.filter_map(entry => if entry.verdict is :needless(charge) { charge } else { none })
+}

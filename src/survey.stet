@@ -1,0 +1,110 @@
+// Follows each file through the snapshots, oldest first. Only the latest snapshot is kept in
+// memory, with the files that have gone missing.
+import ./causes { Past }
+import ./copies { File, Night, Snapshot, Stored }
+import ./ledger { Ledger, Name }
+import ./moves
+
+pub data Sighting { stored: Stored, night: Night }
+
+pub type Survey {
+  pub readonly nights: Size = 0,
+  pub readonly ledger: Ledger,
+  pub readonly last_night: Snapshot,
+  // The names that last night lacked, apart from those whose files were seen to move.
+  pub readonly missing: Map<Text, Sighting> = Map(),
+}
+
+pub fn Survey.new() -> Survey {
+  Survey { ledger: Ledger.new(), last_night: Snapshot { files: Map() } }
+}
+
+fn is_unread(path: Str, snapshot: Snapshot) -> Bool {
+  if snapshot.unread.is_empty() { return false }
+  snapshot.unread.has(path) or moves.folders_above(path).any(folder => snapshot.unread.has(folder))
+}
+
+// Returns what a name itself shows of its file's past, before renames are looked for.
+fn Survey.past_of_name(self, path: Str) -> Past {
+  if @last_night.files.get(path) is some(before) { return :stayed(before) }
+  if is_unread(path, @last_night) { return :hidden }
+  if @missing.get(path) is some(seen) { :returned(seen.stored, seen.night) } else { :unseen }
+}
+
+// The files that moved since they were last seen.
+data Moved {
+  sources: Map<Text, Text> = Map(),  // the old path, by the new one
+  folders_tonight: Set<Text> = Set(),
+}
+
+fn Survey.find_moved(self, tonight: Snapshot) -> Moved {
+  var arrivals = List<File>(), departures = List<File>(), long_gone = List<File>()
+  for path, stored in tonight.files {
+    if stored.size > 0 and @past_of_name(path) is :unseen { arrivals.push(File { path, stored }) }
+  }
+
+  arrived = Set.of(arrivals.map(file => file.stored.contents))
+  for path, stored in @last_night.files {
+    if arrived.has(stored.contents) and has_left(path, stored, tonight) {
+      departures.push(File { path, stored })
+    }
+  }
+
+  for path, seen in @missing {
+    if arrived.has(seen.stored.contents) and has_left(path, seen.stored, tonight) {
+      long_gone.push(File { path, stored: seen.stored })
+    }
+  }
+
+  if departures.is_empty() and long_gone.is_empty() { return Moved {} }
+  var moved = Moved { sources: moves.find_sources(arrivals, departures, long_gone) }
+  for path, _ in tonight.files {
+    for folder in moves.folders_above(path) { moved.folders_tonight.add(folder) }
+  }
+
+  moved
+}
+
+fn has_left(path: Str, stored: Stored, tonight: Snapshot) -> Bool {
+  tonight.files.get(path)?.contents != stored.contents and not is_unread(path, tonight)
+}
+
+fn Survey.past_of(self, path: Str, moved: Moved) -> Past {
+  past = @past_of_name(path)
+  if past is :unseen and moved.sources.get(path) is some(from) {
+    return :moved(moves.describe(from, path, moved.folders_tonight))
+  }
+
+  past
+}
+
+// A copy that no earlier night had, with all of its names.
+data Fresh { stored: Stored, names: List<Name> }
+
+fn Survey.find_fresh(self, tonight: Snapshot, moved: Moved) -> Map<Size, Fresh> {
+  var by_id = Map<Size, Fresh>()
+  for path, stored in tonight.files {
+    if @ledger.has(stored) { continue }
+    name = Name { path, past: @past_of(path, moved) }
+    by_id.get_or_insert(stored.id, Fresh { stored, names: [] }).names.push(name)
+  }
+
+  by_id
+}
+
+fn Survey.update_missing(edit self, tonight: Snapshot, moved: Moved) {
+  for path, stored in @last_night.files {
+    if not tonight.files.has(path) { @missing[path] = Sighting { stored, night: @nights - 1 } }
+  }
+
+  for _, from in moved.sources { _ = @missing.swap_remove(from) }
+  @missing.retain((path, _) => not tonight.files.has(path))
+}
+
+pub fn Survey.add(edit self, take tonight: Snapshot) {
+  moved = @find_moved(tonight)
+  for _, fresh in @find_fresh(tonight, moved) { @ledger.enter(@nights, fresh.stored, fresh.names) }
+  @update_missing(tonight, moved)
+  @last_night = tonight
+  @nights += 1
+}

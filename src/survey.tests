@@ -1,0 +1,62 @@
+import ./causes { Cause }
+import ./samples { stored }
+
+// Takes each night as words such as "a/f=7", where a file has contents 7. Every file is stored
+// afresh each night. A word such as "a?" marks a path that couldn't be examined.
+fn survey_of(nights: [Str]) -> Survey {
+  var survey = Survey.new(), id = 0
+  for night in nights {
+    var snapshot = Snapshot { files: Map() }
+    for word in night.words() {
+      if word.cut('=') is (path, some(contents)) {
+        snapshot.files[path] = stored(id, Size(contents.to_int() else panic("it's a number")))
+        id += 1
+      } else {
+        snapshot.unread.add(word.trim_suffix("?"))
+      }
+    }
+
+    survey.add(snapshot)
+  }
+
+  survey
+}
+
+// The causes of the last night's charges.
+fn last_causes(nights: [Str]) -> List<Cause> {
+  charges = survey_of(nights).ledger.charges()
+  charges.filter(charge => charge.night == nights.size - 1).map(charge => charge.cause)
+}
+
+test "an undone edit is a real change, even across a night that lacked the file" {
+  expect last_causes(["f=1", "f=2", "f=1"]).is_empty()
+  expect last_causes(["f=1", "f=2", "", "f=1"]).is_empty()
+  expect last_causes(["f=1 g=2", "f=2 g=1"]).is_empty()
+}
+
+test "a file that comes back was missing from an incomplete night" {
+  expect last_causes(["f=1", "", "f=1"]) == [:incomplete_night(0)]
+  expect last_causes(["f=1", "f=1", "", "", "f=1"]) == [:incomplete_night(1)]
+}
+
+test "a rename is found from last night, or across an incomplete one" {
+  expect last_causes(["a/f=1", "b/f=1"]) == [:renamed(:folder("a", "b"))]
+  expect last_causes(["a/f=1", "", "b/f=1"]) == [:renamed(:folder("a", "b"))]
+  expect last_causes(["a/f=1", "a/f=2 b/f=1"]) == [:renamed(:file("a/f", "b/f"))]
+}
+
+test "a folder that gets its old name back was renamed, and wasn't missing" {
+  expect last_causes(["a/f=1", "b/f=1", "a/f=1"]) == [:renamed(:folder("b", "a"))]
+  expect last_causes(["a/f=1", "b/f=1", "b/f=2", "a/f=2"]) == [:renamed(:folder("b", "a"))]
+}
+
+test "a duplicate isn't a rename" {
+  expect last_causes(["a/f=1", "a/f=1 b/f=1"])
+    == [:unexplained(:no_difference), :unexplained(:new_name)]
+}
+
+test "what couldn't be examined isn't taken to be missing or moved" {
+  expect last_causes(["a/x/f=1", each("?", "a?", "a/x?", "a/x/f?"), "a/x/f=1"]).is_empty()
+  expect last_causes(["a/f=1", "a? b/f=1"]) == [:unexplained(:new_name)]
+  expect last_causes(["ab/f=1", "a?", "ab/f=1"]) == [:incomplete_night(0)]
+}
