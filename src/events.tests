@@ -1,0 +1,26 @@
+fn shift_of(seconds: Int, nanos: Int = 0) -> Mishap {
+  mishap_of(:shifted_time(FileTime.from_seconds(0), FileTime.from_seconds(seconds, nanos)))
+}
+
+expect shift_of(3600) == :zone_shift(3600)
+expect shift_of(-20_700) == :zone_shift(-20_700)
+expect shift_of(14 * 3600) == :zone_shift(14 * 3600)
+expect shift_of(3600, nanos: 1) == :reset_times
+expect shift_of(24 * 3600) == :reset_times
+expect shift_of(Int.min_value()) == :reset_times
+expect shift_of(-1, nanos: 5) == :rounded_times
+
+test "events are ranked by cost, and then by when they began" {
+  charges = [(1, 5), (2, 4), (2, 4), (3, 5)].map(((night, cost)) => Charge {
+    night: Size(night),
+    path: "f",
+    cause: :changed_mode(0o644, 0o600),
+    cost: Size(cost),
+    contents: 0,
+    first_stored: 0,
+  })
+
+  events = rank(charges, charge => :once(charge.night, mishap_of(charge.cause)))
+  expect events.map(event => (event.charges[0].night, total_cost(event.charges)))
+    == [(2, 8), (1, 5), (3, 5)]
+}
