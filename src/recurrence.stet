@@ -1,0 +1,167 @@
+// Tells one-time accidents from causes that recur. The two can be of one kind and fall on one
+// night, as when the clocks change while an indexer is touching a few files every night. So each
+// file is followed first, and only what that leaves is judged by whole nights.
+import ./copies { Night }
+import ./events { Heading, Kind, Mishap, kind_of, mishap_of }
+import ./ledger { Charge }
+
+// Two can be an accident and its repair.
+pub const times_to_recur = 3
+
+// A streak survives a weekend, or a night or two when the backup failed.
+const longest_pause = 2
+
+// A night that hits this many times the usual number of copies has had an accident of its own.
+const outlier_ratio = 10
+
+// Takes nights in order, with no repeats.
+pub fn has_nightly_run(nights: [Night]) -> Bool {
+  for last in times_to_recur - 1..nights.size {
+    if nights[last] - nights[last + 1 - times_to_recur] == times_to_recur - 1 { return true }
+  }
+
+  false
+}
+
+pub fn nights_of(charges: [Charge]) -> List<Night> {
+  Set.of(charges.map(charge => charge.night)).keys().sorted()
+}
+
+// Splits nights that are in order at each long pause, and keeps the parts with a nightly run.
+fn streaks(nights: [Night]) -> List<[Night]> {
+  var found = List<[Night]>(), start = 0
+  for end in 1..=nights.size {
+    if end < nights.size and nights[end] - nights[end - 1] <= longest_pause + 1 { continue }
+    if has_nightly_run(nights[start..end]) { found.push(nights[start..end]) }
+    start = end
+  }
+
+  found
+}
+
+// One mishap on one night.
+data Incident { night: Night, mishap: Mishap }
+
+fn incident_of(charge: Charge) -> Incident {
+  Incident { night: charge.night, mishap: mishap_of(charge.cause) }
+}
+
+// A file is known by its contents, which a rename leaves alone.
+data Hit { contents: Size, kind: Kind, night: Night }
+
+fn hit_of(charge: Charge) -> Hit {
+  Hit { contents: charge.contents, kind: kind_of(mishap_of(charge.cause)), night: charge.night }
+}
+
+pub type Patterns {
+  nightly_hits: Set<Hit> = Set(),
+  nightly_incidents: Set<Incident> = Set(),
+  on_and_off_incidents: Set<Incident> = Set(),
+}
+
+// Finds the files that one kind of cause hits night after night.
+fn Patterns.find_nightly_files(edit self, charges: [Charge]) {
+  var nights_hit = Map<(Size, Kind), List<Night>>()
+  for charge in charges {
+    hit = hit_of(charge)
+    edit nights = nights_hit.get_or_insert((hit.contents, hit.kind), [])
+    if nights.last() != hit.night { nights.push(hit.night) }
+  }
+
+  for (contents, kind), nights in nights_hit {
+    for streak in streaks(nights) {
+      for night in streak { @nightly_hits.add(Hit { contents, kind, night }) }
+    }
+  }
+}
+
+// A file that was only just written can't have a streak yet. If it has been hit on every night
+// since, along with files that do have one, then it has the same cause.
+fn Patterns.find_young_files(edit self, charges: [Charge]) {
+  var with_streaks = Set<Incident>()
+  for charge in charges {
+    if @nightly_hits.has(hit_of(charge)) { with_streaks.add(incident_of(charge)) }
+  }
+
+  for charge in charges {
+    // The files of the first snapshot may be of any age.
+    if charge.first_stored == 0 or charge.night == charge.first_stored { continue }
+    hit = hit_of(charge)
+    is_always_hit = charge.night == charge.first_stored + 1
+      or @nightly_hits.has(Hit { ..hit, night: charge.night - 1 })
+    if is_always_hit and with_streaks.has(incident_of(charge)) { @nightly_hits.add(hit) }
+  }
+}
+
+// Finds whether a mishap happens night after night, though to different files.
+fn Patterns.find_nightly_incidents(edit self, mishap: Mishap, charges: [Charge]) {
+  var counts = Map<Night, Int>()
+  for charge in charges { counts.increment(charge.night) }
+  nights = nights_of(charges)
+  for streak in streaks(nights) {
+    usual = streak.map(night => counts[night]).sorted()[streak.size / 2]
+    ordinary = streak.filter(night => counts[night] < usual * outlier_ratio)
+    if ordinary.size < times_to_recur { continue }
+    for night in ordinary { @nightly_incidents.add(Incident { night, mishap }) }
+  }
+}
+
+// Finds the nights when a mishap mostly hit files that it keeps coming back to, as a weekly job's
+// would.
+fn Patterns.find_on_and_off(edit self, mishap: Mishap, charges: [Charge]) {
+  var nights_hit = Map<Size, Set<Night>>()
+  for charge in charges {
+    nights_hit.get_or_insert(charge.contents, Set()).add(charge.night)
+  }
+
+  var nights = List<Night>()
+  for night, hit in charges.group_by(charge => charge.night) {
+    repeats = hit.count(charge => nights_hit[charge.contents].size >= times_to_recur)
+    if repeats * 2 >= hit.size { nights.push(night) }
+  }
+
+  if nights.size < times_to_recur { return }
+  for night in nights { @on_and_off_incidents.add(Incident { night, mishap }) }
+}
+
+// Takes the charges in the order of their nights.
+pub fn find(charges: [Charge]) -> Patterns {
+  var patterns = Patterns {}
+  patterns.find_nightly_files(charges)
+  patterns.find_young_files(charges)
+  rest = charges.filter(charge => patterns.heading(charge) is :once(_, _))
+  for mishap, alike in rest.group_by(charge => mishap_of(charge.cause)) {
+    patterns.find_nightly_incidents(mishap, alike)
+    patterns.find_on_and_off(
+      mishap,
+      alike.filter(charge => patterns.heading(charge) is :once(_, _)),
+    )
+  }
+
+  patterns
+}
+
+// Whether an event with this heading may be charged for the copy.
+pub spec fn fits(heading: Heading, charge: Charge) -> Bool {
+  mishap = mishap_of(charge.cause)
+  match heading {
+    :once(night, its_mishap) => night == charge.night and its_mishap == mishap
+    :nightly(kind) => kind == kind_of(mishap)
+    :on_and_off(its_mishap) => its_mishap == mishap
+    :unexplained => charge.cause is :unexplained(_)
+  }
+}
+
+pub fn Patterns.heading(self, charge: Charge) -> Heading {
+  claim fits(result, charge)
+  claim (result is :unexplained) == (charge.cause is :unexplained(_))
+
+  incident = incident_of(charge)
+  if incident.mishap is :unexplained { return :unexplained }
+  if @nightly_hits.has(hit_of(charge)) or @nightly_incidents.has(incident) {
+    return :nightly(kind_of(incident.mishap))
+  }
+
+  if @on_and_off_incidents.has(incident) { return :on_and_off(incident.mishap) }
+  :once(incident.night, incident.mishap)
+}

@@ -1,0 +1,89 @@
+import system { FileTime }
+import ./causes { Cause }
+
+fn shifted(seconds: Int) -> Cause {
+  :shifted_time(FileTime.from_seconds(0), FileTime.from_seconds(seconds))
+}
+
+fn touched() -> Cause { shifted(86_400) }
+
+// Charges `count` files, numbered from `file`, on each of the nights.
+fn hits(nights: [Night], cause: Cause, file: Size = 0, count: Size = 1) -> List<Charge> {
+  nights.flat_map(night => List.filled_by(count, offset => Charge {
+    night,
+    path: "f",
+    cause,
+    cost: 1,
+    contents: file + offset,
+    first_stored: 0,
+  }))
+}
+
+// Returns each event's heading and number of copies.
+fn ranked(unsorted: [Charge]) -> List<(Heading, Int)> {
+  charges = unsorted.sorted_by(charge => charge.night)
+  patterns = find(charges)
+  found = events.rank(charges, charge => patterns.heading(charge))
+  found.map(event => (event.heading, event.charges.size))
+}
+
+test "three nights in a row are nightly, and two are accidents" {
+  expect ranked(hits([1, 2, 3], touched())) == [(:nightly(:times), 3)]
+  expect ranked(hits([1, 2], touched()))
+    == [(:once(1, :reset_times), 1), (:once(2, :reset_times), 1)]
+}
+
+test "a streak survives a short pause" {
+  expect ranked(hits([1, 2, 3, 6, 10], touched()))
+    == [(:nightly(:times), 4), (:once(10, :reset_times), 1)]
+}
+
+test "an accident is kept apart from a nightly cause of its kind" {
+  expect ranked(hits([1, 2, 3, 4], touched()) + hits([each(1, 3, 4)], touched(), file: 1))
+    is [(:nightly(:times), 4), (:once(_, :reset_times), 1)]
+}
+
+test "a file that's too young for a streak joins the others" {
+  young = hits([3, 4], touched(), file: 1).map(charge => Charge { ..charge, first_stored: 2 })
+  expect ranked(hits([1, 2, 3, 4], touched()) + young) == [(:nightly(:times), 6)]
+  expect ranked(young).size == 2
+}
+
+test "a mishap that hits other files each night is nightly, apart from a far worse night" {
+  var charges = hits([3], touched(), file: 100, count: 10)
+  for night in [1, 2, 4, 5] { charges += hits([Size(night)], touched(), file: Size(night)) }
+  expect ranked(charges) == [(:once(3, :reset_times), 10), (:nightly(:times), 4)]
+}
+
+test "different accidents on neighboring nights stay apart" {
+  charges = hits([1], shifted(3600), 1) + hits([2], shifted(1), 2) + hits([3], touched(), 3)
+  expect ranked(charges).size == 3
+}
+
+test "a weekly cause recurs, unless it hits other files each time" {
+  expect ranked(hits([1, 8, 15], touched())) == [(:on_and_off(:reset_times), 3)]
+  expect ranked(hits([1], touched(), 1) + hits([8], touched(), 2) + hits([15], touched(), 3)).size
+    == 3
+}
+
+test "a folder that's renamed every night is one event" {
+  charges = List.filled_by(3, n => hits([n + 1], :renamed(:folder("v{n}", "v{n + 1}"))))
+  expect ranked(charges.flat_map(night => night)) == [(:nightly(:renames), 3)]
+}
+
+type Few = Int where 0 <= it <= 2
+type SomeNight = Int where 2 <= it <= 9
+
+test "whatever recurs has struck on three nights or more" (drawn: List<(SomeNight, Few, Few)>) {
+  causes: List<Cause> = [touched(), shifted(3600), :incomplete_night(0)]
+  unsorted = drawn.map(((night, cause, file)) => {
+    Charge { ..hits([night], causes[cause], file)[0], first_stored: file }
+  })
+
+  charges = unsorted.sorted_by(charge => charge.night)
+  patterns = find(charges)
+  for event in events.rank(charges, charge => patterns.heading(charge)) {
+    nights = Set.of(event.charges.map(charge => charge.night)).size
+    expect if event.heading is :once(_, _) { nights == 1 } else { nights >= 3 }
+  }
+}
