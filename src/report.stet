@@ -1,0 +1,106 @@
+// Lays out the survey's findings. `names` are the snapshots' names, oldest first.
+import printf
+import unicode
+import ./events { Event, total_cost }
+import ./ledger { Charge, Ledger, Verdict }
+import ./moves
+import ./recurrence
+import ./wording
+
+const rows_shown = 3
+
+fn size(bytes: Int) -> Text { printf.format_size(bytes, :decimal) }
+
+fn copies(count: Int) -> Text { count.with_noun("copy", "copies") }
+
+// File names may hold anything, including newlines and a terminal's escapes.
+fn line(text: Str) -> Text { printf.replace_control_chars(text) + "\n" }
+
+table verdict_label(verdict: Verdict) -> Str {
+  :first       => "first copies of their contents"
+  :empty       => "empty files"
+  :changed     => "real changes, to contents that were already stored"
+  :unsure      => "not judged, as the night before couldn't be read"
+  :needless(_) => "needless"
+}
+
+fn summary(ledger: Ledger) -> Text {
+  var totals = Map<Text, (Int, Int)>()
+  for entry in ledger.entries {
+    edit total = totals.get_or_insert(verdict_label(entry.verdict), (0, 0))
+    total = (total.0 + entry.cost, total.1 + 1)
+  }
+
+  var rows: List<List<Text>> =
+    totals.map((label, (cost, count)) => [size(cost), copies(count), label])
+  rows.push([size(ledger.entries.sum(entry => entry.cost)), copies(ledger.entries.size), "in all"])
+  unicode.format_table(rows, [:right, :right])
+}
+
+// Divides an event's copies by `label`, and lists the costliest parts.
+fn breakdown(caption: Str, charges: [Charge], label: fn(Charge) -> Text) -> Text {
+  var costs = Map<Text, Int>()
+  for charge in charges { costs.get_or_insert(label(charge), 0) += charge.cost }
+  parts = costs.entry_list().sorted_by(part => -part.value)
+  var rows = parts.first_items(rows_shown).map(part => {
+    if parts.size == 1 { part.key } else { "{part.key} ({size(part.value)})" }
+  })
+
+  if parts.size > rows_shown {
+    rest = parts[rows_shown..]
+    rows.push("and {rest.size.with_commas()} more ({size(rest.sum(part => part.value))})")
+  }
+
+  var text = ""
+  for at, row in rows {
+    text += field(if at == 0 { caption } else { "" }, row)
+  }
+
+  text
+}
+
+fn field(caption: Str, text: Str) -> Text { line("   {caption.pad_end(6)} {text}") }
+
+fn is_nightly(event: Event) -> Bool {
+  match event.heading {
+    :nightly(_) => true
+    :once(_, _) | :on_and_off(_) => false
+    :unexplained => recurrence.has_nightly_run(recurrence.nights_of(event.charges))
+  }
+}
+
+fn describe(event: Event, names: [Text]) -> Text {
+  cost = total_cost(event.charges)
+  nights = recurrence.nights_of(event.charges).size
+  pattern = if event.heading is :unexplained and is_nightly(event) { ", NIGHTLY" } else { "" }
+  rate = if nights > 1 { ", about {size(cost / nights)} each night it strikes" } else { "" }
+  line("{wording.title(event.heading)}{pattern}")
+    + field("cost", "{size(cost)} in {copies(event.charges.size)}{rate}")
+    + field("when", wording.when(event, names))
+    + breakdown("what", event.charges, charge => wording.evidence(charge.cause, names))
+    + breakdown("where", event.charges, charge => wording.folder(moves.split(charge.path).0))
+}
+
+fn list_copies(event: Event, names: [Text]) -> Text {
+  event.charges
+    .map(charge => field("copy", "{charge.cost} {names[charge.night]}/{charge.path}"))
+    .join("")
+}
+
+pub fn write(ledger: Ledger, ranked: [Event], names: [Text], lists_copies: Bool) -> Text {
+  require names.size >= 2
+
+  var text = line("{names.size} snapshots, from {names[0]} to {names[names.size - 1]}")
+  text += "\n{summary(ledger)}"
+  if ranked.is_empty() { return text + "\nNo needless copies were found.\n" }
+  for at, event in ranked {
+    text += "\n{at + 1}. {describe(event, names)}"
+    if lists_copies { text += list_copies(event, names) }
+  }
+
+  if names.size <= recurrence.times_to_recur {
+    text += "\nThere are too few snapshots to tell whether a cause recurs.\n"
+  }
+
+  text
+}

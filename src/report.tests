@@ -1,0 +1,32 @@
+fn duplicate(night: Size, path: Str, cost: Size = 1000) -> Charge {
+  Charge { night, path, cause: :unexplained(:new_name), cost, contents: 0, first_stored: 0 }
+}
+
+test "an event lists its costliest folders, and adds up the rest" {
+  charges = List.filled_by(5, n => duplicate(1, "folder {n}/f", 1000 * (n + 1)))
+  expect describe(Event { heading: :unexplained, charges }, ["mon", "tue", "wed"]) == """
+    UNEXPLAINED
+       cost   15.0 kB in 5 copies
+       when   tue
+       what   a new name for contents that were already stored
+       where  folder 4/ (5.0 kB)
+              folder 3/ (4.0 kB)
+              folder 2/ (3.0 kB)
+              and 2 more (3.0 kB)
+
+    """
+}
+
+test "the unexplained group says if it grows every night" {
+  event = Event { heading: :unexplained, charges: List.filled_by(3, n => duplicate(n + 1, "f")) }
+  expect describe(event, ["mon", "tue", "wed", "thu"]).lines().first_items(3) == [
+    "UNEXPLAINED, NIGHTLY",
+    "   cost   3.0 kB in 3 copies, about 1.0 kB each night it strikes",
+    "   when   3 of 4 nights, from tue to thu (the latest)",
+  ]
+}
+
+test "a file's name can't add a line or an escape to the report" {
+  event = Event { heading: :unexplained, charges: [duplicate(0, "a\n\u{1b}b")] }
+  expect list_copies(event, ["mon"]) == "   copy   1000 mon/a\u{fffd}\u{fffd}b\n"
+}
