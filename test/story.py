@@ -1,0 +1,117 @@
+#!/usr/bin/env python3
+"""Backs up an agent's files for a month, with real hard links, and stages one mishap of each kind.
+
+The backup notes each copy that it stores, and the story says which event must be charged for it.
+The built program, $PROGRAM, has to find just those events, with just those copies.
+"""
+import os
+import random
+import re
+import subprocess
+from dataclasses import dataclass, replace
+
+DAY = 86_400
+rng = random.Random(1)
+
+
+@dataclass(frozen=True)
+class File:
+    contents: bytes
+    time: int
+    mode: int = 0o644
+
+
+def written(night, size):
+    return File(rng.randbytes(size), 1_796_000_000 + night * DAY + rng.randrange(DAY // 2))
+
+
+def back_up(files, name, last_files, last_name):
+    """Links what's unchanged, as rsync --link-dest does, and returns the paths stored afresh."""
+    stored = []
+    for path, file in files.items():
+        target = f"drive/{name}/{path}"
+        os.makedirs(os.path.dirname(target), exist_ok=True)
+        if last_files.get(path) == file:
+            os.link(f"drive/{last_name}/{path}", target)
+            continue
+        with open(target, "wb") as out:
+            out.write(file.contents)
+        os.chmod(target, file.mode)
+        os.utime(target, (file.time, file.time))
+        stored.append(path)
+    return stored
+
+
+def change(files, folder, how):
+    for path in files:
+        if path.startswith(folder):
+            files[path] = how(files[path])
+
+
+def stage_month():
+    """Returns the copies that each event should be charged for, by the event's title."""
+    files = {"Inbox/query-0.doc": written(0, 90_000), "Office/diary.txt": written(0, 5000)}
+    for client in ["Austen", "Bronte", "Eliot", "Woolf"]:
+        for n in range(8):
+            files[f"Clients/{client}/draft-{n}.doc"] = written(0, rng.randrange(20_000, 400_000))
+    first_draft = files["Clients/Woolf/draft-0.doc"]
+
+    expected, last_files, last_name = {}, {}, None
+    for night in range(1, 29):
+        name, title = f"2026-12-{night:02}", None
+
+        # Every day the diary gets new words, and an indexer touches everything in the inbox.
+        files["Office/diary.txt"] = written(night, 5000)
+        real_changes = {"Office/diary.txt"}
+        touched = written(night, 0).time
+        change(files, "Inbox/", lambda file: replace(file, time=touched))
+        if night % 9 == 0:
+            files[f"Inbox/query-{night}.doc"] = written(night, 90_000)
+            real_changes.add(f"Inbox/query-{night}.doc")
+
+        if night == 4:
+            title = "ONE-TIME: Shifted times, as by a time zone or summer time"
+            change(files, "", lambda file: replace(file, time=file.time - 3600))
+        elif night in (6, 7):  # An edit, which is then undone.
+            undone = replace(first_draft, time=touched)
+            files["Clients/Woolf/draft-0.doc"] = written(night, 30_000) if night == 6 else undone
+            real_changes.add("Clients/Woolf/draft-0.doc")
+        elif night == 8:
+            title = "ONE-TIME: Changed modes"
+            change(files, "Clients/Bronte/", lambda file: replace(file, mode=0o600))
+        elif night == 12:
+            title = "ONE-TIME: Renamed folder"
+            files = {p.replace("Clients/Austen", "Archive/Austen"): f for p, f in files.items()}
+        elif night == 17:
+            title = "ONE-TIME: Incomplete previous night"
+        elif night == 20:
+            title = "UNEXPLAINED"
+            files["Office/for the publisher.doc"] = files["Clients/Eliot/draft-1.doc"]
+
+        tonight = dict(files)
+        if night == 16:
+            tonight = {p: f for p, f in files.items() if not re.match("Clients/[EW]", p)}
+        for path in back_up(tonight, name, last_files, last_name):
+            if night == 1 or path in real_changes:
+                continue
+            blamed = "NIGHTLY: Shifted times" if path.startswith("Inbox/") else title
+            cost = os.stat(f"drive/{name}/{path}").st_blocks * 512
+            expected.setdefault(blamed, []).append((cost, f"{name}/{path}"))
+        last_files, last_name = tonight, name
+    return expected
+
+
+expected = stage_month()
+report = subprocess.check_output([os.environ["PROGRAM"], "--copies", "drive"], text=True)
+found = []
+for line in report.splitlines():
+    if heading := re.fullmatch(r"\d+\. (.*)", line):
+        found.append((heading[1], []))
+    elif copy := re.fullmatch(r"   copy   (\d+) (.*)", line):
+        found[-1][1].append((int(copy[1]), copy[2]))
+
+ranked = sorted(expected.items(), key=lambda event: -sum(cost for cost, _ in event[1]))
+assert len(ranked) == 6, ranked
+assert [(title, sorted(copies)) for title, copies in found] == [
+    (title, sorted(copies)) for title, copies in ranked
+], report
