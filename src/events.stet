@@ -59,11 +59,32 @@ pub type Heading = once(Night, Mishap) | nightly(Kind) | on_and_off(Mishap) | un
 
 pub data Event { heading: Heading, charges: List<Charge> }
 
+spec fn exact_cost(charges: [Charge]) -> Int { charges.sum(charge => charge.cost) }
+
 pub fn total_cost(charges: [Charge]) -> Int { charges.sum(charge => charge.cost) }
 
 // Returns the events, costliest first. Those that cost the same are in the order that they began.
 pub fn rank(charges: [Charge], heading_of: fn(Charge) -> Heading) -> List<Event> {
+  // Each charge is in just one event, the one with its heading, and the events hold nothing else.
+  claim every charge in charges {
+    any event in result { event.heading == heading_of(charge) }
+  }
+
+  claim every i in 0..result.size {
+    every j in 0..i { result[j].heading != result[i].heading }
+  }
+
+  claim every event in result {
+    event.charges == charges.filter(charge => heading_of(charge) == event.heading)
+  }
+
+  claim result.sum(event => exact_cost(event.charges)) == exact_cost(charges)
+  claim every i in 1..result.size {
+    exact_cost(result[i - 1].charges) >= exact_cost(result[i].charges)
+  }
+
   groups = charges.group_by(heading_of)
+  proof sum_by_groups(charges, heading_of, groups, charge => charge.cost)
   var events = groups.entry_list().map(group => Event { heading: group.key, charges: group.value })
   events.sort_by(event => -total_cost(event.charges))
   events

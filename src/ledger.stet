@@ -127,5 +127,9 @@ pub fn Ledger.enter(edit self, night: Night, stored: Stored, names: [Name]) {
 }
 
 pub fn Ledger.charges(self) -> List<Charge> {
+  claim result.size == @entries.count(entry => entry.verdict is :needless(_))
+  claim result.sum(charge => charge.cost)
+    == @entries.sum(entry => if entry.verdict is :needless(_) { entry.cost } else { 0 })
+
   @entries.filter_map(entry => if entry.verdict is :needless(charge) { charge } else { none })
 }

@@ -2,7 +2,7 @@
 // memory, with the files that have gone missing.
 import ./causes { Past }
 import ./copies { File, Night, Snapshot, Stored }
-import ./ledger { Ledger, Name }
+import ./ledger { Entry, Ledger, Name, is_unchanged }
 import ./moves
 
 pub data Sighting { stored: Stored, night: Night }
@@ -82,6 +82,20 @@ fn Survey.past_of(self, path: Str, moved: Moved) -> Past {
 data Fresh { stored: Stored, names: List<Name> }
 
 fn Survey.find_fresh(self, tonight: Snapshot, moved: Moved) -> Map<Size, Fresh> {
+  claim every id, fresh in result { fresh.stored.id == id }
+  claim every path, stored in tonight.files {
+    @ledger.has(stored)
+      or (result.get(stored.id) is some(fresh) and any name in fresh.names { name.path == path })
+  }
+
+  claim every _, fresh in result {
+    every name in fresh.names {
+      if is_unchanged(name.past, fresh.stored) {
+        not @may_have_changed(name.path, fresh.stored.contents)
+      }
+    }
+  }
+
   var by_id = Map<Size, Fresh>()
   for path, stored in tonight.files {
     if @ledger.has(stored) { continue }
@@ -90,6 +104,37 @@ fn Survey.find_fresh(self, tonight: Snapshot, moved: Moved) -> Map<Size, Fresh> 
   }
 
   by_id
+}
+
+// Whether the entry is for a fresh copy, and is charged only if all of that one's names are
+// unchanged.
+spec fn is_fair(entry: Entry, by_id: Map<Size, Fresh>) -> Bool {
+  by_id.get(entry.id) is some(fresh)
+    and entry.contents == fresh.stored.contents
+    and (entry.verdict is not :needless(_)
+      or every name in fresh.names { is_unchanged(name.past, fresh.stored) })
+}
+
+fn enter_all(edit book: Ledger, night: Night, by_id: Map<Size, Fresh>) {
+  proved require every id, fresh in by_id { fresh.stored.id == id }
+  spec earlier = old book.entries
+  claim earlier.is_prefix_of(book.entries)
+  claim every id, _ in by_id {
+    any entry in book.entries { entry.id == id }
+  }
+
+  claim every i in earlier.size..book.entries.size { is_fair(book.entries[i], by_id) }
+
+  for _, fresh in by_id {
+    invariant earlier.is_prefix_of(book.entries)
+    invariant every id, _ in by_id {
+      _rest.has(id) or any entry in book.entries { entry.id == id }
+    }
+
+    invariant every i in earlier.size..book.entries.size { is_fair(book.entries[i], by_id) }
+
+    book.enter(night, fresh.stored, fresh.names)
+  }
 }
 
 fn Survey.update_missing(edit self, tonight: Snapshot, moved: Moved) {
@@ -101,9 +146,31 @@ fn Survey.update_missing(edit self, tonight: Snapshot, moved: Moved) {
   @missing.retain((path, _) => not tonight.files.has(path))
 }
 
+// Whether the name held other contents last night, or was in a part that couldn't be examined.
+spec fn Survey.may_have_changed(self, path: Str, contents: Size) -> Bool {
+  if @last_night.files.get(path) is some(before) { return before.contents != contents }
+  @last_night.unread.has(path)
+    or (@missing.get(path) is some(seen) and seen.stored.contents != contents)
+}
+
 pub fn Survey.add(edit self, take tonight: Snapshot) {
+  spec earlier = old @ledger.entries
+  claim earlier.is_prefix_of(@ledger.entries)
+  claim every _, stored in (old tonight).files { @ledger.has(stored) }
+  claim identical(@last_night, old tonight)
+
+  // A copy isn't charged if the file really changed, under any of its names.
+  claim every entry in @ledger.entries[earlier.size..] {
+    every path, stored in (old tonight).files {
+      if stored.id == entry.id and entry.verdict is :needless(_) {
+        not (old self).may_have_changed(path, entry.contents)
+      }
+    }
+  }
+
   moved = @find_moved(tonight)
-  for _, fresh in @find_fresh(tonight, moved) { @ledger.enter(@nights, fresh.stored, fresh.names) }
+  by_id = @find_fresh(tonight, moved)
+  enter_all(edit @ledger, @nights, by_id)
   @update_missing(tonight, moved)
   @last_night = tonight
   @nights += 1
