@@ -16,23 +16,36 @@ fn copies(count: Int) -> Text { count.with_noun("copy", "copies") }
 // File names may hold anything, including newlines and a terminal's escapes.
 fn line(text: Str) -> Text { printf.replace_control_chars(text) + "\n" }
 
-table verdict_label(verdict: Verdict) -> Str {
-  :first       => "first copies of their contents"
-  :empty       => "empty files"
-  :changed     => "real changes, to contents that were already stored"
-  :unsure      => "not judged, as the night before couldn't be read"
-  :needless(_) => "needless"
+table SummaryRow | label: Str {
+  first          | "first copies of their contents"
+  empty          | "empty files"
+  changed        | "real changes, to contents that were already stored"
+  unsure         | "not judged, as the night before couldn't be read"
+  needless       | "needless"
+}
+
+table row_of(verdict: Verdict) -> SummaryRow {
+  :first       => :first
+  :empty       => :empty
+  :changed     => :changed
+  :unsure      => :unsure
+  :needless(_) => :needless
 }
 
 fn summary(ledger: Ledger) -> Text {
-  var totals = Map<Text, (Int, Int)>()
-  for entry in ledger.entries {
-    edit total = totals.get_or_insert(verdict_label(entry.verdict), (0, 0))
-    total = (total.0 + entry.cost, total.1 + 1)
+  var rows = List<List<Text>>()
+  for row in SummaryRow.all {
+    costs = ledger.entries.filter_map(entry => if row_of(entry.verdict) == row {
+      entry.cost
+    } else {
+      none
+    })
+
+    if costs.size > 0 {
+      rows.push([size(costs.sum()), copies(costs.size), row.label])
+    }
   }
 
-  var rows: List<List<Text>> =
-    totals.map((label, (cost, count)) => [size(cost), copies(count), label])
   rows.push([size(ledger.entries.sum(entry => entry.cost)), copies(ledger.entries.size), "in all"])
   unicode.format_table(rows, [:right, :right])
 }

@@ -1,3 +1,7 @@
+import ./causes
+import ./ledger { Name }
+import ./samples { stored }
+
 fn duplicate(night: Size, path: Str, cost: Size = 1000) -> Charge {
   Charge { night, path, cause: :unexplained(:new_name), cost, contents: 0, first_stored: 0 }
 }
@@ -29,4 +33,18 @@ test "the unexplained group says if it grows every night" {
 test "a file's name can't add a line or an escape to the report" {
   event = Event { heading: :unexplained, charges: [duplicate(0, "a\n\u{1b}b")] }
   expect list_copies(event, ["mon"]) == "   copy   1000 mon/a\u{fffd}\u{fffd}b\n"
+}
+
+test "the summary's rows keep their order, whichever was met first" {
+  var ledger = Ledger.new()
+  for id, past in [causes.Past.unseen, :unseen, :stayed(stored(9, 9))] {
+    ledger.enter(0, stored(id, 0), [Name { path: "f", past }])
+  }
+
+  expect summary(ledger).lines() == [
+    " 4.1 kB    1 copy  first copies of their contents",
+    " 4.1 kB    1 copy  real changes, to contents that were already stored",
+    " 4.1 kB    1 copy  needless",
+    "12.3 kB  3 copies  in all",
+  ]
 }
