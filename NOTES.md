@@ -18,6 +18,39 @@
 3. Every needless copy is charged to exactly one event, however many names and nights share it, so
    the events add up to the waste.
 4. An event is blamed only for a difference that the snapshots show. The rest is unexplained.
-5. The costliest event comes first, and an accident on one night is never called nightly.
+5. The costliest event comes first, and nothing is said to recur unless it struck on three nights.
 6. The survey never changes the backups.
 7. What couldn't be read is reported, and is never taken for waste or for an incomplete night.
+
+## Other rules
+
+Snapshots and copies:
+
+- Numbers in snapshots' names sort by value. Links, hidden folders and lost+found beside the
+  snapshots are passed over, and a snapshot that's named twice counts once.
+- Only regular files count, and no symbolic link inside a snapshot is followed.
+- A copy is an inode, and costs the blocks that it takes, so holes are free. Blocks that the file
+  system shares by itself, as with reflinks, aren't noticed. Empty files are never charged.
+- Of the copies that first appear on one night, the first in the order of their paths is the earliest.
+- A file that can't be read is left out of the totals. Reading may update a file's access time.
+
+Blame:
+
+- If several things differ, the blame goes to the first of: a rename, another file system (which is
+  unexplained), a time that moved by two seconds or more, the mode, the owner, a smaller shift of time.
+- A file that's back unchanged after any absence is charged to an incomplete previous night, on the
+  night of its return. The snapshots can't tell that from a file that was deleted and restored.
+- A new name is a rename if the same contents left another name since last night, or left earlier
+  and had the same file name. It's blamed on the highest folder that fits and holds no files now.
+- Each renamed folder is its own event, and so is each shift by whole quarter hours up to 14 hours.
+  Otherwise a night has at most one one-time event each for rounded times, other times, modes,
+  owners, moved files and missing files.
+
+Recurrence:
+
+- A cause is nightly if it hits the same contents three nights running. The streak then survives
+  pauses of up to two nights, and takes in new files that it has hit since they were written.
+- So is a mishap that happens three nights running to different files, apart from a night that hits
+  ten times the usual number of copies. Nightly causes of one kind are one event.
+- A mishap is on and off if it keeps returning to mostly the same files, on three nights or more.
+- The unexplained group is marked nightly if it grew three nights running.
