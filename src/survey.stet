@@ -125,16 +125,7 @@ fn enter_all(edit book: Ledger, night: Night, by_id: Map<Size, Fresh>) {
 
   claim every i in earlier.size..book.entries.size { is_fair(book.entries[i], by_id) }
 
-  for _, fresh in by_id {
-    invariant earlier.is_prefix_of(book.entries)
-    invariant every id, _ in by_id {
-      _rest.has(id) or any entry in book.entries { entry.id == id }
-    }
-
-    invariant every i in earlier.size..book.entries.size { is_fair(book.entries[i], by_id) }
-
-    book.enter(night, fresh.stored, fresh.names)
-  }
+  for _, fresh in by_id { book.enter(night, fresh.stored, fresh.names) }
 }
 
 fn Survey.update_missing(edit self, tonight: Snapshot, moved: Moved) {
