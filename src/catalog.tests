@@ -1,4 +1,4 @@
-import system { FakeDisk }
+import system { FakeDisk, FileTime }
 
 with Fs, Disk, FileInfo, FileControl = FakeDisk.new()
 
@@ -55,4 +55,124 @@ test "a file that's rewritten after it was listed isn't taken for a copy" {
   io.save("1/a", "two")
   expect catalog.read("2").files["a"].contents != first.contents
   expect catalog.problems == [io.Error { path: "1/a", reason: :changed }]
+}
+
+test "one byte tells contents apart, wherever it is" {
+  draft = List.filled(70_000, u8('a'))
+  var edited = copy draft
+  edited[each(0, 64, 4095, 65_535, 65_536, 69_999)] = 'b'
+  for (path, bytes) in [("1/a", draft), ("2/a", edited), ("2/b", draft)] {
+    Fs.write_file(path, bytes)
+  }
+
+  var catalog = Catalog.new()
+  first = catalog.read("1").files["a"]
+  second = catalog.read("2").files
+  expect second["a"].contents != first.contents and second["b"].contents == first.contents
+}
+
+test "a copy has its file's size, time, mode and owner, and costs its blocks" {
+  write([("1/a", "one"), ("1/empty", "")])
+  time = FileTime.from_seconds(1234, 56)
+  file_details.chown("1/a", 1001, 20)
+  file_details.chmod("1/a", 0o2750)
+  file_details.set_times("1/a", time, FileTime.from_seconds(9))
+  var catalog = Catalog.new()
+  files = catalog.read("1").files
+  expect files["a"] is Stored { size: 3, cost: 512, mode: 0o2750, .. }
+  expect files["a"].modified == time
+  expect files["a"].owner == Owner { user: 1001, group: 20 }
+  expect files["empty"] is Stored { size: 0, cost: 0, .. }
+}
+
+// Gives every regular file the same inode number, which FakeDisk never does by itself.
+type OneInodeNumber {}
+
+fn renumbered(found: Metadata) -> Metadata {
+  if found.kind == :file { Metadata { ..found, inode: 7 } } else { found }
+}
+
+OneInodeNumber is FileInfo {
+  fn stat(self, at: system.At, follow: Bool) -> FileInfo.stat {
+    match FileInfo.stat(at, follow) {
+      :ok(found) => :ok(renumbered(found))
+      :failed(reason) => :failed(reason)
+    }
+  }
+
+  fn stat_of(self, f: system.OpenFile) -> FileInfo.stat_of {
+    match FileInfo.stat_of(f) {
+      :ok(found) => :ok(renumbered(found))
+      :failed(reason) => :failed(reason)
+    }
+  }
+
+  forward id_of, open_parent, read_folder, read_names, read_link_in, disk_space, get_attribute
+  forward read_attributes, check_access, has_writer_in, real_path_of, take_cause, forget_causes
+  forward are_new_files_private
+}
+
+fn store(path: Path, text: Str, seconds: Int = 0) {
+  Fs.write_file("{path}", [])
+  io.save(path, text)  // This gives it a new inode.
+  file_details.set_times(path, FileTime.from_seconds(seconds), FileTime.from_seconds(0))
+}
+
+test "files on two disks are two copies, though they have one inode number" {
+  io.make_folders("2")
+  Fs.mount("2")
+  store("1/a", "one")
+  store("2/a", "one")
+  with FileInfo = OneInodeNumber {} {
+    var catalog = Catalog.new()
+    first = catalog.read("1").files["a"]
+    second = catalog.read("2").files["a"]
+    expect first.id != second.id and first.device != second.device
+    expect first.contents == second.contents
+    expect catalog.problems.is_empty()
+  }
+}
+
+test "a reused inode number is noticed by its size alone, or by its time alone" {
+  (text, seconds) = each(("three", 0), ("two", 60), ("three", 60))
+  store("1/a", "one")
+  store("2/a", text, seconds)
+  with FileInfo = OneInodeNumber {} {
+    var catalog = Catalog.new()
+    expect catalog.read("1").files.keys() == ["a"]
+    second = catalog.read("2")
+    expect second.files.is_empty() and second.unread.keys() == ["a"]
+    expect catalog.problems == [io.Error { path: "2/a", reason: :changed }]
+  }
+}
+
+test "a file that's written in place after it was listed is noticed by its size or its time" {
+  (text, seconds) = each(("three", 0), ("two", 60))
+  store("1/a", "one")
+  store("2/a", "two")
+  var catalog = Catalog.new()
+  first = catalog.read("1").files["a"]
+  io.open_to_write("1/a").write_at(0, text)
+  file_details.set_times("1/a", FileTime.from_seconds(seconds), FileTime.from_seconds(0))
+  expect catalog.read("2").files["a"].contents != first.contents
+  expect catalog.problems == [io.Error { path: "1/a", reason: :changed }]
+}
+
+test "a file that's replaced by one of the same size and time is noticed" {
+  store("1/a", "one")
+  store("2/a", "two")
+  var catalog = Catalog.new()
+  first = catalog.read("1").files["a"]
+  store("1/a", "two")
+  expect catalog.read("2").files["a"].contents != first.contents
+  expect catalog.problems == [io.Error { path: "1/a", reason: :changed }]
+}
+
+test "files that can be listed but not examined are marked as unread" {
+  write([("1/a/f", "one")])
+  file_details.chmod("1/a", 0o400)
+  var catalog = Catalog.new()
+  snapshot = catalog.read("1")
+  expect snapshot.files.is_empty() and snapshot.unread.keys() == ["a/f"]
+  expect catalog.problems == [io.Error { path: "1/a/f", reason: :denied }]
 }

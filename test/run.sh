@@ -35,3 +35,14 @@ expect_text '1. ONE-TIME: Renamed folder'
 expect_text 'Austen/ became Austen, Jane/'
 expect_text '2. ONE-TIME: Changed modes'
 expect_text "copy   $(($(stat -c %b drive/3/sparse) * 512)) 3/sparse"
+
+# A manuscript that takes many reads, and keeps its size through edits to its middle and its end.
+mkdir -p long/1 long/2 long/3 long/4
+seq 1000000 > long/1/novel
+sed 's/^500000$/edited/' long/1/novel > long/2/novel
+sed 's/^1000000$/the end/' long/2/novel > long/3/novel
+cp long/3/novel long/4/novel
+"$PROGRAM" long --copies > out
+expect_text '3 copies  first copies'
+expect_text '1 copy  needless'
+expect_text ' 4/novel'
