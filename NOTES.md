@@ -53,4 +53,5 @@ Recurrence:
 - So is a mishap that happens three nights running to different files, apart from a night that hits
   ten times the usual number of copies. Nightly causes of one kind are one event.
 - A mishap is on and off if it keeps returning to mostly the same files, on three nights or more.
+  A night counts if at least half of its copies are of files that the mishap hit on three nights.
 - The unexplained group is marked nightly if it grew three nights running.

@@ -49,10 +49,35 @@ test "a file that's too young for a streak joins the others" {
   expect ranked(young).size == 2
 }
 
+test "a young file that was spared for a night doesn't join the others" {
+  young = hits([4], touched(), file: 1).map(charge => Charge { ..charge, first_stored: 2 })
+  expect ranked(hits([1, 2, 3, 4], touched()) + young)
+    == [(:nightly(:times), 4), (:once(4, :reset_times), 1)]
+}
+
+test "different kinds of cause that hit one file three nights running aren't a streak" {
+  charges = hits([1, 3], touched()) + hits([2], :changed_mode(0o644, 0o600))
+  expect ranked(charges)
+    == [(:once(1, :reset_times), 1), (:once(2, :modes), 1), (:once(3, :reset_times), 1)]
+}
+
+test "a streak counts a night once, however many copies of the contents it hit" {
+  shifts = [1, 2, 2, 3].flat_map(night => hits([Size(night)], shifted(night * 3600)))
+  expect ranked(shifts) == [(:nightly(:times), 4)]
+  expect ranked(hits([1, 1, 3], touched())).size == 2
+}
+
 test "a mishap that hits other files each night is nightly, apart from a far worse night" {
   var charges = hits([3], touched(), file: 100, count: 10)
   for night in [1, 2, 4, 5] { charges += hits([Size(night)], touched(), file: Size(night)) }
   expect ranked(charges) == [(:once(3, :reset_times), 10), (:nightly(:times), 4)]
+}
+
+test "a night is far worse at ten times the usual, and two ordinary nights aren't nightly" {
+  others = hits([1], touched(), 1) + hits([2], touched(), 2, count: 2)
+  expect ranked(others + hits([3], touched(), file: 100, count: 19)) == [(:nightly(:times), 22)]
+  expect ranked(others + hits([3], touched(), file: 100, count: 20))
+    == [(:once(3, :reset_times), 20), (:once(2, :reset_times), 2), (:once(1, :reset_times), 1)]
 }
 
 test "different accidents on neighboring nights stay apart" {
@@ -64,6 +89,30 @@ test "a weekly cause recurs, unless it hits other files each time" {
   expect ranked(hits([1, 8, 15], touched())) == [(:on_and_off(:reset_times), 3)]
   expect ranked(hits([1], touched(), 1) + hits([8], touched(), 2) + hits([15], touched(), 3)).size
     == 3
+}
+
+test "a night is on and off only if half of its files or more keep being hit" {
+  weekly = hits([1, 8, 15, 22], touched(), count: 2)
+  expect ranked(weekly + hits([8], touched(), file: 10, count: 2))
+    == [(:on_and_off(:reset_times), 10)]
+  expect ranked(weekly + hits([8], touched(), file: 10, count: 3))
+    == [(:on_and_off(:reset_times), 6), (:once(8, :reset_times), 5)]
+}
+
+test "one file that three accidents have in common doesn't make them recur" {
+  var charges = hits([1, 8, 15], touched())
+  for night in [1, 8, 15] {
+    charges += hits([Size(night)], touched(), Size(night * 10), count: 2)
+  }
+
+  expect ranked(charges)
+    == [(:once(1, :reset_times), 3), (:once(8, :reset_times), 3), (:once(15, :reset_times), 3)]
+}
+
+test "files that were each hit twice, or two nights of the same files, aren't on and off" {
+  twice = hits([1, 8], touched(), 1) + hits([8, 15], touched(), 2) + hits([1, 15], touched(), 3)
+  expect ranked(twice).size == 3
+  expect ranked(hits([1, 8, 15], touched()) + hits([15], touched(), file: 10, count: 2)).size == 3
 }
 
 test "a folder that's renamed every night is one event" {

@@ -60,3 +60,8 @@ test "what couldn't be examined isn't taken to be missing or moved" {
   expect last_causes(["a/f=1", "a? b/f=1"]) == [:unexplained(:new_name)]
   expect last_causes(["ab/f=1", "a?", "ab/f=1"]) == [:incomplete_night(0)]
 }
+
+test "a name that's first seen after its folder couldn't be examined isn't charged" {
+  survey = survey_of(["f=1", "f=1 {each("?", "a?", "a/x?", "a/x/g?")}", "f=1 a/x/g=1"])
+  expect survey.ledger.entries.last()?.verdict == :unsure
+}

@@ -1,3 +1,5 @@
+import ./copies { Owner }
+
 fn shift_of(seconds: Int) -> Text {
   time_shift(FileTime.from_seconds(0), FileTime.from_seconds(seconds))
 }
@@ -14,3 +16,32 @@ expect time_shift(FileTime.from_seconds(Int.max_value()), FileTime.from_seconds(
 expect evidence(:changed_mode(0o44, 0o4755), []) == "mode 044 became 4755"
 expect evidence(:renamed(:folder("a/b", "")), []) == "a/b/ became ./"
 expect evidence(:incomplete_night(0), ["mon", "tue", "wed"]) == "left out of the backup from tue"
+expect evidence(:renamed(:file("a", "b")), []) == "a became b"
+
+expect evidence(:changed_owner(Owner { user: 1, group: 2 }, Owner { user: 3, group: 4 }), [])
+  == "owner 1:2 became 3:4"
+
+test "each cause is reported under its own title" {
+  root = Owner { user: 0, group: 0 }
+  zero = FileTime.from_seconds(0)
+  cases: List<(Cause, Str, Str)> = [
+    (
+      :shifted_time(zero, FileTime.from_seconds(1)),
+      "Shifted times, as by rounding on another kind of disk",
+      "Shifted times",
+    ),
+    (:shifted_time(zero, FileTime.from_seconds(77)), "Shifted times", "Shifted times"),
+    (:changed_mode(0o644, 0o600), "Changed modes", "Changed modes"),
+    (:changed_owner(root, Owner { ..root, user: 1 }), "Changed owners", "Changed owners"),
+    (:renamed(:folder("a", "b")), "Renamed folder", "Renamed folders or files"),
+    (:renamed(:file("a", "b")), "Renamed or moved files", "Renamed folders or files"),
+    (:incomplete_night(0), "Incomplete previous night", "Incomplete previous night"),
+  ]
+
+  for (cause, once, nightly) in cases {
+    mishap = events.mishap_of(cause)
+    expect title(:once(1, mishap)) == "ONE-TIME: {once}"
+    expect title(:on_and_off(mishap)) == "ON AND OFF: {once}"
+    expect title(:nightly(events.kind_of(mishap))) == "NIGHTLY: {nightly}"
+  }
+}
