@@ -10,6 +10,10 @@
   it's neither a first copy nor a change. No sharing broke, so it goes in the unexplained group.
 - **A changed owner** breaks sharing just as a changed mode does, but the spec doesn't list it. We
   report it as a cause, and not as unexplained.
+- **Is a file that comes back waste, if one of the nights between couldn't be read?** It may have
+  held other contents that night, so we don't judge it, even if a later night plainly lacked it. That
+  goes for a renamed file too. A name that was never seen is let off only if its folder couldn't be
+  read last night, or it couldn't be read itself, or one bad night would excuse every later rename.
 
 ## Rules that must always hold
 
@@ -38,8 +42,9 @@ Blame:
 
 - If several things differ, the blame goes to the first of: a rename, another file system (which is
   unexplained), a time that moved by two seconds or more, the mode, the owner, a smaller shift of time.
-- A file that's back unchanged after any absence is charged to an incomplete previous night, on the
-  night of its return. The snapshots can't tell that from a file that was deleted and restored.
+- A file that's back unchanged, after nights that were all seen to lack it, is charged to an
+  incomplete previous night, on the night of its return. The snapshots can't tell that from a file
+  that was deleted and restored.
 - A new name is a rename if the same contents left another name since last night, or left earlier
   and had the same file name. It's blamed on the highest folder that fits and holds no files now.
 - Each renamed folder is its own event, and so is each shift by whole quarter hours up to 14 hours.

@@ -19,7 +19,7 @@ pub type Verdict =
   | first    // no earlier copy holds these contents
   | empty    // there are no contents to share
   | changed  // the file really changed, to contents that happened to be stored already
-  | unsure   // the night before couldn't be examined, so the file may have changed
+  | unsure   // an earlier night couldn't be examined, so the file may have changed
   | needless(Charge)
 
 pub data Entry { id: Size, contents: Size, cost: Size, verdict: Verdict }

@@ -85,6 +85,18 @@ test "a night that can't be read is reported, and isn't called incomplete" with 
   })
 }
 
+test "a night that can't be read isn't blamed for a later one that lacks the file" with scenarios {
+  with_drive(() => {
+    for night in ["1", "2", "4"] { store("gaps/{night}/x/f", 0) }
+    write_file("gaps/3/other", "x")
+    main_host().run_function(() => file_details.chmod("gaps/2/x", 0))
+    result = run_command("gaps")
+    expect result.exit_code == 1
+    expect result.stdout.contains("1 copy  not judged, as an earlier night couldn't be read\n")
+    expect result.stdout.ends_with("No needless copies were found.\n")
+  })
+}
+
 fn refusal(message: Str) -> CommandResult {
   CommandResult { exit_code: 2, stderr: "unshared: {message}\n" }
 }

@@ -20,7 +20,7 @@ table SummaryRow | label: Str {
   first          | "first copies of their contents"
   empty          | "empty files"
   changed        | "real changes, to contents that were already stored"
-  unsure         | "not judged, as the night before couldn't be read"
+  unsure         | "not judged, as an earlier night couldn't be read"
   needless       | "needless"
 }
 

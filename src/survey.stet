@@ -13,6 +13,8 @@ pub type Survey {
   pub readonly last_night: Snapshot,
   // The names that last night lacked, apart from those whose files were seen to move.
   pub readonly missing: Map<Text, Sighting> = Map(),
+  // The latest night on which each path couldn't be examined.
+  pub readonly last_unread: Map<Text, Night> = Map(),
 }
 
 pub fn Survey.new() -> Survey {
@@ -24,11 +26,18 @@ fn is_unread(path: Str, snapshot: Snapshot) -> Bool {
   snapshot.unread.has(path) or moves.folders_above(path).any(folder => snapshot.unread.has(folder))
 }
 
+fn Survey.was_unread_after(self, path: Str, night: Night) -> Bool {
+  if @last_unread.is_empty() { return false }
+  (@last_unread.get(path) else 0) > night
+    or moves.folders_above(path).any(folder => (@last_unread.get(folder) else 0) > night)
+}
+
 // Returns what a name itself shows of its file's past, before renames are looked for.
 fn Survey.past_of_name(self, path: Str) -> Past {
   if @last_night.files.get(path) is some(before) { return :stayed(before) }
   if is_unread(path, @last_night) { return :hidden }
-  if @missing.get(path) is some(seen) { :returned(seen.stored, seen.night) } else { :unseen }
+  seen = @missing.get(path) else return if @last_unread.has(path) { :hidden } else { :unseen }
+  if @was_unread_after(path, seen.night) { :hidden } else { :returned(seen.stored, seen.night) }
 }
 
 // The files that moved since they were last seen.
@@ -72,6 +81,7 @@ fn has_left(path: Str, stored: Stored, tonight: Snapshot) -> Bool {
 fn Survey.past_of(self, path: Str, moved: Moved) -> Past {
   past = @past_of_name(path)
   if past is :unseen and moved.sources.get(path) is some(from) {
+    if @past_of_name(from) is :hidden { return :hidden }
     return :moved(moves.describe(from, path, moved.folders_tonight))
   }
 
@@ -163,6 +173,7 @@ pub fn Survey.add(edit self, take tonight: Snapshot) {
   by_id = @find_fresh(tonight, moved)
   enter_all(edit @ledger, @nights, by_id)
   @update_missing(tonight, moved)
+  for path in tonight.unread { @last_unread[path] = @nights }
   @last_night = tonight
   @nights += 1
 }

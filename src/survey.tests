@@ -1,4 +1,5 @@
 import ./causes { Cause }
+import ./ledger { Verdict }
 import ./samples { stored }
 
 // Takes each night as words such as "a/f=7", where a file has contents 7. Every file is stored
@@ -27,6 +28,9 @@ fn last_causes(nights: [Str]) -> List<Cause> {
   charges = survey_of(nights).ledger.charges()
   charges.filter(charge => charge.night == nights.size - 1).map(charge => charge.cause)
 }
+
+// The verdict on the last file of the last night.
+fn last_verdict(nights: [Str]) -> Verdict? { survey_of(nights).ledger.entries.last()?.verdict }
 
 test "an undone edit is a real change, even across a night that lacked the file" {
   expect last_causes(["f=1", "f=2", "f=1"]).is_empty()
@@ -62,6 +66,22 @@ test "what couldn't be examined isn't taken to be missing or moved" {
 }
 
 test "a name that's first seen after its folder couldn't be examined isn't charged" {
-  survey = survey_of(["f=1", "f=1 {each("?", "a?", "a/x?", "a/x/g?")}", "f=1 a/x/g=1"])
-  expect survey.ledger.entries.last()?.verdict == :unsure
+  unread = each("?", "a?", "a/x?", "a/x/g?")
+  expect last_verdict(["f=1", "f=1 {unread}", "f=1 a/x/g=1"]) == :unsure
+}
+
+test "a file isn't judged if its place couldn't be examined on any night since it was seen" {
+  unread = each("?", "x?", "x/f?")
+  expect last_verdict(["x/f=1", unread, "", "x/f=1"]) == :unsure
+  expect last_verdict(["x/f=1", "", unread, "", "x/f=1"]) == :unsure
+  expect last_verdict(["x/f=1", unread, "", "y/f=1"]) == :unsure
+  expect last_verdict(["x/f=1", unread, "y/f=1"]) == :unsure
+  expect last_verdict(["g=1", "x/f?", "", "x/f=1"]) == :unsure
+}
+
+test "a night that couldn't be examined doesn't let off what's seen after it" {
+  expect last_causes(["x/f=1", each("?", "x?", "x/f?"), "x/f=1", "", "x/f=1"])
+    == [:incomplete_night(2)]
+  expect last_causes(["x/f=1", "?", "x/f=1", "y/f=1"]) == [:renamed(:folder("x", "y"))]
+  expect last_causes(["x/f=1", "y?", "", "x/f=1"]) == [:incomplete_night(0)]
 }
