@@ -6,6 +6,8 @@
   undone? It's identical contents taking new space, but it's also a real change. We let the real
   change win: the copy is never charged, and the summary gives its space on a line of its own. That
   also lets off a file that was renamed over another, and one that the night before held cut short.
+- **What if a folder is renamed, and every file in it has changed?** Nothing then shows the rename.
+  So a file there that changed to stored contents looks like a duplicate, and is charged as one.
 - **Is a duplicate under a new name needless,** when the original is still there? We say yes, since
   it's neither a first copy nor a change. No sharing broke, so it goes in the unexplained group.
 - **A changed owner** breaks sharing just as a changed mode does, but the spec doesn't list it. We
@@ -47,6 +49,10 @@ Blame:
   that was deleted and restored.
 - A new name is a rename if the same contents left another name since last night, or left earlier
   and had the same file name. It's blamed on the highest folder that fits and holds no files now.
+- A file in a folder that moved is compared with the one at its place in the old folder, even if it
+  was missing on the night of the move. If they differ it's a real change, whatever else has those
+  contents. A folder is taken to have gone where most of its files went, and likewise to have come.
+- A name that comes back with other contents than it last held is a real change, even by a rename.
 - Each renamed folder is its own event, and so is each shift by whole quarter hours up to 14 hours.
   Otherwise a night has at most one one-time event each for rounded times, other times, modes,
   owners, moved files and missing files.

@@ -9,6 +9,7 @@ pub type Past =
   | stayed(before: Stored)                      // under this name last night
   | returned(before: Stored, last_seen: Night)  // under this name once, but not last night
   | moved(Rename)                               // under another name, with the same contents
+  | edited                                      // in a folder that moved, with other contents
   | hidden                                      // its place couldn't be examined, since it was seen
   | unseen
 
@@ -57,7 +58,7 @@ fn difference(before: Stored, now: Stored) -> Cause? {
 pub spec fn last_held(past: Past) -> Stored? {
   match past {
     :stayed(before) | :returned(before, _) => before
-    :moved(_) | :hidden | :unseen => none
+    :moved(_) | :edited | :hidden | :unseen => none
   }
 }
 
@@ -88,7 +89,8 @@ pub spec fn is_borne_out(cause: Cause, past: Past, now: Stored) -> Bool {
 // Returns none if the file isn't known to be unchanged, so that there's nothing to explain.
 pub fn explain(past: Past, now: Stored) -> Cause? {
   claim (result is none)
-    == (past is :hidden or (last_held(past) is some(before) and before.contents != now.contents))
+    == (past is :edited | :hidden
+      or (last_held(past) is some(before) and before.contents != now.contents))
   claim if result is some(cause) { is_borne_out(cause, past, now) }
 
   match past {
@@ -97,7 +99,7 @@ pub fn explain(past: Past, now: Stored) -> Cause? {
     // A file that came back different would have been stored afresh after a complete night too.
     :returned(before, last_seen) => difference(before, now) else :incomplete_night(last_seen)
     :moved(rename) => Cause.renamed(rename)
-    :hidden => none
+    :edited | :hidden => none
     :unseen => Cause.unexplained(:new_name)
   }
 }

@@ -54,9 +54,10 @@ pub fn Ledger.new() -> Ledger { Ledger {} }
 
 pub fn Ledger.has(self, stored: Stored) -> Bool { @ids.has(stored.id) }
 
-// Whether this name is known to have held no other contents when it was last seen.
+// Whether this file is known to have held no other contents when it was last seen.
 pub spec fn is_unchanged(past: Past, now: Stored) -> Bool {
-  past is not :hidden and (if last_held(past) is some(before) { before.contents == now.contents })
+  past is not :edited | :hidden
+    and (if last_held(past) is some(before) { before.contents == now.contents })
 }
 
 // Judges a copy whose contents have been stored since the night `first_stored`.

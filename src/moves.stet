@@ -40,6 +40,53 @@ pub fn describe(from: Str, to: Str, folders_tonight: Set<Text>) -> Rename {
   :folder(source, target)
 }
 
+// Returns the path that's in the same place below `to` as this one is below `from`.
+fn rebase(path: Str, from: Str, to: Str) -> Text {
+  below = path[from.size..].trim_prefix("/")
+  if to.is_empty() { "{below}" } else { "{to}/{below}" }
+}
+
+// Where each folder's files went, or else where they came from.
+pub type Routes { by_folder: Map<Text, Text> = Map() }
+
+// Takes the number of files that link each pair of folders. A folder goes the way of the most.
+fn Routes.new(pairs: Map<(Text, Text), Int>) -> Routes {
+  var routes = Routes {}
+  for pair in pairs.entry_list().sorted_by(pair => -pair.value) {
+    if not routes.by_folder.has(pair.key.0) { routes.by_folder[pair.key.0] = pair.key.1 }
+  }
+
+  routes
+}
+
+// Follows the nearest folder above the path that has a route.
+pub fn Routes.follow(self, path: Str) -> Text? {
+  for folder in folders_above(path) {
+    if @by_folder.get(folder) is some(other) { return rebase(path, folder, other) }
+  }
+
+  none
+}
+
+// It takes both to follow every file, as folders can be merged and split.
+pub data FolderMoves {
+  forward: Routes,  // from the folders that are no longer there
+  back: Routes,     // from the folders that files came to
+}
+
+// Takes the old path of each file that moved, by its new one.
+pub fn find_folder_moves(sources: Map<Text, Text>, folders_tonight: Set<Text>) -> FolderMoves {
+  var forward = Map<(Text, Text), Int>(), back = Map<(Text, Text), Int>()
+  for to, from in sources {
+    for (source, target) in folder_renames(from, to) {
+      if not folders_tonight.has(source) { forward.increment((source, target)) }
+      back.increment((target, source))
+    }
+  }
+
+  FolderMoves { forward: Routes.new(forward), back: Routes.new(back) }
+}
+
 type Pairing {
   sources: Map<Text, Text> = Map(),  // the old path, by the new one
   taken: Set<Text> = Set(),          // the old paths in `sources`
@@ -69,8 +116,7 @@ fn Pairing.add_by_folder(edit self, departures: [File], arrivals: [File]) {
     if @sources.has(file.path) { continue }
     for folder in folders_above(file.path) {
       old_folder = old_folders.get(folder) else continue
-      below = file.path[folder.size..].trim_prefix("/")
-      from = if old_folder.is_empty() { "{below}" } else { "{old_folder}/{below}" }
+      from = rebase(file.path, folder, old_folder)
       if contents_at.get(from) == file.stored.contents and not @taken.has(from) {
         @add(from, file.path)
         break

@@ -3,9 +3,19 @@
 import ./causes { Past }
 import ./copies { File, Night, Snapshot, Stored }
 import ./ledger { Entry, Ledger, Name, is_unchanged }
-import ./moves
+import ./moves { FolderMoves }
 
 pub data Sighting { stored: Stored, night: Night }
+
+// The old names that the moves of folders lead to each path, whatever it holds now. There can be
+// several, as when two folders are merged.
+data Origins { by_path: Map<Text, List<Text>> = Map() }
+
+fn Origins.add(edit self, path: Str, old_name: Str) {
+  @by_path.get_or_insert(path, []).push_unique(old_name)
+}
+
+fn Origins.of(self, path: Str) -> [Text] { @by_path.get(path) else [] }
 
 pub type Survey {
   pub readonly nights: Size = 0,
@@ -13,6 +23,8 @@ pub type Survey {
   pub readonly last_night: Snapshot,
   // The names that last night lacked, apart from those whose files were seen to move.
   pub readonly missing: Map<Text, Sighting> = Map(),
+  // The missing names whose folders have moved since, by the names that they would have now.
+  carried: Origins = Origins {},
   // The latest night on which each path couldn't be examined.
   pub readonly last_unread: Map<Text, Night> = Map(),
 }
@@ -43,6 +55,7 @@ fn Survey.past_of_name(self, path: Str) -> Past {
 // The files that moved since they were last seen.
 data Moved {
   sources: Map<Text, Text> = Map(),  // the old path, by the new one
+  origins: Origins = Origins {},
   folders_tonight: Set<Text> = Set(),
 }
 
@@ -65,21 +78,64 @@ fn Survey.find_moved(self, tonight: Snapshot) -> Moved {
     }
   }
 
-  if departures.is_empty() and long_gone.is_empty() { return Moved {} }
+  if departures.is_empty() and long_gone.is_empty() { return Moved { origins: @carried } }
   var moved = Moved { sources: moves.find_sources(arrivals, departures, long_gone) }
   for path, _ in tonight.files {
     for folder in moves.folders_above(path) { moved.folders_tonight.add(folder) }
   }
 
+  moved.origins =
+    @find_origins(tonight, moves.find_folder_moves(moved.sources, moved.folders_tonight))
   moved
+}
+
+fn Survey.find_origins(self, tonight: Snapshot, folders: FolderMoves) -> Origins {
+  var origins = Origins {}
+  for path, _ in @last_night.files {
+    if folders.forward.follow(path) is some(to) { origins.add(to, path) }
+  }
+
+  for path, _ in @missing {
+    if folders.forward.follow(path) is some(to) { origins.add(to, path) }
+  }
+
+  for path, names in @carried.by_path {
+    for name in names { origins.add(folders.forward.follow(path) else path, name) }
+  }
+
+  for path, _ in tonight.files {
+    if @last_night.files.has(path) { continue }
+    from = folders.back.follow(path) else continue
+    for name in @carried.of(from) { origins.add(path, name) }
+    may_have_left = match @past_of_name(from) {
+      :stayed(before) | :returned(before, _) => has_left(from, before, tonight)
+      :hidden => true
+      :moved(_) | :edited | :unseen => false
+    }
+
+    if may_have_left { origins.add(path, from) }
+  }
+
+  origins
 }
 
 fn has_left(path: Str, stored: Stored, tonight: Snapshot) -> Bool {
   tonight.files.get(path)?.contents != stored.contents and not is_unread(path, tonight)
 }
 
-fn Survey.past_of(self, path: Str, moved: Moved) -> Past {
+fn Survey.past_of(self, path: Str, now: Stored, moved: Moved) -> Past {
   past = @past_of_name(path)
+  if past is :stayed(_) | :hidden { return past }
+
+  // A file that would be let off under its old name is let off in a renamed folder too.
+  for origin in moved.origins.of(path) {
+    match @past_of_name(origin) {
+      :stayed(before) | :returned(before, _) if before.contents != now.contents => return :edited
+      :hidden => return :hidden
+      else => {}
+    }
+  }
+
   if past is :unseen and moved.sources.get(path) is some(from) {
     if @past_of_name(from) is :hidden { return :hidden }
     return :moved(moves.describe(from, path, moved.folders_tonight))
@@ -109,7 +165,7 @@ fn Survey.find_fresh(self, tonight: Snapshot, moved: Moved) -> Map<Size, Fresh> 
   var by_id = Map<Size, Fresh>()
   for path, stored in tonight.files {
     if @ledger.has(stored) { continue }
-    name = Name { path, past: @past_of(path, moved) }
+    name = Name { path, past: @past_of(path, stored, moved) }
     by_id.get_or_insert(stored.id, Fresh { stored, names: [] }).names.push(name)
   }
 
@@ -145,6 +201,14 @@ fn Survey.update_missing(edit self, tonight: Snapshot, moved: Moved) {
 
   for _, from in moved.sources { _ = @missing.swap_remove(from) }
   @missing.retain((path, _) => not tonight.files.has(path))
+
+  @carried = Origins {}
+  for path, names in moved.origins.by_path {
+    if tonight.files.has(path) { continue }
+    for name in names {
+      if @missing.has(name) { @carried.add(path, name) }
+    }
+  }
 }
 
 // Whether the name held other contents last night, or was in a part that couldn't be examined.

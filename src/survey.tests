@@ -1,5 +1,5 @@
 import ./causes { Cause }
-import ./ledger { Verdict }
+import ./ledger { Charge, Verdict }
 import ./samples { stored }
 
 // Takes each night as words such as "a/f=7", where a file has contents 7. Every file is stored
@@ -84,4 +84,67 @@ test "a night that couldn't be examined doesn't let off what's seen after it" {
     == [:incomplete_night(2)]
   expect last_causes(["x/f=1", "?", "x/f=1", "y/f=1"]) == [:renamed(:folder("x", "y"))]
   expect last_causes(["x/f=1", "y?", "", "x/f=1"]) == [:incomplete_night(0)]
+}
+
+test "an undone edit is a real change in a renamed folder too" {
+  before = ["C/Austen/g=5 C/Eliot/e=6 C/Austen/f=1", "C/Austen/g=5 C/Eliot/e=6 C/Austen/f=2"]
+  tonight = each(
+    "A/Austen/g=5 C/Eliot/e=6 A/Austen/f=1",
+    "A/Austen/g=5 A/Eliot/e=6 A/Austen/f=1",
+    "g=5 C/Eliot/e=6 f=1",
+    "A/Austen/g=5 C/Austen/new=7 A/Austen/f=1",
+    "A/Austen/g=5 C/Austen/f=7 A/Austen/f=1",
+  )
+
+  expect last_verdict(before + [tonight]) == :changed
+  expect last_verdict(before + ["", tonight]) == :changed
+}
+
+test "the rest of that folder is still charged to the rename" {
+  expect last_causes(["a/f=1 a/g=5", "a/f=2 a/g=5", "b/f=1 b/g=5"]) == [:renamed(:folder("a", "b"))]
+}
+
+test "a change in a renamed folder isn't taken for a move, or for a return" {
+  // Two files swap their contents.
+  expect last_causes(["a/f=1 a/g=2 a/h=3", "b/f=2 b/g=1 b/h=3"]) == [:renamed(:folder("a", "b"))]
+
+  // A twin of the new contents is deleted.
+  expect last_verdict(["a/g=5 a/x/f=2 old/f=1", "b/g=5 b/x/f=1"]) == :changed
+
+  // The new name once held the new contents.
+  expect last_verdict(["a/f=1", "b/f=2 b/g=5", "a/g=5 a/f=1"]) == :changed
+}
+
+test "a change is followed through folders that are split or merged" {
+  expect last_verdict(["a/g=5 a/h=6 a/i=7 a/f=2 t=1", "b/g=5 b/h=6 c/i=7 t=1 c/f=1"]) == :changed
+  expect last_verdict(["a/g=5 a/h=6 b/i=7 b/f=2 t=1", "c/g=5 c/h=6 c/i=7 t=1 c/f=1"]) == :changed
+}
+
+test "a file that's missing when its folder is renamed goes along with it" {
+  before = ["a/f=1 a/g=5", "a/f=2 a/g=5", "b/g=5"]
+  expect last_verdict(before + ["b/g=5 b/f=1"]) == :changed
+  expect last_verdict(before + ["c/g=5", "c/g=5", "c/g=5 c/f=1"]) == :changed
+  expect last_verdict(before + ["b/new=6 c/g=5 c/f=1"]) == :changed
+  expect last_verdict(["a/f=1 a/g=5", "a/g=5", "b/g=5", "b/g=5 b/f=5"]) == :changed
+  expect last_verdict(before + ["b/g=5 b/f=2"])
+    is some(:needless(Charge { cause: :renamed(:folder("a", "b")), .. }))
+
+  // Once it's back, what it held under its old name doesn't matter.
+  expect last_verdict(before + ["b/g=5 b/f=1", "b/g=5", "b/g=5 b/f=1"])
+    is some(:needless(Charge { cause: :incomplete_night(3), .. }))
+}
+
+test "a file isn't judged if its place in the old folder couldn't be examined" {
+  expect last_verdict(["t=1 a/g=5", "t=1 a/g=5 a/x?", "t=1 b/g=5 b/x/f=1"]) == :unsure
+}
+
+test "a rename doesn't let off a duplicate, or a namesake from another folder" {
+  duplicate = Cause.unexplained(:new_name)
+  expect last_causes(["a/g=5", "b/g=5 b/h=5"]) == [:renamed(:folder("a", "b")), duplicate]
+  expect last_causes(["a/f=2 a/g=5 t=1", "a/f=2 b/g=5 t=1 b/f=1"]).last() == duplicate
+  expect last_causes(["a/f=2 a/g=5 t=1", "a/h=6 b/g=5 t=1", "a/h=6 b/g=5 t=1 b/f=1"]).last()
+    == duplicate
+
+  // One file strays from a to y, while a becomes x and b becomes y.
+  expect last_causes(["a/f=1 a/g=2 a/h=3 b/f=4 b/i=5", "x/f=1 x/g=2 y/h=3 y/f=4 y/i=5"]).size == 5
 }

@@ -79,7 +79,13 @@ def stage_month():
         elif night == 8:
             title = "ONE-TIME: Changed modes"
             change(files, "Clients/Bronte/", lambda file: replace(file, mode=0o600))
+        elif night == 11:  # Another edit, which is undone as its folder is renamed.
+            last_draft = files["Clients/Austen/draft-7.doc"]
+            files["Clients/Austen/draft-7.doc"] = written(night, len(last_draft.contents))
+            real_changes.add("Clients/Austen/draft-7.doc")
         elif night == 12:
+            files["Clients/Austen/draft-7.doc"] = replace(last_draft, time=touched)
+            real_changes.add("Archive/Austen/draft-7.doc")
             title = "ONE-TIME: Renamed folder"
             files = {p.replace("Clients/Austen", "Archive/Austen"): f for p, f in files.items()}
         elif night == 17:
