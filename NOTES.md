@@ -13,9 +13,10 @@
 - **A changed owner** breaks sharing just as a changed mode does, but the spec doesn't list it. We
   report it as a cause, and not as unexplained.
 - **Is a file that comes back waste, if one of the nights between couldn't be read?** It may have
-  held other contents that night, so we don't judge it, even if a later night plainly lacked it. That
-  goes for a renamed file too. A name that was never seen is let off only if its folder couldn't be
-  read last night, or it couldn't be read itself, or one bad night would excuse every later rename.
+  held other contents that night, so we don't judge it, even if a later night plainly lacked it. For a
+  renamed file we ask that of its old name and its new one, and not of any that it had between.
+  Other new names are let off only if their folder couldn't be read last night, or they couldn't be
+  read themselves. Otherwise one bad night would excuse every later rename and duplicate.
 
 ## Rules that must always hold
 
@@ -48,7 +49,8 @@ Blame:
   incomplete previous night, on the night of its return. The snapshots can't tell that from a file
   that was deleted and restored.
 - A new name is a rename if the same contents left another name since last night, or left earlier
-  and had the same file name. It's blamed on the highest folder that fits and holds no files now.
+  and had the same file name. The latest of those counts. It's blamed on the highest folder that
+  fits and holds no files now.
 - A file in a folder that moved is compared with the one at its place in the old folder, even if it
   was missing on the night of the move. If they differ it's a real change, whatever else has those
   contents. A folder is taken to have gone where most of its files went, and likewise to have come.

@@ -62,7 +62,8 @@ data Moved {
 fn Survey.find_moved(self, tonight: Snapshot) -> Moved {
   var arrivals = List<File>(), departures = List<File>(), long_gone = List<File>()
   for path, stored in tonight.files {
-    if stored.size > 0 and @past_of_name(path) is :unseen { arrivals.push(File { path, stored }) }
+    is_new_name = not @last_night.files.has(path) and not @missing.has(path)
+    if stored.size > 0 and is_new_name { arrivals.push(File { path, stored }) }
   }
 
   arrived = Set.of(arrivals.map(file => file.stored.contents))
@@ -79,6 +80,7 @@ fn Survey.find_moved(self, tonight: Snapshot) -> Moved {
   }
 
   if departures.is_empty() and long_gone.is_empty() { return Moved { origins: @carried } }
+  long_gone.sort_by(file => -@missing[file.path].night)  // The last to leave is the likeliest.
   var moved = Moved { sources: moves.find_sources(arrivals, departures, long_gone) }
   for path, _ in tonight.files {
     for folder in moves.folders_above(path) { moved.folders_tonight.add(folder) }
@@ -123,13 +125,20 @@ fn has_left(path: Str, stored: Stored, tonight: Snapshot) -> Bool {
   tonight.files.get(path)?.contents != stored.contents and not is_unread(path, tonight)
 }
 
+// The past of a file that may have gone from one name to the other, on any night that it was
+// missed.
+fn Survey.past_of_old_name(self, from: Str, to: Str) -> Past {
+  past = @past_of_name(from)
+  if past is :returned(_, night) and @was_unread_after(to, night) { :hidden } else { past }
+}
+
 fn Survey.past_of(self, path: Str, now: Stored, moved: Moved) -> Past {
   past = @past_of_name(path)
   if past is :stayed(_) | :hidden { return past }
 
   // A file that would be let off under its old name is let off in a renamed folder too.
   for origin in moved.origins.of(path) {
-    match @past_of_name(origin) {
+    match @past_of_old_name(origin, path) {
       :stayed(before) | :returned(before, _) if before.contents != now.contents => return :edited
       :hidden => return :hidden
       else => {}
@@ -137,7 +146,7 @@ fn Survey.past_of(self, path: Str, now: Stored, moved: Moved) -> Past {
   }
 
   if past is :unseen and moved.sources.get(path) is some(from) {
-    if @past_of_name(from) is :hidden { return :hidden }
+    if @past_of_old_name(from, path) is :hidden { return :hidden }
     return :moved(moves.describe(from, path, moved.folders_tonight))
   }
 

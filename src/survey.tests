@@ -49,6 +49,10 @@ test "a rename is found from last night, or across an incomplete one" {
   expect last_causes(["a/f=1", "a/f=2 b/f=1"]) == [:renamed(:file("a/f", "b/f"))]
 }
 
+test "of the names that a file has left, it came from the latest" {
+  expect last_causes(["a/f=1", "b/f=2", "b/f=1", "", "c/f=1"]) == [:renamed(:folder("b", "c"))]
+}
+
 test "a folder that gets its old name back was renamed, and wasn't missing" {
   expect last_causes(["a/f=1", "b/f=1", "a/f=1"]) == [:renamed(:folder("b", "a"))]
   expect last_causes(["a/f=1", "b/f=1", "b/f=2", "a/f=2"]) == [:renamed(:folder("b", "a"))]
@@ -136,6 +140,12 @@ test "a file that's missing when its folder is renamed goes along with it" {
 
 test "a file isn't judged if its place in the old folder couldn't be examined" {
   expect last_verdict(["t=1 a/g=5", "t=1 a/g=5 a/x?", "t=1 b/g=5 b/x/f=1"]) == :unsure
+}
+
+test "nor is one whose folder was renamed, and couldn't be examined under its new name" {
+  expect last_verdict(["a/f=1 a/g=5", "b/g=5", "b?", "", "b/g=5 b/f=1"]) == :unsure
+  expect last_verdict(["a/f=1", "b?", "", "b/f=1"]) == :unsure
+  expect last_verdict(["t=1 a/f=2 a/g=5", "t=1 b?", "t=1 b/g=5", "t=1 b/g=5 b/f=1"]) == :unsure
 }
 
 test "a rename doesn't let off a duplicate, or a namesake from another folder" {
