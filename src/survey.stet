@@ -88,6 +88,14 @@ fn Survey.find_moved(self, tonight: Snapshot) -> Moved {
 
   moved.origins =
     @find_origins(tonight, moves.find_folder_moves(moved.sources, moved.folders_tonight))
+
+  // A file that changed to some contents isn't where the other holder of those went.
+  for file in arrivals {
+    if moved.sources.has(file.path) and @past_of(file.path, file.stored, moved) is :edited {
+      _ = moved.sources.swap_remove(file.path)
+    }
+  }
+
   moved
 }
 

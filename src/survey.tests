@@ -112,6 +112,9 @@ test "a change in a renamed folder isn't taken for a move, or for a return" {
   // Two files swap their contents.
   expect last_causes(["a/f=1 a/g=2 a/h=3", "b/f=2 b/g=1 b/h=3"]) == [:renamed(:folder("a", "b"))]
 
+  // One of the two is missing on the night of the rename, and wasn't moved over the other.
+  expect last_verdict(["a/f=1 a/g=2 a/h=3", "b/g=1 b/h=3", "b/g=1 b/h=3 b/f=2"]) == :changed
+
   // A twin of the new contents is deleted.
   expect last_verdict(["a/g=5 a/x/f=2 old/f=1", "b/g=5 b/x/f=1"]) == :changed
 
