@@ -25,3 +25,15 @@ pub data Snapshot {
   files: Map<Text, Stored>,   // by path
   unread: Set<Text> = Set(),  // the paths that could not be examined, with "" for the top
 }
+
+// Whether the path is `place` itself, or is somewhere below it.
+pub spec fn is_within(path: Str, place: Str) -> Bool {
+  place.size == 0
+    or place == path
+    or (place.size < path.size and path.starts_with(place) and path.bytes[place.size] == '/')
+}
+
+// Whether the path is in a part that couldn't be examined.
+pub spec fn Snapshot.hides(self, path: Str) -> Bool {
+  any place in @unread { is_within(path, place) }
+}

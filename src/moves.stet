@@ -1,6 +1,6 @@
 // Works out which files moved where, from the names that went and the names that came.
 import ./causes { Rename }
-import ./copies { File }
+import ./copies { File, is_within }
 
 // Returns the folder, which is "" at the top of a snapshot, and the name in it.
 pub fn split(path: Str) -> (Str, Str) {
@@ -10,8 +10,21 @@ pub fn split(path: Str) -> (Str, Str) {
 
 // Returns the folders that hold a path, from the nearest up to "".
 pub fn folders_above(path: Str) -> List<Str> {
+  claim every place: Str {
+    is_within(path, place) == (place == path or result.has(place))
+  }
+
   var folders = List<Str>(), rest = path
   while not rest.is_empty() {
+    invariant rest == path or folders.has(rest)
+    invariant is_within(path, rest)
+    invariant every place in folders { is_within(path, place) }
+    invariant every place: Str {
+      if is_within(path, place) {
+        place == path or folders.has(place) or is_within(rest, place)
+      }
+    }
+
     rest = split(rest).0
     folders.push(rest)
   }

@@ -34,6 +34,8 @@ pub fn Survey.new() -> Survey {
 }
 
 fn is_unread(path: Str, snapshot: Snapshot) -> Bool {
+  claim result == snapshot.hides(path)
+
   if snapshot.unread.is_empty() { return false }
   snapshot.unread.has(path) or moves.folders_above(path).any(folder => snapshot.unread.has(folder))
 }
