@@ -1,7 +1,8 @@
 // Follows each file through the snapshots, oldest first. Only the latest snapshot is kept in
 // memory, with the files that have gone missing.
 import ./causes { Past }
-import ./copies { File, Night, Snapshot, Stored }
+import ./copies { File, Night, Snapshot, Stored, is_within }
+import ./history { shows }
 import ./ledger { Entry, Ledger, Name, is_unchanged }
 import ./moves { FolderMoves }
 
@@ -27,7 +28,24 @@ pub type Survey {
   carried: Origins = Origins {},
   // The latest night on which each path couldn't be examined.
   pub readonly last_unread: Map<Text, Night> = Map(),
+  pub readonly history: ProofOnly<List<Snapshot>> = proof_only([]),
 }
+  claim @history.size == @nights
+  claim if @nights == 0 {
+    @last_night.files.is_empty()
+  } else {
+    identical(@last_night, @history[@nights - 1])
+  }
+  claim every path, seen in @missing {
+    seen.night < @nights - 1
+      and @history[seen.night].files.get(path) == seen.stored
+      and every later in seen.night + 1..@nights { not @history[later].files.has(path) }
+  }
+  claim every night in 0..@nights {
+    every place in @history[night].unread {
+      @last_unread.get(place) is some(last) and night <= last
+    }
+  }
 
 pub fn Survey.new() -> Survey {
   Survey { ledger: Ledger.new(), last_night: Snapshot { files: Map() } }
@@ -41,6 +59,8 @@ fn is_unread(path: Str, snapshot: Snapshot) -> Bool {
 }
 
 fn Survey.was_unread_after(self, path: Str, night: Night) -> Bool {
+  claim result or every later in night + 1..@nights { not @history[later].hides(path) }
+
   if @last_unread.is_empty() { return false }
   (@last_unread.get(path) else 0) > night
     or moves.folders_above(path).any(folder => (@last_unread.get(folder) else 0) > night)
@@ -48,6 +68,8 @@ fn Survey.was_unread_after(self, path: Str, night: Night) -> Bool {
 
 // Returns what a name itself shows of its file's past, before renames are looked for.
 fn Survey.past_of_name(self, path: Str) -> Past {
+  claim shows(@history, path, result)
+
   if @last_night.files.get(path) is some(before) { return :stayed(before) }
   if is_unread(path, @last_night) { return :hidden }
   seen = @missing.get(path) else return if @last_unread.has(path) { :hidden } else { :unseen }
@@ -143,6 +165,8 @@ fn Survey.past_of_old_name(self, from: Str, to: Str) -> Past {
 }
 
 fn Survey.past_of(self, path: Str, now: Stored, moved: Moved) -> Past {
+  claim shows(@history, path, result)
+
   past = @past_of_name(path)
   if past is :stayed(_) | :hidden { return past }
 
@@ -181,6 +205,10 @@ fn Survey.find_fresh(self, tonight: Snapshot, moved: Moved) -> Map<Size, Fresh> 
     }
   }
 
+  claim every _, fresh in result {
+    every name in fresh.names { shows(@history, name.path, name.past) }
+  }
+
   var by_id = Map<Size, Fresh>()
   for path, stored in tonight.files {
     if @ledger.has(stored) { continue }
@@ -213,21 +241,80 @@ fn enter_all(edit book: Ledger, night: Night, by_id: Map<Size, Fresh>) {
   for _, fresh in by_id { book.enter(night, fresh.stored, fresh.names) }
 }
 
-fn Survey.update_missing(edit self, tonight: Snapshot, moved: Moved) {
-  for path, stored in @last_night.files {
-    if not tonight.files.has(path) { @missing[path] = Sighting { stored, night: @nights - 1 } }
+spec fn is_kept_or_new(
+  path: Str,
+  seen: Sighting,
+  before: Map<Text, Sighting>,
+  night: Night,
+  last_night: Snapshot,
+) -> Bool {
+  before.get(path) == seen
+    or (last_night.files.get(path) == seen.stored and seen.night == night - 1)
+}
+
+// Takes the names that were missing before `night`, and leaves those that are missing after it.
+fn update_missing(
+  edit missing: Map<Text, Sighting>,
+  night: Night,
+  last_night: Snapshot,
+  tonight: Snapshot,
+  moved: Moved,
+) {
+  proved require night > 0 or last_night.files.is_empty()
+  spec before = old missing
+  claim every path, seen in missing {
+    not tonight.files.has(path) and is_kept_or_new(path, seen, before, night, last_night)
   }
 
-  for _, from in moved.sources { _ = @missing.swap_remove(from) }
-  @missing.retain((path, _) => not tonight.files.has(path))
+  for path, stored in last_night.files {
+    invariant every name, seen in missing { is_kept_or_new(name, seen, before, night, last_night) }
 
-  @carried = Origins {}
-  for path, names in moved.origins.by_path {
+    if not tonight.files.has(path) { missing[path] = Sighting { stored, night: night - 1 } }
+  }
+
+  for _, from in moved.sources {
+    invariant every name, seen in missing { is_kept_or_new(name, seen, before, night, last_night) }
+
+    _ = missing.swap_remove(from)
+  }
+
+  missing.retain((path, _) => not tonight.files.has(path))
+}
+
+fn mark_unread(edit last_unread: Map<Text, Night>, night: Night, tonight: Snapshot) {
+  claim every path: Text {
+    last_unread.get(path)
+      == if tonight.unread.has(path) { night } else { (old last_unread).get(path) }
+  }
+
+  for path in tonight.unread { last_unread[path] = night }
+}
+
+// Returns the origins that still have to be followed, as their files haven't turned up.
+fn Origins.still_missing(self, missing: Map<Text, Sighting>, tonight: Snapshot) -> Origins {
+  var carried = Origins {}
+  for path, names in @by_path {
     if tonight.files.has(path) { continue }
     for name in names {
-      if @missing.has(name) { @carried.add(path, name) }
+      if missing.has(name) { carried.add(path, name) }
     }
   }
+
+  carried
+}
+
+// Makes tonight the last night, and remembers what it lacked or hid.
+fn Survey.move_on(edit self, take tonight: Snapshot, moved: Moved) {
+  claim identical(@ledger, old @ledger)
+  claim identical(@last_night, old tonight)
+  claim identical(@history, old @history + [old tonight])
+
+  update_missing(edit @missing, @nights, @last_night, tonight, moved)
+  @carried = moved.origins.still_missing(@missing, tonight)
+  mark_unread(edit @last_unread, @nights, tonight)
+  @history = proof_only(@history + [tonight])
+  @last_night = tonight
+  @nights += 1
 }
 
 // Whether the name held other contents last night, or was in a part that couldn't be examined.
@@ -255,8 +342,5 @@ pub fn Survey.add(edit self, take tonight: Snapshot) {
   moved = @find_moved(tonight)
   by_id = @find_fresh(tonight, moved)
   enter_all(edit @ledger, @nights, by_id)
-  @update_missing(tonight, moved)
-  for path in tonight.unread { @last_unread[path] = @nights }
-  @last_night = tonight
-  @nights += 1
+  @move_on(tonight, moved)
 }

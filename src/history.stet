@@ -1,0 +1,26 @@
+// What a row of snapshots shows, for claims. The program itself keeps only the latest.
+import ./causes { Past }
+import ./copies { Snapshot, Stored }
+
+// Whether the snapshot was seen to lack the name, and didn't just hide it.
+pub spec fn lacks(snapshot: Snapshot, path: Str) -> Bool {
+  not snapshot.files.has(path) and not snapshot.hides(path)
+}
+
+// Whether the name held this copy on that night, and every night since was seen to lack it.
+pub spec fn was_last_held(history: [Snapshot], path: Str, night: Int, held: Stored) -> Bool {
+  0 <= night < history.size
+    and history[night].files.get(path) == held
+    and every later in night + 1..history.size { lacks(history[later], path) }
+}
+
+// Whether the snapshots show what this past says of the name itself.
+pub spec fn shows(history: [Snapshot], path: Str, past: Past) -> Bool {
+  match past {
+    :stayed(before) => was_last_held(history, path, history.size - 1, before)
+    :returned(before, night) =>
+      night < history.size - 1 and was_last_held(history, path, night, before)
+    :moved(_) | :unseen => history.size == 0 or lacks(history[history.size - 1], path)
+    :edited | :hidden => true  // Nothing is charged on these.
+  }
+}
