@@ -1,6 +1,7 @@
 // What a row of snapshots shows, for claims. The program itself keeps only the latest.
-import ./causes { Past }
-import ./copies { Snapshot, Stored }
+import ./causes { Cause, Past, is_borne_out }
+import ./copies { Night, Snapshot, Stored }
+import ./ledger { is_unchanged }
 
 // Whether the snapshot was seen to lack the name, and didn't just hide it.
 pub spec fn lacks(snapshot: Snapshot, path: Str) -> Bool {
@@ -23,4 +24,19 @@ pub spec fn shows(history: [Snapshot], path: Str, past: Past) -> Bool {
     :moved(_) | :unseen => history.size == 0 or lacks(history[history.size - 1], path)
     :edited | :hidden => true  // Nothing is charged on these.
   }
+}
+
+// Whether the snapshots bear out the cause, for a name that holds `now` on the night after them.
+pub spec fn shows_cause(history: [Snapshot], path: Str, cause: Cause, now: Stored) -> Bool {
+  any past: Past {
+    shows(history, path, past) and is_unchanged(past, now) and is_borne_out(cause, past, now)
+  }
+}
+
+// The night that the report calls incomplete was read, and lacked a file that the night before
+// held.
+pub proof fn incomplete_night_was_read(history: [Snapshot], path: Str, night: Night, now: Stored) {
+  require shows_cause(history, path, :incomplete_night(night), now)
+  claim night + 1 < history.size and history[night].files.get(path)?.contents == now.contents
+  claim every later in night + 1..history.size { lacks(history[later], path) }
 }

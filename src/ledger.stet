@@ -65,6 +65,10 @@ fn judge_repeat(night: Night, stored: Stored, names: [Name], first_stored: Night
   require names.size > 0
   claim (result is :needless(_)) == every name in names { is_unchanged(name.past, stored) }
   claim if result is :needless(charge) {
+    charge.night == night and charge.contents == stored.contents
+  }
+
+  claim if result is :needless(charge) {
     charge.cost == stored.cost and any name in names {
       name.path == charge.path and is_borne_out(charge.cause, name.past, stored)
     }
@@ -110,7 +114,7 @@ pub fn Ledger.enter(edit self, night: Night, stored: Stored, names: [Name]) {
   }
 
   claim if is_new and @entries[earlier.size].verdict is :needless(charge) {
-    any name in names {
+    charge.night == night and charge.contents == stored.contents and any name in names {
       name.path == charge.path and is_borne_out(charge.cause, name.past, stored)
     }
   }
@@ -128,6 +132,14 @@ pub fn Ledger.enter(edit self, night: Night, stored: Stored, names: [Name]) {
 }
 
 pub fn Ledger.charges(self) -> List<Charge> {
+  claim every entry in @entries {
+    if entry.verdict is :needless(charge) { result.has(charge) }
+  }
+
+  claim every charge in result {
+    any entry in @entries { entry.verdict == :needless(charge) }
+  }
+
   claim result.size == @entries.count(entry => entry.verdict is :needless(_))
   claim result.sum(charge => charge.cost)
     == @entries.sum(entry => if entry.verdict is :needless(_) { entry.cost } else { 0 })

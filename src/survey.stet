@@ -1,8 +1,8 @@
 // Follows each file through the snapshots, oldest first. Only the latest snapshot is kept in
 // memory, with the files that have gone missing.
-import ./causes { Past }
+import ./causes { Past, is_borne_out }
 import ./copies { File, Night, Snapshot, Stored, is_within }
-import ./history { shows }
+import ./history { shows, shows_cause }
 import ./ledger { Entry, Ledger, Name, is_unchanged }
 import ./moves { FolderMoves }
 
@@ -209,6 +209,13 @@ fn Survey.find_fresh(self, tonight: Snapshot, moved: Moved) -> Map<Size, Fresh> 
     every name in fresh.names { shows(@history, name.path, name.past) }
   }
 
+  claim every id, fresh in result {
+    (any _, stored in tonight.files { stored == fresh.stored }) and every name in fresh.names {
+      tonight.files.get(name.path)?.id == id
+        and if @last_night.files.get(name.path) is some(before) { name.past == :stayed(before) }
+    }
+  }
+
   var by_id = Map<Size, Fresh>()
   for path, stored in tonight.files {
     if @ledger.has(stored) { continue }
@@ -228,6 +235,20 @@ spec fn is_fair(entry: Entry, by_id: Map<Size, Fresh>) -> Bool {
       or every name in fresh.names { is_unchanged(name.past, fresh.stored) })
 }
 
+// Whether the entry is charged if it has to be, and then to a cause that one of its names bears
+// out.
+spec fn is_founded(entry: Entry, fresh: Fresh, night: Night, earlier: [Entry]) -> Bool {
+  if entry.verdict is :needless(charge) {
+    return charge.night == night and any name in fresh.names {
+      name.path == charge.path and is_borne_out(charge.cause, name.past, fresh.stored)
+    }
+  }
+
+  fresh.stored.size == 0
+    or (every other in earlier { other.contents != fresh.stored.contents })
+    or any name in fresh.names { not is_unchanged(name.past, fresh.stored) }
+}
+
 fn enter_all(edit book: Ledger, night: Night, by_id: Map<Size, Fresh>) {
   proved require every id, fresh in by_id { fresh.stored.id == id }
   spec earlier = old book.entries
@@ -237,6 +258,10 @@ fn enter_all(edit book: Ledger, night: Night, by_id: Map<Size, Fresh>) {
   }
 
   claim every i in earlier.size..book.entries.size { is_fair(book.entries[i], by_id) }
+  claim every i in earlier.size..book.entries.size {
+    by_id.get(book.entries[i].id) is some(fresh)
+      and is_founded(book.entries[i], fresh, night, earlier)
+  }
 
   for _, fresh in by_id { book.enter(night, fresh.stored, fresh.names) }
 }
@@ -317,11 +342,13 @@ fn Survey.move_on(edit self, take tonight: Snapshot, moved: Moved) {
   @nights += 1
 }
 
-// Whether the name held other contents last night, or was in a part that couldn't be examined.
+// Whether the name last held other contents, or has since been in a part that couldn't be examined.
 spec fn Survey.may_have_changed(self, path: Str, contents: Size) -> Bool {
   if @last_night.files.get(path) is some(before) { return before.contents != contents }
-  @last_night.unread.has(path)
-    or (@missing.get(path) is some(seen) and seen.stored.contents != contents)
+  @last_night.hides(path)
+    or (@missing.get(path) is some(seen)
+      and (seen.stored.contents != contents
+        or any night in seen.night + 1..@nights { @history[night].hides(path) }))
 }
 
 pub fn Survey.add(edit self, take tonight: Snapshot) {
@@ -329,6 +356,7 @@ pub fn Survey.add(edit self, take tonight: Snapshot) {
   claim earlier.is_prefix_of(@ledger.entries)
   claim every _, stored in (old tonight).files { @ledger.has(stored) }
   claim identical(@last_night, old tonight)
+  claim identical(@history, old @history + [old tonight])
 
   // A copy isn't charged if the file really changed, under any of its names.
   claim every entry in @ledger.entries[earlier.size..] {
@@ -337,6 +365,27 @@ pub fn Survey.add(edit self, take tonight: Snapshot) {
         not (old self).may_have_changed(path, entry.contents)
       }
     }
+  }
+
+  // A charge is for a name that the copy has tonight, and the earlier snapshots bear out its cause.
+  claim every entry in @ledger.entries[earlier.size..] {
+    if entry.verdict is :needless(charge) {
+      charge.night == old @nights
+        and (old tonight).files.get(charge.path)?.id == entry.id
+        and any _, stored in (old tonight).files {
+          stored.id == entry.id and shows_cause(old @history, charge.path, charge.cause, stored)
+        }
+    }
+  }
+
+  // A new copy of stored contents is charged if all of its names held those contents last night.
+  claim every entry in @ledger.entries[earlier.size..] {
+    entry.verdict is :needless(_)
+      or (every other in earlier { other.contents != entry.contents })
+      or any path, stored in (old tonight).files {
+        stored.id == entry.id
+          and (stored.size == 0 or (old @last_night).files.get(path)?.contents != entry.contents)
+      }
   }
 
   moved = @find_moved(tonight)
