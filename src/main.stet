@@ -13,6 +13,10 @@ import ./report
 import ./shelf { Location }
 import ./survey { Survey }
 
+// The survey never changes the backups, or any other file.
+claim never uses files except [files.read]
+claim never uses programs
+
 type Folders = List<cli.File> where it.size > 0
 
 // Finds unchanged files that hard-linked snapshots stored afresh, and ranks the events to blame.

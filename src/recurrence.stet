@@ -16,6 +16,8 @@ const outlier_ratio = 10
 
 // Takes nights in order, with no repeats.
 pub fn has_nightly_run(nights: [Night]) -> Bool {
+  claim result == any i in 2..nights.size { nights[i] == nights[i - 2] + 2 }
+
   for last in times_to_recur - 1..nights.size {
     if nights[last] - nights[last + 1 - times_to_recur] == times_to_recur - 1 { return true }
   }
@@ -24,6 +26,12 @@ pub fn has_nightly_run(nights: [Night]) -> Bool {
 }
 
 pub fn nights_of(charges: [Charge]) -> List<Night> {
+  claim every night: Night {
+    result.has(night) == any charge in charges { charge.night == night }
+  }
+
+  claim every i in 1..result.size { result[i - 1] < result[i] }
+
   Set.of(charges.map(charge => charge.night)).keys().sorted()
 }
 
