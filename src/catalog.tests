@@ -176,3 +176,15 @@ test "files that can be listed but not examined are marked as unread" {
   expect snapshot.files.is_empty() and snapshot.unread.keys() == ["a/f"]
   expect catalog.problems == [io.Error { path: "1/a/f", reason: :denied }]
 }
+
+test "a file that vanishes or becomes a pipe as it's listed is reported, and marked as unread" {
+  write([("1/a", "one")])
+  file_details.make_pipe("pipe", 0o600)
+  vanishes = each(true, false)
+  pipe = FileInfo.stat(:path("pipe"), false)
+  FileInfo.stat.answer_next(if vanishes { :failed(:missing) } else { pipe })
+  var catalog = Catalog.new()
+  expect catalog.read("1").unread.keys() == ["a"]
+  expect catalog.problems
+    == [io.Error { path: "1/a", reason: if vanishes { :missing } else { :changed } }]
+}

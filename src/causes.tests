@@ -21,6 +21,15 @@ test "an owner, another disk, and no difference at all" {
   expect explain(past, stored(1, 0)) == :unexplained(:no_difference)
 }
 
+test "an owner is blamed after a mode, and before a time that was only rounded" {
+  past = Past.stayed(stored(0, 0))
+  root = Owner { user: 0, group: 0 }
+  expect explain(past, Stored { ..stored(1, 0, mode: 0o600), owner: root })
+    == :changed_mode(0o644, 0o600)
+  expect explain(past, Stored { ..stored(1, 0, seconds: 1), owner: root })
+    is some(:changed_owner(_, _))
+}
+
 test "an incomplete night is blamed only for a file that came back as it was" {
   past = Past.returned(stored(0, 0), 3)
   expect explain(past, stored(1, 0)) == :incomplete_night(3)

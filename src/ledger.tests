@@ -39,3 +39,9 @@ test "empty files are never charged" {
 
   expect ledger.entries.all(entry => entry.verdict == :empty)
 }
+
+test "a charge says when its contents first appeared" {
+  var ledger = Ledger.new()
+  for night in 3..6 { ledger.enter(night, stored(night, 0), [named("a", :unseen)]) }
+  expect ledger.charges().map(charge => (charge.night, charge.first_stored)) == [(4, 3), (5, 3)]
+}

@@ -97,6 +97,32 @@ test "a night that can't be read isn't blamed for a later one that lacks the fil
   })
 }
 
+test "every path that can't be read is listed" with scenarios {
+  with_drive(() => {
+    for night in ["9", "10"] {
+      store("drive/{night}/x/f", 0)
+      main_host().run_function(() => file_details.chmod("drive/{night}/x", 0))
+    }
+
+    expect run_command("drive").stderr == """
+      unshared: "drive/9/x": access is denied
+      unshared: "drive/10/x": access is denied
+      unshared: 2 paths couldn't be read, so there may be more waste
+
+      """
+  })
+}
+
+test "it takes four snapshots to tell whether a cause recurs" with scenarios {
+  with_drive(() => {
+    store("drive/11/novel", 7200)
+    expect run_command("drive").stdout.contains("too few snapshots")
+    store("drive/12/novel", 10_800)
+    report = run_command("drive").stdout
+    expect report.contains("1. NIGHTLY: Shifted times") and not report.contains("too few")
+  })
+}
+
 fn refusal(message: Str) -> CommandResult {
   CommandResult { exit_code: 2, stderr: "unshared: {message}\n" }
 }

@@ -13,6 +13,9 @@ expect describe("a/f", "f", folders([""])) == :folder("a", "")
 expect describe("a/f", "b/f", folders(["", "a", "b"])) == :file("a/f", "b/f")
 expect describe("a/f", "b/g", folders(["", "b"])) == :file("a/f", "b/g")
 
+expect rebase("a/x/f", "a", "") == "x/f"
+expect rebase("x/f", "", "a") == "a/x/f"
+
 test "twins follow their own folders, even when those change places in the order" {
   sources = find_sources(
     files([("y/contract", 0), ("y/novel", 2), ("z/contract", 0), ("z/poems", 1)]),

@@ -1,4 +1,5 @@
 import ./causes
+import ./copies { Stored }
 import ./ledger { Name }
 import ./samples { stored }
 
@@ -33,6 +34,12 @@ test "the unexplained group says if it grows every night" {
 test "a file's name can't add a line or an escape to the report" {
   event = Event { heading: :unexplained, charges: [duplicate(0, "a\n\u{1b}b")] }
   expect list_copies(event, ["mon"]) == "   copy   1000 mon/a\u{fffd}\u{fffd}b\n"
+}
+
+test "empty files have a row of their own" {
+  var ledger = Ledger.new()
+  ledger.enter(0, Stored { ..stored(0, 0), size: 0, cost: 0 }, [Name { path: "f", past: :unseen }])
+  expect summary(ledger).lines() == ["0 B  1 copy  empty files", "0 B  1 copy  in all"]
 }
 
 test "the summary's rows keep their order, whichever was met first" {

@@ -161,3 +161,15 @@ test "a rename doesn't let off a duplicate, or a namesake from another folder" {
   // One file strays from a to y, while a becomes x and b becomes y.
   expect last_causes(["a/f=1 a/g=2 a/h=3 b/f=4 b/i=5", "x/f=1 x/g=2 y/h=3 y/f=4 y/i=5"]).size == 5
 }
+
+test "a file that comes back is neither end of a rename" {
+  expect last_causes(["a/f=1", "", "a/f=1 b/f=1"])
+    == [:incomplete_night(0), :unexplained(:new_name)]
+  expect last_causes(["a/f=1 b/f=1", "a/f=1", "b/f=1 c/f=1"])
+    == [:incomplete_night(0), :renamed(:folder("a", "c"))]
+}
+
+test "a file that couldn't be read isn't judged when it moves apart from its folder" {
+  expect last_verdict(["a/f=1 a/g=2 a/h=3 b/i=4 b/j=5", "a/f?", "x/g=2 x/h=3 y/i=4 y/j=5 y/f=1"])
+    == :unsure
+}
