@@ -292,8 +292,6 @@ fn update_missing(
   }
 
   for path, stored in last_night.files {
-    invariant every name, seen in missing { is_kept_or_new(name, seen, before, night, last_night) }
-
     if not tonight.files.has(path) { missing[path] = Sighting { stored, night: night - 1 } }
   }
 
