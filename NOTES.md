@@ -39,7 +39,8 @@ Snapshots and copies:
 - A copy is an inode, and costs the blocks that it takes, so holes are free. Blocks that the file
   system shares by itself, as with reflinks, aren't noticed. Empty files are never charged.
 - Of the copies that first appear on one night, the first in the order of their paths is the earliest.
-- A file that can't be read is left out of the totals. Reading may update a file's access time.
+- A file that can't be read is left out of the totals, unless it's the first of its size, which
+  counts as a first copy. Reading may update a file's access time.
 
 Blame:
 
@@ -53,7 +54,8 @@ Blame:
   fits and holds no files now.
 - A file in a folder that moved is compared with the one at its place in the old folder, even if it
   was missing on the night of the move. If they differ it's a real change, whatever else has those
-  contents. A folder is taken to have gone where most of its files went, and likewise to have come.
+  contents. A folder that was split or merged is followed by where most of its files went or came
+  from.
 - A name that comes back with other contents than it last held is a real change, even by a rename.
 - Each renamed folder is its own event, and so is each shift by whole quarter hours up to 14 hours.
   Otherwise a night has at most one one-time event each for rounded times, other times, modes,

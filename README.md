@@ -46,19 +46,30 @@ Sixty nights of 40,000 small files, in 630,000 stored copies, took 11 s and 580 
 
 ## What's proved, and what's tested
 
-The proofs start from the files as they were read, with equal contents already recognized.
+The proofs start from the files as they were read, with equal contents already recognized, and stop
+at the ranked events.
 
-- A copy isn't charged if any of its names held other contents the night before.
+- A copy isn't charged if any of its names held other contents the night before, or was in a part
+  that couldn't be read that night. Following a changed or unreadable file to a new name is only
+  tested, and so is remembering a file for as long as it's missing.
 - The first copy of any contents is never charged, and every copy is judged just once.
-- A later copy of contents that aren't empty is charged, for just the space that it takes, unless
-  its past shows a change or couldn't be read. A time, mode or owner is blamed only if it differs
-  from the copy before, and an incomplete night only if the file came back with all three the same.
-  Working out that past across renames, missing nights and unreadable folders is only tested.
+- A new copy of contents that an earlier night stored is charged, for just the space that it takes,
+  if it isn't empty and all of its names held those contents the night before. That renamed,
+  returning and duplicated files are charged too is only tested.
+- A time, mode or owner is blamed only if it differs from the copy that the name last held, which had
+  the same contents. An incomplete night is blamed only if the file came back with all of those the
+  same. Either way, every night between was read at that place, and lacked the file.
+- A rename is blamed only for a name that the night before was seen to lack. Where it came from is
+  only tested.
 - Each charge is in exactly one event, the events add up to the waste, and the costliest is first.
 
-Only tested, with examples, a slow model, and a staged month of backups on a real disk: reading the
-disk, recognizing equal contents (by SHA-256), the order of the snapshots, finding renames, telling
-accidents from causes that recur, and the report's text.
+The compiler checks that the program only reads files, and runs no other program.
 
-Checked at run time: the program is allowed to read what its command line names, and to write no
-file at all.
+Only tested: reading the disk and noticing what can't be read, recognizing equal contents (by
+SHA-256), the order of the snapshots, finding renames, telling accidents from causes that recur
+(including that those struck on three nights), passing each step's answer to the next, and the
+report's text. The tests use examples, a slow model, generated histories of edits, renames and bad
+nights, and a staged month of backups on a real disk. Owners, second disks, reused inode numbers and
+denied access are tried only on a simulated disk.
+
+Checked at run time: the program is allowed to read only what its command line names.
