@@ -173,3 +173,12 @@ test "a file that couldn't be read isn't judged when it moves apart from its fol
   expect last_verdict(["a/f=1 a/g=2 a/h=3 b/i=4 b/j=5", "a/f?", "x/g=2 x/h=3 y/i=4 y/j=5 y/f=1"])
     == :unsure
 }
+
+test "a change isn't charged because a twin made its file seem to move" {
+  // Night 1 leaves out a's contract, just as a new client gets the same blank one.
+  expect last_verdict(["a/f=1 t=2", "b/f=1 t=2", "b/f=1 t=2 a/f=2"]) == :changed
+  expect last_verdict(["a/f=1", "b/f=1", "b/f=1 a?", "b/f=1", "b/f=1 a/f=1"]) == :unsure
+
+  // The new contents left another name too, but before the file was last seen.
+  expect last_verdict(["a/f=1 c/f=2", "a/f=1", "b/f=1", "b/f=1 a/f=2"]) == :changed
+}
