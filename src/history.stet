@@ -15,6 +15,32 @@ pub spec fn was_last_held(history: [Snapshot], path: Str, night: Int, held: Stor
     and every later in night + 1..history.size { lacks(history[later], path) }
 }
 
+// Whether some name held these contents after that night, and doesn't hold them tonight.
+pub spec fn left_after(history: [Snapshot], tonight: Snapshot, contents: Size, night: Int) -> Bool {
+  any later in night + 1..history.size {
+    any from, held in history[later].files {
+      held.contents == contents and tonight.files.get(from)?.contents != contents
+    }
+  }
+}
+
+// Whether the name last held other contents, however long ago, or has been hidden since. It doesn't
+// count if the new contents have left another name in that time, as they may have been renamed.
+pub spec fn may_be_edited(
+  history: [Snapshot],
+  tonight: Snapshot,
+  path: Str,
+  contents: Size,
+) -> Bool {
+  any night in 0..history.size {
+    history[night].files.get(path) is some(held)
+      and (every later in night + 1..history.size { not history[later].files.has(path) })
+      and (held.contents != contents
+        or any later in night + 1..history.size { history[later].hides(path) })
+      and not left_after(history, tonight, contents, night)
+  }
+}
+
 // Whether the snapshots show what this past says of the name itself.
 pub spec fn shows(history: [Snapshot], path: Str, past: Past) -> Bool {
   match past {

@@ -2,7 +2,7 @@
 // memory, with the files that have gone missing.
 import ./causes { Past, is_borne_out }
 import ./copies { File, Night, Snapshot, Stored, is_within }
-import ./history { shows, shows_cause }
+import ./history { may_be_edited, shows, shows_cause }
 import ./ledger { Entry, Ledger, Name, is_unchanged }
 import ./moves { FolderMoves }
 
@@ -201,6 +201,7 @@ fn Survey.find_fresh(self, tonight: Snapshot, moved: Moved) -> Map<Size, Fresh> 
     every name in fresh.names {
       if is_unchanged(name.past, fresh.stored) {
         not @may_have_changed(name.path, fresh.stored.contents)
+          and not may_be_edited(@history, tonight, name.path, fresh.stored.contents)
       }
     }
   }
@@ -361,6 +362,7 @@ pub fn Survey.add(edit self, take tonight: Snapshot) {
     every path, stored in (old tonight).files {
       if stored.id == entry.id and entry.verdict is :needless(_) {
         not (old self).may_have_changed(path, entry.contents)
+          and not may_be_edited(old @history, old tonight, path, entry.contents)
       }
     }
   }
