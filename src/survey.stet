@@ -1,5 +1,5 @@
 // Follows each file through the snapshots, oldest first. Only the latest snapshot is kept in
-// memory, with the files that have gone missing.
+// memory, with the names that it lacks.
 import ./causes { Past, is_borne_out }
 import ./copies { File, Night, Snapshot, Stored, is_within }
 import ./history { may_be_edited, shows, shows_cause }
@@ -22,8 +22,10 @@ pub type Survey {
   pub readonly nights: Size = 0,
   pub readonly ledger: Ledger,
   pub readonly last_night: Snapshot,
-  // The names that last night lacked, apart from those whose files were seen to move.
-  pub readonly missing: Map<Text, Sighting> = Map(),
+  // Every name that an earlier night had, and last night didn't.
+  pub readonly last_seen: Map<Text, Sighting> = Map(),
+  // Those names, apart from the ones whose files seemed to move.
+  pub readonly missing: Set<Text> = Set(),
   // The missing names whose folders have moved since, by the names that they would have now.
   carried: Origins = Origins {},
   // The latest night on which each path couldn't be examined.
@@ -36,10 +38,13 @@ pub type Survey {
   } else {
     identical(@last_night, @history[@nights - 1])
   }
-  claim every path, seen in @missing {
+  claim every path, seen in @last_seen {
     seen.night < @nights - 1
       and @history[seen.night].files.get(path) == seen.stored
       and every later in seen.night + 1..@nights { not @history[later].files.has(path) }
+  }
+  claim every night in 0..@nights {
+    every path, _ in @history[night].files { @last_night.files.has(path) or @last_seen.has(path) }
   }
   claim every night in 0..@nights {
     every place in @history[night].unread {
@@ -72,7 +77,11 @@ fn Survey.past_of_name(self, path: Str) -> Past {
 
   if @last_night.files.get(path) is some(before) { return :stayed(before) }
   if is_unread(path, @last_night) { return :hidden }
-  seen = @missing.get(path) else return if @last_unread.has(path) { :hidden } else { :unseen }
+  if not @missing.has(path) {
+    return if @last_unread.has(path) { :hidden } else { :unseen }
+  }
+
+  seen = @last_seen[path]
   if @was_unread_after(path, seen.night) { :hidden } else { :returned(seen.stored, seen.night) }
 }
 
@@ -97,14 +106,15 @@ fn Survey.find_moved(self, tonight: Snapshot) -> Moved {
     }
   }
 
-  for path, seen in @missing {
-    if arrived.has(seen.stored.contents) and has_left(path, seen.stored, tonight) {
-      long_gone.push(File { path, stored: seen.stored })
+  for path in @missing {
+    stored = @last_seen[path].stored
+    if arrived.has(stored.contents) and has_left(path, stored, tonight) {
+      long_gone.push(File { path, stored })
     }
   }
 
   if departures.is_empty() and long_gone.is_empty() { return Moved { origins: @carried } }
-  long_gone.sort_by(file => -@missing[file.path].night)  // The last to leave is the likeliest.
+  long_gone.sort_by(file => -@last_seen[file.path].night)  // The last to leave is the likeliest.
   var moved = Moved { sources: moves.find_sources(arrivals, departures, long_gone) }
   for path, _ in tonight.files {
     for folder in moves.folders_above(path) { moved.folders_tonight.add(folder) }
@@ -115,7 +125,8 @@ fn Survey.find_moved(self, tonight: Snapshot) -> Moved {
 
   // A file that changed to some contents isn't where the other holder of those went.
   for file in arrivals {
-    if moved.sources.has(file.path) and @past_of(file.path, file.stored, moved) is :edited {
+    if moved.sources.has(file.path)
+        and @past_of(file.path, file.stored, tonight, moved) is :edited | :unseen {
       _ = moved.sources.swap_remove(file.path)
     }
   }
@@ -129,7 +140,7 @@ fn Survey.find_origins(self, tonight: Snapshot, folders: FolderMoves) -> Origins
     if folders.forward.follow(path) is some(to) { origins.add(to, path) }
   }
 
-  for path, _ in @missing {
+  for path in @missing {
     if folders.forward.follow(path) is some(to) { origins.add(to, path) }
   }
 
@@ -164,8 +175,26 @@ fn Survey.past_of_old_name(self, from: Str, to: Str) -> Past {
   if past is :returned(_, night) and @was_unread_after(to, night) { :hidden } else { past }
 }
 
-fn Survey.past_of(self, path: Str, now: Stored, moved: Moved) -> Past {
+fn Survey.sighting_of(self, path: Str) -> Sighting? {
+  stored = @last_night.files.get(path) else return @last_seen.get(path)
+  Sighting { stored, night: @nights - 1 }
+}
+
+// Whether these contents have left `from` since anything was last seen at `to`.
+fn Survey.could_move(self, from: Str, to: Str, contents: Size, tonight: Snapshot) -> Bool {
+  claim if result { not may_be_edited(@history, tonight, to, contents) }
+
+  source = @sighting_of(from) else return false
+  source.stored.contents == contents
+    and has_left(from, source.stored, tonight)
+    and (@sighting_of(to)?.night else -1) < source.night
+}
+
+fn Survey.past_of(self, path: Str, now: Stored, tonight: Snapshot, moved: Moved) -> Past {
   claim shows(@history, path, result)
+  claim if is_unchanged(result, now) { not may_be_edited(@history, tonight, path, now.contents) }
+  claim if is_unchanged(result, now) { not @may_have_changed(path, now.contents) }
+  claim if @last_night.files.get(path) is some(before) { result == :stayed(before) }
 
   past = @past_of_name(path)
   if past is :stayed(_) | :hidden { return past }
@@ -179,12 +208,16 @@ fn Survey.past_of(self, path: Str, now: Stored, moved: Moved) -> Past {
     }
   }
 
-  if past is :unseen and moved.sources.get(path) is some(from) {
+  if past is not :unseen { return past }
+  if moved.sources.get(path) is some(from) and @could_move(from, path, now.contents, tonight) {
     if @past_of_old_name(from, path) is :hidden { return :hidden }
     return :moved(moves.describe(from, path, moved.folders_tonight))
   }
 
-  past
+  // The name's last file may only have seemed to move, as when a twin of it turned up elsewhere.
+  seen = @last_seen.get(path) else return :unseen
+  if @was_unread_after(path, seen.night) { return :hidden }
+  if seen.stored.contents == now.contents { :unseen } else { :edited }
 }
 
 // A copy that no earlier night had, with all of its names.
@@ -220,8 +253,8 @@ fn Survey.find_fresh(self, tonight: Snapshot, moved: Moved) -> Map<Size, Fresh> 
   var by_id = Map<Size, Fresh>()
   for path, stored in tonight.files {
     if @ledger.has(stored) { continue }
-    name = Name { path, past: @past_of(path, stored, moved) }
-    by_id.get_or_insert(stored.id, Fresh { stored, names: [] }).names.push(name)
+    edit fresh = by_id.get_or_insert(stored.id, Fresh { stored, names: [] })
+    fresh.names.push(Name { path, past: @past_of(path, fresh.stored, tonight, moved) })
   }
 
   by_id
@@ -278,31 +311,41 @@ spec fn is_kept_or_new(
     or (last_night.files.get(path) == seen.stored and seen.night == night - 1)
 }
 
-// Takes the names that were missing before `night`, and leaves those that are missing after it.
-fn update_missing(
-  edit missing: Map<Text, Sighting>,
+// Takes the names that were absent before `night`, and leaves those that are absent after it.
+fn update_last_seen(
+  edit last_seen: Map<Text, Sighting>,
   night: Night,
   last_night: Snapshot,
   tonight: Snapshot,
-  moved: Moved,
 ) {
   proved require night > 0 or last_night.files.is_empty()
-  spec before = old missing
-  claim every path, seen in missing {
-    not tonight.files.has(path) and is_kept_or_new(path, seen, before, night, last_night)
+  spec before = old last_seen
+  claim every path, seen in last_seen { is_kept_or_new(path, seen, before, night, last_night) }
+  claim every path: Text {
+    last_seen.has(path)
+      == ((before.has(path) or last_night.files.has(path)) and not tonight.files.has(path))
   }
 
   for path, stored in last_night.files {
-    if not tonight.files.has(path) { missing[path] = Sighting { stored, night: night - 1 } }
+    invariant every name: Text {
+      last_seen.has(name)
+        == (before.has(name)
+          or (last_night.files.has(name) and not _rest.has(name) and not tonight.files.has(name)))
+    }
+
+    if not tonight.files.has(path) { last_seen[path] = Sighting { stored, night: night - 1 } }
   }
 
-  for _, from in moved.sources {
-    invariant every name, seen in missing { is_kept_or_new(name, seen, before, night, last_night) }
+  last_seen.retain((path, _) => not tonight.files.has(path))
+}
 
-    _ = missing.swap_remove(from)
+fn update_missing(edit missing: Set<Text>, last_night: Snapshot, tonight: Snapshot, moved: Moved) {
+  for path, _ in last_night.files {
+    if not tonight.files.has(path) { missing.add(path) }
   }
 
-  missing.retain((path, _) => not tonight.files.has(path))
+  for _, from in moved.sources { _ = missing.swap_remove(from) }
+  missing.retain(path => not tonight.files.has(path))
 }
 
 fn mark_unread(edit last_unread: Map<Text, Night>, night: Night, tonight: Snapshot) {
@@ -315,7 +358,7 @@ fn mark_unread(edit last_unread: Map<Text, Night>, night: Night, tonight: Snapsh
 }
 
 // Returns the origins that still have to be followed, as their files haven't turned up.
-fn Origins.still_missing(self, missing: Map<Text, Sighting>, tonight: Snapshot) -> Origins {
+fn Origins.still_missing(self, missing: Set<Text>, tonight: Snapshot) -> Origins {
   var carried = Origins {}
   for path, names in @by_path {
     if tonight.files.has(path) { continue }
@@ -333,7 +376,8 @@ fn Survey.move_on(edit self, take tonight: Snapshot, moved: Moved) {
   claim identical(@last_night, old tonight)
   claim identical(@history, old @history + [old tonight])
 
-  update_missing(edit @missing, @nights, @last_night, tonight, moved)
+  update_last_seen(edit @last_seen, @nights, @last_night, tonight)
+  update_missing(edit @missing, @last_night, tonight, moved)
   @carried = moved.origins.still_missing(@missing, tonight)
   mark_unread(edit @last_unread, @nights, tonight)
   @history = proof_only(@history + [tonight])
@@ -345,7 +389,8 @@ fn Survey.move_on(edit self, take tonight: Snapshot, moved: Moved) {
 spec fn Survey.may_have_changed(self, path: Str, contents: Size) -> Bool {
   if @last_night.files.get(path) is some(before) { return before.contents != contents }
   @last_night.hides(path)
-    or (@missing.get(path) is some(seen)
+    or (@missing.has(path)
+      and @last_seen.get(path) is some(seen)
       and (seen.stored.contents != contents
         or any night in seen.night + 1..@nights { @history[night].hides(path) }))
 }
