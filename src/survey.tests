@@ -182,3 +182,13 @@ test "a change isn't charged because a twin made its file seem to move" {
   // The new contents left another name too, but before the file was last seen.
   expect last_verdict(["a/f=1 c/f=2", "a/f=1", "b/f=1", "b/f=1 a/f=2"]) == :changed
 }
+
+test "twins follow their own folders when those are renamed after an incomplete night" {
+  // A new client comes first in the order, with the same blank contract.
+  renamed = Cause.renamed(:folder("C", "A"))
+  expect last_causes([
+    "C/b/contract=0 C/b/novel=1 C/c/contract=0 C/c/novel=2",
+    "",
+    "A/a/contract=0 A/b/contract=0 A/b/novel=1 A/c/contract=0 A/c/novel=2",
+  ]) == [:unexplained(:new_name), renamed, renamed, renamed, renamed]
+}
