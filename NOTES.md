@@ -50,8 +50,8 @@ Blame:
   incomplete previous night, on the night of its return. The snapshots can't tell that from a file
   that was deleted and restored.
 - A new name is a rename if the same contents left another name since last night, or left earlier
-  and had the same file name. The latest of those counts. It's blamed on the highest folder that
-  fits and holds no files now.
+  and had the same file name. Of several, the one whose folder moved to this one counts, or else the
+  latest. It's blamed on the highest folder that fits and holds no files now.
 - A file in a folder that moved is compared with the one at its place in the old folder, even if it
   was missing on the night of the move. If they differ it's a real change, whatever else has those
   contents. A folder that was split or merged is followed by where most of its files went or came

@@ -99,6 +99,8 @@ pub fn find_folder_moves(sources: Map<Text, Text>, folders_tonight: Set<Text>) -
   FolderMoves { forward: Routes.new(forward), back: Routes.new(back) }
 }
 
+fn file_name(file: File) -> Text { split(file.path).1 }
+
 type Pairing {
   sources: Map<Text, Text> = Map(),  // the old path, by the new one
   taken: Set<Text> = Set(),          // the old paths in `sources`
@@ -109,10 +111,13 @@ fn Pairing.add(edit self, from: Str, to: Str) {
   @taken.add(from)
 }
 
-fn Pairing.add_unambiguous(edit self, departures: [File], arrivals: [File]) {
+fn Pairing.add_unambiguous(edit self, departures: [File], long_gone: [File], arrivals: [File]) {
   departed = departures.group_by(file => file.stored.contents)
+  namesakes = long_gone.group_by(file => (file.stored.contents, file_name(file)))
   for contents, arrived in arrivals.group_by(file => file.stored.contents) {
-    if arrived is [to] and departed.get(contents) is some([from]) { @add(from.path, to.path) }
+    [to] = arrived else continue
+    candidates = departed.get(contents) else namesakes.get((contents, file_name(to)))
+    if candidates is some([from]) { @add(from.path, to.path) }
   }
 }
 
@@ -157,10 +162,10 @@ fn Pairing.add_in_order(edit self, departures: [File], arrivals: [File], label: 
 // folder is renamed around an incomplete night. They count only if the file's own name is the same.
 pub fn find_sources(arrivals: [File], departures: [File], long_gone: [File]) -> Map<Text, Text> {
   var pairing = Pairing {}
-  pairing.add_unambiguous(departures, arrivals)
-  pairing.add_by_folder(departures, arrivals)
-  pairing.add_in_order(departures, arrivals, file => split(file.path).1)
+  pairing.add_unambiguous(departures, long_gone, arrivals)
+  pairing.add_by_folder(departures + long_gone, arrivals)
+  pairing.add_in_order(departures, arrivals, file_name)
   pairing.add_in_order(departures, arrivals, _ => "")
-  pairing.add_in_order(long_gone, arrivals, file => split(file.path).1)
+  pairing.add_in_order(long_gone, arrivals, file_name)
   pairing.sources
 }
