@@ -111,13 +111,29 @@ fn Pairing.add(edit self, from: Str, to: Str) {
   @taken.add(from)
 }
 
+fn Pairing.add_expected(
+  edit self,
+  long_gone: [File],
+  arrivals: [File],
+  expected: Map<Text, List<Text>>,
+) {
+  contents_at = Map.of(long_gone, file => (file.path, file.stored.contents))
+  for file in arrivals {
+    names = expected.get(file.path) else continue
+    from = names.first_where(name => contents_at.get(name) == file.stored.contents) else continue
+    if not @taken.has(from) { @add(from, file.path) }
+  }
+}
+
 fn Pairing.add_unambiguous(edit self, departures: [File], long_gone: [File], arrivals: [File]) {
   departed = departures.group_by(file => file.stored.contents)
   namesakes = long_gone.group_by(file => (file.stored.contents, file_name(file)))
   for contents, arrived in arrivals.group_by(file => file.stored.contents) {
     [to] = arrived else continue
     candidates = departed.get(contents) else namesakes.get((contents, file_name(to)))
-    if candidates is some([from]) { @add(from.path, to.path) }
+    if candidates is some([from]) and not @sources.has(to.path) and not @taken.has(from.path) {
+      @add(from.path, to.path)
+    }
   }
 }
 
@@ -160,8 +176,15 @@ fn Pairing.add_in_order(edit self, departures: [File], arrivals: [File], label: 
 // Returns the old path of each arrival that has one. A departure explains one arrival at most, and
 // only one with the same contents. `long_gone` are the files that left before last night, as when a
 // folder is renamed around an incomplete night. They count only if the file's own name is the same.
-pub fn find_sources(arrivals: [File], departures: [File], long_gone: [File]) -> Map<Text, Text> {
+// `expected` lists those whose folders have already moved, by the paths that they would have now.
+pub fn find_sources(
+  arrivals: [File],
+  departures: [File],
+  long_gone: [File],
+  expected: Map<Text, List<Text>> = Map(),
+) -> Map<Text, Text> {
   var pairing = Pairing {}
+  pairing.add_expected(long_gone, arrivals, expected)
   pairing.add_unambiguous(departures, long_gone, arrivals)
   pairing.add_by_folder(departures + long_gone, arrivals)
   pairing.add_in_order(departures, arrivals, file_name)

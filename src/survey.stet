@@ -115,7 +115,10 @@ fn Survey.find_moved(self, tonight: Snapshot) -> Moved {
 
   if departures.is_empty() and long_gone.is_empty() { return Moved { origins: @carried } }
   long_gone.sort_by(file => -@last_seen[file.path].night)  // The last to leave is the likeliest.
-  var moved = Moved { sources: moves.find_sources(arrivals, departures, long_gone) }
+  var moved = Moved {
+    sources: moves.find_sources(arrivals, departures, long_gone, @carried.by_path),
+  }
+
   for path, _ in tonight.files {
     for folder in moves.folders_above(path) { moved.folders_tonight.add(folder) }
   }

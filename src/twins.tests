@@ -9,14 +9,14 @@ type Initial = a | m | z  // It sets a renamed folder's place in the order.
 type Absence = Int where 0 <= it <= 2
 
 data Client {
-  nights_left_out: Absence,  // just before the last night
-  new_initial: Initial?,     // if the folder is renamed for the last night
+  nights_left_out: Absence,  // just before the night of the renames
+  new_initial: Initial?,     // if the folder is renamed
 }
 
 data Agency { clients: Clients, newcomer: Initial?, is_top_renamed: Bool }
 type Clients = List<Client> where it.size <= 5
 
-const last_night = 3
+const rename_night = 3
 
 fn old_folder(number: Int) -> Text { "clients/m{number}" }
 
@@ -32,35 +32,42 @@ fn Agency.new_folder(self, number: Int) -> Text {
 fn Agency.novels(self, night: Int) -> List<(Text, Size)> {
   var novels = List<(Text, Size)>()
   for number, client in @clients {
-    if night < last_night - client.nights_left_out { novels.push((old_folder(number), number + 1)) }
-    if night == last_night { novels.push((@new_folder(number), number + 1)) }
+    if night < rename_night - client.nights_left_out {
+      novels.push((old_folder(number), number + 1))
+    }
+
+    if night >= rename_night { novels.push((@new_folder(number), number + 1)) }
   }
 
-  if night == last_night and @newcomer is some(initial) {
+  if night >= rename_night and @newcomer is some(initial) {
     novels.push(("{@new_top()}/{initial.name}-new", 99))
   }
 
   novels.sorted()
 }
 
-// What the client's files have to be charged to on the last night.
-fn Agency.cause(self, number: Int) -> Cause {
+// What a client's file has to be charged to, once it's back under its new name.
+fn Agency.cause(self, number: Int, is_late: Bool) -> Cause {
   client = @clients[number]
   if (client.new_initial else :m) != :m {
     return :renamed(:folder(old_folder(number), @new_folder(number)))
   }
 
   if @is_top_renamed { return :renamed(:folder("clients", "authors")) }
-  if client.nights_left_out == 0 { return :unexplained(:no_difference) }
-  :incomplete_night(last_night - 1 - client.nights_left_out)
+  if client.nights_left_out == 0 and not is_late { return :unexplained(:no_difference) }
+  :incomplete_night(rename_night - 1 - client.nights_left_out)
 }
 
 test "a client's files are all charged to what happened to their folder" (agency: Agency) {
+  contracts_night = rename_night + each(0, 1)  // The night of the renames may leave them out.
   var survey = Survey.new(), id = 0
-  for night in 0..=last_night {
+  for night in 0..=contracts_night {
     var snapshot = Snapshot { files: Map() }
     for (folder, novel) in agency.novels(night) {
-      snapshot.files["{folder}/contract"] = stored(id, 0)
+      if not (rename_night <= night < contracts_night) {
+        snapshot.files["{folder}/contract"] = stored(id, 0)
+      }
+
       snapshot.files["{folder}/novel"] = stored(id + 1, novel)
       id += 2
     }
@@ -68,11 +75,11 @@ test "a client's files are all charged to what happened to their folder" (agency
     survey.add(snapshot)
   }
 
-  charges = survey.ledger.charges().filter(charge => charge.night == last_night)
-  causes = Map.of(charges, charge => (charge.path, charge.cause))
+  causes = Map.of(survey.ledger.charges(), charge => ((charge.night, charge.path), charge.cause))
   for number in 0..agency.clients.size {
-    for name in ["contract", "novel"] {
-      expect causes.get("{agency.new_folder(number)}/{name}") == agency.cause(number)
+    for (name, night) in [("contract", contracts_night), ("novel", rename_night)] {
+      expect causes.get((Size(night), "{agency.new_folder(number)}/{name}"))
+        == agency.cause(number, is_late: night > rename_night)
     }
   }
 }
