@@ -192,3 +192,10 @@ test "twins follow their own folders when those are renamed after an incomplete 
     "A/a/contract=0 A/b/contract=0 A/b/novel=1 A/c/contract=0 A/c/novel=2",
   ]) == [:unexplained(:new_name), renamed, renamed, renamed, renamed]
 }
+
+test "a file that was edited as its folder was renamed follows it back" {
+  renamed = Cause.renamed(:folder("b", "a"))
+  before = ["a/f=1 a/g=5", "b/f=2 b/g=5"]
+  expect last_causes(before + ["a/f=2 a/g=5"]) == [renamed, renamed]
+  expect last_causes(before + ["b/f=1 b/g=5", "a/f=1 a/g=5"]) == [renamed, renamed]
+}
