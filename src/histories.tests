@@ -88,7 +88,6 @@ fn check(later: Later, reuses_names: Bool) {
   for history in histories {
     for night in 0..=later.size {
       if history.was_lost_track_of(night) { continue }
-      if reuses_names and history.cause(night) is not none { continue }
       expect history.charged_to(night, charges) == history.cause(night)
     }
   }
@@ -98,8 +97,7 @@ test "a novel is charged just if it's known to be unchanged, and to what happene
   check(later, reuses_names: false)
 }
 
-// A name that comes back with other contents is let off, so here a needless copy may go uncharged.
-test "no change is charged when folders get their old names back" (later: Later) {
+test "the same holds when folders get their old names back" (later: Later) {
   check(later, reuses_names: true)
 }
 
