@@ -57,7 +57,8 @@ Blame:
   contents. A folder that was split or merged is followed by where most of its files went or came
   from.
 - A name that comes back with other contents than it last held is a real change, however long it was
-  gone. It's a rename only if its last file was seen to move, and the new one left another name since.
+  gone. It's a rename only if its last file was seen to move, by itself or with its folder, and the new
+  one has left another name since.
 - Each renamed folder is its own event, and so is each shift by whole quarter hours up to 14 hours.
   Otherwise a night has at most one one-time event each for rounded times, other times, modes,
   owners, moved files and missing files.

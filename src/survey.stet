@@ -154,10 +154,13 @@ fn Survey.find_origins(self, tonight: Snapshot, folders: FolderMoves) -> Origins
   for path, _ in tonight.files {
     if @last_night.files.has(path) { continue }
     from = folders.back.follow(path) else continue
-    for name in @carried.of(from) { origins.add(path, name) }
+    carried = @carried.of(from)
+    for name in carried { origins.add(path, name) }
     may_have_left = match @past_of_name(from) {
       :stayed(before) | :returned(before, _) => has_left(from, before, tonight)
-      :hidden => true
+      // A place that was hidden before its file was last seen, under another name, hides nothing.
+      :hidden =>
+        carried.is_empty() or carried.any(name => @was_unread_after(from, @last_seen[name].night))
       :moved(_) | :edited | :unseen => false
     }
 
@@ -183,14 +186,21 @@ fn Survey.sighting_of(self, path: Str) -> Sighting? {
   Sighting { stored, night: @nights - 1 }
 }
 
-// Whether these contents have left `from` since anything was last seen at `to`.
-fn Survey.could_move(self, from: Str, to: Str, contents: Size, tonight: Snapshot) -> Bool {
-  claim if result { not may_be_edited(@history, tonight, to, contents) }
+// Returns the name that this one was paired with. Pairing is a guess, so it only counts if this
+// name wasn't missing or hidden, and the contents have left the other since anything was last seen
+// here.
+fn Survey.source_of(self, path: Str, contents: Size, tonight: Snapshot, moved: Moved) -> Text? {
+  claim if result is not none {
+    not @may_have_changed(path, contents) and not may_be_edited(@history, tonight, path, contents)
+  }
 
-  source = @sighting_of(from) else return false
-  source.stored.contents == contents
-    and has_left(from, source.stored, tonight)
-    and (@sighting_of(to)?.night else -1) < source.night
+  from = try moved.sources.get(path)
+  if @missing.has(path) or is_unread(path, @last_night) { return none }
+  seen = try @sighting_of(from)
+  has_left_since = seen.stored.contents == contents
+    and has_left(from, seen.stored, tonight)
+    and (@sighting_of(path)?.night else -1) < seen.night
+  if has_left_since { from } else { none }
 }
 
 fn Survey.past_of(self, path: Str, now: Stored, tonight: Snapshot, moved: Moved) -> Past {
@@ -200,7 +210,8 @@ fn Survey.past_of(self, path: Str, now: Stored, tonight: Snapshot, moved: Moved)
   claim if @last_night.files.get(path) is some(before) { result == :stayed(before) }
 
   past = @past_of_name(path)
-  if past is :stayed(_) | :hidden { return past }
+  source = @source_of(path, now.contents, tonight, moved)
+  if past is :stayed(_) or (past is :hidden and source is none) { return past }
 
   // A file that would be let off under its old name is let off in a renamed folder too.
   for origin in moved.origins.of(path) {
@@ -211,11 +222,12 @@ fn Survey.past_of(self, path: Str, now: Stored, tonight: Snapshot, moved: Moved)
     }
   }
 
-  if past is not :unseen { return past }
-  if moved.sources.get(path) is some(from) and @could_move(from, path, now.contents, tonight) {
+  if source is some(from) {
     if @past_of_old_name(from, path) is :hidden { return :hidden }
     return :moved(moves.describe(from, path, moved.folders_tonight))
   }
+
+  if past is not :unseen { return past }
 
   // The name's last file may only have seemed to move, as when a twin of it turned up elsewhere.
   seen = @last_seen.get(path) else return :unseen
@@ -348,6 +360,13 @@ fn update_missing(edit missing: Set<Text>, last_night: Snapshot, tonight: Snapsh
   }
 
   for _, from in moved.sources { _ = missing.swap_remove(from) }
+
+  // A file that turned up where its folder went has moved too, even if it was edited on the way.
+  for path, names in moved.origins.by_path {
+    if last_night.files.has(path) or not tonight.files.has(path) { continue }
+    for name in names { _ = missing.swap_remove(name) }
+  }
+
   missing.retain(path => not tonight.files.has(path))
 }
 
