@@ -136,3 +136,9 @@ test "whatever recurs has struck on three nights or more" (drawn: List<(SomeNigh
     expect if event.heading is :once(_, _) { nights == 1 } else { nights >= 3 }
   }
 }
+
+test "an accident and its repair don't become nightly through one stray file" {
+  accident = hits([1, 2], touched(), file: 100, count: 100)
+  expect ranked(accident + hits([3], touched()))
+    == [(:once(1, :reset_times), 100), (:once(2, :reset_times), 100), (:once(3, :reset_times), 1)]
+}
