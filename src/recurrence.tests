@@ -142,3 +142,23 @@ test "an accident and its repair don't become nightly through one stray file" {
   expect ranked(accident + hits([3], touched()))
     == [(:once(1, :reset_times), 100), (:once(2, :reset_times), 100), (:once(3, :reset_times), 1)]
 }
+
+type Strays = List<Few> where it.size <= 8  // how many files each night's small mishap hits
+
+test "two nights that dwarf all others are never nightly" (
+  strays: Strays,
+  first: SomeNight,
+  second: SomeNight,
+) {
+  var charges = hits([first], touched(), file: 100, count: 20)
+  if second != first {
+    charges += hits([second], touched(), file: each(100, 200), count: 20)
+  }
+
+  for night, count in strays { charges += hits([night + 1], touched(), night * 2, count) }
+  charges.sort_by(charge => charge.night)
+  patterns = find(charges)
+  for charge in charges.filter(charge => charge.contents >= 100) {
+    expect patterns.heading(charge) == :once(charge.night, :reset_times)
+  }
+}
