@@ -101,15 +101,22 @@ fn Patterns.find_young_files(edit self, charges: [Charge]) {
   }
 }
 
+// Returns the median, or else the next count down, that three nights come close to. Otherwise an
+// accident and its repair could be the usual.
+fn usual_count(counts: [Int]) -> Int? {
+  counts.sorted().first_items(counts.size / 2 + 1).last_where(usual => {
+    counts.count(count => max(count, usual) < min(count, usual) * outlier_ratio) >= times_to_recur
+  })
+}
+
 // Finds whether a mishap happens night after night, though to different files.
 fn Patterns.find_nightly_incidents(edit self, mishap: Mishap, charges: [Charge]) {
   var counts = Map<Night, Int>()
   for charge in charges { counts.increment(charge.night) }
   nights = nights_of(charges)
   for streak in streaks(nights) {
-    usual = streak.map(night => counts[night]).sorted()[streak.size / 2]
+    usual = usual_count(streak.map(night => counts[night])) else continue
     ordinary = streak.filter(night => counts[night] < usual * outlier_ratio)
-    if ordinary.size < times_to_recur { continue }
     for night in ordinary { @nightly_incidents.add(Incident { night, mishap }) }
   }
 }
