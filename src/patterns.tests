@@ -1,0 +1,50 @@
+// Follows backups through the survey, to see which of their events are said to recur.
+import ./copies { Snapshot, Stored }
+import ./events { Heading }
+import ./recurrence
+import ./samples { stored }
+import ./survey { Survey }
+
+data Source { path: Text, contents: Size, seconds: Int = 0 }
+
+// Links what's unchanged since the night before, as a backup does. Returns each needless copy's
+// heading, by its night and path, apart from the first night's duplicates.
+fn headings_of(nights: [List<Source>]) -> Map<(Size, Text), Heading> {
+  var survey = Survey.new(), last_night = Map<Source, Stored>(), id = 0
+  for sources in nights {
+    var tonight = Map<Source, Stored>()
+    for source in sources {
+      tonight[source] = last_night.get(source) else stored(id, source.contents, source.seconds)
+      id += 1
+    }
+
+    survey.add(Snapshot { files: Map.of(sources, source => (source.path, tonight[source])) })
+    last_night = tonight
+  }
+
+  charges = survey.ledger.charges()
+  patterns = recurrence.find(charges)
+  later = charges.filter(charge => charge.night > 0)
+  Map.of(later, charge => ((charge.night, charge.path), patterns.heading(charge)))
+}
+
+test "three folders that are each renamed once aren't nightly for sharing a contract" {
+  nights = ["a b c", "x b c", "x y c", "x y z"].map(folders => {
+    folders.words().map(folder => Source { path: "{folder}/contract", contents: 0 })
+  })
+
+  expect headings_of(nights).values() == [
+    :once(1, :renamed_folder("a", "x")),
+    :once(2, :renamed_folder("b", "y")),
+    :once(3, :renamed_folder("c", "z")),
+  ]
+}
+
+test "a rename isn't nightly for taking three nights to back up" {
+  nights = [("a", 3), ("b", 1), ("b", 2), ("b", 3)].map(((folder, files)) => {
+    List.filled_by(Size(files), file => Source { path: "{folder}/{file}", contents: file })
+  })
+
+  expect headings_of(nights).values()
+    == List.filled_by(3, night => Heading.once(night + 1, :renamed_folder("a", "b")))
+}
