@@ -48,3 +48,46 @@ test "a rename isn't nightly for taking three nights to back up" {
   expect headings_of(nights).values()
     == List.filled_by(3, night => Heading.once(night + 1, :renamed_folder("a", "b")))
 }
+
+const night_count = 6
+
+type LaterNight = Int where 1 <= it < night_count
+type Delay = Int where 0 <= it <= 2
+
+// Each file is left out for some nights after the rename.
+data Renamed { night: LaterNight, delays: [Delay; 3] }
+type Folders = List<Renamed> where it.size <= 4
+
+test "a folder that's renamed once never recurs" (folders: Folders) {
+  nights = List.filled_by(night_count, night => {
+    var sources = List<Source>()
+    for number, folder in folders {
+      name = if night < folder.night { "old{number}" } else { "new{number}" }
+      sources.push(Source { path: "{name}/contract", contents: 0 })
+      for file, delay in folder.delays {
+        if folder.night <= night < folder.night + delay { continue }
+        sources.push(Source { path: "{name}/{file}", contents: 1 + number * 3 + file })
+      }
+    }
+
+    sources
+  })
+
+  for _, heading in headings_of(nights) { expect heading is :once(_, :renamed_folder(_, _)) }
+}
+
+// Whether each of three files is touched, night by night.
+type Touches = List<[Bool; 3]> where it.size <= 8
+
+fn touched_files(touches: Touches, are_twins: Bool) -> List<List<Source>> {
+  List.filled_by(touches.size + 1, night => List.filled_by(3, file => Source {
+    path: "{file}",
+    contents: if are_twins { 0 } else { file },
+    seconds: touches[..night].count(is_touched => is_touched[file]) * 86_400,
+  }))
+}
+
+test "what recurs doesn't depend on whether files are twins" (touches: Touches) {
+  expect headings_of(touched_files(touches, are_twins: true))
+    == headings_of(touched_files(touches, are_twins: false))
+}
