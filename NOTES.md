@@ -65,11 +65,13 @@ Blame:
 
 Recurrence:
 
-- A cause is nightly if it hits the same contents three nights running. The streak then survives
+- A file is the same file through renames, until its contents change. Its duplicates are other files.
+- A cause is nightly if it hits the same file three nights running. The streak then survives
   pauses of up to two nights, and takes in new files that it has hit since they were written.
 - So is a mishap that happens three nights running to different files, apart from a night that hits
   ten times the usual number of copies. A number is usual only if three nights come within ten times
-  of it. Nightly causes of one kind are one event.
+  of it. One renamed folder doesn't count, however many nights its files take to arrive. Nightly
+  causes of one kind are one event.
 - A mishap is on and off if it keeps returning to mostly the same files, on three nights or more.
   A night counts if at least half of its copies are of files that the mishap hit on three nights.
 - The unexplained group is marked nightly if it grew three nights running.

@@ -8,7 +8,7 @@ pub type Rename = folder(from: Text, to: Text) | file(from: Text, to: Text)
 pub type Past =
   | stayed(before: Stored)                      // under this name last night
   | returned(before: Stored, last_seen: Night)  // under this name once, but not last night
-  | moved(Rename)                               // under another name, with the same contents
+  | moved(before: Stored, rename: Rename)       // under another name, with the same contents
   | edited                                      // with other contents, before a move
   | hidden                                      // its place couldn't be examined, since it was seen
   | unseen
@@ -58,7 +58,15 @@ fn difference(before: Stored, now: Stored) -> Cause? {
 pub spec fn last_held(past: Past) -> Stored? {
   match past {
     :stayed(before) | :returned(before, _) => before
-    :moved(_) | :edited | :hidden | :unseen => none
+    :moved(_, _) | :edited | :hidden | :unseen => none
+  }
+}
+
+// The copy that the file had before tonight, under any name.
+pub fn earlier_copy(past: Past) -> Stored? {
+  match past {
+    :stayed(before) | :returned(before, _) | :moved(before, _) => before
+    :edited | :hidden | :unseen => none
   }
 }
 
@@ -77,7 +85,7 @@ pub spec fn is_borne_out(cause: Cause, past: Past, now: Stored) -> Bool {
       last_held(past) is some(before) and from == before.mode and to == now.mode and from != to
     :changed_owner(from, to) =>
       last_held(past) is some(before) and from == before.owner and to == now.owner and from != to
-    :renamed(rename) => past is :moved(seen) and seen == rename
+    :renamed(rename) => past is :moved(_, seen) and seen == rename
     :incomplete_night(night) =>
       past is :returned(before, last_seen) and last_seen == night and looks_alike(before, now)
     :unexplained(:other_disk) => last_held(past) is some(before) and before.device != now.device
@@ -98,7 +106,7 @@ pub fn explain(past: Past, now: Stored) -> Cause? {
     :stayed(before) => difference(before, now) else :unexplained(:no_difference)
     // A file that came back different would have been stored afresh after a complete night too.
     :returned(before, last_seen) => difference(before, now) else :incomplete_night(last_seen)
-    :moved(rename) => Cause.renamed(rename)
+    :moved(_, rename) => Cause.renamed(rename)
     :edited | :hidden => none
     :unseen => Cause.unexplained(:new_name)
   }

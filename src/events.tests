@@ -20,7 +20,7 @@ test "events are ranked by cost, and then by when they began" {
     path: "f",
     cause: :changed_mode(0o644, 0o600),
     cost: Size(cost),
-    contents: 0,
+    file: 0,
     first_stored: 0,
   })
 

@@ -47,7 +47,7 @@ pub spec fn shows(history: [Snapshot], path: Str, past: Past) -> Bool {
     :stayed(before) => was_last_held(history, path, history.size - 1, before)
     :returned(before, night) =>
       night < history.size - 1 and was_last_held(history, path, night, before)
-    :moved(_) | :unseen => history.size == 0 or lacks(history[history.size - 1], path)
+    :moved(_, _) | :unseen => history.size == 0 or lacks(history[history.size - 1], path)
     :edited | :hidden => true  // Nothing is charged on these.
   }
 }

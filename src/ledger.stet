@@ -1,5 +1,5 @@
 // Gives each stored copy one verdict, on the night that it first appears.
-import ./causes { Cause, Past, explain, is_borne_out, last_held }
+import ./causes { Cause, Past, earlier_copy, explain, is_borne_out, last_held }
 import ./copies { Night, Stored }
 
 // One of the names that a copy has on its first night.
@@ -11,8 +11,8 @@ pub data Charge {
   path: Text,
   cause: Cause,
   cost: Size,
-  contents: Size,
-  first_stored: Night,  // when those contents first appeared
+  file: Size,           // the same for copies that replaced one another, but not for twins
+  first_stored: Night,  // when its contents first appeared
 }
 
 pub type Verdict =
@@ -28,6 +28,7 @@ pub type Ledger {
   pub readonly entries: List<Entry> = [],
   ids: Set<Size> = Set(),
   first_stored: Map<Size, Night> = Map(),  // by contents
+  files: Map<Size, Size> = Map(),          // each charge's `file`, by its copy's id
 }
   claim every id: Size {
     @ids.has(id) == any entry in @entries { entry.id == id }
@@ -61,12 +62,16 @@ pub spec fn is_unchanged(past: Past, now: Stored) -> Bool {
 }
 
 // Judges a copy whose contents have been stored since the night `first_stored`.
-fn judge_repeat(night: Night, stored: Stored, names: [Name], first_stored: Night) -> Verdict {
+fn judge_repeat(
+  night: Night,
+  stored: Stored,
+  names: [Name],
+  first_stored: Night,
+  files: Map<Size, Size>,
+) -> Verdict {
   require names.size > 0
   claim (result is :needless(_)) == every name in names { is_unchanged(name.past, stored) }
-  claim if result is :needless(charge) {
-    charge.night == night and charge.contents == stored.contents
-  }
+  claim if result is :needless(charge) { charge.night == night }
 
   claim if result is :needless(charge) {
     charge.cost == stored.cost and any name in names {
@@ -81,12 +86,13 @@ fn judge_repeat(night: Night, stored: Stored, names: [Name], first_stored: Night
   explained = names.find_where(name => explain(name.past, stored) is not some(:unexplained(_)))
   name = names[explained else 0]
   cause = explain(name.past, stored) else panic("every name has a cause")
+  earlier = earlier_copy(name.past)?.id else stored.id
   :needless(Charge {
     night,
     path: name.path,
     cause,
     cost: stored.cost,
-    contents: stored.contents,
+    file: files.get(earlier) else earlier,
     first_stored,
   })
 }
@@ -114,7 +120,7 @@ pub fn Ledger.enter(edit self, night: Night, stored: Stored, names: [Name]) {
   }
 
   claim if is_new and @entries[earlier.size].verdict is :needless(charge) {
-    charge.night == night and charge.contents == stored.contents and any name in names {
+    charge.night == night and any name in names {
       name.path == charge.path and is_borne_out(charge.cause, name.past, stored)
     }
   }
@@ -123,10 +129,11 @@ pub fn Ledger.enter(edit self, night: Night, stored: Stored, names: [Name]) {
   verdict: Verdict = match @first_stored.get(stored.contents) {
     _ if stored.size == 0 => :empty
     none => :first
-    some(first_stored) => judge_repeat(night, stored, names, first_stored)
+    some(first_stored) => judge_repeat(night, stored, names, first_stored, @files)
   }
 
   @ids.add(stored.id)
+  if verdict is :needless(charge) { @files[stored.id] = charge.file }
   if not @first_stored.has(stored.contents) { @first_stored[stored.contents] = night }
   @entries.push(Entry { id: stored.id, contents: stored.contents, cost: stored.cost, verdict })
 }

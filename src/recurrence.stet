@@ -54,11 +54,10 @@ fn incident_of(charge: Charge) -> Incident {
   Incident { night: charge.night, mishap: mishap_of(charge.cause) }
 }
 
-// A file is known by its contents, which a rename leaves alone.
-data Hit { contents: Size, kind: Kind, night: Night }
+data Hit { file: Size, kind: Kind, night: Night }
 
 fn hit_of(charge: Charge) -> Hit {
-  Hit { contents: charge.contents, kind: kind_of(mishap_of(charge.cause)), night: charge.night }
+  Hit { file: charge.file, kind: kind_of(mishap_of(charge.cause)), night: charge.night }
 }
 
 pub type Patterns {
@@ -72,13 +71,13 @@ fn Patterns.find_nightly_files(edit self, charges: [Charge]) {
   var nights_hit = Map<(Size, Kind), List<Night>>()
   for charge in charges {
     hit = hit_of(charge)
-    edit nights = nights_hit.get_or_insert((hit.contents, hit.kind), [])
+    edit nights = nights_hit.get_or_insert((hit.file, hit.kind), [])
     if nights.last() != hit.night { nights.push(hit.night) }
   }
 
-  for (contents, kind), nights in nights_hit {
+  for (file, kind), nights in nights_hit {
     for streak in streaks(nights) {
-      for night in streak { @nightly_hits.add(Hit { contents, kind, night }) }
+      for night in streak { @nightly_hits.add(Hit { file, kind, night }) }
     }
   }
 }
@@ -126,12 +125,12 @@ fn Patterns.find_nightly_incidents(edit self, mishap: Mishap, charges: [Charge])
 fn Patterns.find_on_and_off(edit self, mishap: Mishap, charges: [Charge]) {
   var nights_hit = Map<Size, Set<Night>>()
   for charge in charges {
-    nights_hit.get_or_insert(charge.contents, Set()).add(charge.night)
+    nights_hit.get_or_insert(charge.file, Set()).add(charge.night)
   }
 
   var nights = List<Night>()
   for night, hit in charges.group_by(charge => charge.night) {
-    repeats = hit.count(charge => nights_hit[charge.contents].size >= times_to_recur)
+    repeats = hit.count(charge => nights_hit[charge.file].size >= times_to_recur)
     if repeats * 2 >= hit.size { nights.push(night) }
   }
 
@@ -146,7 +145,8 @@ pub fn find(charges: [Charge]) -> Patterns {
   patterns.find_young_files(charges)
   rest = charges.filter(charge => patterns.heading(charge) is :once(_, _))
   for mishap, alike in rest.group_by(charge => mishap_of(charge.cause)) {
-    patterns.find_nightly_incidents(mishap, alike)
+    // A folder isn't renamed the same way on nights running, though its files may arrive on them.
+    if mishap is not :renamed_folder(_, _) { patterns.find_nightly_incidents(mishap, alike) }
     patterns.find_on_and_off(
       mishap,
       alike.filter(charge => patterns.heading(charge) is :once(_, _)),

@@ -14,7 +14,7 @@ fn hits(nights: [Night], cause: Cause, file: Size = 0, count: Size = 1) -> List<
     path: "f",
     cause,
     cost: 1,
-    contents: file + offset,
+    file: file + offset,
     first_stored: 0,
   }))
 }
@@ -61,7 +61,7 @@ test "different kinds of cause that hit one file three nights running aren't a s
     == [(:once(1, :reset_times), 1), (:once(2, :modes), 1), (:once(3, :reset_times), 1)]
 }
 
-test "a streak counts a night once, however many copies of the contents it hit" {
+test "a streak counts a night once, however many copies of the file it hit" {
   shifts = [1, 2, 2, 3].flat_map(night => hits([Size(night)], shifted(night * 3600)))
   expect ranked(shifts) == [(:nightly(:times), 4)]
   expect ranked(hits([1, 1, 3], touched())).size == 2
@@ -158,7 +158,7 @@ test "two nights that dwarf all others are never nightly" (
   for night, count in strays { charges += hits([night + 1], touched(), night * 2, count) }
   charges.sort_by(charge => charge.night)
   patterns = find(charges)
-  for charge in charges.filter(charge => charge.contents >= 100) {
+  for charge in charges.filter(charge => charge.file >= 100) {
     expect patterns.heading(charge) == :once(charge.night, :reset_times)
   }
 }

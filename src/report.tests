@@ -4,7 +4,7 @@ import ./ledger { Name }
 import ./samples { stored }
 
 fn duplicate(night: Size, path: Str, cost: Size = 1000) -> Charge {
-  Charge { night, path, cause: :unexplained(:new_name), cost, contents: 0, first_stored: 0 }
+  Charge { night, path, cause: :unexplained(:new_name), cost, file: 0, first_stored: 0 }
 }
 
 test "an event lists its costliest folders, and adds up the rest" {

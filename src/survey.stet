@@ -161,7 +161,7 @@ fn Survey.find_origins(self, tonight: Snapshot, folders: FolderMoves) -> Origins
       // A place that was hidden before its file was last seen, under another name, hides nothing.
       :hidden =>
         carried.is_empty() or carried.any(name => @was_unread_after(from, @last_seen[name].night))
-      :moved(_) | :edited | :unseen => false
+      :moved(_, _) | :edited | :unseen => false
     }
 
     if may_have_left { origins.add(path, from) }
@@ -186,10 +186,10 @@ fn Survey.sighting_of(self, path: Str) -> Sighting? {
   Sighting { stored, night: @nights - 1 }
 }
 
-// Returns the name that this one was paired with. Pairing is a guess, so it only counts if this
+// Returns the file that this name was paired with. Pairing is a guess, so it only counts if this
 // name wasn't missing or hidden, and the contents have left the other since anything was last seen
 // here.
-fn Survey.source_of(self, path: Str, contents: Size, tonight: Snapshot, moved: Moved) -> Text? {
+fn Survey.source_of(self, path: Str, contents: Size, tonight: Snapshot, moved: Moved) -> File? {
   claim if result is not none {
     not @may_have_changed(path, contents) and not may_be_edited(@history, tonight, path, contents)
   }
@@ -200,7 +200,7 @@ fn Survey.source_of(self, path: Str, contents: Size, tonight: Snapshot, moved: M
   has_left_since = seen.stored.contents == contents
     and has_left(from, seen.stored, tonight)
     and (@sighting_of(path)?.night else -1) < seen.night
-  if has_left_since { from } else { none }
+  if has_left_since { File { path: from, stored: seen.stored } } else { none }
 }
 
 fn Survey.past_of(self, path: Str, now: Stored, tonight: Snapshot, moved: Moved) -> Past {
@@ -223,8 +223,8 @@ fn Survey.past_of(self, path: Str, now: Stored, tonight: Snapshot, moved: Moved)
   }
 
   if source is some(from) {
-    if @past_of_old_name(from, path) is :hidden { return :hidden }
-    return :moved(moves.describe(from, path, moved.folders_tonight))
+    if @past_of_old_name(from.path, path) is :hidden { return :hidden }
+    return :moved(from.stored, moves.describe(from.path, path, moved.folders_tonight))
   }
 
   if past is not :unseen { return past }
