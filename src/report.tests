@@ -55,3 +55,11 @@ test "the summary's rows keep their order, whichever was met first" {
     "12.3 kB  3 copies  in all",
   ]
 }
+
+test "duplicates that the first snapshot already had aren't nightly growth" {
+  charges = [duplicate(0, "f", 900_000), duplicate(1, "g"), duplicate(2, "h")]
+  expect describe(Event { heading: :unexplained, charges }, ["mon", "tue", "wed"])
+      .lines()
+      .first_items(2)
+    == ["UNEXPLAINED", "   cost   902.0 kB in 3 copies, about 1.0 kB each night it strikes"]
+}
