@@ -63,3 +63,21 @@ test "duplicates that the first snapshot already had aren't nightly growth" {
       .first_items(2)
     == ["UNEXPLAINED", "   cost   902.0 kB in 3 copies, about 1.0 kB each night it strikes"]
 }
+
+type LaterNight = Int where 1 <= it <= 4
+type Cost = Int where 1 <= it <= 1_000_000
+
+// The event's title, and what it's said to cost each night.
+fn outlook(charges: [Charge]) -> (Text, Text?) {
+  lines = describe(Event { heading: :unexplained, charges }, ["0", "1", "2", "3", "4"]).lines()
+  (lines[0], lines[1].cut_text(", about ").1)
+}
+
+test "what the first snapshot holds changes nothing that's said of the nights" (
+  old_cost: Cost,
+  later: List<(LaterNight, Cost)>,
+) {
+  charges = later.sorted().map(((night, cost)) => duplicate(night, "f", cost))
+  expect outlook([duplicate(0, "f", old_cost)] + charges)
+    == if charges.is_empty() { ("UNEXPLAINED", none) } else { outlook(charges) }
+}
