@@ -74,4 +74,5 @@ Recurrence:
   causes of one kind are one event.
 - A mishap is on and off if it keeps returning to mostly the same files, on three nights or more.
   A night counts if at least half of its copies are of files that the mishap hit on three nights.
-- The unexplained group is marked nightly if it grew three nights running.
+- The unexplained group is marked nightly if it grew three nights running. The first snapshot's
+  duplicates don't count toward that, or toward its cost each night.

@@ -74,19 +74,24 @@ fn breakdown(caption: Str, charges: [Charge], label: fn(Charge) -> Text) -> Text
 
 fn field(caption: Str, text: Str) -> Text { line("   {caption.pad_end(6)} {text}") }
 
-fn is_nightly(event: Event) -> Bool {
-  match event.heading {
-    :nightly(_) => true
-    :once(_, _) | :on_and_off(_) => false
-    :unexplained => recurrence.has_nightly_run(recurrence.nights_of(event.charges))
-  }
-}
-
 fn describe(event: Event, names: [Text]) -> Text {
   cost = total_cost(event.charges)
-  nights = recurrence.nights_of(event.charges).size
-  pattern = if event.heading is :unexplained and is_nightly(event) { ", NIGHTLY" } else { "" }
-  rate = if nights > 1 { ", about {size(cost / nights)} each night it strikes" } else { "" }
+
+  // The first snapshot's duplicates may be of any age, so they say nothing of what a night costs.
+  growth = event.charges.filter(charge => charge.night > 0)
+  nights = recurrence.nights_of(growth)
+  pattern = if event.heading is :unexplained and recurrence.has_nightly_run(nights) {
+    ", NIGHTLY"
+  } else {
+    ""
+  }
+
+  rate = if nights.size > 1 {
+    ", about {size(total_cost(growth) / nights.size)} each night it strikes"
+  } else {
+    ""
+  }
+
   line("{wording.title(event.heading)}{pattern}")
     + field("cost", "{size(cost)} in {copies(event.charges.size)}{rate}")
     + field("when", wording.when(event, names))
