@@ -53,6 +53,14 @@ test "a drive's own folders, its files and its links aren't snapshots" with scen
   })
 }
 
+test "a link that the shell lists first doesn't make the newest snapshot the oldest"
+    with scenarios {
+  with_drive(() => {
+    main_host().run_function(() => file_details.make_symlink("10", "drive/current"))
+    expect run_command("drive/current drive/9 drive/10") == run_command("drive/9 drive/10")
+  })
+}
+
 test "the order can be given, or reversed" with scenarios {
   with_drive(() => {
     expect run_command(each("drive/10 drive/9", "-r drive")).stdout.contains("60 minutes earlier")
