@@ -61,6 +61,19 @@ test "a link that the shell lists first doesn't make the newest snapshot the old
   })
 }
 
+test "naming a link to a named snapshot changes nothing, wherever it stands" with scenarios {
+  with_drive(() => {
+    store("drive/11/novel", 60)
+    target: Path = each("9", "10", "11")
+    main_host().run_function(() => file_details.make_symlink(target, "drive/link"))
+    slash = each("", "/")
+    var folders: List<Text> = ["drive/9{slash}", "drive/10{slash}", "drive/11{slash}"]
+    plain = run_command(folders.join(" "))
+    folders.insert(each(0..4), "drive/link{slash}")
+    expect run_command(folders.join(" ")) == plain
+  })
+}
+
 test "the order can be given, or reversed" with scenarios {
   with_drive(() => {
     expect run_command(each("drive/10 drive/9", "-r drive")).stdout.contains("60 minutes earlier")
