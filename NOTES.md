@@ -34,7 +34,8 @@
 Snapshots and copies:
 
 - Numbers in snapshots' names sort by value. Links, hidden folders and lost+found beside the
-  snapshots are passed over, and a snapshot that's named twice counts once.
+  snapshots are passed over, and a snapshot that's named twice counts once, in the place of its own
+  name and not a link's.
 - Only regular files count, and no symbolic link inside a snapshot is followed.
 - A copy is an inode, and costs the blocks that it takes, so holes are free. Blocks that the file
   system shares by itself, as with reflinks, aren't noticed. Empty files are never charged.

@@ -30,19 +30,25 @@ fn list_drive(drive: Path) -> List<Location> {
   sorted.map(entry => Location { name: entry.name, path: "{drive}/{entry.name}" })
 }
 
-// A folder that's named twice, as `backups/*` does through `latest`, keeps its first place.
+// Whether the path ends in its folder's own name, and not in a link's.
+fn is_own_name(path: Path) -> Bool {
+  path.name() is some(name) and io.real_path(path).ends_with("/{name}")
+}
+
+// A folder that's named twice, as `backups/*` does through `latest`, has the place of its own name.
 fn list_named(paths: [Path]) -> List<Location> {
-  var found = List<Location>(), seen = Set<(Int, Int)>()
-  for path in paths {
+  var places = Map<(Int, Int), Int>()
+  for at, path in paths {
     stat = io.stat(path) else fail io.error(path, :missing)
     if stat.kind != :folder { fail io.error(path, :not_folder) }
-    if seen.has((stat.device, stat.inode)) { continue }
-    seen.add((stat.device, stat.inode))
-    name: Text = "{path}"
-    found.push(Location { name: name.trim_suffix("/"), path })
+    edit place = places.get_or_insert((stat.device, stat.inode), at)
+    if place != at and is_own_name(path) and not is_own_name(paths[place]) { place = at }
   }
 
-  found
+  places.values().sorted().map(at => {
+    name: Text = "{paths[at]}"
+    Location { name: name.trim_suffix("/"), path: paths[at] }
+  })
 }
 
 // One path is a folder of snapshots, and several are the snapshots themselves.

@@ -36,6 +36,11 @@ expect_text 'Austen/ became Austen, Jane/'
 expect_text '2. ONE-TIME: Changed modes'
 expect_text "copy   $(($(stat -c %b drive/3/sparse) * 512)) 3/sparse"
 
+# The shell lists this link to the newest snapshot first.
+ln -s 3 drive/0-latest
+"$PROGRAM" drive/*/ > out
+expect_text '3 snapshots, from drive/1 to drive/3'
+
 # A manuscript that takes many reads, and keeps its size through edits to its middle and its end.
 mkdir -p long/1 long/2 long/3 long/4
 seq 1000000 > long/1/novel
