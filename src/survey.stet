@@ -71,6 +71,10 @@ fn Survey.was_unread_after(self, path: Str, night: Night) -> Bool {
     or moves.folders_above(path).any(folder => (@last_unread.get(folder) else 0) > night)
 }
 
+fn Survey.past_since(self, path: Str, seen: Sighting) -> Past {
+  if @was_unread_after(path, seen.night) { :hidden } else { :returned(seen.stored, seen.night) }
+}
+
 // Returns what a name itself shows of its file's past, before renames are looked for.
 fn Survey.past_of_name(self, path: Str) -> Past {
   claim shows(@history, path, result)
@@ -81,8 +85,7 @@ fn Survey.past_of_name(self, path: Str) -> Past {
     return if @last_unread.has(path) { :hidden } else { :unseen }
   }
 
-  seen = @last_seen[path]
-  if @was_unread_after(path, seen.night) { :hidden } else { :returned(seen.stored, seen.night) }
+  @past_since(path, @last_seen[path])
 }
 
 // The files that moved since they were last seen.
@@ -129,7 +132,7 @@ fn Survey.find_moved(self, tonight: Snapshot) -> Moved {
   // A file that changed to some contents isn't where the other holder of those went.
   for file in arrivals {
     if moved.sources.has(file.path)
-        and @past_of(file.path, file.stored, tonight, moved) is :edited | :unseen {
+        and @past_of(file.path, file.stored, tonight, moved) is :edited | :returned(_, _) {
       _ = moved.sources.swap_remove(file.path)
     }
   }
@@ -231,8 +234,7 @@ fn Survey.past_of(self, path: Str, now: Stored, tonight: Snapshot, moved: Moved)
 
   // The name's last file may only have seemed to move, as when a twin of it turned up elsewhere.
   seen = @last_seen.get(path) else return :unseen
-  if @was_unread_after(path, seen.night) { return :hidden }
-  if seen.stored.contents == now.contents { :unseen } else { :edited }
+  @past_since(path, seen)
 }
 
 // A copy that no earlier night had, with all of its names.

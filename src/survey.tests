@@ -183,6 +183,12 @@ test "a change isn't charged because a twin made its file seem to move" {
   expect last_verdict(["a/f=1 c/f=2", "a/f=1", "b/f=1", "b/f=1 a/f=2"]) == :changed
 }
 
+test "nor is it a duplicate, if it comes back as it was" {
+  newcomer = "b/f=1 b/g=3"
+  expect last_causes(["a/f=1 a/g=2", newcomer, "a/f=1 a/g=2 {newcomer}"]).first_items(2)
+    == [:incomplete_night(0), :incomplete_night(0)]
+}
+
 test "twins follow their own folders when those are renamed after an incomplete night" {
   // A new client comes first in the order, with the same blank contract.
   renamed = Cause.renamed(:folder("C", "A"))
