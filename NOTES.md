@@ -5,9 +5,23 @@
 - **Is it waste when a file changes to contents that are already stored,** as when an edit is
   undone? It's identical contents taking new space, but it's also a real change. We let the real
   change win: the copy is never charged, and the summary gives its space on a line of its own. That
-  also lets off a file that was renamed over another, and one that the night before held cut short.
-- **What if a folder is renamed, and every file in it has changed?** Nothing then shows the rename.
-  So a file there that changed to stored contents looks like a duplicate, and is charged as one.
+  also lets off a file that was renamed over another or to the name of a deleted one, two folders
+  that swap names, and a file that the night before held cut short or empty, as a full drive may
+  leave it. Such a drive can get "No needless copies". We could charge a file that's whole again to
+  the incomplete night, but that would also charge an author who restores a deleted ending.
+- **What if a file changes as it moves, and no unchanged file moves with it?** Nothing then shows the
+  move. So if it changed to stored contents, it looks like a duplicate, and is charged as one. We
+  could let off any new name whose namesake has just gone, at the price of missing some duplicates.
+- **Is one shared file enough to show a rename?** Say that a client's folder is deleted or left out,
+  and a new client then gets the same blank contract. We report that the old folder became the new
+  one, at the contract's cost, and the old folder's other files may then be misjudged if they turn up
+  under a third name. Asking for more evidence would leave some real renames unexplained.
+- **Should mixed names such as daily.0, weekly.0 and monthly.0 be put in order of age?** We order by
+  name, so `--reverse` takes the weekly ones as older than the monthly ones, and events get the wrong
+  nights. We could refuse such a drive, or learn rsnapshot's names.
+- **Is one mishap that shows in several ways one event?** A rename whose files arrive over three
+  nights is three events. Moving everything into a new top folder is one for each folder that moved.
+  We could merge those, so that they rank by their whole cost.
 - **Is a duplicate under a new name needless,** when the original is still there? We say yes, since
   it's neither a first copy nor a change. No sharing broke, so it goes in the unexplained group.
 - **A changed owner** breaks sharing just as a changed mode does, but the spec doesn't list it. We
@@ -16,7 +30,8 @@
   held other contents that night, so we don't judge it, even if a later night plainly lacked it. For a
   renamed file we ask that of its old name and its new one, and not of any that it had between.
   Other new names are let off only if their folder couldn't be read last night, or they couldn't be
-  read themselves. Otherwise one bad night would excuse every later rename and duplicate.
+  read themselves and no rename explains them. Otherwise one bad night would excuse every later
+  rename and duplicate.
 
 ## Rules that must always hold
 
@@ -49,7 +64,7 @@ Blame:
   unexplained), a time that moved by two seconds or more, the mode, the owner, a smaller shift of time.
 - A file that's back unchanged, after nights that were all seen to lack it, is charged to an
   incomplete previous night, on the night of its return. The snapshots can't tell that from a file
-  that was deleted and restored.
+  that was deleted or moved away, and then restored.
 - A new name is a rename if the same contents left another name since last night, or left earlier
   and had the same file name. Of several, the one whose folder moved to this one counts, or else the
   latest. It's blamed on the highest folder that fits and holds no files now.

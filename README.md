@@ -15,6 +15,8 @@ Build it with `stet build`, which writes tmp/main, and install that as `unshared
     unshared backups --reverse        # the first name is the newest, as with daily.0
     unshared backups/2026-12-0[345]   # just these snapshots, oldest first
 
+If the names don't sort by age, as with daily.0 beside weekly.0, name the snapshots yourself.
+
 A report begins like this:
 
     28 snapshots, from 2026-12-01 to 2026-12-28
@@ -42,7 +44,7 @@ which it lists on standard error, and with 2 if it couldn't make a survey or pri
 no backup is under way. NOTES.md has the finer rules.
 
 A file is read only if another has the same size, and only once however many snapshots share it.
-Sixty nights of 40,000 small files, in 630,000 stored copies, took 11 s and 580 MB from a warm cache.
+Sixty nights of 40,000 small files, in 630,000 stored copies, took 17 s and 690 MB from a warm cache.
 
 ## What's proved, and what's tested
 
@@ -50,8 +52,9 @@ The proofs start from the files as they were read, with equal contents already r
 at the ranked events.
 
 - A copy isn't charged if any of its names held other contents the night before, or was in a part
-  that couldn't be read that night. Following a changed or unreadable file to a new name is only
-  tested, and so is remembering a file for as long as it's missing.
+  that couldn't be read that night. The same goes for a name that comes back after any time away,
+  unless its new contents left another name meanwhile, as in a rename. Following a changed or
+  unreadable file to a new name is only tested.
 - The first copy of any contents is never charged, and every copy is judged just once.
 - A new copy of contents that an earlier night stored is charged, for just the space that it takes,
   if it isn't empty and all of its names held those contents the night before. That renamed,
@@ -68,8 +71,8 @@ The compiler checks that the program only reads files, and runs no other program
 Only tested: reading the disk and noticing what can't be read, recognizing equal contents (by
 SHA-256), the order of the snapshots, finding renames, telling accidents from causes that recur
 (including that those struck on three nights), passing each step's answer to the next, and the
-report's text. The tests use examples, a slow model, generated histories of edits, renames and bad
-nights, and a staged month of backups on a real disk. Owners, second disks, reused inode numbers and
-denied access are tried only on a simulated disk.
+report's text. The tests use examples, a slow model, generated histories of edits, renames,
+identical files and bad nights, and a staged month of backups on a real disk. Owners, second disks,
+reused inode numbers and denied access are tried only on a simulated disk.
 
 Checked at run time: the program is allowed to read only what its command line names.
