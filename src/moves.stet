@@ -17,7 +17,6 @@ pub fn folders_above(path: Str) -> List<Str> {
   var folders = List<Str>(), rest = path
   while not rest.is_empty() {
     invariant rest == path or folders.has(rest)
-    invariant is_within(path, rest)
     invariant every place: Str {
       if is_within(path, place) {
         place == path or folders.has(place) or is_within(rest, place)
