@@ -9,16 +9,17 @@
   that swap names, and a file that the night before held cut short or empty, as a full drive may
   leave it. Such a drive can get "No needless copies". We could charge a file that's whole again to
   the incomplete night, but that would also charge an author who restores a deleted ending.
-- **What if a file changes as it moves, and no unchanged file moves with it?** Nothing then shows the
-  move. So if it changed to stored contents, it looks like a duplicate, and is charged as one. We
-  could let off any new name whose namesake has just gone, at the price of missing some duplicates.
+- **What if a file changes as it moves, and no unchanged file moves with it?** Nothing then shows
+  the move. So if it changed to stored contents, it looks like a duplicate, and is charged as one.
+  We could let off any new name whose namesake has just gone, at the price of missing some
+  duplicates.
 - **Is one shared file enough to show a rename?** Say that a client's folder is deleted or left out,
   and a new client then gets the same blank contract. We report that the old folder became the new
-  one, at the contract's cost, and the old folder's other files may then be misjudged if they turn up
-  under a third name. Asking for more evidence would leave some real renames unexplained.
+  one, at the contract's cost, and the old folder's other files may then be misjudged if they turn
+  up under a third name. Asking for more evidence would leave some real renames unexplained.
 - **Should mixed names such as daily.0, weekly.0 and monthly.0 be put in order of age?** We order by
-  name, so `--reverse` takes the weekly ones as older than the monthly ones, and events get the wrong
-  nights. We could refuse such a drive, or learn rsnapshot's names.
+  name, so `--reverse` takes the weekly ones as older than the monthly ones, and events get the
+  wrong nights. We could refuse such a drive, or learn rsnapshot's names.
 - **Is one mishap that shows in several ways one event?** A rename whose files arrive over three
   nights is three events. Moving everything into a new top folder is one for each folder that moved.
   We could merge those, so that they rank by their whole cost.
@@ -27,8 +28,8 @@
 - **A changed owner** breaks sharing just as a changed mode does, but the spec doesn't list it. We
   report it as a cause, and not as unexplained.
 - **Is a file that comes back waste, if one of the nights between couldn't be read?** It may have
-  held other contents that night, so we don't judge it, even if a later night plainly lacked it. For a
-  renamed file we ask that of its old name and its new one, and not of any that it had between.
+  held other contents that night, so we don't judge it, even if a later night plainly lacked it. For
+  a renamed file we ask that of its old name and its new one, and not of any that it had between.
   Other new names are let off only if their folder couldn't be read last night, or they couldn't be
   read themselves and no rename explains them. Otherwise one bad night would excuse every later
   rename and duplicate.
@@ -54,14 +55,16 @@ Snapshots and copies:
 - Only regular files count, and no symbolic link inside a snapshot is followed.
 - A copy is an inode, and costs the blocks that it takes, so holes are free. Blocks that the file
   system shares by itself, as with reflinks, aren't noticed. Empty files are never charged.
-- Of the copies that first appear on one night, the first in the order of their paths is the earliest.
+- Of the copies that first appear on one night, the first in the order of their paths is the
+  earliest.
 - A file that can't be read is left out of the totals, unless it's the first of its size, which
   counts as a first copy. Reading may update a file's access time.
 
 Blame:
 
 - If several things differ, the blame goes to the first of: a rename, another file system (which is
-  unexplained), a time that moved by two seconds or more, the mode, the owner, a smaller shift of time.
+  unexplained), a time that moved by two seconds or more, the mode, the owner, a smaller shift of
+  time.
 - A file that's back unchanged, after nights that were all seen to lack it, is charged to an
   incomplete previous night, on the night of its return. The snapshots can't tell that from a file
   that was deleted or moved away, and then restored.
@@ -73,15 +76,16 @@ Blame:
   contents. A folder that was split or merged is followed by where most of its files went or came
   from.
 - A name that comes back with other contents than it last held is a real change, however long it was
-  gone. It's a rename only if its last file was seen to move, by itself or with its folder, and the new
-  one has left another name since.
+  gone. It's a rename only if its last file was seen to move, by itself or with its folder, and the
+  new one has left another name since.
 - Each renamed folder is its own event, and so is each shift by whole quarter hours up to 14 hours.
   Otherwise a night has at most one one-time event each for rounded times, other times, modes,
   owners, moved files and missing files.
 
 Recurrence:
 
-- A file is the same file through renames, until its contents change. Its duplicates are other files.
+- A file is the same file through renames, until its contents change. Its duplicates are other
+  files.
 - A cause is nightly if it hits the same file three nights running. The streak then survives
   pauses of up to two nights, and takes in new files that it has hit since they were written.
 - So is a mishap that happens three nights running to different files, apart from a night that hits

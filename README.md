@@ -44,7 +44,8 @@ which it lists on standard error, and with 2 if it couldn't make a survey or pri
 no backup is under way. NOTES.md has the finer rules.
 
 A file is read only if another has the same size, and only once however many snapshots share it.
-Sixty nights of 40,000 small files, in 630,000 stored copies, took 17 s and 690 MB from a warm cache.
+Sixty nights of 40,000 small files, in 630,000 stored copies, took 17 s and 690 MB from a warm
+cache.
 
 ## What's proved, and what's tested
 
@@ -59,9 +60,9 @@ at the ranked events.
 - A new copy of contents that an earlier night stored is charged, for just the space that it takes,
   if it isn't empty and all of its names held those contents the night before. That renamed,
   returning and duplicated files are charged too is only tested.
-- A time, mode or owner is blamed only if it differs from the copy that the name last held, which had
-  the same contents. An incomplete night is blamed only if the file came back with all of those the
-  same. Either way, every night between was read at that place, and lacked the file.
+- A time, mode or owner is blamed only if it differs from the copy that the name last held, which
+  had the same contents. An incomplete night is blamed only if the file came back with all of those
+  the same. Either way, every night between was read at that place, and lacked the file.
 - A rename is blamed only for a name that the night before was seen to lack. Where it came from is
   only tested.
 - Each charge is in exactly one event, the events add up to the waste, and the costliest is first.
