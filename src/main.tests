@@ -166,3 +166,47 @@ test "a reader that goes away ends the tool with 141" with scenarios {
     expect process.wait_for_exit(1m) == 141
   })
 }
+
+// Makes the drive d, from words such as "night/folder/file=contents".
+fn with_files(files: Str, scene: fn()) {
+  scenarios.run(main, autostart: false, scene: () => {
+    for word in files.words() {
+      (path, contents) = word.cut('=')
+      write_file("d/{path}", contents else "")
+    }
+
+    scene()
+  })
+}
+
+test "snapshots with tier names are put in order of age" with scenarios {
+  files = "monthly.1/diary=1 monthly.0/diary=2 monthly.0/Clients/novel.doc=novel "
+    + "weekly.1/diary=3 weekly.1/Archive/novel.doc=novel weekly.0/diary=4 daily.0/diary=5"
+  with_files(files, () => {
+    expect run_command(each("d --reverse", "d")) == CommandResult {
+      stdout: """
+        5 snapshots, from monthly.1 to daily.0
+
+        3.1 kB  6 copies  first copies of their contents
+         512 B    1 copy  needless
+        3.6 kB  7 copies  in all
+
+        1. ONE-TIME: Renamed folder
+           cost   512 B in 1 copy
+           when   weekly.1
+           what   Clients/ became Archive/
+           where  Archive/
+
+        """,
+    }
+  })
+}
+
+test "a drive whose names don't give their order is refused" with scenarios {
+  names = each("daily.0 daily.1 before-upgrade", "Mon Tue Fri")
+  with_files(names.words().map(name => "{name}/diary=1").join(" "), () => {
+    result = run_command("d")
+    expect result.exit_code == 2 and result.stdout == ""
+    expect result.stderr.ends_with("name the snapshots oldest first\n")
+  })
+}
