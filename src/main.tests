@@ -210,3 +210,103 @@ test "a drive whose names don't give their order is refused" with scenarios {
     expect result.stderr.ends_with("name the snapshots oldest first\n")
   })
 }
+
+// Every name that two families of tiers may have, oldest first.
+fn tier_names() -> List<List<Text>> {
+  numbers = ["100000000000000000000", "10", "9", "0"]
+  ["yearly monthly weekly daily hourly", "delta gamma beta alpha"].map(tiers => {
+    tiers.words().list().flat_map(tier => numbers.map(number => "{tier}.{number}"))
+  })
+}
+
+type Place = Int where 0 <= it < 20
+type Folder = clients | authors | archive
+type Rotation = List<(Place, Folder)> where 2 <= it.size <= 6
+
+test "snapshots with tier names get the report that they would if named by date" (
+  is_greek: Bool,
+  drawn: Rotation,
+) with scenarios {
+  names = tier_names()[if is_greek { 1 } else { 0 }]
+  nights = Map
+    .of(drawn, ((place, folder)) => (place % names.size, folder))
+    .entry_list()
+    .sorted_by(night => night.key)
+  scenarios.run(main, autostart: false, scene: () => {
+    for day, night in nights {
+      store("tiers/{names[night.key]}/{night.value.name}/novel", 0)
+      store("dates/2027-01-1{day}/{night.value.name}/novel", 0)
+    }
+
+    var expected = run_command("dates --copies")
+    for day, night in nights {
+      expected.stdout = expected.stdout.replace("2027-01-1{day}", names[night.key])
+    }
+
+    expect run_command("tiers --copies") == expected
+    expect run_command("tiers --copies --reverse") == expected
+  })
+}
+
+test "a tier beside any other name is refused, and so is a weekday" with scenarios {
+  names = each(
+    "daily.0 alpha.0",
+    "beta.1 2027-01-09",
+    "daily.1 daily",
+    "daily.1 daily.",
+    "daily.1 daily.-1",
+    "daily.1 daily.0.old",
+    "daily.1 Daily.0",
+    "1 sun",
+    "1 WEDNESDAY",
+    "tHu",
+  )
+
+  with_files(names.words().map(name => "{name}/diary=1").join(" "), () => {
+    result = run_command(each("d", "d --reverse"))
+    expect result.exit_code == 2 and result.stdout == ""
+    expect result.stderr.ends_with("name the snapshots oldest first\n")
+  })
+}
+
+test "other names aren't refused, and nor is what isn't a snapshot" with scenarios {
+  files = each(
+    "1-Mon/f=1 Monday2/f=2 month/f=3",
+    "daily/f=1 daily.old/f=2",
+    "daily.1/f=1 daily.0/f=2 .sync/f=3 lost+found/f=4 Mon=5",
+  )
+
+  with_files(files, () => {
+    result = run_command("d")
+    expect result.exit_code == 0 and result.stderr == ""
+  })
+}
+
+test "named snapshots keep their order, with a warning just if one family's are out of order"
+    with scenarios {
+  oldest_first = ["weekly.0", "daily.10", "daily.9"]
+  with_files(oldest_first.map(name => "{name}/f={name}").join(" "), () => {
+    places = [each(0..3), each(0..3), each(0..3)]
+    if Set.of(places).size < 3 { return }
+    slash = each("", "/")
+    named = places.map(place => "d/{oldest_first[place]}{slash}")
+    result = run_command(each(named.join(" "), "--reverse " + named.reversed().join(" ")))
+    expect result.exit_code == 0
+    expect result.stdout.starts_with(
+      "3 snapshots, from d/{oldest_first[places[0]]} to d/{oldest_first[places[2]]}\n"
+    )
+    expect if places.is_sorted() {
+      result.stderr == ""
+    } else {
+      result.stderr.contains("out of order")
+    }
+  })
+}
+
+test "named snapshots needn't be of one family" with scenarios {
+  with_files("Fri/f=1 daily.1/f=2 beta.2/f=3", () => {
+    result =
+      run_command(each("d/Fri d/daily.1 d/beta.2", "d/daily.1 d/beta.2", "d/beta.2 d/daily.1"))
+    expect result.exit_code == 0 and result.stderr == ""
+  })
+}
