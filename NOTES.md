@@ -17,9 +17,6 @@
   and a new client then gets the same blank contract. We report that the old folder became the new
   one, at the contract's cost, and the old folder's other files may then be misjudged if they turn
   up under a third name. Asking for more evidence would leave some real renames unexplained.
-- **Should mixed names such as daily.0, weekly.0 and monthly.0 be put in order of age?** We order by
-  name, so `--reverse` takes the weekly ones as older than the monthly ones, and events get the
-  wrong nights. We could refuse such a drive, or learn rsnapshot's names.
 - **Is one mishap that shows in several ways one event?** A rename whose files arrive over three
   nights is three events. Moving everything into a new top folder is one for each folder that moved.
   We could merge those, so that they rank by their whole cost.
@@ -44,6 +41,7 @@
 5. The costliest event comes first, and nothing is said to recur unless it struck on three nights.
 6. The survey never changes the backups.
 7. What couldn't be read is reported, and is never taken for waste or for an incomplete night.
+8. Snapshots with tier names get the same events as they would if named by date.
 
 ## Other rules
 
@@ -52,6 +50,10 @@ Snapshots and copies:
 - Numbers in snapshots' names sort by value. Links, hidden folders and lost+found beside the
   snapshots are passed over, and a snapshot that's named twice counts once, in the place of its own
   name and not a link's.
+- A tier's name is in lower case, and its number is digits alone. `--reverse` also turns round the
+  snapshots that the command line names, before their order is checked.
+- Unless the snapshots are one family's, an oldest one whose name ends in .0 gets a hint to add
+  `--reverse`.
 - Only regular files count, and no symbolic link inside a snapshot is followed.
 - A copy is an inode, and costs the blocks that it takes, so holes are free. Blocks that the file
   system shares by itself, as with reflinks, aren't noticed. Empty files are never charged.

@@ -12,10 +12,15 @@ Build it with `stet build`, which writes tmp/main, and install that as `unshared
 
     unshared backups                  # each folder in backups is a snapshot, ordered by name
     unshared backups --copies         # also list every needless copy, with its cost in bytes
-    unshared backups --reverse        # the first name is the newest, as with daily.0
+    unshared backups --reverse        # the first name is the newest, as with backup.0
     unshared backups/2026-12-0[345]   # just these snapshots, oldest first
 
-If the names don't sort by age, as with daily.0 beside weekly.0, name the snapshots yourself.
+A drive whose snapshots are all named TIER.NUMBER is ordered by age, with or without `--reverse`.
+The tiers, oldest first, are yearly, monthly, weekly, daily and hourly, or else delta, gamma, beta
+and alpha, and within a tier the highest number is oldest. A drive is refused if it mixes one of
+those families with any other name, or has a snapshot named just for a weekday (Mon or Monday, in
+any case). Then name the snapshots yourself. They keep your order, with a warning if they're one
+family's and out of order.
 
 A report begins like this:
 

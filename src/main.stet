@@ -10,7 +10,7 @@ import ./catalog { Catalog }
 import ./events
 import ./recurrence
 import ./report
-import ./shelf { Location }
+import ./shelf { Location, Unordered }
 import ./survey { Survey }
 
 // The survey never changes the backups, or any other file.
@@ -23,7 +23,7 @@ type Folders = List<cli.File> where it.size > 0
 // Name the folder that holds the snapshots, or the snapshots themselves, oldest first.
 data Options {
   folders: Folders,
-  reverse: Bool,  // the first snapshot is the newest, as with daily.0
+  reverse: Bool,  // the first snapshot is the newest, as with backup.0
   copies: Bool,   // list each needless copy under its event, with its cost in bytes
 }
 
@@ -59,15 +59,19 @@ fn run(snapshots: [Location], lists_copies: Bool) -> u8 {
 fn main() -> u8 {
   options = cli.read<Options>("unshared") catch e { return cli.report(e) }
   paths = options.folders.map(folder => folder.path())
-  var snapshots = shelf.find(paths) catch e { return complain(2, "{e}") }
+  snapshots = shelf.find(paths, options.reverse) catch e {
+    advice = "name the snapshots oldest first"
+    return complain(2, match e {
+      io.Error(error) => "{error}"
+      Unordered(:weekday(day)) => "{day} doesn't say which week; {advice}"
+      Unordered(:mixed(one, other)) => "can't tell if {one} or {other} is older; {advice}"
+    })
+  }
+
   if snapshots.size < 2 {
     return complain(2, "found {snapshots.size.with_noun("snapshot")}, and a survey needs two")
   }
 
-  if options.reverse { snapshots.reverse() }
-  if shelf.looks_backward(snapshots) {
-    _ = complain(0, "taking {snapshots[0].name} as the oldest; if it's the newest, add --reverse")
-  }
-
+  if shelf.doubt_order(snapshots) is some(warning) { _ = complain(0, warning) }
   run(snapshots, options.copies)
 }

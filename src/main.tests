@@ -82,10 +82,10 @@ test "the order can be given, or reversed" with scenarios {
 
 test "names that count back from the newest get a warning" with scenarios {
   with_drive(() => {
-    store("rotated/daily.0/novel", 0)
-    store("rotated/daily.1/novel", 0)
+    store("rotated/backup.0/novel", 0)
+    store("rotated/backup.1/novel", 0)
     expect run_command("rotated").stderr
-      == "unshared: taking daily.0 as the oldest; if it's the newest, add --reverse\n"
+      == "unshared: taking backup.0 as the oldest; if it's the newest, add --reverse\n"
     expect run_command("rotated --reverse").stderr == ""
   })
 }

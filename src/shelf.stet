@@ -20,6 +20,58 @@ fn sort_key(name: Str) -> List<u8> {
   key
 }
 
+type Family = calendar | greek
+
+// The tiers that rsnapshot rotates snapshots through, each family's newest first.
+table Tier | family: Family {
+  hourly   | :calendar
+  daily    | :calendar
+  weekly   | :calendar
+  monthly  | :calendar
+  yearly   | :calendar
+  alpha    | :greek
+  beta     | :greek
+  gamma    | :greek
+  delta    | :greek
+}
+
+// Returns the tier of a snapshot that's named TIER.NUMBER.
+fn Location.tier(self) -> Tier? {
+  name: Text = "{try @path.name()}"
+  (tier, some(number)) = name.cut('.') else return none
+  if number.is_empty() or not number.bytes.all(byte => byte.is_digit()) { return none }
+  Tier.from_name(tier)
+}
+
+fn is_one_family(snapshots: [Location]) -> Bool {
+  snapshots.all(one => one.tier() is some(tier) and snapshots[0].tier()?.family == tier.family)
+}
+
+// Among the snapshots of one family, the older one has the greater age.
+fn Location.age(self) -> (Int, List<u8>) {
+  (some(tier), some(name)) = (@tier(), @path.name()) else panic("it's named TIER.NUMBER")
+  (Int(tier), sort_key("{name}"))
+}
+
+const weekdays = ["monday", "tuesday", "wednesday", "thursday", "friday", "saturday", "sunday"]
+
+fn is_weekday(name: Str) -> Bool {
+  weekdays.any(day => name.equals_no_case_ascii(day) or name.equals_no_case_ascii(day[..3]))
+}
+
+// Why a drive can't be put in order, with the snapshots' names that show it.
+pub type Unordered = weekday(Text) | mixed(Text, Text)
+
+fn refuse_unordered(snapshots: [Location]) {
+  if snapshots.first_where(one => is_weekday(one.name)) is some(day) {
+    fail Unordered.weekday(day.name)
+  }
+
+  tiered = snapshots.first_where(one => one.tier() is not none) else return
+  other = snapshots.first_where(one => one.tier()?.family != tiered.tier()?.family) else return
+  fail Unordered.mixed(tiered.name, other.name)
+}
+
 // A drive's own folders aren't snapshots, and neither is a link such as `latest`.
 fn list_drive(drive: Path) -> List<Location> {
   entries = io.Folder.open_to_read(drive).list().filter(entry => {
@@ -51,14 +103,37 @@ fn list_named(paths: [Path]) -> List<Location> {
   })
 }
 
-// One path is a folder of snapshots, and several are the snapshots themselves.
-pub fn find(paths: [Path]) -> List<Location> {
-  if paths is [drive] { list_drive(drive) } else { list_named(paths) }
+// Returns the snapshots, oldest first. One path is a folder of snapshots, and several are the
+// snapshots themselves.
+pub fn find(paths: [Path], is_reversed: Bool) -> List<Location> {
+  var snapshots = if paths is [drive] { list_drive(drive) } else { list_named(paths) }
+  if paths is [_] {
+    refuse_unordered(snapshots)
+    if is_one_family(snapshots) { return snapshots.sorted_by(one => one.age()).reversed() }
+  }
+
+  if is_reversed { snapshots.reverse() }
+  snapshots
 }
 
-// Whether the oldest snapshot has a name such as daily.0, which rsnapshot gives to the newest.
-pub fn looks_backward(snapshots: [Location]) -> Bool {
-  snapshots.first() is some(oldest) and oldest.name.ends_with(".0")
+// Returns a warning if the names suggest that the snapshots aren't oldest first.
+pub fn doubt_order(snapshots: [Location]) -> Text? {
+  if not is_one_family(snapshots) {
+    // Tools that rotate snapshots give a name such as backup.0 to the newest.
+    oldest = snapshots[0].name
+    if not oldest.ends_with(".0") { return none }
+    return "taking {oldest} as the oldest; if it's the newest, add --reverse"
+  }
+
+  for at in 1..snapshots.size {
+    (first, next) = (snapshots[at - 1], snapshots[at])
+    if first.age() < next.age() {
+      return "the snapshots look out of order: taking them oldest first, "
+        + "{first.name} comes before {next.name}"
+    }
+  }
+
+  none
 }
 
 expect ["n10", "n9", "n09b", "2027-01-02", "2026-12-31"].sorted_by(name => sort_key(name))
