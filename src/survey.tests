@@ -205,3 +205,7 @@ test "a file that was edited as its folder was renamed follows it back" {
   expect last_causes(before + ["a/f=2 a/g=5"]) == [renamed, renamed]
   expect last_causes(before + ["b/f=1 b/g=5", "a/f=1 a/g=5"]) == [renamed, renamed]
 }
+
+test "an edit that's undone as its file moves alone is a real change" {
+  expect last_verdict(["Clients/novel=1", "Clients/novel=2", "Submitted/novel=1"]) == :changed
+}
