@@ -209,3 +209,32 @@ test "a file that was edited as its folder was renamed follows it back" {
 test "an edit that's undone as its file moves alone is a real change" {
   expect last_verdict(["Clients/novel=1", "Clients/novel=2", "Submitted/novel=1"]) == :changed
 }
+
+test "a new name is let off only by a namesake with other contents, that has just gone" {
+  duplicate = Cause.unexplained(:new_name)
+  expect last_verdict(["t=1 a/f=2", "t=1 b/f=1"]) == :changed
+  expect last_verdict(["t=1 a/f=2", "t=1 b/f=1 c/f=1"]) == :changed
+  expect last_causes(["t=1 a/g=2", "t=1 b/f=1"]).last() == duplicate
+  expect last_causes(["t=1 a/f=2", "t=1", "t=1 b/f=1"]).last() == duplicate
+  expect last_causes(["t=1 a/f=2", "t=1 {each("a/f=2", "a/f=3", "a?")} b/f=1"]).last() == duplicate
+}
+
+test "a namesake that was seen to go elsewhere lets nothing off" {
+  elsewhere = each("c/f=2", "c/renamed=2", "c/g=5 c/f=3")
+  expect last_causes(["t=1 a/f=2 a/g=5", "t=1 {elsewhere} b/f=1"]).last() == :unexplained(:new_name)
+}
+
+test "a namesake that goes doesn't let off a rename, or a file that was left out" {
+  expect last_causes(["a/f=1 x/f=2", "b/f=1"]) == [:renamed(:folder("a", "b"))]
+  expect last_causes(["a/f=1 x/f=2", "x/f=2", "b/f=1"]) == [:renamed(:folder("a", "b"))]
+  expect last_causes(["a/f=1 x/f=2", "x/f=2", "a/f=1"]) == [:incomplete_night(0)]
+
+  // One newcomer can't be both of the files that were left out.
+  expect last_causes(["a/f=1 b/f=2", "x/f=3", "a/f=1 b/f=2"])
+    == [:incomplete_night(0), :incomplete_night(0)]
+}
+
+test "a newcomer that stays doesn't take the place of a namesake that was left out" {
+  expect last_causes(["a/f=1", "x/f=2", "x/f=2 a/f=1"]).last() == :incomplete_night(0)
+  expect last_causes(["a/f=1", "x/f=2", "x/f=2 b/f=1"]).last() == :renamed(:folder("a", "b"))
+}
