@@ -9,10 +9,6 @@
   that swap names, and a file that the night before held cut short or empty, as a full drive may
   leave it. Such a drive can get "No needless copies". We could charge a file that's whole again to
   the incomplete night, but that would also charge an author who restores a deleted ending.
-- **What if a file changes as it moves, and no unchanged file moves with it?** Nothing then shows
-  the move. So if it changed to stored contents, it looks like a duplicate, and is charged as one.
-  We could let off any new name whose namesake has just gone, at the price of missing some
-  duplicates.
 - **Is one shared file enough to show a rename?** Say that a client's folder is deleted or left out,
   and a new client then gets the same blank contract. We report that the old folder became the new
   one, at the contract's cost, and the old folder's other files may then be misjudged if they turn
@@ -77,6 +73,12 @@ Blame:
   was missing on the night of the move. If they differ it's a real change, whatever else has those
   contents. A folder that was split or merged is followed by where most of its files went or came
   from.
+- A new name that no rename explains is a real change if a file with the same file name and other
+  contents left since last night, and wasn't seen to go elsewhere. Its name has to be gone: a file
+  that was edited in place, or can't be read, hasn't left.
+- A file may move and change twice, and end as it began. So if a name went as an unexplained
+  namesake came, and at least as many of those came as went, the old name explains no rename or
+  return on a night when a namesake with other contents leaves unseen.
 - A name that comes back with other contents than it last held is a real change, however long it was
   gone. It's a rename only if its last file was seen to move, by itself or with its folder, and the
   new one has left another name since.

@@ -48,6 +48,12 @@ It exits with 0 after a full survey, whatever it found. It exits with 1 if parts
 which it lists on standard error, and with 2 if it couldn't make a survey or print it. Run it when
 no backup is under way. NOTES.md has the finer rules.
 
+The survey has only names and contents to go by, so it has limits:
+
+- A file that changes as it moves is followed by its folder or by its file name. One whose name and
+  contents change at once can't be followed, so it's charged as a duplicate if its new contents were
+  already stored.
+
 A file is read only if another has the same size, and only once however many snapshots share it.
 Sixty nights of 40,000 small files, in 630,000 stored copies, took 17 s and 690 MB from a warm
 cache.

@@ -9,7 +9,7 @@ pub type Past =
   | stayed(before: Stored)                      // under this name last night
   | returned(before: Stored, last_seen: Night)  // under this name once, but not last night
   | moved(before: Stored, rename: Rename)       // under another name, with the same contents
-  | edited                                      // in a folder that moved, with other contents
+  | edited                                      // under another name, with other contents
   | hidden                                      // its place couldn't be examined, since it was seen
   | unseen
 

@@ -52,12 +52,45 @@ fn back_up(nights: [Files], night: Int) {
   }
 }
 
-// Whether a fresh copy of stored contents is needless. Returns none if that depends on whether the
-// file that last had its name was renamed, which is a guess.
+fn arrives(nights: [Files], night: Int, place: Int) -> Bool {
+  night > 0 and nights[night][place] is not none and nights[night - 1][place] is none
+}
+
+// Whether the name arrives just as a file with the same file name and other contents leaves.
+fn replaces_namesake(nights: [Files], night: Int, place: Int) -> Bool {
+  other = 2 - place  // a/g has no namesake, and stands for its own.
+  arrives(nights, night, place)
+    and nights[night][other] is none
+    and nights[night - 1][other] is some(before)
+    and nights[night][place]?.contents != before.contents
+}
+
+// Whether any name arrives with contents that have left another.
+fn may_have_renames(nights: [Files], night: Int) -> Bool {
+  [0, 1, 2].any(
+    to => arrives(nights, night, to) and nights[..night].any(files => {
+      [0, 1, 2].any(from => {
+        contents = nights[night][to]?.contents
+        files[from]?.contents == contents and nights[night][from]?.contents != contents
+      })
+    })
+  )
+}
+
+// Whether a fresh copy of stored contents is needless. Returns none if that depends on whether a
+// file was renamed, which is a guess.
 fn is_needless(nights: [Files], night: Int, place: Int, contents: Contents) -> Bool? {
   for seen in reverse 0..night {
     before = nights[seen][place] else continue
-    if before.contents == contents { return true }
+    if before.contents == contents {
+      if not replaces_namesake(nights, night, place) { return true }
+      for later in seen + 1..night {
+        if [0, 1, 2].any(other => arrives(nights, later, other)) { return none }
+      }
+
+      return true
+    }
+
     for later in seen + 1..night {
       for other in 0..3 {
         is_arrival =
@@ -69,7 +102,8 @@ fn is_needless(nights: [Files], night: Int, place: Int, contents: Contents) -> B
     return false
   }
 
-  true
+  if not replaces_namesake(nights, night, place) { return true }
+  if may_have_renames(nights, night) { none } else { false }
 }
 
 test "just the needless copies are charged, once each" (nights: Nights)

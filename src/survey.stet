@@ -26,6 +26,8 @@ pub type Survey {
   pub readonly last_seen: Map<Text, Sighting> = Map(),
   // Those names, apart from the ones whose files seemed to move.
   pub readonly missing: Set<Text> = Set(),
+  // The missing names whose files may have changed and moved, as a namesake came when they went.
+  superseded: Set<Text> = Set(),
   // The missing names whose folders have moved since, by the names that they would have now.
   carried: Origins = Origins {},
   // The latest night on which each path couldn't be examined.
@@ -93,9 +95,60 @@ data Moved {
   sources: Map<Text, Text> = Map(),  // the old path, by the new one
   origins: Origins = Origins {},
   folders_tonight: Set<Text> = Set(),
+  followed: Set<Text> = Set(),  // the old names whose files were seen to go elsewhere
+  // The other files that have gone since last night, by their file names.
+  vanished: Map<Text, List<File>> = Map(),
 }
 
 fn Survey.find_moved(self, tonight: Snapshot) -> Moved {
+  var moved = @find_renames(tonight)
+  for _, from in moved.sources { moved.followed.add(from) }
+
+  // A file that turned up where its folder went has moved too, even if it was edited on the way.
+  for path, names in moved.origins.by_path {
+    if tonight.files.has(path) and not @last_night.files.has(path) { moved.followed.extend(names) }
+  }
+
+  for path, stored in @last_night.files {
+    if tonight.files.has(path) or moved.followed.has(path) or is_unread(path, tonight) { continue }
+    moved.vanished.get_or_insert(moves.split(path).1, []).push(File { path, stored })
+  }
+
+  moved
+}
+
+// Whether a rename or an incomplete night explains a name that last night didn't have.
+fn Survey.is_explained(self, path: Str, moved: Moved) -> Bool {
+  if moved.sources.get(path) is some(from) { return not @superseded.has(from) }
+  @missing.has(path) and not @superseded.has(path)
+}
+
+// Whether the name may be that of a file that vanished tonight, and has changed on the way.
+fn Survey.may_be_namesake(self, path: Str, contents: Size, moved: Moved) -> Bool {
+  namesakes = moved.vanished.get(moves.split(path).1) else return false
+  not @is_explained(path, moved) and namesakes.any(file => file.stored.contents != contents)
+}
+
+// Returns the names that vanished tonight, if there's an unexplained namesake for each of them. One
+// new client's notes don't supersede all of those that an incomplete night left out.
+fn Survey.find_superseded(self, tonight: Snapshot, moved: Moved) -> List<Text> {
+  if moved.vanished.is_empty() { return [] }
+  var newcomers = Map<Text, Int>()
+  for path, _ in tonight.files {
+    if @last_night.files.has(path) or @is_explained(path, moved) { continue }
+    came_with_folder = moved.origins.of(path).any(name => not @superseded.has(name))
+    if not came_with_folder { newcomers.increment(moves.split(path).1) }
+  }
+
+  var superseded = List<Text>()
+  for name, files in moved.vanished {
+    if files.size <= (newcomers.get(name) else 0) { superseded += files.map(file => file.path) }
+  }
+
+  superseded
+}
+
+fn Survey.find_renames(self, tonight: Snapshot) -> Moved {
   var arrivals = List<File>(), departures = List<File>(), long_gone = List<File>()
   for path, stored in tonight.files {
     is_new_name = not @last_night.files.has(path) and not @missing.has(path)
@@ -225,6 +278,7 @@ fn Survey.past_of(self, path: Str, now: Stored, tonight: Snapshot, moved: Moved)
     }
   }
 
+  if @may_be_namesake(path, now.contents, moved) { return :edited }
   if source is some(from) {
     if @past_of_old_name(from.path, path) is :hidden { return :hidden }
     return :moved(from.stored, moves.describe(from.path, path, moved.folders_tonight))
@@ -361,14 +415,7 @@ fn update_missing(edit missing: Set<Text>, last_night: Snapshot, tonight: Snapsh
     if not tonight.files.has(path) { missing.add(path) }
   }
 
-  for _, from in moved.sources { _ = missing.swap_remove(from) }
-
-  // A file that turned up where its folder went has moved too, even if it was edited on the way.
-  for path, names in moved.origins.by_path {
-    if last_night.files.has(path) or not tonight.files.has(path) { continue }
-    for name in names { _ = missing.swap_remove(name) }
-  }
-
+  for path in moved.followed { _ = missing.swap_remove(path) }
   missing.retain(path => not tonight.files.has(path))
 }
 
@@ -400,8 +447,11 @@ fn Survey.move_on(edit self, take tonight: Snapshot, moved: Moved) {
   claim identical(@last_night, old tonight)
   claim identical(@history, old @history + [old tonight])
 
+  superseded = @find_superseded(tonight, moved)
   update_last_seen(edit @last_seen, @nights, @last_night, tonight)
   update_missing(edit @missing, @last_night, tonight, moved)
+  @superseded.extend(superseded)
+  @superseded.retain(path => @missing.has(path))
   @carried = moved.origins.still_missing(@missing, tonight)
   mark_unread(edit @last_unread, @nights, tonight)
   @history = proof_only(@history + [tonight])
