@@ -238,3 +238,10 @@ test "a newcomer that stays doesn't take the place of a namesake that was left o
   expect last_causes(["a/f=1", "x/f=2", "x/f=2 a/f=1"]).last() == :incomplete_night(0)
   expect last_causes(["a/f=1", "x/f=2", "x/f=2 b/f=1"]).last() == :renamed(:folder("a", "b"))
 }
+
+test "a blank that a new client gets doesn't make a deleted client's folder the new one" {
+  austen = "C/Austen/contract=0 " + List.filled_by(6, n => "C/Austen/{n}={n + 1}").join(" ")
+  forms = "Forms/contract=0"
+  expect last_causes(["{forms} {austen}", forms, "{forms} C/Zola/contract=0"]).last()
+    == :unexplained(:new_name)
+}
