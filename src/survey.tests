@@ -240,8 +240,39 @@ test "a newcomer that stays doesn't take the place of a namesake that was left o
 }
 
 test "a blank that a new client gets doesn't make a deleted client's folder the new one" {
-  austen = "C/Austen/contract=0 " + List.filled_by(6, n => "C/Austen/{n}={n + 1}").join(" ")
+  client = "C/Austen/contract=0 " + List.filled_by(6, n => "C/Austen/{n}={n + 1}").join(" ")
   forms = "Forms/contract=0"
-  expect last_causes(["{forms} {austen}", forms, "{forms} C/Zola/contract=0"]).last()
+  expect last_causes(["{forms} {client}", forms, "{forms} C/Zola/contract=0"]).last()
     == :unexplained(:new_name)
+}
+
+const austen = "a/blank=0 a/emma=1 a/sanditon=2"
+
+test "a blank stays put if its other name is only back tonight, or can't be examined" {
+  expect last_causes(["t=0 {austen}", "", "t=0 z/blank=0"]).last() == :unexplained(:new_name)
+  expect last_causes(["t=0 {austen}", "t? z/blank=0"]) == [:unexplained(:new_name)]
+}
+
+test "contents that stay nowhere else show a rename by themselves" {
+  expect last_causes([austen, "z/blank=0"]) == [:renamed(:folder("a", "z"))]
+}
+
+test "a blank can be moved as a file, or follow its folder late" {
+  expect last_causes(["t=0 {austen}", "t=0 a/emma=1 z/blank=0"]).last()
+    == :renamed(:file("a/blank", "z/blank"))
+  expect last_causes(["t=0 {austen} a/x=3 a/y=4", "t=0 z/emma=1", "t=0 z/emma=1 z/blank=0"]).last()
+    == :renamed(:folder("a", "z"))
+}
+
+test "two different blanks show a rename together" {
+  forms = "t=0 u=9"
+  expect last_causes(["{forms} {austen} a/x=3 a/form=9", "{forms} z/form=9 z/blank=0"]).last()
+    == :renamed(:folder("a", "z"))
+}
+
+test "a rename that isn't shown has no bearing on the old folder's other files" {
+  before = ["t=0 {austen} a/x=3 a/y=4", "t=0", "t=0 z/blank=0"]
+  expect last_causes(before + ["t=0 z/blank=0 z/emma=0"]).last() == :unexplained(:new_name)
+  expect last_causes(before + ["t=0 z/blank=0 {austen}"]).last_items(3)
+    == List.filled(3, Cause.incomplete_night(0))
 }
