@@ -9,10 +9,10 @@
   that swap names, and a file that the night before held cut short or empty, as a full drive may
   leave it. Such a drive can get "No needless copies". We could charge a file that's whole again to
   the incomplete night, but that would also charge an author who restores a deleted ending.
-- **Is one shared file enough to show a rename?** Say that a client's folder is deleted or left out,
-  and a new client then gets the same blank contract. We report that the old folder became the new
-  one, at the contract's cost, and the old folder's other files may then be misjudged if they turn
-  up under a third name. Asking for more evidence would leave some real renames unexplained.
+- **Do two different blanks show a folder's rename?** Contents that stay put elsewhere show one "if
+  other contents show it too", and we let those be another blank. So a new client who gets two of a
+  deleted client's forms is still called a rename. We could ask for contents that stay nowhere else,
+  at the price of leaving a few more real renames unexplained.
 - **Is one mishap that shows in several ways one event?** A rename whose files arrive over three
   nights is three events. Moving everything into a new top folder is one for each folder that moved.
   We could merge those, so that they rank by their whole cost.
@@ -69,6 +69,11 @@ Blame:
 - A new name is a rename if the same contents left another name since last night, or left earlier
   and had the same file name. Of several, the one whose folder moved to this one counts, or else the
   latest. It's blamed on the highest folder that fits and holds no files now.
+- Contents that also stay put under another name show a folder's rename only if other contents show
+  it too, that night or earlier, or at least half of the old folder's files have a file at their
+  place in the new one. Otherwise the copy is an unexplained duplicate. The old folder is the one
+  that would be blamed, with the files that it had on the last night that it held any. A name that's
+  back unchanged tonight, or can't be read tonight, has stayed put.
 - A file in a folder that moved is compared with the one at its place in the old folder, even if it
   was missing on the night of the move. If they differ it's a real change, whatever else has those
   contents. A folder that was split or merged is followed by where most of its files went or came

@@ -53,6 +53,12 @@ The survey has only names and contents to go by, so it has limits:
 - A file that changes as it moves is followed by its folder or by its file name. One whose name and
   contents change at once can't be followed, so it's charged as a duplicate if its new contents were
   already stored.
+- Contents that also stay put under another name, such as a blank contract, show a folder's rename
+  only if other contents show it too, or at least half of the old folder's files have a file at
+  their place in the new one. So a deleted client can still seem to become a new one, if the old
+  folder held just the blank and one other file, if the two share half of their file names or two
+  different blanks, or if the blank stays nowhere else. And in a real rename, a blank that arrives a
+  night ahead of most of its folder is an unexplained duplicate.
 
 A file is read only if another has the same size, and only once however many snapshots share it.
 Sixty nights of 40,000 small files, in 630,000 stored copies, took 17 s and 690 MB from a warm

@@ -1,6 +1,6 @@
 // Works out which files moved where, from the names that went and the names that came.
 import ./causes { Rename }
-import ./copies { File, is_within }
+import ./copies { File, Snapshot, is_within }
 
 // Returns the folder, which is "" at the top of a snapshot, and the name in it.
 pub fn split(path: Str) -> (Str, Str) {
@@ -43,16 +43,30 @@ fn folder_renames(from: Str, to: Str) -> List<(Text, Text)> {
   renames
 }
 
+// How many files each folder of a snapshot holds, at any depth.
+pub type Layout { files: Map<Text, Int> = Map() }
+
+pub fn Layout.new(snapshot: Snapshot) -> Layout {
+  var layout = Layout {}
+  for path, _ in snapshot.files {
+    for folder in folders_above(path) { layout.files.increment(folder) }
+  }
+
+  layout
+}
+
+pub fn Layout.files_in(self, folder: Str) -> Int { @files.get(folder) else 0 }
+
 // Blames a move on the highest folder that it fits, of those that are no longer there.
-pub fn describe(from: Str, to: Str, folders_tonight: Set<Text>) -> Rename {
+pub fn describe(from: Str, to: Str, tonight: Layout) -> Rename {
   renames = folder_renames(from, to)
   (source, target) =
-    renames.last_where(((folder, _)) => not folders_tonight.has(folder)) else return :file(from, to)
+    renames.last_where(((folder, _)) => tonight.files_in(folder) == 0) else return :file(from, to)
   :folder(source, target)
 }
 
 // Returns the path that's in the same place below `to` as this one is below `from`.
-fn rebase(path: Str, from: Str, to: Str) -> Text {
+pub fn rebase(path: Str, from: Str, to: Str) -> Text {
   below = path[from.size..].trim_prefix("/")
   if to.is_empty() { "{below}" } else { "{to}/{below}" }
 }
@@ -86,11 +100,11 @@ pub data FolderMoves {
 }
 
 // Takes the old path of each file that moved, by its new one.
-pub fn find_folder_moves(sources: Map<Text, Text>, folders_tonight: Set<Text>) -> FolderMoves {
+pub fn find_folder_moves(sources: Map<Text, Text>, tonight: Layout) -> FolderMoves {
   var forward = Map<(Text, Text), Int>(), back = Map<(Text, Text), Int>()
   for to, from in sources {
     for (source, target) in folder_renames(from, to) {
-      if not folders_tonight.has(source) { forward.increment((source, target)) }
+      if tonight.files_in(source) == 0 { forward.increment((source, target)) }
       back.increment((target, source))
     }
   }

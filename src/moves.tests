@@ -4,14 +4,16 @@ fn files(listed: [(Str, Int)]) -> List<File> {
   listed.map(((path, contents)) => File { path, stored: stored(0, Size(contents)) })
 }
 
-fn folders(paths: [Text]) -> Set<Text> { Set.of(paths) }
+fn layout(paths: Str) -> Layout {
+  Layout(Snapshot { files: Map.of(paths.words().list(), path => ("{path}", stored(0, 0))) })
+}
 
-expect describe("a/x/f", "b/x/f", folders(["", "b", "b/x"])) == :folder("a", "b")
-expect describe("a/x/f", "b/x/f", folders(["", "a", "b", "b/x"])) == :folder("a/x", "b/x")
-expect describe("a/f", "old/a/f", folders(["", "old", "old/a"])) == :folder("a", "old/a")
-expect describe("a/f", "f", folders([""])) == :folder("a", "")
-expect describe("a/f", "b/f", folders(["", "a", "b"])) == :file("a/f", "b/f")
-expect describe("a/f", "b/g", folders(["", "b"])) == :file("a/f", "b/g")
+expect describe("a/x/f", "b/x/f", layout("b/x/f")) == :folder("a", "b")
+expect describe("a/x/f", "b/x/f", layout("a/g b/x/f")) == :folder("a/x", "b/x")
+expect describe("a/f", "old/a/f", layout("g old/a/f")) == :folder("a", "old/a")
+expect describe("a/f", "f", layout("f")) == :folder("a", "")
+expect describe("a/f", "b/f", layout("a/g b/f")) == :file("a/f", "b/f")
+expect describe("a/f", "b/g", layout("b/g")) == :file("a/f", "b/g")
 
 expect rebase("a/x/f", "a", "") == "x/f"
 expect rebase("x/f", "", "a") == "a/x/f"

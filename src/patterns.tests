@@ -73,7 +73,20 @@ test "a folder that's renamed once never recurs" (folders: Folders) {
     sources
   })
 
-  for _, heading in headings_of(nights) { expect heading is :once(_, :renamed_folder(_, _)) }
+  headings = headings_of(nights)
+  for number, folder in folders {
+    // A contract that comes alone, while another stays put, doesn't show the rename.
+    is_contract_alone =
+      folder.delays.all(delay => delay > 0) and folders.any(other => other.night != folder.night)
+    for (_, path), heading in headings {
+      if not path.starts_with("new{number}/") { continue }
+      expect if is_contract_alone and path.ends_with("contract") {
+        heading is :unexplained
+      } else {
+        heading is :once(_, :renamed_folder(_, _))
+      }
+    }
+  }
 }
 
 // Whether each of three files is touched, night by night.

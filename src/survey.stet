@@ -1,10 +1,11 @@
 // Follows each file through the snapshots, oldest first. Only the latest snapshot is kept in
 // memory, with the names that it lacks.
-import ./causes { Past, is_borne_out }
+import ./causes { Past, Rename, is_borne_out }
 import ./copies { File, Night, Snapshot, Stored, is_within }
 import ./history { may_be_edited, shows, shows_cause }
 import ./ledger { Entry, Ledger, Name, is_unchanged }
-import ./moves { FolderMoves }
+import ./moves { FolderMoves, Layout }
+import ./templates { OldFolders }
 
 pub data Sighting { stored: Stored, night: Night }
 
@@ -94,7 +95,7 @@ fn Survey.past_of_name(self, path: Str) -> Past {
 data Moved {
   sources: Map<Text, Text> = Map(),  // the old path, by the new one
   origins: Origins = Origins {},
-  folders_tonight: Set<Text> = Set(),
+  layout: Layout,               // tonight's
   followed: Set<Text> = Set(),  // the old names whose files were seen to go elsewhere
   // The other files that have gone since last night, by their file names.
   vanished: Map<Text, List<File>> = Map(),
@@ -156,31 +157,32 @@ fn Survey.find_renames(self, tonight: Snapshot) -> Moved {
   }
 
   arrived = Set.of(arrivals.map(file => file.stored.contents))
+  var templates = Set<Size>()  // the contents that arrive, and also stay put
   for path, stored in @last_night.files {
-    if arrived.has(stored.contents) and has_left(path, stored, tonight) {
+    if not arrived.has(stored.contents) { continue }
+    if has_left(path, stored, tonight) {
       departures.push(File { path, stored })
+    } else {
+      templates.add(stored.contents)
     }
   }
 
   for path in @missing {
     stored = @last_seen[path].stored
-    if arrived.has(stored.contents) and has_left(path, stored, tonight) {
+    if not arrived.has(stored.contents) { continue }
+    if has_left(path, stored, tonight) {
       long_gone.push(File { path, stored })
+    } else {
+      templates.add(stored.contents)
     }
   }
 
-  if departures.is_empty() and long_gone.is_empty() { return Moved { origins: @carried } }
+  var moved = Moved { origins: @carried, layout: Layout(tonight) }
+  if departures.is_empty() and long_gone.is_empty() { return moved }
   long_gone.sort_by(file => -@last_seen[file.path].night)  // The last to leave is the likeliest.
-  var moved = Moved {
-    sources: moves.find_sources(arrivals, departures, long_gone, @carried.by_path),
-  }
-
-  for path, _ in tonight.files {
-    for folder in moves.folders_above(path) { moved.folders_tonight.add(folder) }
-  }
-
-  moved.origins =
-    @find_origins(tonight, moves.find_folder_moves(moved.sources, moved.folders_tonight))
+  moved.sources = moves.find_sources(arrivals, departures, long_gone, @carried.by_path)
+  @drop_invented(edit moved, templates, tonight)
+  moved.origins = @find_origins(tonight, moves.find_folder_moves(moved.sources, moved.layout))
 
   // A file that changed to some contents isn't where the other holder of those went.
   for file in arrivals {
@@ -191,6 +193,51 @@ fn Survey.find_renames(self, tonight: Snapshot) -> Moved {
   }
 
   moved
+}
+
+// Returns the new names that each folder's rename accounts for, where a template is all that shows
+// it.
+fn Survey.find_doubtful(
+  self,
+  moved: Moved,
+  templates: Set<Size>,
+  tonight: Snapshot,
+) -> Map<Rename, List<Text>> {
+  if templates.is_empty() { return Map() }
+  var arrivals =
+    moved.sources.keys().group_by(to => moves.describe(moved.sources[to], to, moved.layout))
+  arrivals.retain((rename, paths) => {
+    contents = tonight.files[paths[0]].contents
+    rename is :folder(_, _) and templates.has(contents) and paths.all(path => {
+      // An earlier night has shown the rename, if it carried the file here.
+      tonight.files[path].contents == contents and not @carried.of(path).has(moved.sources[path])
+    })
+  })
+
+  arrivals
+}
+
+// Has at least the folders that held files on that night or since.
+fn Survey.old_folders(self, since: Night) -> OldFolders {
+  var names = List<(Str, Night)>()
+  for path, _ in @last_night.files { names.push((path, @nights - 1)) }
+  for path, seen in @last_seen {
+    if seen.night >= since { names.push((path, seen.night)) }
+  }
+
+  OldFolders(names)
+}
+
+// Drops the pairings that would have a template invent a folder's rename.
+fn Survey.drop_invented(self, edit moved: Moved, templates: Set<Size>, tonight: Snapshot) {
+  doubtful = @find_doubtful(moved, templates, tonight)
+  earliest = doubtful.filter_map((_, paths) => @sighting_of(moved.sources[paths[0]])?.night).min()
+    else return
+  old_folders = @old_folders(earliest)
+  for rename, paths in doubtful {
+    if old_folders.bears_out(rename, tonight, moved.layout) { continue }
+    for path in paths { _ = moved.sources.swap_remove(path) }
+  }
 }
 
 fn Survey.find_origins(self, tonight: Snapshot, folders: FolderMoves) -> Origins {
@@ -281,7 +328,7 @@ fn Survey.past_of(self, path: Str, now: Stored, tonight: Snapshot, moved: Moved)
   if @may_be_namesake(path, now.contents, moved) { return :edited }
   if source is some(from) {
     if @past_of_old_name(from.path, path) is :hidden { return :hidden }
-    return :moved(from.stored, moves.describe(from.path, path, moved.folders_tonight))
+    return :moved(from.stored, moves.describe(from.path, path, moved.layout))
   }
 
   if past is not :unseen { return past }
