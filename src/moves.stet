@@ -205,3 +205,23 @@ pub fn find_sources(
   pairing.add_in_order(long_gone, arrivals, file_name)
   pairing.sources
 }
+
+// Pairs more arrivals, each with the first departure that `fits`, of those that are still free and
+// have its contents and file name.
+pub fn add_sources_where(
+  edit sources: Map<Text, Text>,
+  arrivals: [File],
+  departures: [File],
+  fits: fn(Str, Str) -> Bool,
+) {
+  taken = Set.of(sources.values())
+  var free = departures
+    .filter(file => not taken.has(file.path))
+    .group_by(file => (file.stored.contents, file_name(file)))
+  for file in arrivals {
+    if sources.has(file.path) { continue }
+    edit namesakes = free.get((file.stored.contents, file_name(file))) else continue
+    at = namesakes.find_where(from => fits(from.path, file.path)) else continue
+    sources[file.path] = namesakes.remove(at).path
+  }
+}

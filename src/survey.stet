@@ -181,7 +181,7 @@ fn Survey.find_renames(self, tonight: Snapshot) -> Moved {
   if departures.is_empty() and long_gone.is_empty() { return moved }
   long_gone.sort_by(file => -@last_seen[file.path].night)  // The last to leave is the likeliest.
   moved.sources = moves.find_sources(arrivals, departures, long_gone, @carried.by_path)
-  @drop_invented(edit moved, templates, tonight)
+  @drop_invented(edit moved, templates, arrivals, departures, tonight)
   moved.origins = @find_origins(tonight, moves.find_folder_moves(moved.sources, moved.layout))
 
   // A file that changed to some contents isn't where the other holder of those went.
@@ -229,7 +229,14 @@ fn Survey.old_folders(self, since: Night) -> OldFolders {
 }
 
 // Drops the pairings that would have a template invent a folder's rename.
-fn Survey.drop_invented(self, edit moved: Moved, templates: Set<Size>, tonight: Snapshot) {
+fn Survey.drop_invented(
+  self,
+  edit moved: Moved,
+  templates: Set<Size>,
+  arrivals: [File],
+  departures: [File],
+  tonight: Snapshot,
+) {
   doubtful = @find_doubtful(moved, templates, tonight)
   earliest = doubtful.filter_map((_, paths) => @sighting_of(moved.sources[paths[0]])?.night).min()
     else return
@@ -238,6 +245,18 @@ fn Survey.drop_invented(self, edit moved: Moved, templates: Set<Size>, tonight: 
     if old_folders.bears_out(rename, tonight, moved.layout) { continue }
     for path in paths { _ = moved.sources.swap_remove(path) }
   }
+
+  // Twins that left on one night were paired in order, which may have passed over the right one.
+  moves.add_sources_where(
+    edit moved.sources,
+    arrivals.filter(file => templates.has(file.stored.contents)),
+    old_folders.without_deleted(departures, arrivals, moved.layout),
+    (from, to) => old_folders.bears_out(
+      moves.describe(from, to, moved.layout),
+      tonight,
+      moved.layout,
+    ),
+  )
 }
 
 fn Survey.find_origins(self, tonight: Snapshot, folders: FolderMoves) -> Origins {

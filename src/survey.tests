@@ -276,3 +276,11 @@ test "a rename that isn't shown has no bearing on the old folder's other files" 
   expect last_causes(before + ["t=0 z/blank=0 {austen}"]).last_items(3)
     == List.filled(3, Cause.incomplete_night(0))
 }
+
+test "a deleted client's blank doesn't hide where another blank went that night" {
+  expect last_causes(["t=0 {austen} b/blank=0 b/f=3 b/g=4", "t=0 y/blank=0 z/f=5 z/g=6 z/blank=0"])
+      .last_items(2)
+    == [:unexplained(:new_name), :renamed(:folder("b", "z"))]
+  expect last_causes(["t=0 {austen} b/blank=0 b/f=3", "t=0 b/f=3 z/blank=0"]).last()
+    == :renamed(:file("b/blank", "z/blank"))
+}

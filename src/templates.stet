@@ -1,8 +1,8 @@
 // Keeps a template from inventing a rename. Contents that stay put under one name, as a blank
 // contract does, can be copied into any folder, so they say little about where another one went.
 import ./causes { Rename }
-import ./copies { Night, Snapshot }
-import ./moves { Layout, folders_above, rebase }
+import ./copies { File, Night, Snapshot }
+import ./moves { Layout, folders_above, rebase, split }
 
 data LastFiles { night: Night, paths: List<Str> }
 
@@ -29,4 +29,21 @@ pub fn OldFolders.bears_out(self, rename: Rename, tonight: Snapshot, layout: Lay
   paths = @by_path[from].paths
   layout.files_in(to) * 2 >= paths.size
     and paths.count(path => tonight.files.has(rebase(path, from, to))) * 2 >= paths.size
+}
+
+// Leaves out the departures from folders that seem deleted, as most of their file names didn't
+// arrive anywhere. That saves trying each deleted folder against each new one.
+pub fn OldFolders.without_deleted(
+  self,
+  departures: [File],
+  arrivals: [File],
+  layout: Layout,
+) -> List<File> {
+  names = Set.of(arrivals.map(file => split(file.path).1))
+  deleted = Set.of(@by_path.filter_map((folder, last) => {
+    arrived = last.paths.count(path => names.has(split(path).1))
+    if layout.files_in(folder) == 0 and arrived * 2 < last.paths.size { folder } else { none }
+  }))
+
+  departures.filter(file => not deleted.has(split(file.path).0))
 }
