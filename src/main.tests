@@ -310,3 +310,44 @@ test "named snapshots needn't be of one family" with scenarios {
     expect result.exit_code == 0 and result.stderr == ""
   })
 }
+
+test "moving everything into a new folder is one event" with scenarios {
+  paths = "Austen/emma Austen/persuasion Austen/sanditon Eliot/middlemarch Eliot/romola todo"
+  with_files(
+    paths.words().map(path => "n1/{path}={path} n2/Documents/{path}={path}").join(" "),
+    () => {
+      expect run_command("d").stdout.ends_with("""
+        in all
+
+        1. ONE-TIME: Renamed folder
+           cost   3.1 kB in 6 copies
+           when   n2 (the latest)
+           what   ./ became Documents/
+           where  Documents/Austen/ (1.5 kB)
+                  Documents/Eliot/ (1.0 kB)
+                  Documents/ (512 B)
+
+        There are too few snapshots to tell whether a cause recurs.
+
+        """)
+    },
+  )
+}
+
+test "a rename whose files arrive over three nights is one event, with no nightly rate"
+    with scenarios {
+  files = "n1/Clients/a=a1 n1/Clients/b=b1 n1/Clients/c=c1 n2/Authors/a=a1 n3/Authors/a=a2 "
+    + "n3/Authors/b=b1 n4/Authors/a=a3 n4/Authors/b=b2 n4/Authors/c=c1"
+  with_files(files, () => {
+    expect run_command("d").stdout.ends_with("""
+      in all
+
+      1. ONE-TIME: Renamed folder
+         cost   1.5 kB in 3 copies
+         when   3 of 4 nights, from n2 to n4 (the latest)
+         what   Clients/ became Authors/
+         where  Authors/
+
+      """)
+  })
+}
