@@ -1,6 +1,6 @@
 // Follows backups through the survey, to see which of their events are said to recur.
 import ./copies { Snapshot, Stored }
-import ./events { Heading }
+import ./events { Heading, Mishap }
 import ./recurrence
 import ./samples { stored }
 import ./survey { Survey }
@@ -103,4 +103,53 @@ fn touched_files(touches: Touches, are_twins: Bool) -> List<List<Source>> {
 test "what recurs doesn't depend on whether files are twins" (touches: Touches) {
   expect headings_of(touched_files(touches, are_twins: true))
     == headings_of(touched_files(touches, are_twins: false))
+}
+
+table Move | from: Str  | to: Str {
+  beside   | "Clients/" | "Authors/"
+  up       | "Clients/" | ""
+  deeper   | "Clients/" | "Clients/Old/2026/"
+  top      | ""         | "Documents/"
+  into_own | ""         | "a/"
+}
+
+// The files, below the folder that moves, are left out for these numbers of nights after it.
+type Delays = [Delay; 4]
+
+// Returns the nights from the one before the move, until every file has arrived.
+fn slow_move(move: Move, delays: Delays) -> List<List<Source>> {
+  paths = ["a/emma", "a/x/sanditon", "b/romola", "todo"]
+  List.filled_by(4, night => {
+    // It's new each night, and comes first even if nothing else does.
+    folder = if night == 0 { move.from } else { move.to }
+    var sources: List<Source> = [Source { path: "{folder}diary", contents: 10 + night }]
+    for file, path in paths {
+      if night == 0 or night > delays[file] {
+        sources.push(Source { path: "{folder}{path}", contents: file })
+      }
+    }
+
+    sources
+  })
+}
+
+fn Move.mishap(self) -> Mishap {
+  :renamed_folder(@from.trim_suffix("/"), @to.trim_suffix("/"))
+}
+
+test "one move of a folder is one event, wherever it goes and however its files arrive" (
+  move: Move,
+  delays: Delays,
+) {
+  began = Size(1 + (delays.min() else panic("there are four")))
+  expect headings_of(slow_move(move, delays)).values()
+    == List.filled(4, Heading.once(began, move.mishap()))
+}
+
+test "a rename is another event once its old folder has reappeared" {
+  move = each(Move.beside, Move.deeper, Move.top)
+  var nights = slow_move(move, [0, 2, 2, 0])
+  nights[2].push(Source { path: "{move.from}stray", contents: 99 })
+  expect headings_of(nights).values()
+    == [1, 1, 3, 3].map(night => Heading.once(Size(night), move.mishap()))
 }

@@ -284,3 +284,24 @@ test "a deleted client's blank doesn't hide where another blank went that night"
   expect last_causes(["t=0 {austen} b/blank=0 b/f=3", "t=0 b/f=3 z/blank=0"]).last()
     == :renamed(:file("b/blank", "z/blank"))
 }
+
+test "a folder isn't renamed to a deeper one that it already had, or if it holds anything else" {
+  moved = Cause.renamed(:file("f", "D/f"))
+  expect last_causes(["D/g=2 f=1", "D/g=2 D/f=1"]).last() == moved
+  expect last_causes(["D/g=2 f=1", each("", "D/g=2"), "D/g=2 D/f=1"]).last() == moved
+  expect last_causes(["f=1", "{each("g=2", "x/g=2", "x?")} D/f=1"]).last() == moved
+  expect last_causes(["f=1", "D/x? D/f=1"]) == [:renamed(:folder("", "D"))]
+}
+
+test "a change is followed into a deeper folder" {
+  before = ["f=1 g=5 h=6", "f=2 g=5 h=6"]
+  expect last_verdict(before + ["D/g=5 D/f=1"]) == :changed
+  expect last_verdict(before + ["D/g=5", "D/g=5 D/f=1"]) == :changed
+  expect last_verdict([
+    "t=1 a/f=2 a/g=5 h=6",
+    "t=1 b/g=5 h=6",
+    "D/t=1",
+    "D/t=1 D/h=6",
+    "D/t=1 D/b/f=1",
+  ]) == :changed
+}
