@@ -90,6 +90,8 @@ Blame:
 - Each renamed folder is its own event, and so is each shift by whole quarter hours up to 14 hours.
   Otherwise a night has at most one one-time event each for rounded times, other times, modes,
   owners, moved files and missing files.
+- One folder's rename whose files arrive over several nights is one ONE-TIME event, unless the old
+  folder holds files again between them. Its "when" gives the span, and its cost has no nightly rate.
 
 Recurrence:
 

@@ -54,7 +54,7 @@ pub fn mishap_of(cause: Cause) -> Mishap {
   }
 }
 
-// What tells one event from the others.
+// What tells one event from the others. A one-time event has the night on which it began.
 pub type Heading = once(Night, Mishap) | nightly(Kind) | on_and_off(Mishap) | unexplained
 
 pub data Event { heading: Heading, charges: List<Charge> }

@@ -42,7 +42,7 @@ fn run(snapshots: [Location], lists_copies: Bool) -> u8 {
   for snapshot in snapshots { survey.add(catalog.read(snapshot.path)) }
 
   charges = survey.ledger.charges()
-  patterns = recurrence.find(charges)
+  patterns = recurrence.find(charges, survey.spans.continued)
   ranked = events.rank(charges, charge => patterns.heading(charge))
   names = snapshots.map(snapshot => snapshot.name)
   text = report.write(survey.ledger, ranked, names, lists_copies)

@@ -95,21 +95,24 @@ pub fn Routes.follow(self, path: Str) -> Text? {
 
 // It takes both to follow every file, as folders can be merged and split.
 pub data FolderMoves {
-  forward: Routes,  // from the folders that are no longer there
-  back: Routes,     // from the folders that files came to
+  forward: Routes,             // from the folders that are no longer there
+  back: Routes,                // from the folders that files came to
+  renames: Set<(Text, Text)>,  // the ones that are blamed
 }
 
 // Takes the old path of each file that moved, by its new one.
 pub fn find_folder_moves(sources: Map<Text, Text>, tonight: Layout) -> FolderMoves {
   var forward = Map<(Text, Text), Int>(), back = Map<(Text, Text), Int>()
+  var renames = Set<(Text, Text)>()
   for to, from in sources {
+    if describe(from, to, tonight) is :folder(source, target) { renames.add((source, target)) }
     for (source, target) in folder_renames(from, to) {
       if tonight.files_in(source) == 0 { forward.increment((source, target)) }
       back.increment((target, source))
     }
   }
 
-  FolderMoves { forward: Routes.new(forward), back: Routes.new(back) }
+  FolderMoves { forward: Routes.new(forward), back: Routes.new(back), renames }
 }
 
 fn file_name(file: File) -> Text { split(file.path).1 }

@@ -23,7 +23,7 @@ fn headings_of(nights: [List<Source>]) -> Map<(Size, Text), Heading> {
   }
 
   charges = survey.ledger.charges()
-  patterns = recurrence.find(charges)
+  patterns = recurrence.find(charges, survey.spans.continued)
   later = charges.filter(charge => charge.night > 0)
   Map.of(later, charge => ((charge.night, charge.path), patterns.heading(charge)))
 }
@@ -45,8 +45,7 @@ test "a rename isn't nightly for taking three nights to back up" {
     List.filled_by(Size(files), file => Source { path: "{folder}/{file}", contents: file })
   })
 
-  expect headings_of(nights).values()
-    == List.filled_by(3, night => Heading.once(night + 1, :renamed_folder("a", "b")))
+  expect headings_of(nights).values() == List.filled(3, Heading.once(1, :renamed_folder("a", "b")))
 }
 
 const night_count = 6

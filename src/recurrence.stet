@@ -64,6 +64,7 @@ pub type Patterns {
   nightly_hits: Set<Hit> = Set(),
   nightly_incidents: Set<Incident> = Set(),
   on_and_off_incidents: Set<Incident> = Set(),
+  continued_renames: Map<(Night, Text, Text), Night>,
 }
 
 // Finds the files that one kind of cause hits night after night.
@@ -138,9 +139,13 @@ fn Patterns.find_on_and_off(edit self, mishap: Mishap, charges: [Charge]) {
   for night in nights { @on_and_off_incidents.add(Incident { night, mishap }) }
 }
 
-// Takes the charges in the order of their nights.
-pub fn find(charges: [Charge]) -> Patterns {
-  var patterns = Patterns {}
+// Takes the charges in the order of their nights, and the night that a folder's rename began, by
+// each later one on which its files arrived.
+pub fn find(
+  charges: [Charge],
+  continued_renames: Map<(Night, Text, Text), Night> = Map(),
+) -> Patterns {
+  var patterns = Patterns { continued_renames }
   patterns.find_nightly_files(charges)
   patterns.find_young_files(charges)
   rest = charges.filter(charge => patterns.heading(charge) is :once(_, _))
@@ -160,7 +165,8 @@ pub fn find(charges: [Charge]) -> Patterns {
 pub spec fn fits(heading: Heading, charge: Charge) -> Bool {
   mishap = mishap_of(charge.cause)
   match heading {
-    :once(night, its_mishap) => night == charge.night and its_mishap == mishap
+    :once(night, its_mishap) =>
+      its_mishap == mishap and (night == charge.night or mishap is :renamed_folder(_, _))
     :nightly(kind) => kind == kind_of(mishap)
     :on_and_off(its_mishap) => its_mishap == mishap
     :unexplained => charge.cause is :unexplained(_)
@@ -178,5 +184,6 @@ pub fn Patterns.heading(self, charge: Charge) -> Heading {
   }
 
   if @on_and_off_incidents.has(incident) { return :on_and_off(incident.mishap) }
-  :once(incident.night, incident.mishap)
+  :renamed_folder(from, to) = incident.mishap else return :once(incident.night, incident.mishap)
+  :once(@continued_renames.get((incident.night, from, to)) else incident.night, incident.mishap)
 }

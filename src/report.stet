@@ -86,7 +86,7 @@ fn describe(event: Event, names: [Text]) -> Text {
     ""
   }
 
-  rate = if nights.size > 1 {
+  rate = if nights.size > 1 and event.heading is not :once(_, _) {
     ", about {size(total_cost(growth) / nights.size)} each night it strikes"
   } else {
     ""

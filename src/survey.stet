@@ -5,6 +5,7 @@ import ./copies { File, Night, Snapshot, Stored, is_within }
 import ./history { may_be_edited, shows, shows_cause }
 import ./ledger { Entry, Ledger, Name, is_unchanged }
 import ./moves { FolderMoves, Layout }
+import ./spans { Spans }
 import ./templates { OldFolders }
 
 pub data Sighting { stored: Stored, night: Night }
@@ -31,6 +32,7 @@ pub type Survey {
   superseded: Set<Text> = Set(),
   // The missing names whose folders have moved since, by the names that they would have now.
   carried: Origins = Origins {},
+  pub readonly spans: Spans,
   // The latest night on which each path couldn't be examined.
   pub readonly last_unread: Map<Text, Night> = Map(),
   pub readonly history: ProofOnly<List<Snapshot>> = proof_only([]),
@@ -56,7 +58,7 @@ pub type Survey {
   }
 
 pub fn Survey.new() -> Survey {
-  Survey { ledger: Ledger.new(), last_night: Snapshot { files: Map() } }
+  Survey { ledger: Ledger.new(), last_night: Snapshot { files: Map() }, spans: Spans.new() }
 }
 
 fn is_unread(path: Str, snapshot: Snapshot) -> Bool {
@@ -95,6 +97,7 @@ fn Survey.past_of_name(self, path: Str) -> Past {
 data Moved {
   sources: Map<Text, Text> = Map(),  // the old path, by the new one
   origins: Origins = Origins {},
+  renamed_folders: Set<(Text, Text)> = Set(),
   layout: Layout,               // tonight's
   followed: Set<Text> = Set(),  // the old names whose files were seen to go elsewhere
   // The other files that have gone since last night, by their file names.
@@ -182,7 +185,9 @@ fn Survey.find_renames(self, tonight: Snapshot) -> Moved {
   long_gone.sort_by(file => -@last_seen[file.path].night)  // The last to leave is the likeliest.
   moved.sources = moves.find_sources(arrivals, departures, long_gone, @carried.by_path)
   @drop_invented(edit moved, templates, arrivals, departures, tonight)
-  moved.origins = @find_origins(tonight, moves.find_folder_moves(moved.sources, moved.layout))
+  folders = moves.find_folder_moves(moved.sources, moved.layout)
+  moved.origins = @find_origins(tonight, folders)
+  moved.renamed_folders = folders.renames
 
   // A file that changed to some contents isn't where the other holder of those went.
   for file in arrivals {
@@ -207,11 +212,13 @@ fn Survey.find_doubtful(
   var arrivals =
     moved.sources.keys().group_by(to => moves.describe(moved.sources[to], to, moved.layout))
   arrivals.retain((rename, paths) => {
+    :folder(from, to) = rename else return false
     contents = tonight.files[paths[0]].contents
-    rename is :folder(_, _) and templates.has(contents) and paths.all(path => {
-      // An earlier night has shown the rename, if it carried the file here.
-      tonight.files[path].contents == contents and not @carried.of(path).has(moved.sources[path])
-    })
+    was_shown_before =
+      @spans.is_open(from, to) or paths.any(path => @carried.of(path).has(moved.sources[path]))
+    not was_shown_before
+      and templates.has(contents)
+      and paths.all(path => tonight.files[path].contents == contents)
   })
 
   arrivals
@@ -519,6 +526,7 @@ fn Survey.move_on(edit self, take tonight: Snapshot, moved: Moved) {
   @superseded.extend(superseded)
   @superseded.retain(path => @missing.has(path))
   @carried = moved.origins.still_missing(@missing, tonight)
+  @spans.add(@nights, moved.renamed_folders, moved.layout)
   mark_unread(edit @last_unread, @nights, tonight)
   @history = proof_only(@history + [tonight])
   @last_night = tonight

@@ -1,0 +1,23 @@
+// Remembers when each folder's rename began, so that the files that arrive late join its event.
+import ./copies { Night }
+import ./moves { Layout }
+
+pub type Spans {
+  // The night that each rename began, by its old and new folder, until the old one reappears.
+  open: Map<(Text, Text), Night> = Map(),
+  // The same, for each later night on which more of a rename's files arrived.
+  pub readonly continued: Map<(Night, Text, Text), Night> = Map(),
+}
+
+pub fn Spans.new() -> Spans { Spans {} }
+
+pub fn Spans.is_open(self, from: Text, to: Text) -> Bool { @open.has((from, to)) }
+
+// Takes the folders' renames that tonight shows.
+pub fn Spans.add(edit self, night: Night, renames: Set<(Text, Text)>, tonight: Layout) {
+  @open.retain(((from, _), _) => tonight.files_in(from) == 0)
+  for (from, to) in renames {
+    began = @open.get_or_insert((from, to), night)
+    if began < night { @continued[(night, from, to)] = began }
+  }
+}
