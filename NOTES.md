@@ -13,9 +13,6 @@
   other contents show it too", and we let those be another blank. So a new client who gets two of a
   deleted client's forms is still called a rename. We could ask for contents that stay nowhere else,
   at the price of leaving a few more real renames unexplained.
-- **Is one mishap that shows in several ways one event?** A rename whose files arrive over three
-  nights is three events. Moving everything into a new top folder is one for each folder that moved.
-  We could merge those, so that they rank by their whole cost.
 - **Is a duplicate under a new name needless,** when the original is still there? We say yes, since
   it's neither a first copy nor a change. No sharing broke, so it goes in the unexplained group.
 - **A changed owner** breaks sharing just as a changed mode does, but the spec doesn't list it. We
@@ -69,6 +66,9 @@ Blame:
 - A new name is a rename if the same contents left another name since last night, or left earlier
   and had the same file name. Of several, the one whose folder moved to this one counts, or else the
   latest. It's blamed on the highest folder that fits and holds no files now.
+- A folder, the top included, also counts as renamed when all that it now holds is under the new,
+  deeper folder that its files moved to. That folder is new if all of its files had new names on
+  some night since the file was last seen. A path that can't be read counts as something held.
 - Contents that also stay put under another name show a folder's rename only if other contents show
   it too, that night or earlier, or at least half of the old folder's files have a file at their
   place in the new one. Otherwise the copy is an unexplained duplicate. The old folder is the one

@@ -43,26 +43,64 @@ fn folder_renames(from: Str, to: Str) -> List<(Text, Text)> {
   renames
 }
 
-// How many files each folder of a snapshot holds, at any depth.
-pub type Layout { files: Map<Text, Int> = Map() }
+fn is_below(path: Str, folder: Str) -> Bool { folders_above(path).has(folder) }
 
-pub fn Layout.new(snapshot: Snapshot) -> Layout {
+// What's below a folder, at any depth.
+data Holding { files: Int = 0, new_names: Int = 0, unread: Int = 0 }
+
+// What each folder of a snapshot holds.
+pub type Layout { folders: Map<Text, Holding> = Map() }
+
+pub fn Layout.new(snapshot: Snapshot, is_new_name: fn(Str) -> Bool) -> Layout {
   var layout = Layout {}
   for path, _ in snapshot.files {
-    for folder in folders_above(path) { layout.files.increment(folder) }
+    is_new = is_new_name(path)
+    for folder in folders_above(path) {
+      edit holding = layout.folders.get_or_insert(folder, Holding {})
+      holding.files += 1
+      if is_new { holding.new_names += 1 }
+    }
+  }
+
+  for path in snapshot.unread {
+    for folder in folders_above(path) {
+      layout.folders.get_or_insert(folder, Holding {}).unread += 1
+    }
   }
 
   layout
 }
 
-pub fn Layout.files_in(self, folder: Str) -> Int { @files.get(folder) else 0 }
+pub fn Layout.files_in(self, folder: Str) -> Int { @folders.get(folder)?.files else 0 }
 
-// Blames a move on the highest folder that it fits, of those that are no longer there.
-pub fn describe(from: Str, to: Str, tonight: Layout) -> Rename {
-  renames = folder_renames(from, to)
-  (source, target) =
-    renames.last_where(((folder, _)) => tonight.files_in(folder) == 0) else return :file(from, to)
-  :folder(source, target)
+// Whether the folder holds files, and all of them have new names.
+pub fn Layout.is_all_new(self, folder: Str) -> Bool {
+  @folders.get(folder) is some(holding) and 0 < holding.files == holding.new_names
+}
+
+pub fn Layout.all_new_folders(self) -> List<Text> {
+  @folders.keys().filter(folder => @is_all_new(folder))
+}
+
+// Whether a folder that may have been renamed holds no files, apart from those in its new place.
+pub fn Layout.is_vacated(self, from: Str, to: Str) -> Bool {
+  files = @files_in(from)
+  files == 0 or (files == @files_in(to) and is_below(to, from))
+}
+
+// Blames a move on the highest folder that it fits, of those that are no longer there, or hold
+// nothing but the deeper folder that it went to. That one has to be new since the file was last
+// seen.
+pub fn describe(from: Str, to: Str, tonight: Layout, is_new_folder: fn(Str) -> Bool) -> Rename {
+  for (source, target) in reverse folder_renames(from, to) {
+    is_renamed = tonight.files_in(source) == 0
+      or (tonight.is_vacated(source, target)
+        and tonight.folders[source].unread == tonight.folders[target].unread
+        and is_new_folder(target))
+    if is_renamed { return :folder(source, target) }
+  }
+
+  :file(from, to)
 }
 
 // Returns the path that's in the same place below `to` as this one is below `from`.
@@ -86,29 +124,47 @@ fn Routes.new(pairs: Map<(Text, Text), Int>) -> Routes {
 
 // Follows the nearest folder above the path that has a route.
 pub fn Routes.follow(self, path: Str) -> Text? {
+  folder = try @nearest(path)
+  rebase(path, folder, @by_folder[folder])
+}
+
+fn Routes.nearest(self, path: Str) -> Str? {
   for folder in folders_above(path) {
-    if @by_folder.get(folder) is some(other) { return rebase(path, folder, other) }
+    if @by_folder.has(folder) { return folder }
   }
 
   none
 }
 
+// Follows a path that earlier moves led to. While files are still arriving in a deeper folder, one
+// that's already in it doesn't go in again.
+pub fn Routes.carry(self, path: Str) -> Text {
+  folder = @nearest(path) else return path
+  other = @by_folder[folder]
+  if is_below(other, folder) and is_below(path, other) { path } else { rebase(path, folder, other) }
+}
+
 // It takes both to follow every file, as folders can be merged and split.
 pub data FolderMoves {
-  forward: Routes,             // from the folders that are no longer there
+  forward: Routes,             // from the folders that were renamed
   back: Routes,                // from the folders that files came to
   renames: Set<(Text, Text)>,  // the ones that are blamed
 }
 
 // Takes the old path of each file that moved, by its new one.
-pub fn find_folder_moves(sources: Map<Text, Text>, tonight: Layout) -> FolderMoves {
+pub fn find_folder_moves(
+  sources: Map<Text, Text>,
+  rename_of: fn(Str, Str) -> Rename,
+) -> FolderMoves {
   var forward = Map<(Text, Text), Int>(), back = Map<(Text, Text), Int>()
   var renames = Set<(Text, Text)>()
   for to, from in sources {
-    if describe(from, to, tonight) is :folder(source, target) { renames.add((source, target)) }
-    for (source, target) in folder_renames(from, to) {
-      if tonight.files_in(source) == 0 { forward.increment((source, target)) }
-      back.increment((target, source))
+    pairs = folder_renames(from, to)
+    for (source, target) in pairs { back.increment((target, source)) }
+    :folder(renamed, new_name) = rename_of(from, to) else continue
+    renames.add((renamed, new_name))
+    for (source, target) in pairs {
+      if source.size >= renamed.size { forward.increment((source, target)) }
     }
   }
 

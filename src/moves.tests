@@ -4,16 +4,19 @@ fn files(listed: [(Str, Int)]) -> List<File> {
   listed.map(((path, contents)) => File { path, stored: stored(0, Size(contents)) })
 }
 
-fn layout(paths: Str) -> Layout {
-  Layout(Snapshot { files: Map.of(paths.words().list(), path => ("{path}", stored(0, 0))) })
+// Takes tonight's files as words. All of their folders are new.
+fn described(from: Str, to: Str, tonight: Str) -> Rename {
+  snapshot = Snapshot { files: Map.of(tonight.words().list(), path => ("{path}", stored(0, 0))) }
+  describe(from, to, Layout(snapshot, _ => true), _ => true)
 }
 
-expect describe("a/x/f", "b/x/f", layout("b/x/f")) == :folder("a", "b")
-expect describe("a/x/f", "b/x/f", layout("a/g b/x/f")) == :folder("a/x", "b/x")
-expect describe("a/f", "old/a/f", layout("g old/a/f")) == :folder("a", "old/a")
-expect describe("a/f", "f", layout("f")) == :folder("a", "")
-expect describe("a/f", "b/f", layout("a/g b/f")) == :file("a/f", "b/f")
-expect describe("a/f", "b/g", layout("b/g")) == :file("a/f", "b/g")
+expect described("a/x/f", "b/x/f", "b/x/f") == :folder("a", "b")
+expect described("a/x/f", "b/x/f", "a/g b/x/f") == :folder("a/x", "b/x")
+expect described("a/f", "old/a/f", "g old/a/f") == :folder("a", "old/a")
+expect described("a/f", "old/a/f", "old/a/f") == :folder("", "old")
+expect described("a/f", "f", "f") == :folder("a", "")
+expect described("a/f", "b/f", "a/g b/f") == :file("a/f", "b/f")
+expect described("a/f", "b/g", "b/g") == :file("a/f", "b/g")
 
 expect rebase("a/x/f", "a", "") == "x/f"
 expect rebase("x/f", "", "a") == "a/x/f"

@@ -15,7 +15,7 @@ pub fn Spans.is_open(self, from: Text, to: Text) -> Bool { @open.has((from, to))
 
 // Takes the folders' renames that tonight shows.
 pub fn Spans.add(edit self, night: Night, renames: Set<(Text, Text)>, tonight: Layout) {
-  @open.retain(((from, _), _) => tonight.files_in(from) == 0)
+  @open.retain(((from, to), _) => tonight.is_vacated(from, to))
   for (from, to) in renames {
     began = @open.get_or_insert((from, to), night)
     if began < night { @continued[(night, from, to)] = began }

@@ -33,6 +33,8 @@ pub type Survey {
   // The missing names whose folders have moved since, by the names that they would have now.
   carried: Origins = Origins {},
   pub readonly spans: Spans,
+  // The latest night on which all of each folder's files had new names.
+  folders_begun: Map<Text, Night> = Map(),
   // The latest night on which each path couldn't be examined.
   pub readonly last_unread: Map<Text, Night> = Map(),
   pub readonly history: ProofOnly<List<Snapshot>> = proof_only([]),
@@ -152,11 +154,22 @@ fn Survey.find_superseded(self, tonight: Snapshot, moved: Moved) -> List<Text> {
   superseded
 }
 
+fn Survey.is_new_name(self, path: Str) -> Bool {
+  not @last_night.files.has(path) and not @missing.has(path)
+}
+
+// Says what was renamed, given that a file went from one name to the other.
+fn Survey.rename_of(self, from: Str, to: Str, layout: Layout) -> Rename {
+  moves.describe(from, to, layout, folder => {
+    layout.is_all_new(folder)
+      or (@sighting_of(from) is some(seen) and seen.night < @folders_begun[folder])
+  })
+}
+
 fn Survey.find_renames(self, tonight: Snapshot) -> Moved {
   var arrivals = List<File>(), departures = List<File>(), long_gone = List<File>()
   for path, stored in tonight.files {
-    is_new_name = not @last_night.files.has(path) and not @missing.has(path)
-    if stored.size > 0 and is_new_name { arrivals.push(File { path, stored }) }
+    if stored.size > 0 and @is_new_name(path) { arrivals.push(File { path, stored }) }
   }
 
   arrived = Set.of(arrivals.map(file => file.stored.contents))
@@ -180,12 +193,12 @@ fn Survey.find_renames(self, tonight: Snapshot) -> Moved {
     }
   }
 
-  var moved = Moved { origins: @carried, layout: Layout(tonight) }
+  var moved = Moved { origins: @carried, layout: Layout(tonight, path => @is_new_name(path)) }
   if departures.is_empty() and long_gone.is_empty() { return moved }
   long_gone.sort_by(file => -@last_seen[file.path].night)  // The last to leave is the likeliest.
   moved.sources = moves.find_sources(arrivals, departures, long_gone, @carried.by_path)
   @drop_invented(edit moved, templates, arrivals, departures, tonight)
-  folders = moves.find_folder_moves(moved.sources, moved.layout)
+  folders = moves.find_folder_moves(moved.sources, (from, to) => @rename_of(from, to, moved.layout))
   moved.origins = @find_origins(tonight, folders)
   moved.renamed_folders = folders.renames
 
@@ -210,7 +223,7 @@ fn Survey.find_doubtful(
 ) -> Map<Rename, List<Text>> {
   if templates.is_empty() { return Map() }
   var arrivals =
-    moved.sources.keys().group_by(to => moves.describe(moved.sources[to], to, moved.layout))
+    moved.sources.keys().group_by(to => @rename_of(moved.sources[to], to, moved.layout))
   arrivals.retain((rename, paths) => {
     :folder(from, to) = rename else return false
     contents = tonight.files[paths[0]].contents
@@ -258,11 +271,7 @@ fn Survey.drop_invented(
     edit moved.sources,
     arrivals.filter(file => templates.has(file.stored.contents)),
     old_folders.without_deleted(departures, arrivals, moved.layout),
-    (from, to) => old_folders.bears_out(
-      moves.describe(from, to, moved.layout),
-      tonight,
-      moved.layout,
-    ),
+    (from, to) => old_folders.bears_out(@rename_of(from, to, moved.layout), tonight, moved.layout),
   )
 }
 
@@ -277,7 +286,7 @@ fn Survey.find_origins(self, tonight: Snapshot, folders: FolderMoves) -> Origins
   }
 
   for path, names in @carried.by_path {
-    for name in names { origins.add(folders.forward.follow(path) else path, name) }
+    for name in names { origins.add(folders.forward.carry(path), name) }
   }
 
   for path, _ in tonight.files {
@@ -354,7 +363,7 @@ fn Survey.past_of(self, path: Str, now: Stored, tonight: Snapshot, moved: Moved)
   if @may_be_namesake(path, now.contents, moved) { return :edited }
   if source is some(from) {
     if @past_of_old_name(from.path, path) is :hidden { return :hidden }
-    return :moved(from.stored, moves.describe(from.path, path, moved.layout))
+    return :moved(from.stored, @rename_of(from.path, path, moved.layout))
   }
 
   if past is not :unseen { return past }
@@ -526,6 +535,7 @@ fn Survey.move_on(edit self, take tonight: Snapshot, moved: Moved) {
   @superseded.extend(superseded)
   @superseded.retain(path => @missing.has(path))
   @carried = moved.origins.still_missing(@missing, tonight)
+  for folder in moved.layout.all_new_folders() { @folders_begun[folder] = @nights }
   @spans.add(@nights, moved.renamed_folders, moved.layout)
   mark_unread(edit @last_unread, @nights, tonight)
   @history = proof_only(@history + [tonight])
