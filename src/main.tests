@@ -351,3 +351,49 @@ test "a rename whose files arrive over three nights is one event, with no nightl
       """)
   })
 }
+
+test "the space that real changes take again is shown after the events" with scenarios {
+  files = "n1/Books/emma=all-of-Emma n1/Books/romola=all-of-Romola n2/Books/emma=all "
+    + "n2/Books/romola= n2/Inbox/letter=Sir n3/Books/emma=all-of-Emma "
+    + "n3/Books/romola=all-of-Romola n3/Filed/letter=Sir"
+  with_files(files, () => {
+    expect run_command("d --copies").stdout.ends_with("""
+         what   Inbox/ became Filed/
+         where  Filed/
+         copy   512 n3/Filed/letter
+
+      NOT CHARGED: Real changes, to contents that were already stored
+         cost   1.0 kB in 2 copies
+         when   n3 (the latest)
+         where  Books/
+         copy   512 n3/Books/emma
+         copy   512 n3/Books/romola
+
+      There are too few snapshots to tell whether a cause recurs.
+
+      """)
+  })
+}
+
+test "it's shown when nothing is needless too" with scenarios {
+  files = "n1/Clients/novel.doc=first n2/Clients/novel.doc=second n3/Submitted/novel.doc=first"
+  with_files(files, () => {
+    expect run_command("d") == CommandResult {
+      stdout: """
+        3 snapshots, from n1 to n3
+
+        1.0 kB  2 copies  first copies of their contents
+         512 B    1 copy  real changes, to contents that were already stored
+        1.5 kB  3 copies  in all
+
+        No needless copies were found.
+
+        NOT CHARGED: Real changes, to contents that were already stored
+           cost   512 B in 1 copy
+           when   n3 (the latest)
+           where  Submitted/
+
+        """,
+    }
+  })
+}
