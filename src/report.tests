@@ -1,5 +1,5 @@
 import ./causes
-import ./copies { Stored }
+import ./copies { Night, Stored }
 import ./ledger { Name }
 import ./samples { stored }
 
@@ -80,4 +80,42 @@ test "what the first snapshot holds changes nothing that's said of the nights" (
   charges = later.sorted().map(((night, cost)) => duplicate(night, "f", cost))
   expect outlook([duplicate(0, "f", old_cost)] + charges)
     == if charges.is_empty() { ("UNEXPLAINED", none) } else { outlook(charges) }
+}
+
+// What one of a copy's names held the night before.
+type Before = same | other | nothing
+type Names = List<Before> where 1 <= it.size <= 3
+
+fn past_of(before: Before) -> causes.Past {
+  match before {
+    :same => :stayed(stored(0, 0))
+    :other => :stayed(stored(99, 99))
+    :nothing => :unseen
+  }
+}
+
+test "the NOT CHARGED block holds just the real changes that the summary counts" (
+  drawn: List<(LaterNight, Cost, Names)>,
+) {
+  var ledger = Ledger.new(), listed = List<Text>(), total = 0
+  ledger.enter(0, stored(0, 0), [Name { path: "f", past: :unseen }])
+  for at, (night, cost, befores) in drawn.sorted_by(one => one.0) {
+    names = List.filled_by(befores.size, n => Name { path: "{at}/{n}", past: past_of(befores[n]) })
+    ledger.enter(Night(night), Stored { ..stored(at + 1, 0), cost }, names)
+    first_changed = befores.find(:other) else continue
+    listed.push("   copy   {cost} {night}/{at}/{first_changed}")
+    total += cost
+  }
+
+  text = write(ledger, [], ["0", "1", "2", "3", "4"], lists_copies: true)
+  counted = text.lines().first_where(row => row.contains("  real changes"))
+  (_, some(block)) = text.cut_text("\nNOT CHARGED") else {
+    expect listed.is_empty() and counted is none
+    return
+  }
+
+  expect counted?.words().list().join(" ").starts_with("{size(total)} {copies(listed.size)} ")
+    == true
+  expect block.lines()[1] == "   cost   {size(total)} in {copies(listed.size)}"
+  expect block.lines().filter(row => row.starts_with("   copy")).join("\n") == listed.join("\n")
 }
