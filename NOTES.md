@@ -2,13 +2,6 @@
 
 ## Open questions about the spec
 
-- **Is it waste when a file changes to contents that are already stored,** as when an edit is
-  undone? It's identical contents taking new space, but it's also a real change. We let the real
-  change win: the copy is never charged, and the summary gives its space on a line of its own. That
-  also lets off a file that was renamed over another or to the name of a deleted one, two folders
-  that swap names, and a file that the night before held cut short or empty, as a full drive may
-  leave it. Such a drive can get "No needless copies". We could charge a file that's whole again to
-  the incomplete night, but that would also charge an author who restores a deleted ending.
 - **Do two different blanks show a folder's rename?** Contents that stay put elsewhere show one "if
   other contents show it too", and we let those be another blank. So a new client who gets two of a
   deleted client's forms is still called a rename. We could ask for contents that stay nowhere else,
@@ -34,7 +27,8 @@
 5. The costliest event comes first, and nothing is said to recur unless it struck on three nights.
 6. The survey never changes the backups.
 7. What couldn't be read is reported, and is never taken for waste or for an incomplete night.
-8. Snapshots with tier names get the same events as they would if named by date.
+8. The NOT CHARGED block holds exactly the real changes that the summary counts.
+9. Snapshots with tier names get the same events as they would if named by date.
 
 ## Other rules
 
@@ -52,6 +46,11 @@ Snapshots and copies:
   system shares by itself, as with reflinks, aren't noticed. Empty files are never charged.
 - Of the copies that first appear on one night, the first in the order of their paths is the
   earliest.
+- A file that changes to contents that are already stored is a real change, and is never charged.
+  That covers an undone edit, a file that was renamed over another or to the name of a deleted one,
+  two folders that swap names, and a file that the night before held cut short or empty.
+- In the NOT CHARGED block, a copy with several names goes under the first that changed. If an
+  earlier one of its names couldn't be read, the copy isn't judged, and isn't in the block.
 - A file that can't be read is left out of the totals, unless it's the first of its size, which
   counts as a first copy. Reading may update a file's access time.
 

@@ -11,7 +11,7 @@ off. It only reads the backups.
 Build it with `stet build`, which writes tmp/main, and install that as `unshared`. Then, on Linux:
 
     unshared backups                  # each folder in backups is a snapshot, ordered by name
-    unshared backups --copies         # also list every needless copy, with its cost in bytes
+    unshared backups --copies         # also list the copies in each block, with their costs in bytes
     unshared backups --reverse        # the first name is the newest, as with backup.0
     unshared backups/2026-12-0[345]   # just these snapshots, oldest first
 
@@ -43,6 +43,10 @@ A report begins like this:
     2. NIGHTLY: Shifted times
        cost   5.1 MB in 57 copies, about 190.2 kB each night it strikes
        when   27 of 28 nights, from 2026-12-02 to 2026-12-28 (the latest)
+
+A file that really changed is never charged, even if its new contents were already stored, as when an
+edit is undone or a full drive cut it short for a night. After the events, a NOT CHARGED block says
+what those copies cost, and when and where they were stored.
 
 It exits with 0 after a full survey, whatever it found. It exits with 1 if parts couldn't be read,
 which it lists on standard error, and with 2 if it couldn't make a survey or print it. Run it when

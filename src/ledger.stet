@@ -15,11 +15,18 @@ pub data Charge {
   first_stored: Night,  // when its contents first appeared
 }
 
+// Where a copy first appeared, and what it takes.
+pub data Appearance { night: Night, path: Text, cost: Size }
+
+pub fn Charge.appearance(self) -> Appearance {
+  Appearance { night: @night, path: @path, cost: @cost }
+}
+
 pub type Verdict =
-  | first    // no earlier copy holds these contents
-  | empty    // there are no contents to share
-  | changed  // the file really changed, to contents that happened to be stored already
-  | unsure   // an earlier night couldn't be examined, so the file may have changed
+  | first                // no earlier copy holds these contents
+  | empty                // there are no contents to share
+  | changed(Appearance)  // the file really changed, to contents that happened to be stored already
+  | unsure               // an earlier night couldn't be examined, so the file may have changed
   | needless(Charge)
 
 pub data Entry { id: Size, contents: Size, cost: Size, verdict: Verdict }
@@ -50,6 +57,9 @@ pub type Ledger {
   claim every entry in @entries {
     if entry.verdict is :needless(charge) { charge.cost == entry.cost }
   }
+  claim every entry in @entries {
+    if entry.verdict is :changed(change) { change.cost == entry.cost }
+  }
 
 pub fn Ledger.new() -> Ledger { Ledger {} }
 
@@ -79,8 +89,19 @@ fn judge_repeat(
     }
   }
 
+  // A real change is under the first name that changed.
+  claim if result is :changed(change) {
+    change.night == night and change.cost == stored.cost and any i in 0..names.size {
+      names[i].path == change.path
+        and names[i].past is not :hidden
+        and not is_unchanged(names[i].past, stored)
+        and every j in 0..i { is_unchanged(names[j].past, stored) }
+    }
+  }
+
   if names.first_where(name => explain(name.past, stored) is none) is some(name) {
-    return if name.past is :hidden { :unsure } else { :changed }
+    if name.past is :hidden { return :unsure }
+    return :changed(Appearance { night, path: name.path, cost: stored.cost })
   }
 
   explained = names.find_where(name => explain(name.past, stored) is not some(:unexplained(_)))
@@ -152,4 +173,19 @@ pub fn Ledger.charges(self) -> List<Charge> {
     == @entries.sum(entry => if entry.verdict is :needless(_) { entry.cost } else { 0 })
 
   @entries.filter_map(entry => if entry.verdict is :needless(charge) { charge } else { none })
+}
+
+// The real changes, to contents that were already stored.
+pub fn Ledger.changes(self) -> List<Appearance> {
+  claim every entry in @entries {
+    if entry.verdict is :changed(change) { result.has(change) }
+  }
+
+  claim every change in result {
+    any entry in @entries { entry.verdict == :changed(change) }
+  }
+
+  claim result.size == @entries.count(entry => entry.verdict is :changed(_))
+
+  @entries.filter_map(entry => if entry.verdict is :changed(change) { change } else { none })
 }

@@ -24,7 +24,7 @@ test "a copy with several names is charged under one that explains it" {
 
 test "a real change under any of its names lets a copy off" {
   expect second_copy([named("a", :stayed(stored(0, 0))), named("b", :stayed(stored(1, 1)))])
-    == :changed
+    == :changed(Appearance { night: 1, path: "b", cost: 4096 })
 }
 
 test "a copy isn't charged if the night before couldn't be examined" {

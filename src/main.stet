@@ -24,7 +24,7 @@ type Folders = List<cli.File> where it.size > 0
 data Options {
   folders: Folders,
   reverse: Bool,  // the first snapshot is the newest, as with backup.0
-  copies: Bool,   // list each needless copy under its event, with its cost in bytes
+  copies: Bool,   // list the copies of each event and the real changes, with their costs in bytes
 }
 
 Options is cli.Cli {

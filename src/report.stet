@@ -2,7 +2,7 @@
 import printf
 import unicode
 import ./events { Event, total_cost }
-import ./ledger { Charge, Ledger, Verdict }
+import ./ledger { Appearance, Ledger, Verdict }
 import ./moves
 import ./recurrence
 import ./wording
@@ -27,7 +27,7 @@ table SummaryRow | label: Str {
 table row_of(verdict: Verdict) -> SummaryRow {
   :first       => :first
   :empty       => :empty
-  :changed     => :changed
+  :changed(_)  => :changed
   :unsure      => :unsure
   :needless(_) => :needless
 }
@@ -50,10 +50,10 @@ fn summary(ledger: Ledger) -> Text {
   unicode.format_table(rows, [:right, :right])
 }
 
-// Divides an event's copies by `label`, and lists the costliest parts.
-fn breakdown(caption: Str, charges: [Charge], label: fn(Charge) -> Text) -> Text {
+// Adds up the costs that have the same label, and lists the costliest parts.
+fn breakdown(caption: Str, labeled: [(Text, Size)]) -> Text {
   var costs = Map<Text, Int>()
-  for charge in charges { costs.get_or_insert(label(charge), 0) += charge.cost }
+  for (label, cost) in labeled { costs.get_or_insert(label, 0) += cost }
   parts = costs.entry_list().sorted_by(part => -part.value)
   var rows = parts.first_items(rows_shown).map(part => {
     if parts.size == 1 { part.key } else { "{part.key} ({size(part.value)})" }
@@ -74,6 +74,14 @@ fn breakdown(caption: Str, charges: [Charge], label: fn(Charge) -> Text) -> Text
 
 fn field(caption: Str, text: Str) -> Text { line("   {caption.pad_end(6)} {text}") }
 
+fn folders(listed: [Appearance]) -> Text {
+  breakdown("where", listed.map(one => (wording.folder(moves.split(one.path).0), one.cost)))
+}
+
+fn appearances(event: Event) -> List<Appearance> {
+  event.charges.map(charge => charge.appearance())
+}
+
 fn describe(event: Event, names: [Text]) -> Text {
   cost = total_cost(event.charges)
 
@@ -92,17 +100,24 @@ fn describe(event: Event, names: [Text]) -> Text {
     ""
   }
 
+  listed = appearances(event)
+  evidence = event.charges.map(charge => (wording.evidence(charge.cause, names), charge.cost))
   line("{wording.title(event.heading)}{pattern}")
     + field("cost", "{size(cost)} in {copies(event.charges.size)}{rate}")
-    + field("when", wording.when(event, names))
-    + breakdown("what", event.charges, charge => wording.evidence(charge.cause, names))
-    + breakdown("where", event.charges, charge => wording.folder(moves.split(charge.path).0))
+    + field("when", wording.when(listed, names))
+    + breakdown("what", evidence)
+    + folders(listed)
 }
 
-fn list_copies(event: Event, names: [Text]) -> Text {
-  event.charges
-    .map(charge => field("copy", "{charge.cost} {names[charge.night]}/{charge.path}"))
-    .join("")
+fn describe_changes(changes: [Appearance], names: [Text]) -> Text {
+  line("NOT CHARGED: Real changes, to contents that were already stored")
+    + field("cost", "{size(changes.sum(change => change.cost))} in {copies(changes.size)}")
+    + field("when", wording.when(changes, names))
+    + folders(changes)
+}
+
+fn list_copies(listed: [Appearance], names: [Text]) -> Text {
+  listed.map(one => field("copy", "{one.cost} {names[one.night]}/{one.path}")).join("")
 }
 
 pub fn write(ledger: Ledger, ranked: [Event], names: [Text], lists_copies: Bool) -> Text {
@@ -110,13 +125,19 @@ pub fn write(ledger: Ledger, ranked: [Event], names: [Text], lists_copies: Bool)
 
   var text = line("{names.size} snapshots, from {names[0]} to {names[names.size - 1]}")
   text += "\n{summary(ledger)}"
-  if ranked.is_empty() { return text + "\nNo needless copies were found.\n" }
+  if ranked.is_empty() { text += "\nNo needless copies were found.\n" }
   for at, event in ranked {
     text += "\n{at + 1}. {describe(event, names)}"
-    if lists_copies { text += list_copies(event, names) }
+    if lists_copies { text += list_copies(appearances(event), names) }
   }
 
-  if names.size <= recurrence.times_to_recur {
+  changes = ledger.changes()
+  if not changes.is_empty() {
+    text += "\n{describe_changes(changes, names)}"
+    if lists_copies { text += list_copies(changes, names) }
+  }
+
+  if not ranked.is_empty() and names.size <= recurrence.times_to_recur {
     text += "\nThere are too few snapshots to tell whether a cause recurs.\n"
   }
 

@@ -1,6 +1,6 @@
 import ./causes
 import ./copies { Night, Stored }
-import ./ledger { Name }
+import ./ledger { Charge, Name }
 import ./samples { stored }
 
 fn duplicate(night: Size, path: Str, cost: Size = 1000) -> Charge {
@@ -33,7 +33,7 @@ test "the unexplained group says if it grows every night" {
 
 test "a file's name can't add a line or an escape to the report" {
   event = Event { heading: :unexplained, charges: [duplicate(0, "a\n\u{1b}b")] }
-  expect list_copies(event, ["mon"]) == "   copy   1000 mon/a\u{fffd}\u{fffd}b\n"
+  expect list_copies(appearances(event), ["mon"]) == "   copy   1000 mon/a\u{fffd}\u{fffd}b\n"
 }
 
 test "empty files have a row of their own" {

@@ -32,7 +32,8 @@ test "a file that keeps its file name is never charged for a change" (nights: Ni
     for file, now in nights[night] {
       if now.draft == nights[night - 1][file].draft { continue }
       is_stored = nights[..night].any(files => files[file].draft == now.draft)
-      expect entries[night * 2 + file].verdict == if is_stored { :changed } else { :first }
+      verdict = entries[night * 2 + file].verdict
+      expect if is_stored { verdict is :changed(_) } else { verdict is :first }
     }
   }
 }

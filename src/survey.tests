@@ -100,8 +100,8 @@ test "an undone edit is a real change in a renamed folder too" {
     "A/Austen/g=5 C/Austen/f=7 A/Austen/f=1",
   )
 
-  expect last_verdict(before + [tonight]) == :changed
-  expect last_verdict(before + ["", tonight]) == :changed
+  expect last_verdict(before + [tonight]) is some(:changed(_))
+  expect last_verdict(before + ["", tonight]) is some(:changed(_))
 }
 
 test "the rest of that folder is still charged to the rename" {
@@ -113,26 +113,29 @@ test "a change in a renamed folder isn't taken for a move, or for a return" {
   expect last_causes(["a/f=1 a/g=2 a/h=3", "b/f=2 b/g=1 b/h=3"]) == [:renamed(:folder("a", "b"))]
 
   // One of the two is missing on the night of the rename, and wasn't moved over the other.
-  expect last_verdict(["a/f=1 a/g=2 a/h=3", "b/g=1 b/h=3", "b/g=1 b/h=3 b/f=2"]) == :changed
+  expect last_verdict(["a/f=1 a/g=2 a/h=3", "b/g=1 b/h=3", "b/g=1 b/h=3 b/f=2"])
+    is some(:changed(_))
 
   // A twin of the new contents is deleted.
-  expect last_verdict(["a/g=5 a/x/f=2 old/f=1", "b/g=5 b/x/f=1"]) == :changed
+  expect last_verdict(["a/g=5 a/x/f=2 old/f=1", "b/g=5 b/x/f=1"]) is some(:changed(_))
 
   // The new name once held the new contents.
-  expect last_verdict(["a/f=1", "b/f=2 b/g=5", "a/g=5 a/f=1"]) == :changed
+  expect last_verdict(["a/f=1", "b/f=2 b/g=5", "a/g=5 a/f=1"]) is some(:changed(_))
 }
 
 test "a change is followed through folders that are split or merged" {
-  expect last_verdict(["a/g=5 a/h=6 a/i=7 a/f=2 t=1", "b/g=5 b/h=6 c/i=7 t=1 c/f=1"]) == :changed
-  expect last_verdict(["a/g=5 a/h=6 b/i=7 b/f=2 t=1", "c/g=5 c/h=6 c/i=7 t=1 c/f=1"]) == :changed
+  expect last_verdict(["a/g=5 a/h=6 a/i=7 a/f=2 t=1", "b/g=5 b/h=6 c/i=7 t=1 c/f=1"])
+    is some(:changed(_))
+  expect last_verdict(["a/g=5 a/h=6 b/i=7 b/f=2 t=1", "c/g=5 c/h=6 c/i=7 t=1 c/f=1"])
+    is some(:changed(_))
 }
 
 test "a file that's missing when its folder is renamed goes along with it" {
   before = ["a/f=1 a/g=5", "a/f=2 a/g=5", "b/g=5"]
-  expect last_verdict(before + ["b/g=5 b/f=1"]) == :changed
-  expect last_verdict(before + ["c/g=5", "c/g=5", "c/g=5 c/f=1"]) == :changed
-  expect last_verdict(before + ["b/new=6 c/g=5 c/f=1"]) == :changed
-  expect last_verdict(["a/f=1 a/g=5", "a/g=5", "b/g=5", "b/g=5 b/f=5"]) == :changed
+  expect last_verdict(before + ["b/g=5 b/f=1"]) is some(:changed(_))
+  expect last_verdict(before + ["c/g=5", "c/g=5", "c/g=5 c/f=1"]) is some(:changed(_))
+  expect last_verdict(before + ["b/new=6 c/g=5 c/f=1"]) is some(:changed(_))
+  expect last_verdict(["a/f=1 a/g=5", "a/g=5", "b/g=5", "b/g=5 b/f=5"]) is some(:changed(_))
   expect last_verdict(before + ["b/g=5 b/f=2"])
     is some(:needless(Charge { cause: :renamed(:folder("a", "b")), .. }))
 
@@ -176,11 +179,11 @@ test "a file that couldn't be read isn't judged when it moves apart from its fol
 
 test "a change isn't charged because a twin made its file seem to move" {
   // Night 1 leaves out a's contract, just as a new client gets the same blank one.
-  expect last_verdict(["a/f=1 t=2", "b/f=1 t=2", "b/f=1 t=2 a/f=2"]) == :changed
+  expect last_verdict(["a/f=1 t=2", "b/f=1 t=2", "b/f=1 t=2 a/f=2"]) is some(:changed(_))
   expect last_verdict(["a/f=1", "b/f=1", "b/f=1 a?", "b/f=1", "b/f=1 a/f=1"]) == :unsure
 
   // The new contents left another name too, but before the file was last seen.
-  expect last_verdict(["a/f=1 c/f=2", "a/f=1", "b/f=1", "b/f=1 a/f=2"]) == :changed
+  expect last_verdict(["a/f=1 c/f=2", "a/f=1", "b/f=1", "b/f=1 a/f=2"]) is some(:changed(_))
 }
 
 test "nor is it a duplicate, if it comes back as it was" {
@@ -207,13 +210,14 @@ test "a file that was edited as its folder was renamed follows it back" {
 }
 
 test "an edit that's undone as its file moves alone is a real change" {
-  expect last_verdict(["Clients/novel=1", "Clients/novel=2", "Submitted/novel=1"]) == :changed
+  expect last_verdict(["Clients/novel=1", "Clients/novel=2", "Submitted/novel=1"])
+    is some(:changed(_))
 }
 
 test "a new name is let off only by a namesake with other contents, that has just gone" {
   duplicate = Cause.unexplained(:new_name)
-  expect last_verdict(["t=1 a/f=2", "t=1 b/f=1"]) == :changed
-  expect last_verdict(["t=1 a/f=2", "t=1 b/f=1 c/f=1"]) == :changed
+  expect last_verdict(["t=1 a/f=2", "t=1 b/f=1"]) is some(:changed(_))
+  expect last_verdict(["t=1 a/f=2", "t=1 b/f=1 c/f=1"]) is some(:changed(_))
   expect last_causes(["t=1 a/g=2", "t=1 b/f=1"]).last() == duplicate
   expect last_causes(["t=1 a/f=2", "t=1", "t=1 b/f=1"]).last() == duplicate
   expect last_causes(["t=1 a/f=2", "t=1 {each("a/f=2", "a/f=3", "a?")} b/f=1"]).last() == duplicate
@@ -295,13 +299,13 @@ test "a folder isn't renamed to a deeper one that it already had, or if it holds
 
 test "a change is followed into a deeper folder" {
   before = ["f=1 g=5 h=6", "f=2 g=5 h=6"]
-  expect last_verdict(before + ["D/g=5 D/f=1"]) == :changed
-  expect last_verdict(before + ["D/g=5", "D/g=5 D/f=1"]) == :changed
+  expect last_verdict(before + ["D/g=5 D/f=1"]) is some(:changed(_))
+  expect last_verdict(before + ["D/g=5", "D/g=5 D/f=1"]) is some(:changed(_))
   expect last_verdict([
     "t=1 a/f=2 a/g=5 h=6",
     "t=1 b/g=5 h=6",
     "D/t=1",
     "D/t=1 D/h=6",
     "D/t=1 D/b/f=1",
-  ]) == :changed
+  ]) is some(:changed(_))
 }

@@ -2,8 +2,8 @@
 import system { FileTime }
 import ./causes { Cause, is_rounding, nanos_between, nanos_per_second }
 import ./copies { Night }
-import ./events { Event, Heading, Kind, Mishap }
-import ./recurrence
+import ./events { Heading, Kind, Mishap }
+import ./ledger { Appearance }
 
 table kind_title(kind: Kind) -> Str {
   :times       => "Shifted times"
@@ -34,8 +34,8 @@ pub fn title(heading: Heading) -> Text {
   }
 }
 
-pub fn when(event: Event, names: [Text]) -> Text {
-  nights = recurrence.nights_of(event.charges)
+pub fn when(listed: [Appearance], names: [Text]) -> Text {
+  nights = Set.of(listed.map(one => one.night)).keys().sorted()
   latest: Night = names.size - 1
   (first, last) = (nights[0], nights[nights.size - 1])
   ending = if last == latest { " (the latest)" } else { "" }

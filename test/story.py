@@ -11,6 +11,7 @@ import subprocess
 from dataclasses import dataclass, replace
 
 DAY = 86_400
+UNDONE = ["2026-12-07/Clients/Woolf/draft-0.doc", "2026-12-12/Archive/Austen/draft-7.doc"]
 rng = random.Random(1)
 
 
@@ -113,8 +114,13 @@ found = []
 for line in report.splitlines():
     if heading := re.fullmatch(r"\d+\. (.*)", line):
         found.append((heading[1], []))
+    elif line.startswith("NOT CHARGED"):
+        found.append(("NOT CHARGED", []))
     elif copy := re.fullmatch(r"   copy   (\d+) (.*)", line):
         found[-1][1].append((int(copy[1]), copy[2]))
+
+title, changes = found.pop()
+assert (title, [path for _, path in changes]) == ("NOT CHARGED", UNDONE), report
 
 ranked = sorted(expected.items(), key=lambda event: -sum(cost for cost, _ in event[1]))
 assert len(ranked) == 6, ranked
