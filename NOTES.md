@@ -102,6 +102,9 @@ Recurrence:
   ten times the usual number of copies. A number is usual only if three nights come within ten times
   of it. One renamed folder doesn't count, however many nights its files take to arrive. Nightly
   causes of one kind are one event.
+- Large accidents stay out of a small nightly cause. The usual number is never above the streak's
+  median, which is the higher of two middle nights. So of seven nights running that move 1, 20, 1,
+  20, 1, 20 and 1 different files, the three large ones are ONE-TIME.
 - A mishap is on and off if it keeps returning to mostly the same files, on three nights or more.
   A night counts if at least half of its copies are of files that the mishap hit on three nights.
 - The unexplained group is marked nightly if it grew three nights running. The first snapshot's

@@ -162,3 +162,42 @@ test "two nights that dwarf all others are never nightly" (
     expect patterns.heading(charge) == :once(charge.night, :reset_times)
   }
 }
+
+// Each night, from the first, moves that many files that no other night does.
+fn moves_of(counts: [Int]) -> List<Charge> {
+  var charges = List<Charge>()
+  for at, count in counts {
+    charges += hits([at + 1], :renamed(:file("a", "b")), file: charges.size, count: Size(count))
+  }
+
+  charges
+}
+
+test "three large accidents stay out of a small nightly cause" {
+  expect ranked(moves_of([1, 20, 1, 20, 1, 20, 1])) == [
+    (:once(2, :moved_files), 20),
+    (:once(4, :moved_files), 20),
+    (:once(6, :moved_files), 20),
+    (:nightly(:renames), 4),
+  ]
+}
+
+type Count = Int where it is 1 | 2 | 10 | 19 | 20
+type Counts = List<Count> where it.size <= 12
+
+test "a night that hits ten times as many copies as most nights do is an accident" (
+  counts: Counts,
+) {
+  charges = moves_of(counts.map(count => Int(count)))
+  patterns = find(charges)
+  for charge in charges {
+    tonight = counts[charge.night - 1]
+    if counts.count(count => count * 10 <= tonight) * 2 > counts.size {
+      expect patterns.heading(charge) == :once(charge.night, :moved_files)
+    }
+  }
+}
+
+test "a cause is large, and nightly, if half of its nights are" {
+  expect ranked(moves_of([1, 20, 1, 20, 1, 20])) == [(:nightly(:renames), 63)]
+}
