@@ -6,16 +6,9 @@
   other contents show it too", and we let those be another blank. So a new client who gets two of a
   deleted client's forms is still called a rename. We could ask for contents that stay nowhere else,
   at the price of leaving a few more real renames unexplained.
-- **Is a duplicate under a new name needless,** when the original is still there? We say yes, since
-  it's neither a first copy nor a change. No sharing broke, so it goes in the unexplained group.
-- **A changed owner** breaks sharing just as a changed mode does, but the spec doesn't list it. We
-  report it as a cause, and not as unexplained.
-- **Is a file that comes back waste, if one of the nights between couldn't be read?** It may have
-  held other contents that night, so we don't judge it, even if a later night plainly lacked it. For
-  a renamed file we ask that of its old name and its new one, and not of any that it had between.
-  Other new names are let off only if their folder couldn't be read last night, or they couldn't be
-  read themselves and no rename explains them. Otherwise one bad night would excuse every later
-  rename and duplicate.
+- **Is a folder renamed if everything is moved into a folder that it already had?** The rule says
+  "the new, deeper folder", so we say no, and report each folder that moved. That also splits a move
+  that's made over two days, or into a folder that got its first file the day before.
 
 ## Rules that must always hold
 
@@ -49,6 +42,12 @@ Snapshots and copies:
 - A file that changes to contents that are already stored is a real change, and is never charged.
   That covers an undone edit, a file that was renamed over another or to the name of a deleted one,
   two folders that swap names, and a file that the night before held cut short or empty.
+- A duplicate under a new name is needless, even if the original is still there. No sharing broke,
+  so it goes in the unexplained group.
+- A file that comes back isn't judged if one of the nights between couldn't be read, even if a later
+  night plainly lacked it. For a renamed file that's asked of its old name and its new one, and not
+  of any that it had between. Other new names are let off for this only if their folder couldn't be
+  read last night, or they couldn't be read themselves and no rename explains them.
 - In the NOT CHARGED block, a copy with several names goes under the first that changed. If an
   earlier one of its names couldn't be read, the copy isn't judged, and isn't in the block.
 - A file that can't be read is left out of the totals, unless it's the first of its size, which
@@ -56,6 +55,7 @@ Snapshots and copies:
 
 Blame:
 
+- A changed owner is a cause of its own, and isn't unexplained.
 - If several things differ, the blame goes to the first of: a rename, another file system (which is
   unexplained), a time that moved by two seconds or more, the mode, the owner, a smaller shift of
   time.
