@@ -53,12 +53,14 @@ pub type Layout { folders: Map<Text, Holding> = Map() }
 
 pub fn Layout.new(snapshot: Snapshot, is_new_name: fn(Str) -> Bool) -> Layout {
   var layout = Layout {}
-  for path, _ in snapshot.files {
-    is_new = is_new_name(path)
-    for folder in folders_above(path) {
+  var paths = List<Str>()
+  for path, _ in snapshot.files { paths.push(path) }
+  for siblings in paths.chunks_by(path => split(path).0) {
+    new_names = siblings.count(path => is_new_name(path))
+    for folder in folders_above(siblings[0]) {
       edit holding = layout.folders.get_or_insert(folder, Holding {})
-      holding.files += 1
-      if is_new { holding.new_names += 1 }
+      holding.files += siblings.size
+      holding.new_names += new_names
     }
   }
 

@@ -309,3 +309,33 @@ test "a change is followed into a deeper folder" {
     "D/t=1 D/b/f=1",
   ]) is some(:changed(_))
 }
+
+type Few = Int where 0 <= it <= 2
+type Folders = List<Bool> where it.size <= 3
+
+// A file with its contents, or else a path that can't be read.
+data Found { folders: Folders, name: Few, contents: Few? }
+
+type Drawn = List<List<Found>> where it.size <= 6
+
+test "whatever the snapshots hold, a renamed folder has no file left outside its new place" (
+  drawn: Drawn,
+) {
+  nights = drawn.map(found => Map.of(found, one => {
+    (one.folders.map(is_a => if is_a { "a/" } else { "b/" }).join("") + "{one.name}", one.contents)
+  }))
+
+  words = nights.map(files => {
+    files
+      .map((path, contents) => if contents is some(n) { "{path}={n}" } else { "{path}?" })
+      .join(" ")
+  })
+
+  for charge in survey_of(words.map(night => night[..])).ledger.charges() {
+    :renamed(:folder(from, to)) = charge.cause else continue
+    for path, contents in nights[charge.night] {
+      if contents is none or not (from == "" or path.starts_with("{from}/")) { continue }
+      expect path.starts_with("{to}/") and to.size > from.size
+    }
+  }
+}
