@@ -1,7 +1,8 @@
 #!/usr/bin/env python3
 """Runs the built program, $PROGRAM, on the shapes that would make a careless survey slow or stuck:
-many identical files in a folder that's renamed nightly, and a path longer than the system allows
-in one call. For a timing, pass a number of files and a number of nights.
+many identical files in a folder that's renamed nightly, a path longer than the system allows in one
+call, and many clients who go on the night that as many come, all with one blank contract. For a
+timing, pass a number of files and a number of nights.
 """
 import os
 import subprocess
@@ -39,3 +40,17 @@ assert "1. NIGHTLY: Renamed folders or files" in report, report
 assert f" in {twins * (nights - 1):,} copies" in report, report
 assert "2. UNEXPLAINED" in report and f" in {twins - 1:,} copies" in report, report
 assert "3. ONE-TIME: Shifted times" in report, report
+
+agency = {"1/Forms/contract": "blank"}
+for n in range(files // 4):
+    agency |= {f"1/old-{n}/contract": "blank", f"2/new-{n}/contract": "blank"}
+    agency |= {f"1/old-{n}/draft-{draft}": f"{n} {draft}" for draft in range(3)}
+agency["2/Forms/contract"] = "blank"
+for path, contents in agency.items():
+    os.makedirs(os.path.dirname(f"agency/{path}"), exist_ok=True)
+    with open(f"agency/{path}", "w") as out:
+        out.write(contents)
+
+report = subprocess.check_output([os.environ["PROGRAM"], "agency"], text=True, timeout=120)
+assert "1. UNEXPLAINED" in report and f" in {files // 4 * 2:,} copies" in report, report
+assert "Renamed" not in report, report
