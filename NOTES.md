@@ -9,6 +9,10 @@
 - **Is a folder renamed if everything is moved into a folder that it already had?** The rule says
   "the new, deeper folder", so we say no, and report each folder that moved. That also splits a move
   that's made over two days, or into a folder that got its first file the day before.
+- **Is a file let off if it moves with an edit, and moves again with the edit undone?** Its first
+  name then seems to explain it, as a rename or an incomplete night. We let rule 1 win, and call it
+  a real change. The price is that a file that was only left out is let off too, if a namesake came
+  on the night that it went, and one leaves on the night that it's back.
 
 ## Rules that must always hold
 
@@ -80,9 +84,8 @@ Blame:
 - A new name that no rename explains is a real change if a file with the same file name and other
   contents left since last night, and wasn't seen to go elsewhere. Its name has to be gone: a file
   that was edited in place, or can't be read, hasn't left.
-- A file may move and change twice, and end as it began. So if a name went as an unexplained
-  namesake came, and at least as many of those came as went, the old name explains no rename or
-  return on a night when a namesake with other contents leaves unseen.
+- A name is superseded if it goes on a night when at least as many of its namesakes come unexplained
+  as go. The rule above then holds even where that name would explain a rename or a return.
 - A name that comes back with other contents than it last held is a real change, however long it was
   gone. It's a rename only if its last file was seen to move, by itself or with its folder, and the
   new one has left another name since.
@@ -90,7 +93,8 @@ Blame:
   Otherwise a night has at most one one-time event each for rounded times, other times, modes,
   owners, moved files and missing files.
 - One folder's rename whose files arrive over several nights is one ONE-TIME event, unless the old
-  folder holds files again between them. Its "when" gives the span, and its cost has no nightly rate.
+  folder holds files again between them. Its "when" gives the span, and its cost has no nightly
+  rate.
 
 Recurrence:
 

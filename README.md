@@ -11,7 +11,7 @@ off. It only reads the backups.
 Build it with `stet build`, which writes tmp/main, and install that as `unshared`. Then, on Linux:
 
     unshared backups                  # each folder in backups is a snapshot, ordered by name
-    unshared backups --copies         # also list the copies in each block, with their costs in bytes
+    unshared backups --copies         # also list each block's copies, with their costs in bytes
     unshared backups --reverse        # the first name is the newest, as with backup.0
     unshared backups/2026-12-0[345]   # just these snapshots, oldest first
 
@@ -44,9 +44,9 @@ A report begins like this:
        cost   5.1 MB in 57 copies, about 190.2 kB each night it strikes
        when   27 of 28 nights, from 2026-12-02 to 2026-12-28 (the latest)
 
-A file that really changed is never charged, even if its new contents were already stored, as when an
-edit is undone or a full drive cut it short for a night. After the events, a NOT CHARGED block says
-what those copies cost, and when and where they were stored.
+A file that really changed is never charged, even if its new contents were already stored, as when
+an edit is undone or a full drive cut it short for a night. After the events, a NOT CHARGED block
+says what those copies cost, and when and where they were stored.
 
 It exits with 0 after a full survey, whatever it found. It exits with 1 if parts couldn't be read,
 which it lists on standard error, and with 2 if it couldn't make a survey or print it. Run it when
@@ -56,7 +56,8 @@ The survey has only names and contents to go by, so it has limits:
 
 - A file that changes as it moves is followed by its folder or by its file name. One whose name and
   contents change at once can't be followed, so it's charged as a duplicate if its new contents were
-  already stored.
+  already stored. So is one that's missing for a night, and then turns up changed in another folder,
+  with no unchanged file to show the move.
 - Contents that also stay put under another name, such as a blank contract, show a folder's rename
   only if other contents show it too, or at least half of the old folder's files have a file at
   their place in the new one. So a deleted client can still seem to become a new one, if the old
@@ -65,7 +66,7 @@ The survey has only names and contents to go by, so it has limits:
   night ahead of most of its folder is an unexplained duplicate.
 
 A file is read only if another has the same size, and only once however many snapshots share it.
-Sixty nights of 40,000 small files, in 630,000 stored copies, took 17 s and 690 MB from a warm
+Sixty nights of 40,000 small files, in 630,000 stored copies, took 20 s and 720 MB from a warm
 cache.
 
 ## What's proved, and what's tested
@@ -87,14 +88,16 @@ at the ranked events.
 - A rename is blamed only for a name that the night before was seen to lack. Where it came from is
   only tested.
 - Each charge is in exactly one event, the events add up to the waste, and the costliest is first.
+- The list behind the NOT CHARGED block has just the copies that were judged real changes, each with
+  the space that it takes. That the printed block agrees with the summary is only tested.
 
 The compiler checks that the program only reads files, and runs no other program.
 
 Only tested: reading the disk and noticing what can't be read, recognizing equal contents (by
-SHA-256), the order of the snapshots, finding renames, telling accidents from causes that recur
-(including that those struck on three nights), passing each step's answer to the next, and the
-report's text. The tests use examples, a slow model, generated histories of edits, renames,
-identical files and bad nights, and a staged month of backups on a real disk. Owners, second disks,
-reused inode numbers and denied access are tried only on a simulated disk.
+SHA-256), the order of the snapshots, finding renames and joining the nights of a slow one, telling
+accidents from causes that recur (including that those struck on three nights), passing each step's
+answer to the next, and the report's text. The tests use examples, a slow model, generated histories
+of edits, renames, identical files and bad nights, and a staged month of backups on a real disk.
+Owners, second disks, reused inode numbers and denied access are tried only on a simulated disk.
 
 Checked at run time: the program is allowed to read only what its command line names.
