@@ -2,17 +2,7 @@
 
 ## Open questions about the spec
 
-- **Do two different blanks show a folder's rename?** Contents that stay put elsewhere show one "if
-  other contents show it too", and we let those be another blank. So a new client who gets two of a
-  deleted client's forms is still called a rename. We could ask for contents that stay nowhere else,
-  at the price of leaving a few more real renames unexplained.
-- **Is a folder renamed if everything is moved into a folder that it already had?** The rule says
-  "the new, deeper folder", so we say no, and report each folder that moved. That also splits a move
-  that's made over two days, or into a folder that got its first file the day before.
-- **Is a file let off if it moves with an edit, and moves again with the edit undone?** Its first
-  name then seems to explain it, as a rename or an incomplete night. We let rule 1 win, and call it
-  a real change. The price is that a file that was only left out is let off too, if a namesake came
-  on the night that it went, and one leaves on the night that it's back.
+None.
 
 ## Rules that must always hold
 
@@ -72,11 +62,16 @@ Blame:
 - A folder, the top included, also counts as renamed when all that it now holds is under the new,
   deeper folder that its files moved to. That folder is new if all of its files had new names on
   some night since the file was last seen. A path that can't be read counts as something held.
+- Moving everything into a folder that was already there isn't one rename, and each folder that
+  moved is reported. The same goes for a move that's made over two days, or into a folder that got
+  its first file the day before.
 - Contents that also stay put under another name show a folder's rename only if other contents show
   it too, that night or earlier, or at least half of the old folder's files have a file at their
   place in the new one. Otherwise the copy is an unexplained duplicate. The old folder is the one
   that would be blamed, with the files that it had on the last night that it held any. A name that's
   back unchanged tonight, or can't be read tonight, has stayed put.
+- Those other contents may stay put elsewhere too. So two different blanks show a rename together,
+  even for a new client who only got two of a deleted client's forms.
 - A file in a folder that moved is compared with the one at its place in the old folder, even if it
   was missing on the night of the move. If they differ it's a real change, whatever else has those
   contents. A folder that was split or merged is followed by where most of its files went or came
@@ -86,6 +81,9 @@ Blame:
   that was edited in place, or can't be read, hasn't left.
 - A name is superseded if it goes on a night when at least as many of its namesakes come unexplained
   as go. The rule above then holds even where that name would explain a rename or a return.
+- So a file that moves with an edit, and moves again with the edit undone, is a real change. A file
+  that was only left out is let off too, if a namesake came on the night that it went, and one
+  leaves on the night that it's back.
 - A name that comes back with other contents than it last held is a real change, however long it was
   gone. It's a rename only if its last file was seen to move, by itself or with its folder, and the
   new one has left another name since.
