@@ -2,7 +2,11 @@
 
 ## Open questions about the spec
 
-None.
+- **Has a NIGHTLY event stopped if the last three snapshots couldn't be read where it strikes?** It
+  "missed" them as far as the survey can tell, so we say that it has, and exit with 1. Its copies
+  there aren't seen, so they're in no pace either way. We could withhold the STOPPED line instead.
+- **Should a cured ON AND OFF event ever stop?** The ticket stops only NIGHTLY ones, so it's STILL
+  AT WORK until its last copy is older than the nights covered, and gets no STOPPED line.
 
 ## Rules that must always hold
 
@@ -16,6 +20,10 @@ None.
 7. What couldn't be read is reported, and is never taken for waste or for an incomplete night.
 8. The NOT CHARGED block holds exactly the real changes that the summary counts.
 9. Snapshots with tier names get the same events as they would if named by date.
+10. Every copy that took space on the outlook's nights is in exactly one of its blocks, so the
+    blocks add up to "stored".
+11. No ONE-TIME event counts toward a pace, and nothing uncharged is STILL AT WORK.
+12. The report is the same with or without an outlook.
 
 ## Other rules
 
@@ -111,3 +119,36 @@ Recurrence:
   A night counts if at least half of its copies are of files that the mishap hit on three nights.
 - The unexplained group is marked nightly if it grew three nights running. The first snapshot's
   duplicates don't count toward that, or toward its cost each night.
+
+The outlook:
+
+- It covers the latest seven snapshots, or `--nights N`, but never the oldest. With one family's
+  tier names, on a drive or on the command line, it keeps to the closing run of the latest's tier,
+  less that run's oldest. If that leaves none, it exits with 2 and prints no report.
+- A copy belongs to the night on which it was first seen. One that takes no space is in no block,
+  and isn't counted in "stored". Empty blocks aren't printed.
+- Each ON AND OFF event, and each NIGHTLY one that hasn't stopped, has a STILL AT WORK block, with a
+  fix to try. That includes the unexplained group if it's marked NIGHTLY. Other events' copies are
+  SET ASIDE. Every copy that isn't charged is NOT WASTE, even one that couldn't be judged.
+- A NIGHTLY event has stopped if it has no copy in the last three snapshots, whichever nights are
+  covered. A copy that takes no space counts here, as it does in the report. The STOPPED lines come
+  last, together, in the report's order.
+- If a block other than SET ASIDE has copies on three covered nights or more, a night that cost it
+  at least ten times its third costliest is large. That block's copies from it are SET ASIDE.
+- A block's pace is its cost divided by the nights covered, both less its large nights, rounded up
+  to a byte. The highest comes first, and ties go by event number, then NOT WASTE. SET ASIDE has no
+  pace, and comes last.
+- "room" is the free space divided by the sum of the paces, rounded down, or "no limit". If a STILL
+  AT WORK block is printed, it's also given for NOT WASTE's pace alone.
+- The free space is what ordinary users have on the latest snapshot's file system, as the survey
+  begins. If the system can't say, it exits with 2 and asks for `--free`.
+- `--free` takes digits, alone or followed at once by kB, MB, GB or TB, in just that case. A number
+  of bytes or nights from 2^63 up is a bad value. A bad value, or `--nights` or `--free` without
+  `--outlook`, exits with 2.
+- Working up from the files, "where" lists each file or folder that holds at least a quarter of the
+  block's cost, not counting what's listed beneath it. The top takes any remainder. A folder with
+  something listed beneath it reads "rest of". The costliest comes first, then by path.
+- A copy with several names goes under the one that the report gives it, or else the first that it
+  had on its first night. `--copies` lists a block's copies by night and then path.
+- Both lists compare whole paths byte by byte. A folder's path has no closing slash, so it comes
+  before what it holds, and the top is first. A file and a folder with one name are two places.
