@@ -29,7 +29,25 @@ pub type Verdict =
   | unsure               // an earlier night couldn't be examined, so the file may have changed
   | needless(Charge)
 
-pub data Entry { id: Size, contents: Size, cost: Size, verdict: Verdict }
+pub data Entry {
+  id: Size,
+  contents: Size,
+  cost: Size,
+  night: Night,
+  first_name: Text,
+  verdict: Verdict,
+}
+
+// A copy with several names goes under the one that its verdict gives, or else its first.
+pub fn Entry.appearance(self) -> Appearance {
+  path = match @verdict {
+    :needless(charge) => charge.path
+    :changed(change) => change.path
+    :first | :empty | :unsure => @first_name
+  }
+
+  Appearance { night: @night, path, cost: @cost }
+}
 
 pub type Ledger {
   pub readonly entries: List<Entry> = [],
@@ -130,6 +148,7 @@ pub fn Ledger.enter(edit self, night: Night, stored: Stored, names: [Name]) {
       and @entries[earlier.size].id == stored.id
       and @entries[earlier.size].contents == stored.contents
       and @entries[earlier.size].cost == stored.cost
+      and @entries[earlier.size].night == night
   }
 
   // A copy is charged just when it repeats stored contents, and none of its names really changed.
@@ -156,7 +175,14 @@ pub fn Ledger.enter(edit self, night: Night, stored: Stored, names: [Name]) {
   @ids.add(stored.id)
   if verdict is :needless(charge) { @files[stored.id] = charge.file }
   if not @first_stored.has(stored.contents) { @first_stored[stored.contents] = night }
-  @entries.push(Entry { id: stored.id, contents: stored.contents, cost: stored.cost, verdict })
+  @entries.push(Entry {
+    id: stored.id,
+    contents: stored.contents,
+    cost: stored.cost,
+    night,
+    first_name: names[0].path,
+    verdict,
+  })
 }
 
 pub fn Ledger.charges(self) -> List<Charge> {

@@ -45,3 +45,18 @@ test "a charge says when its contents first appeared" {
   for night in 3..6 { ledger.enter(night, stored(night, 0), [named("a", :unseen)]) }
   expect ledger.charges().map(charge => (charge.night, charge.first_stored)) == [(4, 3), (5, 3)]
 }
+
+test "a copy appears on its first night, under the name that its verdict gives or else its first" {
+  var ledger = Ledger.new()
+  ledger.enter(0, stored(0, 0), [named("first", :unseen), named("z", :unseen)])
+  ledger.enter(1, stored(0, 0), [named("a later link", :unseen)])
+  ledger.enter(1, stored(1, 0, 60), [named("a", :unseen), named("charged", :stayed(stored(0, 0)))])
+  ledger.enter(2, stored(2, 0), [named("a", :unseen), named("changed", :stayed(stored(9, 9)))])
+  ledger.enter(3, stored(3, 0), [named("unsure", :unseen), named("z", :hidden)])
+  expect ledger.entries.map(entry => entry.appearance()) == [
+    Appearance { night: 0, path: "first", cost: 4096 },
+    Appearance { night: 1, path: "charged", cost: 4096 },
+    Appearance { night: 2, path: "changed", cost: 4096 },
+    Appearance { night: 3, path: "unsure", cost: 4096 },
+  ]
+}
