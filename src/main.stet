@@ -2,12 +2,13 @@
 // unshared SNAPSHOT SNAPSHOT...
 //
 // Exits with 0 after a full survey, with 1 if parts couldn't be read, and with 2 if there's no
-// survey to make.
+// survey or outlook to make.
 import cli
 import io
 import system
 import ./catalog { Catalog }
 import ./events
+import ./outlook { NightCount, Nights }
 import ./recurrence
 import ./report
 import ./shelf { Location, Unordered }
@@ -24,18 +25,20 @@ type Folders = List<cli.File> where it.size > 0
 data Options {
   folders: Folders,
   reverse: Bool,  // the first snapshot is the newest, as with backup.0
-  copies: Bool,   // list the copies of each event and the real changes, with their costs in bytes
-}
+  copies: Bool,  // list the copies of each event and the real changes, with their costs in bytes
+  outlook: Bool,  // follow the report with what's still filling the drive, and how long it has
+  nights: NightCount?,  // how many of the latest snapshots the outlook covers, or else 7
+} where outlook or nights is none, "--nights needs --outlook"
 
 Options is cli.Cli {
-  folders as "FOLDER", reverse as "-r --reverse", copies as "-c --copies"
+  folders as "FOLDER", reverse as "-r --reverse", copies as "-c --copies", nights as "--nights N"
 }
 
 fn complain(exit_code: u8, message: Str) -> u8 {
   io.report(exit_code, "unshared: {system.unquoted_line(message)}")
 }
 
-fn run(snapshots: [Location], lists_copies: Bool) -> u8 {
+fn run(snapshots: [Location], lists_copies: Bool, covered: Nights?) -> u8 {
   require snapshots.size >= 2
 
   var catalog = Catalog.new(), survey = Survey.new()
@@ -45,7 +48,11 @@ fn run(snapshots: [Location], lists_copies: Bool) -> u8 {
   patterns = recurrence.find(charges, survey.spans.continued)
   ranked = events.rank(charges, charge => patterns.heading(charge))
   names = snapshots.map(snapshot => snapshot.name)
-  text = report.write(survey.ledger, ranked, names, lists_copies)
+  var text = report.write(survey.ledger, ranked, names, lists_copies)
+  if covered is some(nights) {
+    text += report.write_outlook(outlook.make(survey.ledger.entries, nights), names)
+  }
+
   io.with_stdout(add => add(text)) catch e { return complain(2, "the report was lost: {e}") }
 
   if catalog.problems.is_empty() { return 0 }
@@ -73,5 +80,13 @@ fn main() -> u8 {
   }
 
   if shelf.doubt_order(snapshots) is some(warning) { _ = complain(0, warning) }
-  run(snapshots, options.copies)
+  if not options.outlook { return run(snapshots, options.copies, none) }
+
+  closing_run = Nights { first: shelf.closing_run_start(snapshots), last: snapshots.size - 1 }
+  nights = outlook.choose_nights(closing_run, options.nights else outlook.default_nights) else {
+    latest = snapshots[closing_run.last].name
+    return complain(2, "an outlook needs the snapshot before {latest} to be of the same tier")
+  }
+
+  run(snapshots, options.copies, nights)
 }

@@ -397,3 +397,67 @@ test "it's shown when nothing is needless too" with scenarios {
     }
   })
 }
+
+// Makes the drive d, whose snapshots each have a new diary.
+fn with_diaries(names: Str, scene: fn()) {
+  with_files(names.words().map(name => "{name}/diary={name}").join(" "), scene)
+}
+
+// Returns what --outlook adds, and checks that the report before it is the same as without it.
+fn outlook_of(arguments: Str, options: Str = "") -> Text {
+  (plain, result) = (run_command(arguments), run_command("{arguments} --outlook {options}"))
+  expect result.exit_code == plain.exit_code and result.stderr == plain.stderr
+  result.stdout.strip_prefix(plain.stdout + "\n") else panic("the report changed")
+}
+
+test "an outlook covers seven nights or as many as are asked for, but never the oldest"
+    with scenarios {
+  with_diaries("1 2 3 4 5 6 7 8 9 10", () => {
+    (options, nights, stored) = each(
+      ("", "7 nights, from 4 to 10", "3.6 kB in 7 copies"),
+      ("--nights 1", "1 night, 10", "512 B in 1 copy"),
+      ("--nights 8", "8 nights, from 3 to 10", "4.1 kB in 8 copies"),
+      ("--nights 10", "9 nights, from 2 to 10", "4.6 kB in 9 copies"),
+      ("--nights 9223372036854775807", "9 nights, from 2 to 10", "4.6 kB in 9 copies"),
+    )
+
+    expect outlook_of("d", options).starts_with("OUTLOOK: {nights}\n   stored {stored}\n")
+  })
+}
+
+test "with one family's tier names, an outlook keeps to the closing run" with scenarios {
+  with_diaries("weekly.1 weekly.0 daily.3 daily.2 daily.1 daily.0", () => {
+    write_file("other/diary", "other")
+    (arguments, options, nights) = each(
+      ("d", "", "3 nights, from daily.2 to daily.0"),
+      ("d --reverse", "--nights 5", "3 nights, from daily.2 to daily.0"),
+      ("d", "--nights 2", "2 nights, from daily.1 to daily.0"),
+      ("d/daily.2 d/daily.1 d/daily.0", "", "2 nights, from d/daily.1 to d/daily.0"),
+      ("d/daily.3 d/weekly.0 d/daily.1 d/daily.0", "", "1 night, d/daily.0"),
+      ("other d/weekly.0 d/daily.0", "", "2 nights, from d/weekly.0 to d/daily.0"),
+    )
+
+    expect outlook_of(arguments, options).lines()[0] == "OUTLOOK: {nights}"
+  })
+}
+
+test "there's no report if the latest snapshot is alone in its tier" with scenarios {
+  with_diaries("weekly.1 weekly.0 daily.0", () => {
+    expect run_command("d --outlook")
+      == refusal("an outlook needs the snapshot before daily.0 to be of the same tier")
+  })
+}
+
+test "the outlook's options need --outlook" with scenarios {
+  with_diaries("n1 n2", () => {
+    result = run_command("d --nights 3")
+    expect result.exit_code == 2 and result.stdout == "" and result.stderr.contains("--outlook")
+  })
+}
+
+test "a bad number of nights is refused" with scenarios {
+  with_diaries("n1 n2", () => {
+    result = run_command("d --outlook --nights={each("0", "-1", "1.5", "week", "")}")
+    expect result.exit_code == 2 and result.stdout == "" and result.stderr.contains("--nights")
+  })
+}

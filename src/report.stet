@@ -4,6 +4,7 @@ import unicode
 import ./events { Event, total_cost }
 import ./ledger { Appearance, Ledger, Verdict }
 import ./moves
+import ./outlook { Outlook }
 import ./recurrence
 import ./wording
 
@@ -142,4 +143,18 @@ pub fn write(ledger: Ledger, ranked: [Event], names: [Text], lists_copies: Bool)
   }
 
   text
+}
+
+pub fn write_outlook(forecast: Outlook, names: [Text]) -> Text {
+  nights = forecast.nights
+  span = if nights.count() == 1 {
+    names[nights.last]
+  } else {
+    "from {names[nights.first]} to {names[nights.last]}"
+  }
+
+  stored = forecast.stored.sum(entry => entry.cost)
+  "\n"
+    + line("OUTLOOK: {nights.count().with_noun("night")}, {span}")
+    + field("stored", "{size(stored)} in {copies(forecast.stored.size)}")
 }

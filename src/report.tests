@@ -68,7 +68,7 @@ type LaterNight = Int where 1 <= it <= 4
 type Cost = Int where 1 <= it <= 1_000_000
 
 // The event's title, and what it's said to cost each night.
-fn outlook(charges: [Charge]) -> (Text, Text?) {
+fn said_of_nights(charges: [Charge]) -> (Text, Text?) {
   lines = describe(Event { heading: :unexplained, charges }, ["0", "1", "2", "3", "4"]).lines()
   (lines[0], lines[1].cut_text(", about ").1)
 }
@@ -78,8 +78,8 @@ test "what the first snapshot holds changes nothing that's said of the nights" (
   later: List<(LaterNight, Cost)>,
 ) {
   charges = later.sorted().map(((night, cost)) => duplicate(night, "f", cost))
-  expect outlook([duplicate(0, "f", old_cost)] + charges)
-    == if charges.is_empty() { ("UNEXPLAINED", none) } else { outlook(charges) }
+  expect said_of_nights([duplicate(0, "f", old_cost)] + charges)
+    == if charges.is_empty() { ("UNEXPLAINED", none) } else { said_of_nights(charges) }
 }
 
 // What one of a copy's names held the night before.

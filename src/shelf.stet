@@ -116,6 +116,14 @@ pub fn find(paths: [Path], is_reversed: Bool) -> List<Location> {
   snapshots
 }
 
+// Returns the position of the oldest snapshot from which they're all a night apart. Those of an
+// older tier are further apart.
+pub fn closing_run_start(snapshots: [Location]) -> Size {
+  if not is_one_family(snapshots) { return 0 }
+  latest = snapshots[snapshots.size - 1].tier()
+  (snapshots.find_last_where(one => one.tier() != latest) else -1) + 1
+}
+
 // Returns a warning if the names suggest that the snapshots aren't oldest first.
 pub fn doubt_order(snapshots: [Location]) -> Text? {
   if not is_one_family(snapshots) {
