@@ -8,10 +8,11 @@ import io
 import system
 import ./catalog { Catalog }
 import ./events
-import ./outlook { NightCount, Nights }
+import ./outlook { Basis, NightCount, Nights }
 import ./recurrence
 import ./report
 import ./shelf { Location, Unordered }
+import ./space
 import ./survey { Survey }
 
 // The survey never changes the backups, or any other file.
@@ -28,17 +29,22 @@ data Options {
   copies: Bool,  // list the copies of each event and the real changes, with their costs in bytes
   outlook: Bool,  // follow the report with what's still filling the drive, and how long it has
   nights: NightCount?,  // how many of the latest snapshots the outlook covers, or else 7
-} where outlook or nights is none, "--nights needs --outlook"
+  free: space.Amount?,  // the outlook's free space, such as 500GB, in place of the drive's own
+} where outlook or (nights is none and free is none), "--nights and --free need --outlook"
 
 Options is cli.Cli {
-  folders as "FOLDER", reverse as "-r --reverse", copies as "-c --copies", nights as "--nights N"
+  folders as "FOLDER",
+  reverse as "-r --reverse",
+  copies as "-c --copies",
+  nights as "--nights N",
+  free as "--free SIZE"
 }
 
 fn complain(exit_code: u8, message: Str) -> u8 {
   io.report(exit_code, "unshared: {system.unquoted_line(message)}")
 }
 
-fn run(snapshots: [Location], lists_copies: Bool, covered: Nights?) -> u8 {
+fn run(snapshots: [Location], lists_copies: Bool, outlook_basis: Basis?) -> u8 {
   require snapshots.size >= 2
 
   var catalog = Catalog.new(), survey = Survey.new()
@@ -49,8 +55,8 @@ fn run(snapshots: [Location], lists_copies: Bool, covered: Nights?) -> u8 {
   ranked = events.rank(charges, charge => patterns.heading(charge))
   names = snapshots.map(snapshot => snapshot.name)
   var text = report.write(survey.ledger, ranked, names, lists_copies)
-  if covered is some(nights) {
-    text += report.write_outlook(outlook.make(survey.ledger.entries, nights), names)
+  if outlook_basis is some(basis) {
+    text += report.write_outlook(outlook.make(survey.ledger.entries, basis), names)
   }
 
   io.with_stdout(add => add(text)) catch e { return complain(2, "the report was lost: {e}") }
@@ -61,6 +67,18 @@ fn run(snapshots: [Location], lists_copies: Bool, covered: Nights?) -> u8 {
     1,
     "{catalog.problems.size.with_noun("path")} couldn't be read, so there may be more waste",
   )
+}
+
+type NoOutlook = no_nights | unknown_space
+
+fn find_basis(snapshots: [Location], options: Options) -> Basis {
+  closing_run = Nights { first: shelf.closing_run_start(snapshots), last: snapshots.size - 1 }
+  nights = outlook.choose_nights(closing_run, options.nights else outlook.default_nights)
+    else fail NoOutlook.no_nights
+  free = options.free?.bytes
+    else space.free_at(snapshots[nights.last].path)
+    else fail NoOutlook.unknown_space
+  Basis { nights, free }
 }
 
 fn main() -> u8 {
@@ -82,11 +100,13 @@ fn main() -> u8 {
   if shelf.doubt_order(snapshots) is some(warning) { _ = complain(0, warning) }
   if not options.outlook { return run(snapshots, options.copies, none) }
 
-  closing_run = Nights { first: shelf.closing_run_start(snapshots), last: snapshots.size - 1 }
-  nights = outlook.choose_nights(closing_run, options.nights else outlook.default_nights) else {
-    latest = snapshots[closing_run.last].name
-    return complain(2, "an outlook needs the snapshot before {latest} to be of the same tier")
+  basis = find_basis(snapshots, options) catch e {
+    latest = snapshots[snapshots.size - 1].name
+    return complain(2, match e {
+      :no_nights => "an outlook needs the snapshot before {latest} to be of the same tier"
+      :unknown_space => "can't tell how much space is free at {latest}; give it with --free"
+    })
   }
 
-  run(snapshots, options.copies, nights)
+  run(snapshots, options.copies, basis)
 }

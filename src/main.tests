@@ -1,6 +1,7 @@
 // These tests run the real main on a simulated machine.
 import file_details
 import system { FileTime }
+import unix { FileInfo }
 import server/scenarios { CommandResult, main_host, run_command, start_command, write_file }
 
 // Makes a drive where night 10 stored a manuscript afresh, with its time an hour later.
@@ -450,14 +451,34 @@ test "there's no report if the latest snapshot is alone in its tier" with scenar
 
 test "the outlook's options need --outlook" with scenarios {
   with_diaries("n1 n2", () => {
-    result = run_command("d --nights 3")
+    result = run_command(each("d --nights 3", "d --free 1MB"))
     expect result.exit_code == 2 and result.stdout == "" and result.stderr.contains("--outlook")
   })
 }
 
-test "a bad number of nights is refused" with scenarios {
+test "a bad number of nights or a bad size is refused" with scenarios {
   with_diaries("n1 n2", () => {
-    result = run_command("d --outlook --nights={each("0", "-1", "1.5", "week", "")}")
-    expect result.exit_code == 2 and result.stdout == "" and result.stderr.contains("--nights")
+    (option, value) =
+      each(("--nights", "0"), (each("--nights", "--free"), each("-1", "1.5", "lots", "")))
+    result = run_command("d --outlook {option}={value}")
+    expect result.exit_code == 2 and result.stdout == "" and result.stderr.contains(option)
+  })
+}
+
+test "the free space is the drive's, unless it's given" with scenarios {
+  with_diaries("n1 n2", () => {
+    main_host().edit_disk(disk => { disk.free_bytes = 4_096_000 })
+    expect outlook_of("d").contains("\n   free   4.1 MB\n")
+    expect outlook_of("d", "--free 2GB").contains("\n   free   2.0 GB\n")
+  })
+}
+
+test "the latest snapshot's file system is asked, and there's no report if it can't say"
+    with scenarios {
+  with_diaries("n1 n2", () => {
+    FileInfo.disk_space.answer_next(:failed(:unsupported))
+    expect run_command("d --outlook")
+      == refusal("can't tell how much space is free at n2; give it with --free")
+    expect "{FileInfo.disk_space.calls[0].args.path}" == "d/n2"
   })
 }

@@ -1,6 +1,7 @@
 // Says what is still filling the drive, from what the latest nights stored.
 import ./copies { Night }
 import ./ledger { Entry }
+import ./space { ByteCount }
 
 pub type NightCount = Int where it >= 1, "has to be 1 or more"
 
@@ -23,9 +24,13 @@ pub fn choose_nights(run: Nights, wanted: NightCount) -> Nights? {
   Nights { first: max(run.first, run.last - wanted) + 1, last: run.last }
 }
 
-pub data Outlook { nights: Nights, stored: List<Entry> }
+// What an outlook starts from, apart from the survey.
+pub data Basis { nights: Nights, free: ByteCount }
 
-pub fn make(entries: [Entry], nights: Nights) -> Outlook {
+pub data Outlook { basis: Basis, stored: List<Entry> }
+
+pub fn make(entries: [Entry], basis: Basis) -> Outlook {
+  nights = basis.nights
   stored = entries.filter(entry => entry.cost > 0 and nights.first <= entry.night <= nights.last)
-  Outlook { nights, stored }
+  Outlook { basis, stored }
 }

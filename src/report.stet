@@ -146,7 +146,7 @@ pub fn write(ledger: Ledger, ranked: [Event], names: [Text], lists_copies: Bool)
 }
 
 pub fn write_outlook(forecast: Outlook, names: [Text]) -> Text {
-  nights = forecast.nights
+  nights = forecast.basis.nights
   span = if nights.count() == 1 {
     names[nights.last]
   } else {
@@ -157,4 +157,5 @@ pub fn write_outlook(forecast: Outlook, names: [Text]) -> Text {
   "\n"
     + line("OUTLOOK: {nights.count().with_noun("night")}, {span}")
     + field("stored", "{size(stored)} in {copies(forecast.stored.size)}")
+    + field("free", size(forecast.basis.free))
 }

@@ -51,3 +51,7 @@ cp long/3/novel long/4/novel
 expect_text '3 copies  first copies'
 expect_text '1 copy  needless'
 expect_text ' 4/novel'
+
+# The free space is found through a link to the latest snapshot too.
+"$PROGRAM" drive/1 drive/0-latest --outlook > out
+expect_text '   free   '
