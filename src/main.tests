@@ -482,3 +482,12 @@ test "the latest snapshot's file system is asked, and there's no report if it ca
     expect "{FileInfo.disk_space.calls[0].args.path}" == "d/n2"
   })
 }
+
+test "each event that has stopped gets a line, however long ago that was" with scenarios {
+  with_diaries("1 2 3 4 5 6 7 8 9", () => {
+    for night in 1..=5 { store("d/{night}/novel", night * 60) }
+    for night in 2..=4 { write_file("d/{night}/spare-{night}", "1") }
+    expect outlook_of("d", "--nights 1")
+      .ends_with("\n\nSTOPPED: Event 1, last on 5\nSTOPPED: Event 2, last on 4\n")
+  })
+}

@@ -2,7 +2,7 @@
 // night, as when the clocks change while an indexer is touching a few files every night. So each
 // file is followed first, and only what that leaves is judged by whole nights.
 import ./copies { Night }
-import ./events { Heading, Kind, Mishap, kind_of, mishap_of }
+import ./events { Event, Heading, Kind, Mishap, kind_of, mishap_of }
 import ./ledger { Charge }
 
 // Two can be an accident and its repair.
@@ -33,6 +33,18 @@ pub fn nights_of(charges: [Charge]) -> List<Night> {
   claim every i in 1..result.size { result[i - 1] < result[i] }
 
   Set.of(charges.map(charge => charge.night)).keys().sorted()
+}
+
+// The first snapshot's duplicates may be of any age, so they say nothing of what a night costs.
+pub fn growth(event: Event) -> List<Charge> { event.charges.filter(charge => charge.night > 0) }
+
+// Whether the report marks the event NIGHTLY.
+pub fn is_nightly(event: Event) -> Bool {
+  match event.heading {
+    :nightly(_) => true
+    :unexplained => has_nightly_run(nights_of(growth(event)))
+    :once(_, _) | :on_and_off(_) => false
+  }
 }
 
 // Splits nights that are in order at each long pause, and keeps the parts with a nightly run.

@@ -85,11 +85,9 @@ fn appearances(event: Event) -> List<Appearance> {
 
 fn describe(event: Event, names: [Text]) -> Text {
   cost = total_cost(event.charges)
-
-  // The first snapshot's duplicates may be of any age, so they say nothing of what a night costs.
-  growth = event.charges.filter(charge => charge.night > 0)
+  growth = recurrence.growth(event)
   nights = recurrence.nights_of(growth)
-  pattern = if event.heading is :unexplained and recurrence.has_nightly_run(nights) {
+  pattern = if event.heading is :unexplained and recurrence.is_nightly(event) {
     ", NIGHTLY"
   } else {
     ""
@@ -145,7 +143,7 @@ pub fn write(ledger: Ledger, ranked: [Event], names: [Text], lists_copies: Bool)
   text
 }
 
-pub fn write_outlook(forecast: Outlook, names: [Text]) -> Text {
+fn outlook_summary(forecast: Outlook, names: [Text]) -> Text {
   nights = forecast.basis.nights
   span = if nights.count() == 1 {
     names[nights.last]
@@ -154,8 +152,19 @@ pub fn write_outlook(forecast: Outlook, names: [Text]) -> Text {
   }
 
   stored = forecast.stored.sum(entry => entry.cost)
-  "\n"
-    + line("OUTLOOK: {nights.count().with_noun("night")}, {span}")
+  line("OUTLOOK: {nights.count().with_noun("night")}, {span}")
     + field("stored", "{size(stored)} in {copies(forecast.stored.size)}")
     + field("free", size(forecast.basis.free))
+}
+
+pub fn write_outlook(forecast: Outlook, names: [Text]) -> Text {
+  var text = "\n{outlook_summary(forecast, names)}"
+  var stopped = ""
+  for at, standing in forecast.standings {
+    if standing is :stopped(night) {
+      stopped += line("STOPPED: Event {at + 1}, last on {names[night]}")
+    }
+  }
+
+  if stopped.is_empty() { text } else { "{text}\n{stopped}" }
 }
