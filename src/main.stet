@@ -56,7 +56,9 @@ fn run(snapshots: [Location], lists_copies: Bool, outlook_basis: Basis?) -> u8 {
   names = snapshots.map(snapshot => snapshot.name)
   var text = report.write(survey.ledger, ranked, names, lists_copies)
   if outlook_basis is some(basis) {
-    text += report.write_outlook(outlook.make(survey.ledger.entries, ranked, basis), names)
+    forecast =
+      outlook.make(survey.ledger.entries, ranked, basis, charge => patterns.heading(charge))
+    text += report.write_outlook(forecast, names)
   }
 
   io.with_stdout(add => add(text)) catch e { return complain(2, "the report was lost: {e}") }

@@ -491,3 +491,29 @@ test "each event that has stopped gets a line, however long ago that was" with s
       .ends_with("\n\nSTOPPED: Event 1, last on 5\nSTOPPED: Event 2, last on 4\n")
   })
 }
+
+test "nights that stored nothing leave no limit" with scenarios {
+  with_files("n1/diary=1 n2/empty=", () => {
+    expect outlook_of("d", "--free 0") == """
+      OUTLOOK: 1 night, n2
+         stored 0 B in 0 copies
+         pace   0 B a night
+         free   0 B
+         room   no limit
+
+      """
+  })
+}
+
+test "the room is rounded down, and is given again for when the waste stops" with scenarios {
+  with_diaries("1 2 3 4", () => {
+    for night in 1..=4 { store("d/{night}/novel", night * 60) }
+    (free, room) = each(
+      (1023, "0 nights, or 1 night"),
+      (1024, "1 night, or 2 nights"),
+      (1_024_000, "1,000 nights, or 2,000 nights"),
+    )
+
+    expect outlook_of("d", "--free {free}").lines()[4] == "   room   {room} if the waste stops"
+  })
+}

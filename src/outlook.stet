@@ -1,7 +1,7 @@
 // Says what is still filling the drive, from what the latest nights stored.
 import ./copies { Night }
-import ./events { Event }
-import ./ledger { Entry }
+import ./events { Event, Heading }
+import ./ledger { Charge, Entry }
 import ./recurrence
 import ./space { ByteCount }
 
@@ -41,15 +41,78 @@ pub fn standing_of(event: Event, latest: Night) -> Standing {
 // What an outlook starts from, apart from the survey.
 pub data Basis { nights: Nights, free: ByteCount }
 
+// What tells one block from the others. An event is known by its position in the report.
+pub type Group = at_work(event: Size) | not_waste | set_aside
+
+pub data Block {
+  group: Group,
+  entries: List<Entry>,
+  pace: Int,  // in bytes a night, and 0 for what's set aside
+}
+
+pub fn cost_of(entries: [Entry]) -> Int { entries.sum(entry => entry.cost) }
+
+// Returns the position of each event that's still at work, by its heading.
+fn find_at_work(ranked: [Event], latest: Night) -> Map<Heading, Size> {
+  var at_work = Map<Heading, Size>()
+  for at, event in ranked {
+    if standing_of(event, latest) is :at_work { at_work[event.heading] = at }
+  }
+
+  at_work
+}
+
+fn group_of(entry: Entry, at_work: Map<Heading, Size>, heading_of: fn(Charge) -> Heading) -> Group {
+  :needless(charge) = entry.verdict else return :not_waste
+  if at_work.get(heading_of(charge)) is some(event) { :at_work(event) } else { :set_aside }
+}
+
+fn make_block(group: Group, entries: [Entry], nights: Nights) -> Block {
+  pace = if group is :set_aside { 0 } else { cost_of(entries).ceil_div(nights.count()) }
+  Block { group, entries, pace }
+}
+
 pub data Outlook {
   basis: Basis,
-  stored: List<Entry>,
+  stored_cost: Int,
+  stored_copies: Size,
+  blocks: List<Block>,
   standings: List<Standing>,  // in the order of the report's events
 }
 
-pub fn make(entries: [Entry], ranked: [Event], basis: Basis) -> Outlook {
+// Takes the report's events, and the function that sorted the charges into them.
+pub fn make(
+  entries: [Entry],
+  ranked: [Event],
+  basis: Basis,
+  heading_of: fn(Charge) -> Heading,
+) -> Outlook {
   nights = basis.nights
   stored = entries.filter(entry => entry.cost > 0 and nights.first <= entry.night <= nights.last)
-  standings = ranked.map(event => standing_of(event, nights.last))
-  Outlook { basis, stored, standings }
+  at_work = find_at_work(ranked, nights.last)
+  groups = stored.group_by(entry => group_of(entry, at_work, heading_of))
+  var blocks = groups.entry_list().map(group => make_block(group.key, group.value, nights))
+  blocks.sort_by(
+    block => (-block.pace, if block.group is :at_work(event) { event } else { ranked.size })
+  )
+  Outlook {
+    basis,
+    stored_cost: cost_of(stored),
+    stored_copies: stored.size,
+    blocks,
+    standings: ranked.map(event => standing_of(event, nights.last)),
+  }
+}
+
+pub fn Outlook.pace(self) -> Int { @blocks.sum(block => block.pace) }
+
+// What the pace would be if the waste stopped, or none if no block is still at work.
+pub fn Outlook.pace_without_waste(self) -> Int? {
+  if not @blocks.any(block => block.group is :at_work(_)) { return none }
+  @blocks.first_where(block => block.group is :not_waste)?.pace else 0
+}
+
+// Returns how many whole nights fit in the free space, or none if there's no limit.
+pub fn room(free: ByteCount, pace: Int) -> Int? {
+  if pace == 0 { none } else { free / pace }
 }

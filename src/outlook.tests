@@ -1,5 +1,4 @@
-import ./events { Heading }
-import ./ledger { Charge }
+import ./ledger { Verdict }
 
 fn charge(night: Night, cost: Size) -> Charge {
   Charge { night, path: "f", cause: :unexplained(:new_name), cost, file: 0, first_stored: 0 }
@@ -17,3 +16,42 @@ expect standing(:once(7, :renamed_folder("a", "b")), [7, 8, 9]) == :not_recurrin
 expect standing(:unexplained, [1, 2, 3, 7]) == :at_work
 expect standing(:unexplained, [1, 2, 3, 6]) == :stopped(6)
 expect standing(:unexplained, [0, 1, 2, 8, 9]) == :not_recurring
+
+fn stored_on(night: Night, cost: Size, verdict: Verdict = :first) -> Entry {
+  Entry { id: 0, contents: 0, cost, night, first_name: "f", verdict }
+}
+
+// The file's number says which event is charged.
+const headings: List<Heading> = [:on_and_off(:modes), :on_and_off(:owners), :once(1, :incomplete)]
+
+fn wasted_on(night: Night, cost: Size, event: Size) -> Entry {
+  stored_on(night, cost, :needless(Charge { ..charge(night, cost), file: event }))
+}
+
+// Covers nights 1 to 7, and returns each block's group, cost and pace.
+fn blocks_of(entries: [Entry]) -> List<(Group, Int, Int)> {
+  ranked = headings.map(heading => Event { heading, charges: [charge(1, 1)] })
+  basis = Basis { nights: Nights { first: 1, last: 7 }, free: 0 }
+  forecast = make(entries, ranked, basis, charge => headings[charge.file])
+  forecast.blocks.map(block => (block.group, cost_of(block.entries), block.pace))
+}
+
+test "the highest pace comes first, and what's set aside comes last" {
+  expect blocks_of([wasted_on(1, 900, 2), wasted_on(1, 7, 0), stored_on(2, 8), wasted_on(7, 70, 1)])
+    == [(:at_work(1), 70, 10), (:not_waste, 8, 2), (:at_work(0), 7, 1), (:set_aside, 900, 0)]
+}
+
+test "paces that round to the same byte go by event number, then NOT WASTE" {
+  expect blocks_of([stored_on(1, 14), wasted_on(2, 13, 1), wasted_on(3, 8, 0)])
+    == [(:at_work(0), 8, 2), (:at_work(1), 13, 2), (:not_waste, 14, 2)]
+}
+
+test "every copy that isn't charged is NOT WASTE" {
+  changed = Verdict.changed(charge(1, 7).appearance())
+  expect blocks_of([stored_on(1, 7, each(:first, :empty, :unsure, changed))])
+    == [(:not_waste, 7, 1)]
+}
+
+test "a copy that's older or takes no space makes no block" {
+  expect blocks_of([stored_on(0, 5), wasted_on(0, 5, 0), stored_on(1, 0), wasted_on(1, 0, 1)]) == []
+}

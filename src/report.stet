@@ -4,8 +4,9 @@ import unicode
 import ./events { Event, total_cost }
 import ./ledger { Appearance, Ledger, Verdict }
 import ./moves
-import ./outlook { Outlook }
+import ./outlook { Block, Outlook }
 import ./recurrence
+import ./space { ByteCount }
 import ./wording
 
 const rows_shown = 3
@@ -143,22 +144,42 @@ pub fn write(ledger: Ledger, ranked: [Event], names: [Text], lists_copies: Bool)
   text
 }
 
+fn room(free: ByteCount, pace: Int) -> Text {
+  if outlook.room(free, pace) is some(nights) { nights.with_noun("night") } else { "no limit" }
+}
+
 fn outlook_summary(forecast: Outlook, names: [Text]) -> Text {
-  nights = forecast.basis.nights
+  (nights, free) = (forecast.basis.nights, forecast.basis.free)
   span = if nights.count() == 1 {
     names[nights.last]
   } else {
     "from {names[nights.first]} to {names[nights.last]}"
   }
 
-  stored = forecast.stored.sum(entry => entry.cost)
+  if_cured = if forecast.pace_without_waste() is some(pace) {
+    ", or {room(free, pace)} if the waste stops"
+  } else {
+    ""
+  }
+
   line("OUTLOOK: {nights.count().with_noun("night")}, {span}")
-    + field("stored", "{size(stored)} in {copies(forecast.stored.size)}")
-    + field("free", size(forecast.basis.free))
+    + field("stored", "{size(forecast.stored_cost)} in {copies(forecast.stored_copies)}")
+    + field("pace", "{size(forecast.pace())} a night")
+    + field("free", size(free))
+    + field("room", "{room(free, forecast.pace())}{if_cured}")
+}
+
+fn describe_block(block: Block) -> Text {
+  cost = outlook.cost_of(block.entries)
+  rate = if block.group is :set_aside { "" } else { ", {size(block.pace)} a night" }
+  line(wording.block_title(block.group))
+    + field("cost", "{size(cost)} in {copies(block.entries.size)}{rate}")
 }
 
 pub fn write_outlook(forecast: Outlook, names: [Text]) -> Text {
   var text = "\n{outlook_summary(forecast, names)}"
+  for block in forecast.blocks { text += "\n{describe_block(block)}" }
+
   var stopped = ""
   for at, standing in forecast.standings {
     if standing is :stopped(night) {

@@ -4,6 +4,7 @@ import ./causes { Cause, is_rounding, nanos_between, nanos_per_second }
 import ./copies { Night }
 import ./events { Heading, Kind, Mishap }
 import ./ledger { Appearance }
+import ./outlook { Group }
 
 table kind_title(kind: Kind) -> Str {
   :times       => "Shifted times"
@@ -31,6 +32,14 @@ pub fn title(heading: Heading) -> Text {
     :nightly(kind) => "NIGHTLY: {kind_title(kind)}"
     :on_and_off(mishap) => "ON AND OFF: {mishap_title(mishap)}"
     :unexplained => "UNEXPLAINED"
+  }
+}
+
+pub fn block_title(group: Group) -> Text {
+  match group {
+    :at_work(event) => "STILL AT WORK: Event {event + 1}"
+    :not_waste => "NOT WASTE: New and changed files"
+    :set_aside => "SET ASIDE: Not expected again"
   }
 }
 
