@@ -67,9 +67,25 @@ fn group_of(entry: Entry, at_work: Map<Heading, Size>, heading_of: fn(Charge) ->
   if at_work.get(heading_of(charge)) is some(event) { :at_work(event) } else { :set_aside }
 }
 
-fn make_block(group: Group, entries: [Entry], nights: Nights) -> Block {
-  pace = if group is :set_aside { 0 } else { cost_of(entries).ceil_div(nights.count()) }
-  Block { group, entries, pace }
+// A night that cost a block this many times its third costliest isn't expected again.
+const large_ratio = 10
+
+// Takes a block's copies, with none yet set aside.
+fn large_nights(entries: [Entry]) -> List<Night> {
+  var costs = Map<Night, Int>()
+  for entry in entries { costs.get_or_insert(entry.night, 0) += entry.cost }
+  third_costliest = costs.values().sorted().reversed().get(2) else return []
+  costs.keys().filter(night => costs[night] / large_ratio >= third_costliest)
+}
+
+fn make_block(
+  group: Group,
+  entries: [Entry],
+  nights: Nights,
+  large: Map<Group, List<Night>>,
+) -> Block {
+  if group is :set_aside { return Block { group, entries, pace: 0 } }
+  Block { group, entries, pace: cost_of(entries).ceil_div(nights.count() - large[group].size) }
 }
 
 pub data Outlook {
@@ -90,8 +106,17 @@ pub fn make(
   nights = basis.nights
   stored = entries.filter(entry => entry.cost > 0 and nights.first <= entry.night <= nights.last)
   at_work = find_at_work(ranked, nights.last)
-  groups = stored.group_by(entry => group_of(entry, at_work, heading_of))
-  var blocks = groups.entry_list().map(group => make_block(group.key, group.value, nights))
+  var large = Map<Group, List<Night>>()
+  for group, members in stored.group_by(entry => group_of(entry, at_work, heading_of)) {
+    large[group] = large_nights(members)
+  }
+
+  groups = stored.group_by(entry => {
+    group = group_of(entry, at_work, heading_of)
+    if large[group].has(entry.night) { Group.set_aside } else { group }
+  })
+
+  var blocks = groups.entry_list().map(group => make_block(group.key, group.value, nights, large))
   blocks.sort_by(
     block => (-block.pace, if block.group is :at_work(event) { event } else { ranked.size })
   )

@@ -55,3 +55,25 @@ test "every copy that isn't charged is NOT WASTE" {
 test "a copy that's older or takes no space makes no block" {
   expect blocks_of([stored_on(0, 5), wasted_on(0, 5, 0), stored_on(1, 0), wasted_on(1, 0, 1)]) == []
 }
+
+// The blocks, if the nights from the first on cost NOT WASTE this much.
+fn blocks_costing(costs: [Size]) -> List<(Group, Int, Int)> {
+  blocks_of(List.filled_by(costs.size, at => stored_on(at + 1, costs[at])))
+}
+
+test "a night is large from ten times the third costliest, and leaves the pace" {
+  expect blocks_costing([30, 299, 30, 1]) == [(:not_waste, 360, 52)]
+  expect blocks_costing([30, 300, 30, 1]) == [(:not_waste, 61, 11), (:set_aside, 300, 0)]
+  expect blocks_costing([300, 30, 9000, 1]) == [(:not_waste, 31, 7), (:set_aside, 9300, 0)]
+}
+
+test "no night is large in a block of two nights, or if three are alike" {
+  expect blocks_costing([700, 0, 7]) == [(:not_waste, 707, 101)]
+  expect blocks_costing([700, 7, 700, 7, 700]) == [(:not_waste, 2114, 302)]
+}
+
+test "a large night is one block's own, and goes by all of its copies" {
+  steady = [1, 2, 3].flat_map(night => [stored_on(Night(night), 7), wasted_on(Night(night), 3, 0)])
+  expect blocks_of(steady + List.filled(9, wasted_on(2, 3, 0)) + [wasted_on(2, 100, 2)])
+    == [(:not_waste, 21, 3), (:at_work(0), 6, 1), (:set_aside, 130, 0)]
+}
