@@ -5,6 +5,7 @@ import ./events { Event, total_cost }
 import ./ledger { Appearance, Ledger, Verdict }
 import ./moves
 import ./outlook { Block, Outlook }
+import ./places
 import ./recurrence
 import ./space { ByteCount }
 import ./wording
@@ -66,6 +67,10 @@ fn breakdown(caption: Str, labeled: [(Text, Size)]) -> Text {
     rows.push("and {rest.size.with_commas()} more ({size(rest.sum(part => part.value))})")
   }
 
+  fields(caption, rows)
+}
+
+fn fields(caption: Str, rows: [Text]) -> Text {
   var text = ""
   for at, row in rows {
     text += field(if at == 0 { caption } else { "" }, row)
@@ -169,11 +174,24 @@ fn outlook_summary(forecast: Outlook, names: [Text]) -> Text {
     + field("room", "{room(free, forecast.pace())}{if_cured}")
 }
 
+fn main_places(listed: [Appearance]) -> Text {
+  shares = places.find(listed)
+  fields("where", shares.map(share => {
+    if shares.size == 1 {
+      wording.place(share)
+    } else {
+      "{wording.place(share)} ({size(share.cost)})"
+    }
+  }))
+}
+
 fn describe_block(block: Block) -> Text {
   cost = outlook.cost_of(block.entries)
   rate = if block.group is :set_aside { "" } else { ", {size(block.pace)} a night" }
+  listed = block.entries.map(entry => entry.appearance())
   line(wording.block_title(block.group))
-    + field("cost", "{size(cost)} in {copies(block.entries.size)}{rate}")
+    + field("cost", "{size(cost)} in {copies(listed.size)}{rate}")
+    + main_places(listed)
 }
 
 pub fn write_outlook(forecast: Outlook, names: [Text]) -> Text {

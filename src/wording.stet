@@ -5,6 +5,7 @@ import ./copies { Night }
 import ./events { Heading, Kind, Mishap }
 import ./ledger { Appearance }
 import ./outlook { Group }
+import ./places { Share }
 
 table kind_title(kind: Kind) -> Str {
   :times       => "Shifted times"
@@ -72,6 +73,11 @@ fn time_shift(from: FileTime, to: FileTime) -> Text {
 
 pub fn folder(path: Str) -> Text {
   if path.is_empty() { "./" } else { "{path}/" }
+}
+
+pub fn place(share: Share) -> Text {
+  if not share.place.is_folder { return share.place.path }
+  if share.is_rest { "rest of {folder(share.place.path)}" } else { folder(share.place.path) }
 }
 
 // Says what the snapshots show.
