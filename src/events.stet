@@ -57,6 +57,14 @@ pub fn mishap_of(cause: Cause) -> Mishap {
 // What tells one event from the others. A one-time event has the night on which it began.
 pub type Heading = once(Night, Mishap) | nightly(Kind) | on_and_off(Mishap) | unexplained
 
+pub fn Heading.kind(self) -> Kind {
+  match self {
+    :once(_, mishap) | :on_and_off(mishap) => kind_of(mishap)
+    :nightly(kind) => kind
+    :unexplained => :unexplained
+  }
+}
+
 pub data Event { heading: Heading, charges: List<Charge> }
 
 spec fn exact_cost(charges: [Charge]) -> Int { charges.sum(charge => charge.cost) }

@@ -26,7 +26,7 @@ type Folders = List<cli.File> where it.size > 0
 data Options {
   folders: Folders,
   reverse: Bool,  // the first snapshot is the newest, as with backup.0
-  copies: Bool,  // list the copies of each event and the real changes, with their costs in bytes
+  copies: Bool,  // list each block's copies, with their costs in bytes
   outlook: Bool,  // follow the report with what's still filling the drive, and how long it has
   nights: NightCount?,  // how many of the latest snapshots the outlook covers, or else 7
   free: space.Amount?,  // the outlook's free space, such as 500GB, in place of the drive's own
@@ -58,7 +58,7 @@ fn run(snapshots: [Location], lists_copies: Bool, outlook_basis: Basis?) -> u8 {
   if outlook_basis is some(basis) {
     forecast =
       outlook.make(survey.ledger.entries, ranked, basis, charge => patterns.heading(charge))
-    text += report.write_outlook(forecast, names)
+    text += report.write_outlook(forecast, ranked, names, lists_copies)
   }
 
   io.with_stdout(add => add(text)) catch e { return complain(2, "the report was lost: {e}") }

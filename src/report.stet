@@ -185,18 +185,31 @@ fn main_places(listed: [Appearance]) -> Text {
   }))
 }
 
-fn describe_block(block: Block) -> Text {
+fn describe_block(block: Block, ranked: [Event], names: [Text], lists_copies: Bool) -> Text {
   cost = outlook.cost_of(block.entries)
   rate = if block.group is :set_aside { "" } else { ", {size(block.pace)} a night" }
   listed = block.entries.map(entry => entry.appearance())
-  line(wording.block_title(block.group))
+  var text = line(wording.block_title(block.group))
     + field("cost", "{size(cost)} in {copies(listed.size)}{rate}")
     + main_places(listed)
+  if block.group is :at_work(at) { text += field("fix", wording.fix(ranked[at].heading.kind())) }
+  if lists_copies {
+    text += list_copies(listed.sorted_by(one => (one.night, one.path[..])), names)
+  }
+
+  text
 }
 
-pub fn write_outlook(forecast: Outlook, names: [Text]) -> Text {
+pub fn write_outlook(
+  forecast: Outlook,
+  ranked: [Event],
+  names: [Text],
+  lists_copies: Bool,
+) -> Text {
   var text = "\n{outlook_summary(forecast, names)}"
-  for block in forecast.blocks { text += "\n{describe_block(block)}" }
+  for block in forecast.blocks {
+    text += "\n{describe_block(block, ranked, names, lists_copies)}"
+  }
 
   var stopped = ""
   for at, standing in forecast.standings {

@@ -1,6 +1,7 @@
 import ./causes
 import ./copies { Night, Stored }
-import ./ledger { Charge, Name }
+import ./events { Heading }
+import ./ledger { Charge, Entry, Name }
 import ./samples { stored }
 
 fn duplicate(night: Size, path: Str, cost: Size = 1000) -> Charge {
@@ -118,4 +119,52 @@ test "the NOT CHARGED block holds just the real changes that the summary counts"
     == true
   expect block.lines()[1] == "   cost   {size(total)} in {copies(listed.size)}"
   expect block.lines().filter(row => row.starts_with("   copy")).join("\n") == listed.join("\n")
+}
+
+// The lines of a block that's still at work, whose copies have these nights and paths.
+fn at_work_lines(heading: Heading, found: [(Night, Str)]) -> List<Text> {
+  charges = found.map(((night, path)) => duplicate(night, path))
+  entries = charges.map(charge => Entry {
+    id: 0,
+    contents: 0,
+    cost: charge.cost,
+    night: charge.night,
+    first_name: "another name",
+    verdict: :needless(charge),
+  })
+
+  block = Block { group: :at_work(1), entries, pace: 1 }
+  ranked = [Event { heading: :once(1, :modes), charges }, Event { heading, charges }]
+  describe_block(block, ranked, ["mon", "tue", "wed"], lists_copies: true)
+    .lines()
+    .map(row => "{row}")
+}
+
+test "a block that's still at work says what to try for its kind of cause" {
+  (heading, fix) = each(
+    (Heading.nightly(:times), "stop what touches these files, or give rsync --checksum --no-times"),
+    (
+      :on_and_off(:zone_shift(3600)),
+      "stop what touches these files, or give rsync --checksum --no-times",
+    ),
+    (:on_and_off(:modes), "stop what changes the modes, or give rsync --no-perms"),
+    (:nightly(:owners), "stop what changes the owners, or give rsync --no-owner --no-group"),
+    (:on_and_off(:incomplete), "give rsync a --link-dest for each of several recent snapshots"),
+  )
+
+  expect at_work_lines(heading, [(1, "f")])[3] == "   fix    {fix}"
+}
+
+test "a block ends with its copies, by night and then path, and no name can add a line" {
+  expect at_work_lines(:nightly(:modes), [(1, "z\n"), (2, "a/b"), (2, "a.txt")]) == [
+    "STILL AT WORK: Event 2",
+    "   cost   3.0 kB in 3 copies, 1 B a night",
+    "   where  a.txt (1.0 kB)",
+    "          a/b (1.0 kB)",
+    "          z\u{fffd} (1.0 kB)",
+    "   fix    stop what changes the modes, or give rsync --no-perms",
+    "   copy   1000 tue/z\u{fffd}",
+    "   copy   1000 wed/a.txt",
+    "   copy   1000 wed/a/b",
+  ]
 }

@@ -44,6 +44,15 @@ pub fn block_title(group: Group) -> Text {
   }
 }
 
+pub table fix(kind: Kind) -> Str {
+  :times       => "stop what touches these files, or give rsync --checksum --no-times"
+  :modes       => "stop what changes the modes, or give rsync --no-perms"
+  :owners      => "stop what changes the owners, or give rsync --no-owner --no-group"
+  :renames     => "file things before their first backup, or leave out the folder that they wait in"
+  :incomplete  => "give rsync a --link-dest for each of several recent snapshots"
+  :unexplained => "look for duplicates, and check that --link-dest names the last snapshot"
+}
+
 pub fn when(listed: [Appearance], names: [Text]) -> Text {
   nights = Set.of(listed.map(one => one.night)).keys().sorted()
   latest: Night = names.size - 1
