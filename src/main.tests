@@ -517,3 +517,176 @@ test "the room is rounded down, and is given again for when the waste stops" wit
     expect outlook_of("d", "--free {free}").lines()[4] == "   room   {room} if the waste stops"
   })
 }
+
+// Like `with_files`, but each file that isn't empty takes 4,096 bytes, as on most real disks.
+fn with_pages(files: Str, scene: fn()) {
+  padded = files.words().map(word => {
+    (path, contents) = word.cut('=')
+    if contents is some(text) { "{path}={text.pad_end(4096, '.')}" } else { "{path}" }
+  })
+
+  with_files(padded.join(" "), scene)
+}
+
+// A mailbox that changes every night.
+fn mail(nights: Size) -> Text {
+  List.filled_by(nights, at => "n{at + 1}/Mail/inbox=mail-{at} ").join("")
+}
+
+// A letter comes on each of six nights, and is filed on the next.
+fn letters() -> Text {
+  var files = ""
+  for night in 1..=6 {
+    files += "n{night}/Inbox/letter-{night}={night} "
+    if night < 6 { files += "n{night + 1}/Filed/letter-{night}={night} " }
+  }
+
+  files
+}
+
+test "an outlook has the new files, a cause that's still at work, and an accident" with scenarios {
+  renamed = "n3/Austen/emma=e n3/Austen/persuasion=p n4/Archive/emma=e n4/Archive/persuasion=p"
+  with_pages(mail(6) + letters() + renamed, () => {
+    expect outlook_of("d", "--free 1MB") == """
+      OUTLOOK: 5 nights, from n2 to n6
+         stored 77.8 kB in 19 copies
+         pace   13.9 kB a night
+         free   1.0 MB
+         room   71 nights, or 101 nights if the waste stops
+
+      NOT WASTE: New and changed files
+         cost   49.2 kB in 12 copies, 9.8 kB a night
+         where  Inbox/ (20.5 kB)
+                Mail/inbox (20.5 kB)
+                rest of ./ (8.2 kB)
+
+      STILL AT WORK: Event 1
+         cost   20.5 kB in 5 copies, 4.1 kB a night
+         where  Filed/
+         fix    file things before their first backup, or leave out the folder that they wait in
+
+      SET ASIDE: Not expected again
+         cost   8.2 kB in 2 copies
+         where  Archive/emma (4.1 kB)
+                Archive/persuasion (4.1 kB)
+
+      """
+  })
+}
+
+test "a cause that has stopped is set aside" with scenarios {
+  with_pages(mail(9) + letters(), () => {
+    expect outlook_of("d", "--free 100000") == """
+      OUTLOOK: 7 nights, from n3 to n9
+         stored 61.4 kB in 15 copies
+         pace   6.4 kB a night
+         free   100.0 kB
+         room   15 nights
+
+      NOT WASTE: New and changed files
+         cost   45.1 kB in 11 copies, 6.4 kB a night
+         where  Mail/inbox (28.7 kB)
+                Inbox/ (16.4 kB)
+
+      SET ASIDE: Not expected again
+         cost   16.4 kB in 4 copies
+         where  Filed/letter-2 (4.1 kB)
+                Filed/letter-3 (4.1 kB)
+                Filed/letter-4 (4.1 kB)
+                Filed/letter-5 (4.1 kB)
+
+      STOPPED: Event 1, last on n6
+
+      """
+  })
+}
+
+test "a night of ten times the usual is set aside, and one of nine times isn't" with scenarios {
+  var files = mail(6)
+  for n in 1..=9 { files += "n3/Photos/{n}=photo-{n} " }
+  for n in 1..=8 {
+    files += "n5/Scans/{if n % 2 == 0 { "a" } else { "b" }}/{n}=scan-{n} "
+  }
+
+  with_pages(files, () => {
+    expect outlook_of("d", "--free 2GB") == """
+      OUTLOOK: 5 nights, from n2 to n6
+         stored 90.1 kB in 22 copies
+         pace   12.3 kB a night
+         free   2.0 GB
+         room   162,760 nights
+
+      NOT WASTE: New and changed files
+         cost   49.2 kB in 12 copies, 12.3 kB a night
+         where  Mail/inbox (16.4 kB)
+                Scans/a/ (16.4 kB)
+                Scans/b/ (16.4 kB)
+
+      SET ASIDE: Not expected again
+         cost   41.0 kB in 10 copies
+         where  Photos/ (36.9 kB)
+                rest of ./ (4.1 kB)
+
+      """
+  })
+}
+
+test "an undone edit isn't waste in the outlook, and an empty file isn't there" with scenarios {
+  files = "n1/Books/emma=first n2/Books/emma=second n3/Books/emma=first n3/Books/notes "
+    + "n4/Books/emma=third n4/Sent/for-editor=third"
+  with_pages(files, () => {
+    expect outlook_of("d --copies", "--nights 2 --free 4kB") == """
+      OUTLOOK: 2 nights, from n3 to n4
+         stored 12.3 kB in 3 copies
+         pace   4.1 kB a night
+         free   4.0 kB
+         room   0 nights
+
+      NOT WASTE: New and changed files
+         cost   8.2 kB in 2 copies, 4.1 kB a night
+         where  Books/emma
+         copy   4096 n3/Books/emma
+         copy   4096 n4/Books/emma
+
+      SET ASIDE: Not expected again
+         cost   4.1 kB in 1 copy
+         where  Sent/for-editor
+         copy   4096 n4/Sent/for-editor
+
+      """
+  })
+}
+
+test "the unexplained group is still at work if it's nightly" with scenarios {
+  var files = "daily.3/diary=diary"
+  for age, form in ["release", "invoice", "contract"] {
+    files += " weekly.0/Forms/{form}={form} daily.{age}/Letters/{form}-for-zola={form}"
+  }
+
+  with_pages(files, () => {
+    expect outlook_of("d", "--free 1TB") == """
+      OUTLOOK: 3 nights, from daily.2 to daily.0
+         stored 12.3 kB in 3 copies
+         pace   4.1 kB a night
+         free   1.0 TB
+         room   244,140,625 nights, or no limit if the waste stops
+
+      STILL AT WORK: Event 1
+         cost   12.3 kB in 3 copies, 4.1 kB a night
+         where  Letters/contract-for-zola (4.1 kB)
+                Letters/invoice-for-zola (4.1 kB)
+                Letters/release-for-zola (4.1 kB)
+         fix    look for duplicates, and check that --link-dest names the last snapshot
+
+      """
+  })
+}
+
+test "the outlook is printed even if the latest snapshot can't be read" with scenarios {
+  with_diaries("n1 n2 n3", () => {
+    main_host().run_function(() => file_details.chmod("d/n3", 0))
+    expect run_command("d --outlook").exit_code == 1
+    expect outlook_of("d")
+      .starts_with("OUTLOOK: 2 nights, from n2 to n3\n   stored 512 B in 1 copy\n")
+  })
+}
