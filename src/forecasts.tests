@@ -1,0 +1,124 @@
+// Compares the outlook with a slow model that's written from the ticket's words.
+import ./events { Heading }
+import ./ledger { Charge, Entry, Verdict }
+import ./outlook { Basis, Group, Nights }
+
+type Day = Int where 0 <= it <= 7
+type Wanted = Int where 1 <= it <= 8
+
+// What stored a copy. All but the first are events.
+type Source = writing | indexer | filing | weekly_job | accident | duplicates
+
+// With these, nights often tie, or cost about ten times one another.
+table Weight | cost: Size {
+  nothing    | 0
+  one        | 1
+  two        | 2
+  nine       | 9
+  ten        | 10
+  huge       | 200
+}
+
+data Copied { night: Day, source: Source, weight: Weight }
+
+// A charge has its source in place of its file.
+fn heading_of(charge: Charge) -> Heading {
+  match Source.all[charge.file] {
+    :writing => panic("writing isn't charged")
+    :indexer => :nightly(:times)
+    :filing => :nightly(:renames)
+    :weekly_job => :on_and_off(:modes)
+    :accident => :once(1, :owners)
+    :duplicates => :unexplained
+  }
+}
+
+fn entry_of(id: Size, one: Copied) -> Entry {
+  (night, cost) = (Size(one.night), one.weight.cost)
+  charge = Charge {
+    night,
+    path: "f",
+    cause: :unexplained(:new_name),
+    cost,
+    file: Size(Int(one.source)),
+    first_stored: 0,
+  }
+
+  verdict: Verdict = if one.source is :writing { :first } else { :needless(charge) }
+  Entry { id, contents: 0, cost, night, first_name: "f", verdict }
+}
+
+fn struck(drawn: [Copied], source: Source, night: Int) -> Bool {
+  drawn.any(one => one.source == source and one.night == night)
+}
+
+fn is_marked_nightly(drawn: [Copied], source: Source) -> Bool {
+  if source is not :duplicates { return source is :indexer | :filing }
+  [1, 2, 3, 4, 5].any(night => [0, 1, 2].all(later => struck(drawn, source, night + later)))
+}
+
+fn has_stopped(drawn: [Copied], source: Source) -> Bool {
+  is_marked_nightly(drawn, source) and not [5, 6, 7].any(night => struck(drawn, source, night))
+}
+
+// Returns each block's group, pace and copies. `report` has the events in their order.
+fn model(drawn: [Copied], report: [Source], count: Size) -> List<(Group, Int, List<Size>)> {
+  nights = List.filled_by(count, at => 7 - at)
+  stored = List
+    .filled_by(drawn.size, id => Size(id))
+    .filter(id => nights.has(drawn[id].night) and drawn[id].weight.cost > 0)
+  var paced = List<(Group, Source)>()
+  for at, source in report {
+    if source is :weekly_job
+        or (is_marked_nightly(drawn, source) and not has_stopped(drawn, source)) {
+      paced.push((:at_work(at), source))
+    }
+  }
+
+  paced.push((:not_waste, :writing))
+  var blocks = List<(Group, Int, List<Size>)>()
+  for (group, source) in paced {
+    own = stored.filter(id => drawn[id].source == source)
+    costs = nights.map(
+      night => own.filter(id => drawn[id].night == night).sum(id => drawn[id].weight.cost)
+    )
+    third = costs.filter(cost => cost > 0 and costs.count(other => other >= cost) >= 3).max()
+    large = nights.filter(night => third is some(cost) and costs[7 - night] >= 10 * cost)
+    kept = own.filter(id => not large.has(drawn[id].night))
+    var pace = 0
+    while pace * (count - large.size) < kept.sum(id => drawn[id].weight.cost) { pace += 1 }
+    if kept.size > 0 {
+      blocks.insert(blocks.count(block => block.1 >= pace), (group, pace, kept))
+    }
+  }
+
+  aside = stored.filter(id => not blocks.any(block => block.2.has(id)))
+  if aside.size > 0 { blocks.push((:set_aside, 0, aside)) }
+  blocks
+}
+
+// Several copies for each draw, so that a block often has three nights.
+test "the outlook agrees with the model" (draws: List<[Copied; 4]>, wanted: Wanted) {
+  drawn = draws.flat_map(four => copy four[..]).sorted_by(one => one.night)
+  entries = List.filled_by(drawn.size, id => entry_of(id, drawn[id]))
+  charges =
+    entries.filter_map(entry => if entry.verdict is :needless(charge) { charge } else { none })
+  ranked = events.rank(charges, heading_of)
+  report = ranked.map(event => Source.all[event.charges[0].file])
+  nights = outlook.choose_nights(Nights { first: 0, last: 7 }, wanted) else panic("there are seven")
+  forecast = outlook.make(entries, ranked, Basis { nights, free: 0 }, heading_of)
+
+  expected = model(drawn, report, Size(min(wanted, 7)))
+  expect forecast.blocks.map(
+    block => (block.group, block.pace, block.entries.map(entry => entry.id))
+  ) == expected
+  expect forecast.stored_copies == expected.sum(block => block.2.size)
+  expect forecast.stored_cost == expected.sum(block => block.2.sum(id => drawn[id].weight.cost))
+  expect forecast.pace() == expected.sum(block => block.1)
+  for at, source in report {
+    expect (forecast.standings[at] is :stopped(_)) == has_stopped(drawn, source)
+    if forecast.standings[at] is :stopped(night) {
+      expect drawn.last_where(one => one.source == source)?.night == Int(night)
+    }
+  }
+}
