@@ -32,6 +32,15 @@ const nights_to_stop = 3
 pub type Standing = at_work | stopped(last_struck: Night) | not_recurring
 
 pub fn standing_of(event: Event, latest: Night) -> Standing {
+  claim if event.heading is :once(_, _) { result is :not_recurring }
+  claim if event.heading is :nightly(_) {
+    (result is :at_work) == any charge in event.charges { charge.night >= latest - 2 }
+  }
+
+  claim if result is :stopped(night) {
+    night < latest - 2 and every charge in event.charges { charge.night <= night }
+  }
+
   if event.heading is :on_and_off(_) { return :at_work }
   if not recurrence.is_nightly(event) { return :not_recurring }
   last_struck = event.charges.map(charge => charge.night).max() else panic("an event has copies")
@@ -50,10 +59,16 @@ pub data Block {
   pace: Int,  // in bytes a night, and 0 for what's set aside
 }
 
+spec fn exact_cost(entries: [Entry]) -> Int { entries.sum(entry => entry.cost) }
+
 pub fn cost_of(entries: [Entry]) -> Int { entries.sum(entry => entry.cost) }
 
 // Returns the position of each event that's still at work, by its heading.
 fn find_at_work(ranked: [Event], latest: Night) -> Map<Heading, Size> {
+  claim every heading, at in result {
+    at < ranked.size and ranked[at].heading == heading and heading is not :once(_, _)
+  }
+
   var at_work = Map<Heading, Size>()
   for at, event in ranked {
     if standing_of(event, latest) is :at_work { at_work[event.heading] = at }
@@ -78,14 +93,63 @@ fn large_nights(entries: [Entry]) -> List<Night> {
   costs.keys().filter(night => costs[night] / large_ratio >= third_costliest)
 }
 
+fn find_large(stored: [Entry], group_for: fn(Entry) -> Group) -> Map<Group, List<Night>> {
+  var large = Map<Group, List<Night>>()
+  for group, entries in stored.group_by(group_for) { large[group] = large_nights(entries) }
+  large
+}
+
+// Whether the pace, kept up for as many nights again, comes to no less than the block cost.
+spec fn is_paced(block: Block, nights: Nights) -> Bool {
+  if block.group is :set_aside {
+    block.pace == 0
+  } else {
+    block.pace * nights.count() >= exact_cost(block.entries)
+  }
+}
+
 fn make_block(
   group: Group,
   entries: [Entry],
   nights: Nights,
   large: Map<Group, List<Night>>,
 ) -> Block {
+  claim result.group == group and result.entries == entries and is_paced(result, nights)
+
   if group is :set_aside { return Block { group, entries, pace: 0 } }
   Block { group, entries, pace: cost_of(entries).ceil_div(nights.count() - large[group].size) }
+}
+
+// Returns a block for each group, highest pace first. Ties go by event number, then NOT WASTE.
+fn gather(
+  stored: [Entry],
+  nights: Nights,
+  large: Map<Group, List<Night>>,
+  group_for: fn(Entry) -> Group,
+) -> List<Block> {
+  claim every entry in stored {
+    any block in result { block.group == group_for(entry) }
+  }
+
+  claim every i in 0..result.size {
+    every j in 0..i { result[j].group != result[i].group }
+  }
+
+  claim every block in result {
+    block.entries.size > 0
+      and block.entries == stored.filter(entry => group_for(entry) == block.group)
+  }
+
+  claim result.sum(block => exact_cost(block.entries)) == exact_cost(stored)
+  claim every block in result { is_paced(block, nights) }
+
+  groups = stored.group_by(group_for)
+  proof sum_by_groups(stored, group_for, groups, entry => entry.cost)
+  var blocks = groups.entry_list().map(group => make_block(group.key, group.value, nights, large))
+  blocks.sort_by(
+    block => (-block.pace, if block.group is :at_work(event) { event } else { Int.max_value() })
+  )
+  blocks
 }
 
 pub data Outlook {
@@ -103,23 +167,57 @@ pub fn make(
   basis: Basis,
   heading_of: fn(Charge) -> Heading,
 ) -> Outlook {
+  spec took_space = entries.filter(entry => {
+    entry.cost > 0 and basis.nights.first <= entry.night <= basis.nights.last
+  })
+
+  // Each copy that took space on those nights is in exactly one block, and nothing else is in any.
+  claim every entry in took_space {
+    any block in result.blocks { block.entries.has(entry) }
+  }
+
+  claim every block in result.blocks {
+    block.entries.size > 0 and every entry in block.entries { took_space.has(entry) }
+  }
+
+  claim every i in 0..result.blocks.size {
+    every j in 0..i {
+      every entry in result.blocks[i].entries { not result.blocks[j].entries.has(entry) }
+    }
+  }
+
+  claim result.stored_cost == exact_cost(took_space) and result.stored_copies == took_space.size
+  claim result.blocks.sum(block => exact_cost(block.entries)) == result.stored_cost
+
+  // No ONE-TIME event counts toward a pace, and nothing uncharged is STILL AT WORK.
+  claim every block in result.blocks {
+    every entry in block.entries {
+      match block.group {
+        :at_work(at) => entry.verdict is :needless(charge)
+          and at < ranked.size
+          and heading_of(charge) == ranked[at].heading
+          and ranked[at].heading is not :once(_, _)
+        :not_waste => entry.verdict is not :needless(_)
+        :set_aside => block.pace == 0
+      }
+    }
+  }
+
+  claim every block in result.blocks { is_paced(block, basis.nights) }
+
   nights = basis.nights
   stored = entries.filter(entry => entry.cost > 0 and nights.first <= entry.night <= nights.last)
   at_work = find_at_work(ranked, nights.last)
-  var large = Map<Group, List<Night>>()
-  for group, members in stored.group_by(entry => group_of(entry, at_work, heading_of)) {
-    large[group] = large_nights(members)
-  }
-
-  groups = stored.group_by(entry => {
+  large = find_large(stored, entry => group_of(entry, at_work, heading_of))
+  blocks = gather(stored, nights, large, entry => {
     group = group_of(entry, at_work, heading_of)
-    if large[group].has(entry.night) { Group.set_aside } else { group }
+    if large.get(group) is some(its_large) and its_large.has(entry.night) {
+      Group.set_aside
+    } else {
+      group
+    }
   })
 
-  var blocks = groups.entry_list().map(group => make_block(group.key, group.value, nights, large))
-  blocks.sort_by(
-    block => (-block.pace, if block.group is :at_work(event) { event } else { ranked.size })
-  )
   Outlook {
     basis,
     stored_cost: cost_of(stored),
@@ -139,5 +237,9 @@ pub fn Outlook.pace_without_waste(self) -> Int? {
 
 // Returns how many whole nights fit in the free space, or none if there's no limit.
 pub fn room(free: ByteCount, pace: Int) -> Int? {
+  require pace >= 0
+  claim (result is none) == (pace == 0)
+  claim if result is some(nights) { nights * pace <= free < (nights + 1) * pace }
+
   if pace == 0 { none } else { free / pace }
 }
