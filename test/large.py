@@ -41,6 +41,13 @@ assert f" in {twins * (nights - 1):,} copies" in report, report
 assert "2. UNEXPLAINED" in report and f" in {twins - 1:,} copies" in report, report
 assert "3. ONE-TIME: Shifted times" in report, report
 
+command = [os.environ["PROGRAM"], "drive", "--outlook", "--nights", str(nights)]
+whole = subprocess.check_output(command, text=True, timeout=120)
+assert whole.startswith(report), whole
+outlook = whole[len(report) :]
+assert f" in {twins * (nights - 1) + 1:,} copies\n   pace" in outlook, outlook
+assert "STILL AT WORK: Event 1" in outlook and outlook.endswith("/deep\n"), outlook
+
 agency = {"1/Forms/contract": "blank"}
 for n in range(files // 4):
     agency |= {f"1/old-{n}/contract": "blank", f"2/new-{n}/contract": "blank"}

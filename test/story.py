@@ -127,3 +127,29 @@ assert len(ranked) == 6, ranked
 assert [(title, sorted(copies)) for title, copies in found] == [
     (title, sorted(copies)) for title, copies in ranked
 ], report
+
+# Of the last seven nights' copies, only the indexer's are waste. Night 27's new query is a large
+# night for the diary, so it's set aside.
+whole = subprocess.check_output(
+    [os.environ["PROGRAM"], "--copies", "--outlook", "--free", "1GB", "drive"], text=True
+)
+assert whole.startswith(report + "\nOUTLOOK: 7 nights, from 2026-12-22 to 2026-12-28\n"), whole
+summary, *blocks = whole[len(report) + 1 :].split("\n\n")
+listed = {block.splitlines()[0]: re.findall(r"   copy   \d+ (.*)", block) for block in blocks}
+touched = sorted(path for _, path in expected["NIGHTLY: Shifted times"] if path > "2026-12-22")
+number = [title for title, _ in found].index("NIGHTLY: Shifted times") + 1
+diaries = [f"2026-12-{night}/Office/diary.txt" for night in (22, 23, 24, 25, 26, 28)]
+large_night = ["2026-12-27/Inbox/query-27.doc", "2026-12-27/Office/diary.txt"]
+assert list(listed.items()) == [
+    (f"STILL AT WORK: Event {number}", touched),
+    ("NOT WASTE: New and changed files", diaries),
+    ("SET ASIDE: Not expected again", large_night),
+], whole
+
+
+def pace(paths, nights):
+    return -(-sum(os.stat(f"drive/{path}").st_blocks * 512 for path in paths) // nights)
+
+
+room, cured = 10**9 // (pace(touched, 7) + pace(diaries, 6)), 10**9 // pace(diaries, 6)
+assert summary.endswith(f"room   {room:,} nights, or {cured:,} nights if the waste stops"), whole
