@@ -4,7 +4,7 @@ Finds out why hard-linked backup snapshots stopped sharing. It follows each file
 night, finds where unchanged contents were stored afresh, and charges each needless copy to one
 event: shifted times, changed modes or owners, a renamed folder, an incomplete previous night, or
 else the unexplained group. It ranks those by cost, and marks each as one-time, nightly, or on and
-off. It only reads the backups.
+off. It can also say what's still filling the drive, and how long it has. It only reads the backups.
 
 ## Running it
 
@@ -12,6 +12,7 @@ Build it with `stet build`, which writes tmp/main, and install that as `unshared
 
     unshared backups                  # each folder in backups is a snapshot, ordered by name
     unshared backups --copies         # also list each block's copies, with their costs in bytes
+    unshared backups --outlook        # follow the report with a forecast
     unshared backups --reverse        # the first name is the newest, as with backup.0
     unshared backups/2026-12-0[345]   # just these snapshots, oldest first
 
@@ -49,8 +50,8 @@ an edit is undone or a full drive cut it short for a night. After the events, a 
 says what those copies cost, and when and where they were stored.
 
 It exits with 0 after a full survey, whatever it found. It exits with 1 if parts couldn't be read,
-which it lists on standard error, and with 2 if it couldn't make a survey or print it. Run it when
-no backup is under way. NOTES.md has the finer rules.
+which it lists on standard error, and with 2 if it couldn't make a survey or an outlook, or print
+it. Run it when no backup is under way. NOTES.md has the finer rules.
 
 The survey has only names and contents to go by, so it has limits:
 
@@ -66,13 +67,65 @@ The survey has only names and contents to go by, so it has limits:
   night ahead of most of its folder is an unexplained duplicate.
 
 A file is read only if another has the same size, and only once however many snapshots share it.
-Sixty nights of 40,000 small files, in 630,000 stored copies, took 20 s and 720 MB from a warm
-cache.
+Sixty nights of 40,000 small files, in 630,000 stored copies, took 20 s and 760 MB from a warm
+cache. An outlook on seven of them adds almost nothing, and one on all of them adds 240 MB.
+
+## The outlook
+
+`--outlook` follows the report with a forecast from the latest seven snapshots, or `--nights N`. It
+never covers the oldest. With tier names it keeps to the closing run of the latest's tier, less that
+run's oldest, and exits with 2 if that leaves none. The free space is what ordinary users have on
+the latest snapshot's file system. `--free 500GB` gives another amount, as a whole number of bytes,
+kB, MB, GB or TB, and is needed if the system can't say.
+
+    OUTLOOK: 7 nights, from 2026-12-22 to 2026-12-28
+       stored 2.1 MB in 30 copies
+       pace   291.4 kB a night
+       free   1.0 GB
+       room   3,431 nights, or 122,070 nights if the waste stops
+
+    STILL AT WORK: Event 2
+       cost   2.0 MB in 22 copies, 283.2 kB a night
+       where  Inbox/query-0.doc (630.8 kB)
+              Inbox/query-18.doc (630.8 kB)
+              Inbox/query-9.doc (630.8 kB)
+              rest of ./ (90.1 kB)
+       fix    stop what touches these files, or give rsync --checksum --no-times
+
+    NOT WASTE: New and changed files
+       cost   49.2 kB in 6 copies, 8.2 kB a night
+       where  Office/diary.txt
+
+Each copy that took space on those nights is in one block:
+
+- STILL AT WORK is an ON AND OFF event, or a NIGHTLY one that hasn't stopped. One that missed all of
+  the last three snapshots has stopped, and gets a STOPPED line at the end.
+- NOT WASTE is what isn't charged, such as a growing mailbox.
+- SET ASIDE is the other events, and any night that cost a block at least ten times its third
+  costliest. It doesn't count toward the pace.
+
+It's best to stop the cause. The rsync options that a fix suggests, which go after `-a`, each give
+something up:
+
+- `--checksum --no-times` gives up the files' modification times, so a restored file is dated by its
+  backup. It also reads every file in full each night, which is much slower.
+- `--no-perms` gives up exact modes. A change of mode isn't backed up, so a restored file may be
+  open to more people than it should be, or no longer run.
+- `--no-owner --no-group` gives up owners and groups. Every file belongs to whoever ran the backup.
+- More than one `--link-dest` loses nothing, but takes longer to search, and rsync allows only 20.
+
+The forecast has limits too:
+
+- A snapshot counts as a night, so with hourly or weekly snapshots the room is in hours or weeks.
+- It assumes that no snapshot is deleted. If old ones are rotated out, the drive lasts longer.
+- A weekly job needs three weeks covered to be told from an accident, so give `--nights 21` or more.
+  With less, its cost may be set aside, and the room is then too hopeful.
+- What couldn't be read isn't in the pace. The outlook is still printed, with exit code 1.
 
 ## What's proved, and what's tested
 
 The proofs start from the files as they were read, with equal contents already recognized, and stop
-at the ranked events.
+at the ranked events and the outlook's blocks.
 
 - A copy isn't charged if any of its names held other contents the night before, or was in a part
   that couldn't be read that night. The same goes for a name that comes back after any time away,
@@ -90,14 +143,24 @@ at the ranked events.
 - Each charge is in exactly one event, the events add up to the waste, and the costliest is first.
 - The list behind the NOT CHARGED block has just the copies that were judged real changes, each with
   the space that it takes. That the printed block agrees with the summary is only tested.
+- Each copy that took space on the outlook's nights is in exactly one block, and the blocks add up
+  to "stored". A STILL AT WORK block has only copies charged to its event, which is never ONE-TIME.
+  NOT WASTE has no charged copy, and SET ASIDE has no pace. Which copies are set aside is only
+  tested.
+- A block's pace, over the nights covered, comes to no less than its cost. That it's no higher than
+  it should be is only tested. The room is the most whole nights that fit at the pace it's given.
+- A NIGHTLY event with a known cause is at work just if it struck in the last three snapshots. The
+  same for the unexplained group is only tested.
 
 The compiler checks that the program only reads files, and runs no other program.
 
 Only tested: reading the disk and noticing what can't be read, recognizing equal contents (by
 SHA-256), the order of the snapshots, finding renames and joining the nights of a slow one, telling
-accidents from causes that recur (including that those struck on three nights), passing each step's
-answer to the next, and the report's text. The tests use examples, a slow model, generated histories
-of edits, renames, identical files and bad nights, and a staged month of backups on a real disk.
+accidents from causes that recur (including that those struck on three nights), the free space, the
+closing run of a tier, the order of the outlook's blocks and their "where", passing each step's
+answer to the next, and the text, including that the report is the same with an outlook. The tests
+use examples, slow models, generated histories of edits, renames, identical files and bad nights,
+and a staged month of backups on a real disk.
 Owners, second disks, reused inode numbers and denied access are tried only on a simulated disk.
 
 Checked at run time: the program is allowed to read only what its command line names.
