@@ -148,9 +148,10 @@ at the ranked events and the outlook's blocks.
   NOT WASTE has no charged copy, and SET ASIDE has no pace. Which copies are set aside is only
   tested.
 - A block's pace, over the nights covered, comes to no less than its cost. That it's no higher than
-  it should be is only tested. The room is the most whole nights that fit at the pace it's given.
-- A NIGHTLY event with a known cause is at work just if it struck in the last three snapshots. The
-  same for the unexplained group is only tested.
+  it should be is only tested. The room is the most whole nights that fit at a given pace, but
+  adding up the paces is only tested.
+- A NIGHTLY event with a known cause is judged to be at work just if it struck in the last three
+  snapshots. That it then gets its block, and the same for the unexplained group, is only tested.
 
 The compiler checks that the program only reads files, and runs no other program.
 
