@@ -2,11 +2,7 @@
 
 ## Open questions about the spec
 
-- **Has a NIGHTLY event stopped if the last three snapshots couldn't be read where it strikes?** It
-  "missed" them as far as the survey can tell, so we say that it has, and exit with 1. Its copies
-  there aren't seen, so they're in no pace either way. We could withhold the STOPPED line instead.
-- **Should a cured ON AND OFF event ever stop?** The ticket stops only NIGHTLY ones, so it's STILL
-  AT WORK until its last copy is older than the nights covered, and gets no STOPPED line.
+None.
 
 ## Rules that must always hold
 
@@ -133,6 +129,9 @@ The outlook:
 - A NIGHTLY event has stopped if it has no copy in the last three snapshots, whichever nights are
   covered. A copy that takes no space counts here, as it does in the report. The STOPPED lines come
   last, together, in the report's order.
+- It has stopped even if those snapshots couldn't be read where it strikes. The run exits with 1.
+- An ON AND OFF event never gets a STOPPED line. Once it's cured, it's STILL AT WORK until its last
+  copy is older than the nights covered.
 - If a block other than SET ASIDE has copies on three covered nights or more, a night that cost it
   at least ten times its third costliest is large. That block's copies from it are SET ASIDE.
 - A block's pace is its cost divided by the nights covered, both less its large nights, rounded up

@@ -121,6 +121,8 @@ The forecast has limits too:
 - A weekly job needs three weeks covered to be told from an accident, so give `--nights 21` or more.
   With less, its cost may be set aside, and the room is then too hopeful.
 - What couldn't be read isn't in the pace. The outlook is still printed, with exit code 1.
+- A STOPPED line may be wrong if the last three snapshots couldn't be read in full, since the event
+  may have struck in a part that wasn't seen.
 
 ## What's proved, and what's tested
 
