@@ -2,7 +2,12 @@
 
 ## Open questions about the spec
 
-None.
+- **With `--only`, is an event NIGHTLY if it recurs on the drive, but struck this folder just
+  once?** We say that it is, since the cause is still there, and its "when" shows the one night. The
+  same goes for ON AND OFF. The unexplained group has no one cause, so it's marked NIGHTLY only if
+  it grew three nights running in the folder. We could judge every event by the folder alone.
+- **Is a folder refused if no file was seen in it, but it couldn't be read in full?** It may have
+  files, so we print a report of no copies, and exit with 1. We could exit with 2 instead.
 
 ## Rules that must always hold
 
@@ -20,6 +25,8 @@ None.
     blocks add up to "stored".
 11. No ONE-TIME event counts toward a pace, and nothing uncharged is STILL AT WORK.
 12. The report is the same with or without an outlook.
+13. With `--only`, no copy outside the folder is counted or listed.
+14. With `--only .`, the report differs only in its first line.
 
 ## Other rules
 
@@ -115,6 +122,21 @@ Recurrence:
   A night counts if at least half of its copies are of files that the mishap hit on three nights.
 - The unexplained group is marked nightly if it grew three nights running. The first snapshot's
   duplicates don't count toward that, or toward its cost each night.
+
+One folder:
+
+- `--only` chooses which copies are counted, and the whole drive is still surveyed. So each copy has
+  the verdict and the event that it has in the whole report, and "what" may name an old place
+  outside the folder. The events are ranked by what they cost in the folder.
+- A copy is in the folder if the name that it goes under in the outlook is below it. A file with the
+  folder's own name isn't in it.
+- The `.` parts and doubled slashes of FOLDER are dropped. Names are compared byte by byte, so one
+  that the report prints with a replacement character has to be given as it is on the disk. If
+  `--only` is given twice, the last counts.
+- Any regular file, even an empty one or a link to a copy that goes under a name elsewhere, keeps
+  the folder from being refused. So the report may count no copies.
+- Whatever couldn't be read is listed, even if it's outside the folder or the folder is refused. A
+  report then exits with 1, since a part outside can change a verdict inside.
 
 The outlook:
 
