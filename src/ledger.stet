@@ -185,33 +185,35 @@ pub fn Ledger.enter(edit self, night: Night, stored: Stored, names: [Name]) {
   })
 }
 
-pub fn Ledger.charges(self) -> List<Charge> {
-  claim every entry in @entries {
+pub fn Ledger.charges(self) -> List<Charge> { charges_among(@entries) }
+
+pub fn charges_among(entries: [Entry]) -> List<Charge> {
+  claim every entry in entries {
     if entry.verdict is :needless(charge) { result.has(charge) }
   }
 
   claim every charge in result {
-    any entry in @entries { entry.verdict == :needless(charge) }
+    any entry in entries { entry.verdict == :needless(charge) }
   }
 
-  claim result.size == @entries.count(entry => entry.verdict is :needless(_))
+  claim result.size == entries.count(entry => entry.verdict is :needless(_))
   claim result.sum(charge => charge.cost)
-    == @entries.sum(entry => if entry.verdict is :needless(_) { entry.cost } else { 0 })
+    == entries.sum(entry => if entry.verdict is :needless(_) { entry.cost } else { 0 })
 
-  @entries.filter_map(entry => if entry.verdict is :needless(charge) { charge } else { none })
+  entries.filter_map(entry => if entry.verdict is :needless(charge) { charge } else { none })
 }
 
 // The real changes, to contents that were already stored.
-pub fn Ledger.changes(self) -> List<Appearance> {
-  claim every entry in @entries {
+pub fn changes_among(entries: [Entry]) -> List<Appearance> {
+  claim every entry in entries {
     if entry.verdict is :changed(change) { result.has(change) }
   }
 
   claim every change in result {
-    any entry in @entries { entry.verdict == :changed(change) }
+    any entry in entries { entry.verdict == :changed(change) }
   }
 
-  claim result.size == @entries.count(entry => entry.verdict is :changed(_))
+  claim result.size == entries.count(entry => entry.verdict is :changed(_))
 
-  @entries.filter_map(entry => if entry.verdict is :changed(change) { change } else { none })
+  entries.filter_map(entry => if entry.verdict is :changed(change) { change } else { none })
 }

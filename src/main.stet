@@ -54,7 +54,7 @@ fn run(snapshots: [Location], lists_copies: Bool, outlook_basis: Basis?) -> u8 {
   patterns = recurrence.find(charges, survey.spans.continued)
   ranked = events.rank(charges, charge => patterns.heading(charge))
   names = snapshots.map(snapshot => snapshot.name)
-  var text = report.write(survey.ledger, ranked, names, lists_copies)
+  var text = report.write(survey.ledger.entries, ranked, names, lists_copies)
   if outlook_basis is some(basis) {
     forecast =
       outlook.make(survey.ledger.entries, ranked, basis, charge => patterns.heading(charge))

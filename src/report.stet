@@ -2,7 +2,7 @@
 import printf
 import unicode
 import ./events { Event, total_cost }
-import ./ledger { Appearance, Ledger, Verdict }
+import ./ledger { Appearance, Entry, Verdict }
 import ./moves
 import ./outlook { Block, Outlook }
 import ./places
@@ -35,21 +35,18 @@ table row_of(verdict: Verdict) -> SummaryRow {
   :needless(_) => :needless
 }
 
-fn summary(ledger: Ledger) -> Text {
+fn summary(entries: [Entry]) -> Text {
   var rows = List<List<Text>>()
   for row in SummaryRow.all {
-    costs = ledger.entries.filter_map(entry => if row_of(entry.verdict) == row {
-      entry.cost
-    } else {
-      none
-    })
+    costs =
+      entries.filter_map(entry => if row_of(entry.verdict) == row { entry.cost } else { none })
 
     if costs.size > 0 {
       rows.push([size(costs.sum()), copies(costs.size), row.label])
     }
   }
 
-  rows.push([size(ledger.entries.sum(entry => entry.cost)), copies(ledger.entries.size), "in all"])
+  rows.push([size(entries.sum(entry => entry.cost)), copies(entries.size), "in all"])
   unicode.format_table(rows, [:right, :right])
 }
 
@@ -125,18 +122,18 @@ fn list_copies(listed: [Appearance], names: [Text]) -> Text {
   listed.map(one => field("copy", "{one.cost} {names[one.night]}/{one.path}")).join("")
 }
 
-pub fn write(ledger: Ledger, ranked: [Event], names: [Text], lists_copies: Bool) -> Text {
+pub fn write(entries: [Entry], ranked: [Event], names: [Text], lists_copies: Bool) -> Text {
   require names.size >= 2
 
   var text = line("{names.size} snapshots, from {names[0]} to {names[names.size - 1]}")
-  text += "\n{summary(ledger)}"
+  text += "\n{summary(entries)}"
   if ranked.is_empty() { text += "\nNo needless copies were found.\n" }
   for at, event in ranked {
     text += "\n{at + 1}. {describe(event, names)}"
     if lists_copies { text += list_copies(appearances(event), names) }
   }
 
-  changes = ledger.changes()
+  changes = ledger.changes_among(entries)
   if not changes.is_empty() {
     text += "\n{describe_changes(changes, names)}"
     if lists_copies { text += list_copies(changes, names) }

@@ -1,7 +1,7 @@
 import ./causes
 import ./copies { Night, Stored }
 import ./events { Heading }
-import ./ledger { Charge, Entry, Name }
+import ./ledger { Charge, Ledger, Name }
 import ./samples { stored }
 
 fn duplicate(night: Size, path: Str, cost: Size = 1000) -> Charge {
@@ -40,7 +40,7 @@ test "a file's name can't add a line or an escape to the report" {
 test "empty files have a row of their own" {
   var ledger = Ledger.new()
   ledger.enter(0, Stored { ..stored(0, 0), size: 0, cost: 0 }, [Name { path: "f", past: :unseen }])
-  expect summary(ledger).lines() == ["0 B  1 copy  empty files", "0 B  1 copy  in all"]
+  expect summary(ledger.entries).lines() == ["0 B  1 copy  empty files", "0 B  1 copy  in all"]
 }
 
 test "the summary's rows keep their order, whichever was met first" {
@@ -49,7 +49,7 @@ test "the summary's rows keep their order, whichever was met first" {
     ledger.enter(0, stored(id, 0), [Name { path: "f", past }])
   }
 
-  expect summary(ledger).lines() == [
+  expect summary(ledger.entries).lines() == [
     " 4.1 kB    1 copy  first copies of their contents",
     " 4.1 kB    1 copy  real changes, to contents that were already stored",
     " 4.1 kB    1 copy  needless",
@@ -108,7 +108,7 @@ test "the NOT CHARGED block holds just the real changes that the summary counts"
     total += cost
   }
 
-  text = write(ledger, [], ["0", "1", "2", "3", "4"], lists_copies: true)
+  text = write(ledger.entries, [], ["0", "1", "2", "3", "4"], lists_copies: true)
   counted = text.lines().first_where(row => row.contains("  real changes"))
   (_, some(block)) = text.cut_text("\nNOT CHARGED") else {
     expect listed.is_empty() and counted is none
