@@ -8,9 +8,11 @@ import io
 import system
 import ./catalog { Catalog }
 import ./events
+import ./ledger { Entry }
 import ./outlook { Basis, NightCount, Nights }
 import ./recurrence
 import ./report
+import ./scope { Scope }
 import ./shelf { Location, Unordered }
 import ./space
 import ./survey { Survey }
@@ -27,15 +29,19 @@ data Options {
   folders: Folders,
   reverse: Bool,  // the first snapshot is the newest, as with backup.0
   copies: Bool,  // list each block's copies, with their costs in bytes
+  only: Scope?,  // count just the copies in this folder, a path from the top of each snapshot
   outlook: Bool,  // follow the report with what's still filling the drive, and how long it has
   nights: NightCount?,  // how many of the latest snapshots the outlook covers, or else 7
   free: space.Amount?,  // the outlook's free space, such as 500GB, in place of the drive's own
-} where outlook or (nights is none and free is none), "--nights and --free need --outlook"
+}
+  where outlook or (nights is none and free is none), "--nights and --free need --outlook",
+    only is none or not outlook, "--only can't go with --outlook, as the room is the whole drive's"
 
 Options is cli.Cli {
   folders as "FOLDER",
   reverse as "-r --reverse",
   copies as "-c --copies",
+  only as "--only FOLDER",
   nights as "--nights N",
   free as "--free SIZE"
 }
@@ -44,21 +50,23 @@ fn complain(exit_code: u8, message: Str) -> u8 {
   io.report(exit_code, "unshared: {system.unquoted_line(message)}")
 }
 
-fn run(snapshots: [Location], lists_copies: Bool, outlook_basis: Basis?) -> u8 {
+fn run(snapshots: [Location], options: Options, outlook_basis: Basis?) -> u8 {
   require snapshots.size >= 2
 
   var catalog = Catalog.new(), survey = Survey.new()
   for snapshot in snapshots { survey.add(catalog.read(snapshot.path)) }
 
-  charges = survey.ledger.charges()
-  patterns = recurrence.find(charges, survey.spans.continued)
-  ranked = events.rank(charges, charge => patterns.heading(charge))
+  // Whether a cause recurs is judged on the whole drive, whichever copies are counted.
+  patterns = recurrence.find(survey.ledger.charges(), survey.spans.continued)
+  selected = options.only?.select(survey.ledger.entries)
+  counted: [Entry] = if selected is some(entries) { entries } else { survey.ledger.entries }
+  ranked = events.rank(ledger.charges_among(counted), charge => patterns.heading(charge))
   names = snapshots.map(snapshot => snapshot.name)
-  var text = report.write(survey.ledger.entries, ranked, names, lists_copies)
+  var text = report.write(counted, ranked, names, options.copies, options.only)
   if outlook_basis is some(basis) {
     forecast =
       outlook.make(survey.ledger.entries, ranked, basis, charge => patterns.heading(charge))
-    text += report.write_outlook(forecast, ranked, names, lists_copies)
+    text += report.write_outlook(forecast, ranked, names, options.copies)
   }
 
   io.with_stdout(add => add(text)) catch e { return complain(2, "the report was lost: {e}") }
@@ -100,7 +108,7 @@ fn main() -> u8 {
   }
 
   if shelf.doubt_order(snapshots) is some(warning) { _ = complain(0, warning) }
-  if not options.outlook { return run(snapshots, options.copies, none) }
+  if not options.outlook { return run(snapshots, options, none) }
 
   basis = find_basis(snapshots, options) catch e {
     latest = snapshots[snapshots.size - 1].name
@@ -110,5 +118,5 @@ fn main() -> u8 {
     })
   }
 
-  run(snapshots, options.copies, basis)
+  run(snapshots, options, basis)
 }

@@ -690,3 +690,158 @@ test "the outlook is printed even if the latest snapshot can't be read" with sce
       .starts_with("OUTLOOK: 2 nights, from n2 to n3\n   stored 512 B in 1 copy\n")
   })
 }
+
+// Two clients' folders are renamed on the night that a third client comes.
+const clients = "1/Clients/Eliot/drafts/romola.doc=romola 2/Clients/Eliot/sent/romola.doc=romola "
+  + "1/Clients/Woolf/old/waves.doc=waves 2/Clients/Woolf/new/waves.doc=waves "
+  + "1/Clients/Woolf/old/years.doc=years 2/Clients/Woolf/new/years.doc=years "
+  + "2/Clients/Zola/nana.doc=nana 1/diary.txt=monday 2/diary.txt=tuesday"
+
+test "a report on one folder numbers its events from 1" with scenarios {
+  with_pages(clients, () => {
+    expect run_command("d --only Clients/Eliot") == CommandResult {
+      stdout: """
+        2 snapshots, from 1 to 2, in Clients/Eliot/ only
+
+        4.1 kB    1 copy  first copies of their contents
+        4.1 kB    1 copy  needless
+        8.2 kB  2 copies  in all
+
+        1. ONE-TIME: Renamed folder
+           cost   4.1 kB in 1 copy
+           when   2 (the latest)
+           what   Clients/Eliot/drafts/ became Clients/Eliot/sent/
+           where  Clients/Eliot/sent/
+
+        There are too few snapshots to tell whether a cause recurs.
+
+        """,
+    }
+  })
+}
+
+test "it lists that folder's copies, and not those of a longer name" with scenarios {
+  files = "1/Clients/Eliot/romola.doc=first 2/Clients/Eliot/romola.doc=second "
+    + "3/Clients/Eliot/romola.doc=first 3/Clients/Eliot/letters/offer.txt=offer "
+    + "3/Clients/Eliot/letters/spare.txt=offer 1/Clients/Eliot-estate/will.doc=will "
+    + "2/Clients/Eliot-estate/will.doc=codicil 3/Clients/Eliot-estate/will.doc=will "
+    + "2/Clients/Eliot-estate/deed.doc=deed 2/Clients/Eliot-estate/deed2.doc=deed"
+  with_pages(files, () => {
+    expect run_command("d --copies --only Clients/Eliot/") == CommandResult {
+      stdout: """
+        3 snapshots, from 1 to 3, in Clients/Eliot/ only
+
+        12.3 kB  3 copies  first copies of their contents
+         4.1 kB    1 copy  real changes, to contents that were already stored
+         4.1 kB    1 copy  needless
+        20.5 kB  5 copies  in all
+
+        1. UNEXPLAINED
+           cost   4.1 kB in 1 copy
+           when   3 (the latest)
+           what   a new name for contents that were already stored
+           where  Clients/Eliot/letters/
+           copy   4096 3/Clients/Eliot/letters/spare.txt
+
+        NOT CHARGED: Real changes, to contents that were already stored
+           cost   4.1 kB in 1 copy
+           when   3 (the latest)
+           where  Clients/Eliot/
+           copy   4096 3/Clients/Eliot/romola.doc
+
+        There are too few snapshots to tell whether a cause recurs.
+
+        """,
+    }
+  })
+}
+
+test "the folder needn't be in every snapshot that's named" with scenarios {
+  with_pages(clients, () => {
+    expect run_command("d/2 d/1 --reverse --only Clients/Zola") == CommandResult {
+      stdout: """
+        2 snapshots, from d/1 to d/2, in Clients/Zola/ only
+
+        4.1 kB  1 copy  first copies of their contents
+        4.1 kB  1 copy  in all
+
+        No needless copies were found.
+
+        """,
+    }
+  })
+}
+
+test "a report on one folder works with tier names" with scenarios {
+  var files = "weekly.0/Office/Inbox/letter-0=0"
+  for n in 1..=3 {
+    office = "daily.{3 - n}/Office"
+    files += " {office}/Inbox/letter-{n}={n} {office}/Filed/letter-{n - 1}={n - 1}"
+  }
+
+  for n in 0..5 { files += " daily.1/Photos/fair-{n}.jpg=photo" }
+  with_pages(files, () => {
+    expect run_command("d --only Office") == CommandResult {
+      stdout: """
+        4 snapshots, from weekly.0 to daily.0, in Office/ only
+
+        16.4 kB  4 copies  first copies of their contents
+        12.3 kB  3 copies  needless
+        28.7 kB  7 copies  in all
+
+        1. NIGHTLY: Renamed folders or files
+           cost   12.3 kB in 3 copies, about 4.1 kB each night it strikes
+           when   3 of 4 nights, from daily.2 to daily.0 (the latest)
+           what   Office/Inbox/letter-0 became Office/Filed/letter-0 (4.1 kB)
+                  Office/Inbox/letter-1 became Office/Filed/letter-1 (4.1 kB)
+                  Office/Inbox/letter-2 became Office/Filed/letter-2 (4.1 kB)
+           where  Office/Filed/
+
+        """,
+    }
+  })
+}
+
+test "a report on the top has every copy" with scenarios {
+  with_pages(clients, () => {
+    expect run_command("d --only .") == CommandResult {
+      stdout: """
+        2 snapshots, from 1 to 2, in ./ only
+
+        24.6 kB  6 copies  first copies of their contents
+        12.3 kB  3 copies  needless
+        36.9 kB  9 copies  in all
+
+        1. ONE-TIME: Renamed folder
+           cost   8.2 kB in 2 copies
+           when   2 (the latest)
+           what   Clients/Woolf/old/ became Clients/Woolf/new/
+           where  Clients/Woolf/new/
+
+        2. ONE-TIME: Renamed folder
+           cost   4.1 kB in 1 copy
+           when   2 (the latest)
+           what   Clients/Eliot/drafts/ became Clients/Eliot/sent/
+           where  Clients/Eliot/sent/
+
+        There are too few snapshots to tell whether a cause recurs.
+
+        """,
+    }
+  })
+}
+
+test "a folder that's empty, begins with a slash or goes up is refused" with scenarios {
+  with_pages(clients, () => {
+    result = run_command("d --only={each("", "/Clients", "Clients/Eliot/../Woolf")}")
+    expect result.exit_code == 2 and result.stdout == "" and result.stderr.contains("--only")
+  })
+}
+
+test "there's no outlook for one folder, even the top" with scenarios {
+  with_pages(clients, () => {
+    result = run_command("d --only {each("Clients", ".")} --outlook --free 1GB")
+    expect result.exit_code == 2 and result.stdout == "" and result.stderr.contains("--outlook")
+    expect run_command("--help").stdout.contains("--only FOLDER")
+  })
+}

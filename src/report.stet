@@ -7,6 +7,7 @@ import ./moves
 import ./outlook { Block, Outlook }
 import ./places
 import ./recurrence
+import ./scope { Scope }
 import ./space { ByteCount }
 import ./wording
 
@@ -122,10 +123,18 @@ fn list_copies(listed: [Appearance], names: [Text]) -> Text {
   listed.map(one => field("copy", "{one.cost} {names[one.night]}/{one.path}")).join("")
 }
 
-pub fn write(entries: [Entry], ranked: [Event], names: [Text], lists_copies: Bool) -> Text {
+// Takes just the copies that are to be counted, and the events that those are charged to.
+pub fn write(
+  entries: [Entry],
+  ranked: [Event],
+  names: [Text],
+  lists_copies: Bool,
+  only: Scope? = none,
+) -> Text {
   require names.size >= 2
 
-  var text = line("{names.size} snapshots, from {names[0]} to {names[names.size - 1]}")
+  place = if only is some(scope) { ", in {scope} only" } else { "" }
+  var text = line("{names.size} snapshots, from {names[0]} to {names[names.size - 1]}{place}")
   text += "\n{summary(entries)}"
   if ranked.is_empty() { text += "\nNo needless copies were found.\n" }
   for at, event in ranked {
