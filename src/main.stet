@@ -50,11 +50,26 @@ fn complain(exit_code: u8, message: Str) -> u8 {
   io.report(exit_code, "unshared: {system.unquoted_line(message)}")
 }
 
+fn list_problems(catalog: Catalog) {
+  for problem in catalog.problems { _ = complain(1, "{problem}") }
+}
+
 fn run(snapshots: [Location], options: Options, outlook_basis: Basis?) -> u8 {
   require snapshots.size >= 2
 
   var catalog = Catalog.new(), survey = Survey.new()
-  for snapshot in snapshots { survey.add(catalog.read(snapshot.path)) }
+  var is_folder_found = false
+  for snapshot in snapshots {
+    survey.add(catalog.read(snapshot.path))
+    if options.only is some(scope) and not is_folder_found {
+      is_folder_found = scope.may_have_files(survey.last_night)
+    }
+  }
+
+  if options.only is some(scope) and not is_folder_found and not scope.is_top() {
+    list_problems(catalog)
+    return complain(2, "no snapshot has a file in {scope}")
+  }
 
   // Whether a cause recurs is judged on the whole drive, whichever copies are counted.
   patterns = recurrence.find(survey.ledger.charges(), survey.spans.continued)
@@ -72,7 +87,7 @@ fn run(snapshots: [Location], options: Options, outlook_basis: Basis?) -> u8 {
   io.with_stdout(add => add(text)) catch e { return complain(2, "the report was lost: {e}") }
 
   if catalog.problems.is_empty() { return 0 }
-  for problem in catalog.problems { _ = complain(1, "{problem}") }
+  list_problems(catalog)
   complain(
     1,
     "{catalog.problems.size.with_noun("path")} couldn't be read, so there may be more waste",

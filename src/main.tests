@@ -1,5 +1,6 @@
 // These tests run the real main on a simulated machine.
 import file_details
+import io
 import system { FileTime }
 import unix { FileInfo }
 import server/scenarios { CommandResult, main_host, run_command, start_command, write_file }
@@ -843,5 +844,73 @@ test "there's no outlook for one folder, even the top" with scenarios {
     result = run_command("d --only {each("Clients", ".")} --outlook --free 1GB")
     expect result.exit_code == 2 and result.stdout == "" and result.stderr.contains("--outlook")
     expect run_command("--help").stdout.contains("--only FOLDER")
+  })
+}
+
+test "a folder that has no file in any snapshot is refused" with scenarios {
+  with_pages(clients, () => {
+    main_host().run_function(() => {
+      io.make_folders("d/2/Bare/inner")
+      file_details.make_symlink("../diary.txt", "d/2/Bare/link")
+    })
+
+    folder = each("diary.txt", "Clients/Eli", "Clients/*", "clients", "Eliot", "2/Clients", "Bare")
+    expect run_command("d --only {folder}") == refusal("no snapshot has a file in {folder}/")
+  })
+}
+
+test "a folder that only the oldest snapshot has isn't refused, nor one of empty files"
+    with scenarios {
+  with_files("1/Gone/a/f=1 2/Blank/f 3/diary=3", () => {
+    (folder, row) = each(("Gone", "first copies"), ("Blank", "empty files"))
+    result = run_command("d --only {folder}")
+    expect result.exit_code == 0 and result.stdout.contains("1 copy  {row}")
+  })
+}
+
+fn no_copies(folder: Str) -> Text {
+  "2 snapshots, from 1 to 2, in {folder} only\n\n0 B  0 copies  in all\n\n"
+    + "No needless copies were found.\n"
+}
+
+test "the top isn't refused, even if it has no files" with scenarios {
+  with_files("", () => {
+    main_host().run_function(() => for night in 1..=2 { io.make_folders("d/{night}") })
+    expect run_command("d --only .") == CommandResult { stdout: no_copies("./") }
+  })
+}
+
+test "a folder whose files are links to copies that were stored elsewhere costs nothing"
+    with scenarios {
+  with_files("1/Inbox/letter=Sir", () => {
+    main_host().run_function(() => {
+      io.make_folders("d/2/Filed")
+      file_details.make_hard_link("d/1/Inbox/letter", "d/2/Filed/letter")
+    })
+
+    expect run_command("d --only Filed") == CommandResult { stdout: no_copies("Filed/") }
+  })
+}
+
+test "a folder isn't said to have no files if they couldn't be read" with scenarios {
+  with_files("1/diary=1 2/Clients/Zola/drafts/nana=nana", () => {
+    place: Path = each("d/2", "d/2/Clients", "d/2/Clients/Zola", "d/2/Clients/Zola/drafts")
+    main_host().run_function(() => file_details.chmod(place, 0))
+    expect run_command("d --only Clients/Zola")
+      == CommandResult { ..run_command("d"), exit_code: 1, stdout: no_copies("Clients/Zola/") }
+  })
+}
+
+test "what couldn't be read elsewhere is listed, whether or not the folder is refused"
+    with scenarios {
+  with_pages(clients, () => {
+    main_host().run_function(() => file_details.chmod("d/1/Clients/Woolf", 0))
+    denied = `unshared: "d/1/Clients/Woolf": access is denied` + "\n"
+    result = run_command("d --only Clients/Eliot")
+    expect result.exit_code == 1 and result.stderr.starts_with(denied)
+    expect run_command("d --only Clients/Woolf-estate") == CommandResult {
+      exit_code: 2,
+      stderr: denied + "unshared: no snapshot has a file in Clients/Woolf-estate/\n",
+    }
   })
 }

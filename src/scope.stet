@@ -1,4 +1,5 @@
 // The folder that a report keeps to.
+import ./copies { Snapshot }
 import ./ledger { Entry }
 import ./wording
 
@@ -19,9 +20,19 @@ pub Scope is FromText {
   }
 }
 
+pub fn Scope.is_top(self) -> Bool { @folder.is_empty() }
+
 // Whether a file with this path is in the folder, at any depth.
 fn Scope.holds(self, path: Str) -> Bool {
-  @folder.is_empty() or (path.starts_with(@folder) and path.get(@folder.size) == '/')
+  @is_top() or (path.starts_with(@folder) and path.get(@folder.size) == '/')
+}
+
+// Whether the snapshot has a file in the folder, or may have one in a part that couldn't be read.
+pub fn Scope.may_have_files(self, snapshot: Snapshot) -> Bool {
+  snapshot.files.any((path, _) => @holds(path))
+    or snapshot.unread.any(
+      place => place == @folder or @holds(place) or Scope { folder: place }.holds(@folder)
+    )
 }
 
 // Returns the copies that were stored in the folder.
