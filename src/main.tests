@@ -914,3 +914,113 @@ test "what couldn't be read elsewhere is listed, whether or not the folder is re
     }
   })
 }
+
+test "a copy in the folder is judged against the whole drive" with scenarios {
+  files = "1/Inbox/emma=emma 1/Inbox/notes=first 1/Forms/contract=blank 2/Zola/emma=emma "
+    + "2/Zola/notes=blank 2/Zola/contract=blank 2/Forms/contract=blank"
+  with_pages(files, () => {
+    expect run_command("d --copies --only Zola").stdout.ends_with("""
+      12.3 kB  3 copies  in all
+
+      1. UNEXPLAINED
+         cost   4.1 kB in 1 copy
+         when   2 (the latest)
+         what   a new name for contents that were already stored
+         where  Zola/
+         copy   4096 2/Zola/contract
+
+      2. ONE-TIME: Renamed folder
+         cost   4.1 kB in 1 copy
+         when   2 (the latest)
+         what   Inbox/ became Zola/
+         where  Zola/
+         copy   4096 2/Zola/emma
+
+      NOT CHARGED: Real changes, to contents that were already stored
+         cost   4.1 kB in 1 copy
+         when   2 (the latest)
+         where  Zola/
+         copy   4096 2/Zola/notes
+
+      There are too few snapshots to tell whether a cause recurs.
+
+      """)
+  })
+}
+
+fn titles(report: Str) -> List<Text> {
+  report.lines().filter(row => row.get(1) == '.' and row.get(2) == ' ').map(row => "{row}")
+}
+
+test "a nightly cause keeps its title in a folder that it struck once" with scenarios {
+  with_files(letters().replace("Filed/letter-3", "Filed/Zola/letter-3"), () => {
+    report = run_command("d --only Filed/Zola").stdout
+    expect titles(report) == ["1. NIGHTLY: Renamed folders or files"]
+    expect report.contains("   cost   512 B in 1 copy\n   when   n4\n")
+  })
+}
+
+test "the unexplained group is nightly only if it grew nightly in the folder" with scenarios {
+  with_files("1/a=a 1/b=b 1/c=c 2/diary=2 3/Sent/x=a 4/Sent/y=b 5/Sent/Zola/z=c", () => {
+    expect titles(run_command("d --only Sent").stdout) == ["1. UNEXPLAINED, NIGHTLY"]
+    expect titles(run_command("d --only Sent/Zola").stdout) == ["1. UNEXPLAINED"]
+  })
+}
+
+const drawn_paths = ["a/f", "a/g", "a/b/f", "ab/f", "b/a/f", "f"]
+
+data Drawn { is_revised: Bool, is_touched: Bool }
+type Drive = List<[Drawn?; 6]> where 2 <= it.size <= 5
+
+// Returns each line that lists a copy, with its block's title. The unexplained group's mark is left
+// out, as that goes by the folder.
+fn copies_listed(report: Str) -> List<(Text, Text)> {
+  var listed = List<(Text, Text)>()
+  for block in report.split_text("\n\n") {
+    rows = block.lines()
+    title = (rows[0].cut_text(". ").1 else rows[0]).trim_suffix(", NIGHTLY")
+    for row in rows {
+      if row.starts_with("   copy") { listed.push((title, row)) }
+    }
+  }
+
+  listed.sorted()
+}
+
+test "a folder's report has just the whole report's copies that are in it, under the same titles" (
+  drive: Drive,
+) with scenarios {
+  with_files("", () => {
+    var written = List<Text>()
+    for night, files in drive {
+      top: Path = "d/{night}"
+      main_host().run_function(() => io.make_folders(top))
+      for at, drawn in files {
+        file = drawn else continue
+        path = top.inside(drawn_paths[at]) else panic("it's a plain path")
+        write_file("{path}", "{at % 3} {file.is_revised}")
+        time = FileTime.from_seconds(if file.is_touched { night * 60 } else { 0 })
+        main_host().run_function(() => file_details.set_times(path, time, time))
+        written.push(drawn_paths[at])
+      }
+    }
+
+    whole = run_command("d --copies")
+    (first_line, some(rest)) = whole.stdout.cut('\n') else panic("a report has lines")
+    expect run_command("d --copies --only .")
+      == CommandResult { stdout: "{first_line}, in ./ only\n{rest}" }
+    for folder in ["a/", "a/b/", "b/"] {
+      result = run_command("d --copies --only {folder}")
+      count = written.count(path => path.starts_with(folder))
+      if count == 0 {
+        expect result == refusal("no snapshot has a file in {folder}")
+        continue
+      }
+
+      expect result.exit_code == 0
+      expect result.stdout.contains("  {count.with_noun("copy", "copies")}  in all\n")
+      expect copies_listed(result.stdout) == copies_listed(whole.stdout)
+        .filter(((_, row)) => { row.cut('/').1?.starts_with(folder) == true })
+    }
+  })
+}
