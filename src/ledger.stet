@@ -185,7 +185,13 @@ pub fn Ledger.enter(edit self, night: Night, stored: Stored, names: [Name]) {
   })
 }
 
-pub fn Ledger.charges(self) -> List<Charge> { charges_among(@entries) }
+pub fn Ledger.charges(self) -> List<Charge> {
+  claim result == charges_among(@entries)
+  claim result.sum(charge => charge.cost)
+    == @entries.sum(entry => if entry.verdict is :needless(_) { entry.cost } else { 0 })
+
+  charges_among(@entries)
+}
 
 pub fn charges_among(entries: [Entry]) -> List<Charge> {
   claim every entry in entries {
@@ -197,8 +203,12 @@ pub fn charges_among(entries: [Entry]) -> List<Charge> {
   }
 
   claim result.size == entries.count(entry => entry.verdict is :needless(_))
-  claim result.sum(charge => charge.cost)
-    == entries.sum(entry => if entry.verdict is :needless(_) { entry.cost } else { 0 })
+  claim if every entry in entries {
+    if entry.verdict is :needless(charge) { charge.cost == entry.cost }
+  } {
+    result.sum(charge => charge.cost)
+      == entries.sum(entry => if entry.verdict is :needless(_) { entry.cost } else { 0 })
+  }
 
   entries.filter_map(entry => if entry.verdict is :needless(charge) { charge } else { none })
 }
