@@ -48,6 +48,13 @@ outlook = whole[len(report) :]
 assert f" in {twins * (nights - 1) + 1:,} copies\n   pace" in outlook, outlook
 assert "STILL AT WORK: Event 1" in outlook and outlook.endswith("/deep\n"), outlook
 
+command = [os.environ["PROGRAM"], "drive", "--only"]
+at_top = subprocess.check_output(command + ["."], text=True, timeout=120)
+assert at_top == report.replace("\n", ", in ./ only\n", 1), at_top
+part = subprocess.check_output(command + ["export-1"], text=True, timeout=120)
+assert "1. NIGHTLY: Renamed folders or files" in part and "\n2. " not in part, part
+assert f" {twins:,} copies  in all" in part, part
+
 agency = {"1/Forms/contract": "blank"}
 for n in range(files // 4):
     agency |= {f"1/old-{n}/contract": "blank", f"2/new-{n}/contract": "blank"}

@@ -55,3 +55,11 @@ expect_text ' 4/novel'
 # The free space is found through a link to the latest snapshot too.
 "$PROGRAM" drive/1 drive/0-latest --outlook > out
 expect_text '   free   '
+
+# A folder is named as it is on the disk, whatever its bytes.
+mkdir -p "named/1/$odd" "named/2/$odd" named/2/-draft
+seq 100 | tee "named/1/$odd/a" "named/2/$odd/a" > named/2/-draft/b
+"$PROGRAM" named --only "$odd" > out
+expect_text '2 copies  in all'
+"$PROGRAM" named --only=-draft > out
+expect_text '1 copy  in all'

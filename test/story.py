@@ -108,17 +108,22 @@ def stage_month():
     return expected
 
 
+def blocks_of(report):
+    """Returns each block's title, with the costs and paths of its copies."""
+    found = []
+    for line in report.splitlines():
+        if heading := re.fullmatch(r"\d+\. (.*)", line):
+            found.append((heading[1], []))
+        elif line.startswith("NOT CHARGED"):
+            found.append(("NOT CHARGED", []))
+        elif copy := re.fullmatch(r"   copy   (\d+) (.*)", line):
+            found[-1][1].append((int(copy[1]), copy[2]))
+    return found
+
+
 expected = stage_month()
 report = subprocess.check_output([os.environ["PROGRAM"], "--copies", "drive"], text=True)
-found = []
-for line in report.splitlines():
-    if heading := re.fullmatch(r"\d+\. (.*)", line):
-        found.append((heading[1], []))
-    elif line.startswith("NOT CHARGED"):
-        found.append(("NOT CHARGED", []))
-    elif copy := re.fullmatch(r"   copy   (\d+) (.*)", line):
-        found[-1][1].append((int(copy[1]), copy[2]))
-
+found = blocks_of(report)
 title, changes = found.pop()
 assert (title, [path for _, path in changes]) == ("NOT CHARGED", UNDONE), report
 
@@ -127,6 +132,19 @@ assert len(ranked) == 6, ranked
 assert [(title, sorted(copies)) for title, copies in found] == [
     (title, sorted(copies)) for title, copies in ranked
 ], report
+
+# A folder's report has the story's copies from that folder, ranked by what they cost there.
+for folder in ["Clients/", "Clients/Bronte/", "Archive/Austen/", "Inbox/", "Office/"]:
+    staged = []
+    for title, copies in [*expected.items(), ("NOT CHARGED", changes)]:
+        inside = sorted(copy for copy in copies if copy[1].split("/", 1)[1].startswith(folder))
+        if inside:
+            staged.append((title, inside))
+    staged.sort(key=lambda block: (block[0] == "NOT CHARGED", -sum(cost for cost, _ in block[1])))
+    part = subprocess.check_output(
+        [os.environ["PROGRAM"], "--copies", "--only", folder, "drive"], text=True
+    )
+    assert [(title, sorted(copies)) for title, copies in blocks_of(part)] == staged, part
 
 # Of the last seven nights' copies, only the indexer's are waste. Night 27's new query is a large
 # night for the diary, so it's set aside.
