@@ -12,6 +12,7 @@ Build it with `stet build`, which writes tmp/main, and install that as `unshared
 
     unshared backups                  # each folder in backups is a snapshot, ordered by name
     unshared backups --copies         # also list each block's copies, with their costs in bytes
+    unshared backups --only Clients   # count just the copies that were stored in one folder
     unshared backups --outlook        # follow the report with a forecast
     unshared backups --reverse        # the first name is the newest, as with backup.0
     unshared backups/2026-12-0[345]   # just these snapshots, oldest first
@@ -69,6 +70,25 @@ The survey has only names and contents to go by, so it has limits:
 A file is read only if another has the same size, and only once however many snapshots share it.
 Sixty nights of 40,000 small files, in 630,000 stored copies, took 20 s and 760 MB from a warm
 cache. An outlook on seven of them adds almost nothing, and one on all of them adds 240 MB.
+`--only` takes about as long, and adds up to 160 MB.
+
+## One folder
+
+`--only FOLDER` counts just the copies that were stored in that folder, at any depth, in the
+summary, the events, the NOT CHARGED block and `--copies`. FOLDER is a path from the top of each
+snapshot, as "where" prints it, with or without its closing slash, and `.` is the top. It matches
+whole names, with no wildcards, and needn't be in every snapshot. The first line names it:
+
+    28 snapshots, from 2026-12-01 to 2026-12-28, in Clients/Eliot/ only
+
+The whole drive is still surveyed. So a file that moved into the folder is charged there, and an
+event that's NIGHTLY on the drive keeps that title even if it struck this folder once. The
+unexplained group is marked NIGHTLY only if it grew nightly in the folder. A copy with several names
+counts under just one of them. If a client's folder was renamed, ask about each of its names.
+
+It exits with 2, and prints no report, if FOLDER is empty, begins with a slash or has `..` as a
+part, or if `--outlook` is given too. It also does if no snapshot has a file in the folder, unless
+that's the top or couldn't be read in full.
 
 ## The outlook
 
@@ -145,6 +165,11 @@ at the ranked events and the outlook's blocks.
 - Each charge is in exactly one event, the events add up to the waste, and the costliest is first.
 - The list behind the NOT CHARGED block has just the copies that were judged real changes, each with
   the space that it takes. That the printed block agrees with the summary is only tested.
+- `--only` selects just the copies that go under a name in the folder, and for the top that's all of
+  them. No charge or real change among those has a path outside it. A snapshot that was read in full
+  is found to have a file in the folder just if it does, and one that hides part of the folder is
+  never taken to have none. Reading FOLDER, the refusal itself, and printing only the selected
+  copies are only tested.
 - Each copy that took space on the outlook's nights is in exactly one block, and the blocks add up
   to "stored". A STILL AT WORK block has only copies charged to its event, which is never ONE-TIME.
   NOT WASTE has no charged copy, and SET ASIDE has no pace. Which copies are set aside is only
@@ -161,9 +186,10 @@ Only tested: reading the disk and noticing what can't be read, recognizing equal
 SHA-256), the order of the snapshots, finding renames and joining the nights of a slow one, telling
 accidents from causes that recur (including that those struck on three nights), the free space, the
 closing run of a tier, the order of the outlook's blocks and their "where", passing each step's
-answer to the next, and the text, including that the report is the same with an outlook. The tests
-use examples, slow models, generated histories of edits, renames, identical files and bad nights,
-and a staged month of backups on a real disk.
+answer to the next, and the text, including that the report is the same with an outlook, and
+differs only in its first line with `--only .`. The tests use examples, slow models, generated
+histories of edits, renames, identical files and bad nights, and a staged month of backups on a real
+disk.
 Owners, second disks, reused inode numbers and denied access are tried only on a simulated disk.
 
 Checked at run time: the program is allowed to read only what its command line names.
