@@ -147,38 +147,54 @@ The forecast has limits too:
 ## What's proved, and what's tested
 
 The proofs start from the files as they were read, with equal contents already recognized, and stop
-at the ranked events and the outlook's blocks.
+before anything is printed. To "charge" a copy is to count it as needless.
 
-- A copy isn't charged if any of its names held other contents the night before, or was in a part
-  that couldn't be read that night. The same goes for a name that comes back after any time away,
-  unless its new contents left another name meanwhile, as in a rename. Following a changed or
-  unreadable file to a new name is only tested.
+What's charged:
+
+- A copy isn't charged if, the night before, any of its names held other contents or was in a part
+  that couldn't be read. Nor is it if a name comes back with other contents, or its place couldn't
+  be read while it was away, unless those contents left another name meanwhile, as in a rename.
+  Following a changed or unreadable file to a new name is only tested, and has the limits above.
 - The first copy of any contents is never charged, and every copy is judged just once.
-- A new copy of contents that an earlier night stored is charged, for just the space that it takes,
-  if it isn't empty and all of its names held those contents the night before. That renamed,
-  returning and duplicated files are charged too is only tested.
-- A time, mode or owner is blamed only if it differs from the copy that the name last held, which
-  had the same contents. An incomplete night is blamed only if the file came back with all of those
-  the same. Either way, every night between was read at that place, and lacked the file.
-- A rename is blamed only for a name that the night before was seen to lack. Where it came from is
+- A file that's stored afresh with the same name and contents as the night before is charged, for
+  just the space that it takes, unless it's empty. If it has several names, that must be so of them
+  all. That renamed, returning and duplicated files are charged too is only tested.
+- The NOT CHARGED block is made from just the copies that were judged real changes, each with the
+  space that it takes. That those files did change, and that the block agrees with the summary, is
   only tested.
-- Each charge is in exactly one event, the events add up to the waste, and the costliest is first.
-- The list behind the NOT CHARGED block has just the copies that were judged real changes, each with
-  the space that it takes. That the printed block agrees with the summary is only tested.
-- `--only` selects just the copies that go under a name in the folder, and for the top that's all of
-  them. No charge or real change among those has a path outside it. A snapshot that was read in full
-  is found to have a file in the folder just if it does, and one that hides part of the folder is
-  never taken to have none. Reading FOLDER, the refusal itself, and printing only the selected
+
+What's blamed:
+
+- A copy is blamed on a time, mode or owner only if that differs from the last copy under its name,
+  which had the same contents. It's blamed on an incomplete night only if it came back with all of
+  those the same. Either way, any nights between were read at that place, and lacked the file.
+- A copy is blamed on a rename only if the night before was seen to lack its name. Where it came
+  from is only tested.
+- Each charged copy is in exactly one event, the events add up to the waste, and the costliest is
+  first. Which event it's in, and so that the event's title fits the copy's cause, is only tested.
+
+One folder:
+
+- Each copy goes by one name. `--only` selects just the copies whose name is in the folder, and
+  `--only .` selects them all. Choosing that name, reading FOLDER, and printing only the selected
   copies are only tested.
-- Each copy that took space on the outlook's nights is in exactly one block, and the blocks add up
-  to "stored". A STILL AT WORK block has only copies charged to its event, which is never ONE-TIME.
-  NOT WASTE has no charged copy, and SET ASIDE has no pace. Which copies are set aside is only
-  tested.
-- A block's pace, over the nights covered, comes to no less than its cost. That it's no higher than
-  it should be is only tested. The room is the most whole nights that fit at a given pace, but
-  adding up the paces is only tested.
-- A NIGHTLY event with a known cause is judged to be at work just if it struck in the last three
-  snapshots. That it then gets its block, and the same for the unexplained group, is only tested.
+- A folder is taken to have no files only if none was seen there and all of it could be read. If a
+  snapshot was read in full, a folder with no file is never taken to have one. The refusal that
+  follows is only tested.
+
+The outlook:
+
+- Each copy that took space on its nights is in exactly one block, and the blocks add up to
+  "stored". A STILL AT WORK block has only copies charged to its event, which is never ONE-TIME.
+  NOT WASTE has no charged copy.
+- SET ASIDE has no pace. Any other block's pace, over the nights covered, comes to at least its
+  cost. The room is the most whole nights that fit at a given pace. Which copies are set aside,
+  that a pace isn't too high, and adding up the paces are only tested. So it isn't proved that the
+  drive will last as long as the room says.
+- A NIGHTLY event with a known cause is judged to be at work just if one of its copies is in the
+  last three snapshots. That it then gets its block, and the same for the unexplained group, is only
+  tested. A STOPPED line doesn't prove that the cause has stopped, since its latest copies may have
+  been put in ONE-TIME events.
 
 The compiler checks that the program only reads files, and runs no other program.
 
