@@ -1024,3 +1024,113 @@ test "a folder's report has just the whole report's copies that are in it, under
     }
   })
 }
+
+// Each night has a new diary in the inbox.
+fn diaries(nights: Size) -> Text {
+  List.filled_by(nights, at => "n{at + 1}/Inbox/diary=diary-{at} ").join("")
+}
+
+// These numbers of letters come on the nights from the first, and each is filed on the next.
+fn filing(counts: [Size]) -> Text {
+  var files = ""
+  for at, count in counts {
+    for n in 0..count {
+      name = "letter-{at + 1}{if count == 1 { "" } else { "abcdefghij"[n..n + 1] }}"
+      files += "n{at + 1}/Inbox/{name}={name} n{at + 2}/Filed/{name}={name} "
+    }
+  }
+
+  files
+}
+
+test "a cause hasn't stopped if most of the files that it last struck are missing" with scenarios {
+  with_pages(mail(9) + letters(), () => {
+    expect outlook_of("d", "--free 100000") == """
+      OUTLOOK: 7 nights, from n3 to n9
+         stored 61.4 kB in 15 copies
+         pace   8.8 kB a night
+         free   100.0 kB
+         room   11 nights, or 15 nights if the waste stops
+
+      NOT WASTE: New and changed files
+         cost   45.1 kB in 11 copies, 6.4 kB a night
+         where  Mail/inbox (28.7 kB)
+                Inbox/ (16.4 kB)
+
+      STILL AT WORK: Event 1
+         cost   16.4 kB in 4 copies, 2.3 kB a night
+         where  Filed/letter-2 (4.1 kB)
+                Filed/letter-3 (4.1 kB)
+                Filed/letter-4 (4.1 kB)
+                Filed/letter-5 (4.1 kB)
+         fix    file things before their first backup, or leave out the folder that they wait in
+
+      UNSURE: Event 1, last on n6, but most of those files are missing from n9
+
+      """
+  })
+}
+
+test "the outlook is unsure of it even if none of its nights are covered" with scenarios {
+  with_pages(diaries(7) + filing([1, 1, 3]) + "n7/Filed/letter-3a=reply", () => {
+    expect outlook_of("d", "--nights 3 --free 1MB") == """
+      OUTLOOK: 3 nights, from n5 to n7
+         stored 16.4 kB in 4 copies
+         pace   5.5 kB a night
+         free   1.0 MB
+         room   183 nights
+
+      NOT WASTE: New and changed files
+         cost   16.4 kB in 4 copies, 5.5 kB a night
+         where  Inbox/diary (12.3 kB)
+                Filed/letter-3a (4.1 kB)
+
+      UNSURE: Event 1, last on n4, but most of those files are missing from n7
+
+      """
+  })
+}
+
+test "it has stopped if just half of them are missing, even if the rest have changed"
+    with scenarios {
+  with_pages(diaries(7) + filing([1, 1, 2]) + "n7/Filed/letter-3a=reply", () => {
+    expect run_command("d --outlook --free 1MB").stdout == """
+      7 snapshots, from n1 to n7
+
+      49.2 kB  12 copies  first copies of their contents
+      16.4 kB   4 copies  needless
+      65.5 kB  16 copies  in all
+
+      1. NIGHTLY: Renamed folders or files
+         cost   16.4 kB in 4 copies, about 5.5 kB each night it strikes
+         when   3 of 7 nights, from n2 to n4
+         what   Inbox/letter-1 became Filed/letter-1 (4.1 kB)
+                Inbox/letter-2 became Filed/letter-2 (4.1 kB)
+                Inbox/letter-3a became Filed/letter-3a (4.1 kB)
+                and 1 more (4.1 kB)
+         where  Filed/
+
+      OUTLOOK: 6 nights, from n2 to n7
+         stored 57.3 kB in 14 copies
+         pace   6.8 kB a night
+         free   1.0 MB
+         room   146 nights
+
+      NOT WASTE: New and changed files
+         cost   41.0 kB in 10 copies, 6.8 kB a night
+         where  Inbox/diary (24.6 kB)
+                rest of Inbox/ (12.3 kB)
+                rest of ./ (4.1 kB)
+
+      SET ASIDE: Not expected again
+         cost   16.4 kB in 4 copies
+         where  Filed/letter-1 (4.1 kB)
+                Filed/letter-2 (4.1 kB)
+                Filed/letter-3a (4.1 kB)
+                Filed/letter-3b (4.1 kB)
+
+      STOPPED: Event 1, last on n4
+
+      """
+  })
+}
