@@ -1,7 +1,9 @@
 // Compares the outlook with a slow model that's written from the ticket's words.
+import ./copies { Snapshot }
 import ./events { Heading }
 import ./ledger { Charge, Entry, Verdict }
 import ./outlook { Basis, Group, Nights }
+import ./samples
 
 type Day = Int where 0 <= it <= 7
 type Wanted = Int where 1 <= it <= 8
@@ -106,7 +108,8 @@ test "the outlook agrees with the model" (draws: List<[Copied; 4]>, wanted: Want
   ranked = events.rank(charges, heading_of)
   report = ranked.map(event => Source.all[event.charges[0].file])
   nights = outlook.choose_nights(Nights { first: 0, last: 7 }, wanted) else panic("there are seven")
-  forecast = outlook.make(entries, ranked, Basis { nights, free: 0 }, heading_of)
+  latest = Snapshot { files: Map.of_pairs([("f", samples.stored(0, 0))]) }
+  forecast = outlook.make(entries, ranked, Basis { nights, free: 0 }, latest, heading_of)
 
   expected = model(drawn, report, Size(min(wanted, 7)))
   expect forecast.blocks.map(

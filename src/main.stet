@@ -79,8 +79,10 @@ fn run(snapshots: [Location], options: Options, outlook_basis: Basis?) -> u8 {
   names = snapshots.map(snapshot => snapshot.name)
   var text = report.write(counted, ranked, names, options.copies, options.only)
   if outlook_basis is some(basis) {
-    forecast =
-      outlook.make(survey.ledger.entries, ranked, basis, charge => patterns.heading(charge))
+    forecast = outlook.make(survey.ledger.entries, ranked, basis, survey.last_night, charge => {
+      patterns.heading(charge)
+    })
+
     text += report.write_outlook(forecast, ranked, names, options.copies)
   }
 

@@ -1,6 +1,7 @@
 // Says what is still filling the drive, from what the latest nights stored.
-import ./copies { Night }
+import ./copies { Night, Snapshot }
 import ./events { Event, Heading }
+import ./history { lacks }
 import ./ledger { Charge, Entry }
 import ./recurrence
 import ./space { ByteCount }
@@ -45,6 +46,12 @@ pub fn standing_of(event: Event, latest: Night) -> Standing {
   if not recurrence.is_nightly(event) { return :not_recurring }
   last_struck = event.charges.map(charge => charge.night).max() else panic("an event has copies")
   if latest - last_struck >= nights_to_stop { :stopped(last_struck) } else { :at_work }
+}
+
+// Whether the snapshot was seen to lack most of the names that the event struck on that night.
+spec fn lacks_most(snapshot: Snapshot, event: Event, night: Night) -> Bool {
+  struck = event.charges.filter(charge => charge.night == night)
+  struck.count(charge => lacks(snapshot, charge.path)) * 2 > struck.size
 }
 
 // What an outlook starts from, apart from the survey.
@@ -160,11 +167,13 @@ pub data Outlook {
   standings: List<Standing>,  // in the order of the report's events
 }
 
-// Takes the report's events, and the function that sorted the charges into them.
+// Takes the report's events, the latest snapshot, and the function that sorted the charges into
+// those events.
 pub fn make(
   entries: [Entry],
   ranked: [Event],
   basis: Basis,
+  latest: Snapshot,
   heading_of: fn(Charge) -> Heading,
 ) -> Outlook {
   spec took_space = entries.filter(entry => {
@@ -204,6 +213,15 @@ pub fn make(
   }
 
   claim every block in result.blocks { is_paced(block, basis.nights) }
+
+  // No event is STOPPED while most of the files that it last struck are missing.
+  claim result.standings.size == ranked.size and every at in 0..ranked.size {
+    if result.standings[at] is :stopped(night) {
+      (any charge in ranked[at].charges { charge.night == night })
+        and (every charge in ranked[at].charges { charge.night <= night })
+        and not lacks_most(latest, ranked[at], night)
+    }
+  }
 
   nights = basis.nights
   stored = entries.filter(entry => entry.cost > 0 and nights.first <= entry.night <= nights.last)

@@ -32,7 +32,8 @@ fn wasted_on(night: Night, cost: Size, event: Size) -> Entry {
 fn blocks_of(entries: [Entry]) -> List<(Group, Int, Int)> {
   ranked = headings.map(heading => Event { heading, charges: [charge(1, 1)] })
   basis = Basis { nights: Nights { first: 1, last: 7 }, free: 0 }
-  forecast = make(entries, ranked, basis, charge => headings[charge.file])
+  forecast =
+    make(entries, ranked, basis, Snapshot { files: Map() }, charge => headings[charge.file])
   forecast.blocks.map(block => (block.group, cost_of(block.entries), block.pace))
 }
 
