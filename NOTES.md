@@ -27,6 +27,7 @@
 12. The report is the same with or without an outlook.
 13. With `--only`, no copy outside the folder is counted or listed.
 14. With `--only .`, the report differs only in its first line.
+15. No event is STOPPED while most of the files that it last struck are missing.
 
 ## Other rules
 
@@ -149,9 +150,12 @@ The outlook:
   fix to try. That includes the unexplained group if it's marked NIGHTLY. Other events' copies are
   SET ASIDE. Every copy that isn't charged is NOT WASTE, even one that couldn't be judged.
 - A NIGHTLY event has stopped if it has no copy in the last three snapshots, whichever nights are
-  covered. A copy that takes no space counts here, as it does in the report. The STOPPED lines come
-  last, together, in the report's order.
-- It has stopped even if those snapshots couldn't be read where it strikes. The run exits with 1.
+  covered. A copy that takes no space counts here, as it does in the report.
+- But it's UNSURE, and hasn't stopped, if the latest snapshot lacks more than half of the names that
+  it struck on its last night. Each copy counts once, by the name that the report gives it. A name
+  that holds other contents, or can't be read, isn't lacking.
+- So it has stopped even if those snapshots couldn't be read where it strikes. The run exits with 1.
+- The STOPPED and UNSURE lines come last, together, in the report's order.
 - An ON AND OFF event never gets a STOPPED line. Once it's cured, it's STILL AT WORK until its last
   copy is older than the nights covered.
 - If a block other than SET ASIDE has copies on three covered nights or more, a night that cost it

@@ -119,7 +119,9 @@ kB, MB, GB or TB, and is needed if the system can't say.
 Each copy that took space on those nights is in one block:
 
 - STILL AT WORK is an ON AND OFF event, or a NIGHTLY one that hasn't stopped. One that missed all of
-  the last three snapshots has stopped, and gets a STOPPED line at the end.
+  the last three snapshots has stopped, and gets a STOPPED line at the end. But if the latest lacks
+  more than half of the names that it struck on its last night, as when the drive is full, it's
+  still at work and gets an UNSURE line.
 - NOT WASTE is what isn't charged, such as a growing mailbox.
 - SET ASIDE is the other events, and any night that cost a block at least ten times its third
   costliest. It doesn't count toward the pace.
@@ -142,7 +144,12 @@ The forecast has limits too:
   With less, its cost may be set aside, and the room is then too hopeful.
 - What couldn't be read isn't in the pace. The outlook is still printed, with exit code 1.
 - A STOPPED line may be wrong if the last three snapshots couldn't be read in full, since the event
-  may have struck in a part that wasn't seen.
+  may have struck in a part that wasn't seen. It may also be wrong if a full drive left half of the
+  last files that were struck, or only cut them short, since just their names are looked for.
+- Snapshots can't show why files went. A cause that was cured stays UNSURE if the files that it last
+  struck were then deleted or moved.
+- An UNSURE event's pace is averaged with the nights that lacked its files, so the room is too
+  hopeful. If it struck on none of the nights covered, it has no block and no pace at all.
 
 ## What's proved, and what's tested
 

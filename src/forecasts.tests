@@ -21,7 +21,10 @@ table Weight | cost: Size {
   huge       | 200
 }
 
-data Copied { night: Day, source: Source, weight: Weight }
+// What the latest snapshot shows of a copy's name.
+type Fate = kept | missing | unreadable
+
+data Copied { night: Day, source: Source, weight: Weight, fate: Fate }
 
 // A charge has its source in place of its file.
 fn heading_of(charge: Charge) -> Heading {
@@ -39,7 +42,7 @@ fn entry_of(id: Size, one: Copied) -> Entry {
   (night, cost) = (Size(one.night), one.weight.cost)
   charge = Charge {
     night,
-    path: "f",
+    path: one.fate.name,
     cause: :unexplained(:new_name),
     cost,
     file: Size(Int(one.source)),
@@ -59,8 +62,15 @@ fn is_marked_nightly(drawn: [Copied], source: Source) -> Bool {
   [1, 2, 3, 4, 5].any(night => [0, 1, 2].all(later => struck(drawn, source, night + later)))
 }
 
-fn has_stopped(drawn: [Copied], source: Source) -> Bool {
+fn is_quiet(drawn: [Copied], source: Source) -> Bool {
   is_marked_nightly(drawn, source) and not [5, 6, 7].any(night => struck(drawn, source, night))
+}
+
+fn has_stopped(drawn: [Copied], source: Source) -> Bool {
+  last_night = drawn.last_where(one => one.source == source)?.night
+  last = drawn.filter(one => one.source == source and one.night == last_night)
+  is_quiet(drawn, source)
+    and last.count(one => one.fate is :missing) <= last.count(one => one.fate is not :missing)
 }
 
 // Returns each block's group, pace and copies. `report` has the events in their order.
@@ -108,7 +118,11 @@ test "the outlook agrees with the model" (draws: List<[Copied; 4]>, wanted: Want
   ranked = events.rank(charges, heading_of)
   report = ranked.map(event => Source.all[event.charges[0].file])
   nights = outlook.choose_nights(Nights { first: 0, last: 7 }, wanted) else panic("there are seven")
-  latest = Snapshot { files: Map.of_pairs([("f", samples.stored(0, 0))]) }
+  latest = Snapshot {
+    files: Map.of_pairs([("kept", samples.stored(0, 0))]),
+    unread: Set.of(["unreadable"]),
+  }
+
   forecast = outlook.make(entries, ranked, Basis { nights, free: 0 }, latest, heading_of)
 
   expected = model(drawn, report, Size(min(wanted, 7)))
@@ -120,7 +134,8 @@ test "the outlook agrees with the model" (draws: List<[Copied; 4]>, wanted: Want
   expect forecast.pace() == expected.sum(block => block.1)
   for at, source in report {
     expect (forecast.standings[at] is :stopped(_)) == has_stopped(drawn, source)
-    if forecast.standings[at] is :stopped(night) {
+    expect (forecast.standings[at] is :stopped(_) | :unsure(_)) == is_quiet(drawn, source)
+    if forecast.standings[at] is :stopped(night) | :unsure(night) {
       expect drawn.last_where(one => one.source == source)?.night == Int(night)
     }
   }

@@ -488,6 +488,13 @@ test "each event that has stopped gets a line, however long ago that was" with s
   with_diaries("1 2 3 4 5 6 7 8 9", () => {
     for night in 1..=5 { store("d/{night}/novel", night * 60) }
     for night in 2..=4 { write_file("d/{night}/spare-{night}", "1") }
+    link("d/4/spare-4", "d/9", "spare-4")
+    expect outlook_of("d", "--nights 1").ends_with(
+      "\n\nUNSURE: Event 1, last on 5, but most of those files are missing from 9\n"
+        + "STOPPED: Event 2, last on 4\n"
+    )
+
+    link("d/5/novel", "d/9", "novel")
     expect outlook_of("d", "--nights 1")
       .ends_with("\n\nSTOPPED: Event 1, last on 5\nSTOPPED: Event 2, last on 4\n")
   })
@@ -575,8 +582,17 @@ test "an outlook has the new files, a cause that's still at work, and an acciden
   })
 }
 
+// Gives a copy another name, as a backup does for a file that it finds unchanged.
+fn link(from: Path, folder: Path, name: Str) {
+  main_host().run_function(() => {
+    io.make_folders(folder)
+    file_details.make_hard_link(from, "{folder}/{name}")
+  })
+}
+
 test "a cause that has stopped is set aside" with scenarios {
   with_pages(mail(9) + letters(), () => {
+    link("d/n6/Filed/letter-5", "d/n9/Filed", "letter-5")
     expect outlook_of("d", "--free 100000") == """
       OUTLOOK: 7 nights, from n3 to n9
          stored 61.4 kB in 15 copies

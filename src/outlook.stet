@@ -5,6 +5,7 @@ import ./history { lacks }
 import ./ledger { Charge, Entry }
 import ./recurrence
 import ./space { ByteCount }
+import ./survey { is_unread }
 
 pub type NightCount = Int where it >= 1, "has to be 1 or more"
 
@@ -27,31 +28,42 @@ pub fn choose_nights(run: Nights, wanted: NightCount) -> Nights? {
   Nights { first: max(run.first, run.last - wanted) + 1, last: run.last }
 }
 
-// A NIGHTLY event that missed this many of the latest snapshots has stopped.
+// A NIGHTLY event that missed this many of the latest snapshots may have stopped.
 const nights_to_stop = 3
 
-pub type Standing = at_work | stopped(last_struck: Night) | not_recurring
-
-pub fn standing_of(event: Event, latest: Night) -> Standing {
-  claim if event.heading is :once(_, _) { result is :not_recurring }
-  claim if event.heading is :nightly(_) {
-    (result is :at_work) == any charge in event.charges { charge.night >= latest - 2 }
-  }
-
-  claim if result is :stopped(night) {
-    night < latest - 2 and every charge in event.charges { charge.night <= night }
-  }
-
-  if event.heading is :on_and_off(_) { return :at_work }
-  if not recurrence.is_nightly(event) { return :not_recurring }
-  last_struck = event.charges.map(charge => charge.night).max() else panic("an event has copies")
-  if latest - last_struck >= nights_to_stop { :stopped(last_struck) } else { :at_work }
-}
+pub type Standing =
+  | at_work
+  | unsure(last_struck: Night)  // it may only have had nothing to strike, as on a full drive
+  | stopped(last_struck: Night)
+  | not_recurring
 
 // Whether the snapshot was seen to lack most of the names that the event struck on that night.
 spec fn lacks_most(snapshot: Snapshot, event: Event, night: Night) -> Bool {
   struck = event.charges.filter(charge => charge.night == night)
   struck.count(charge => lacks(snapshot, charge.path)) * 2 > struck.size
+}
+
+fn standing_of(event: Event, last_night: Night, latest: Snapshot) -> Standing {
+  claim if event.heading is :once(_, _) { result is :not_recurring }
+  claim if event.heading is :nightly(_) {
+    result is not :not_recurring
+      and (result is :at_work) == any charge in event.charges { charge.night >= last_night - 2 }
+  }
+
+  claim if result is :stopped(night) | :unsure(night) {
+    night < last_night - 2
+      and (every charge in event.charges { charge.night <= night })
+      and (result is :unsure(_)) == lacks_most(latest, event, night)
+  }
+
+  if event.heading is :on_and_off(_) { return :at_work }
+  if not recurrence.is_nightly(event) { return :not_recurring }
+  last_struck = event.charges.map(charge => charge.night).max() else panic("an event has copies")
+  if last_night - last_struck < nights_to_stop { return :at_work }
+  struck = event.charges.filter(charge => charge.night == last_struck)
+  missing =
+    struck.count(charge => not latest.files.has(charge.path) and not is_unread(charge.path, latest))
+  if missing * 2 > struck.size { :unsure(last_struck) } else { :stopped(last_struck) }
 }
 
 // What an outlook starts from, apart from the survey.
@@ -70,15 +82,19 @@ spec fn exact_cost(entries: [Entry]) -> Int { entries.sum(entry => entry.cost) }
 
 pub fn cost_of(entries: [Entry]) -> Int { entries.sum(entry => entry.cost) }
 
-// Returns the position of each event that's still at work, by its heading.
-fn find_at_work(ranked: [Event], latest: Night) -> Map<Heading, Size> {
+// Returns the position of each event that's still at work, or may be, by its heading.
+fn find_at_work(ranked: [Event], standings: [Standing]) -> Map<Heading, Size> {
+  proved require standings.size == ranked.size and every at in 0..ranked.size {
+    if ranked[at].heading is :once(_, _) { standings[at] is :not_recurring }
+  }
+
   claim every heading, at in result {
     at < ranked.size and ranked[at].heading == heading and heading is not :once(_, _)
   }
 
   var at_work = Map<Heading, Size>()
   for at, event in ranked {
-    if standing_of(event, latest) is :at_work { at_work[event.heading] = at }
+    if standings[at] is :at_work | :unsure(_) { at_work[event.heading] = at }
   }
 
   at_work
@@ -225,7 +241,8 @@ pub fn make(
 
   nights = basis.nights
   stored = entries.filter(entry => entry.cost > 0 and nights.first <= entry.night <= nights.last)
-  at_work = find_at_work(ranked, nights.last)
+  standings = ranked.map(event => standing_of(event, nights.last, latest))
+  at_work = find_at_work(ranked, standings)
   large = find_large(stored, entry => group_of(entry, at_work, heading_of))
   blocks = gather(stored, nights, large, entry => {
     group = group_of(entry, at_work, heading_of)
@@ -236,13 +253,7 @@ pub fn make(
     }
   })
 
-  Outlook {
-    basis,
-    stored_cost: cost_of(stored),
-    stored_copies: stored.size,
-    blocks,
-    standings: ranked.map(event => standing_of(event, nights.last)),
-  }
+  Outlook { basis, stored_cost: cost_of(stored), stored_copies: stored.size, blocks, standings }
 }
 
 pub fn Outlook.pace(self) -> Int { @blocks.sum(block => block.pace) }

@@ -1,12 +1,17 @@
 import ./ledger { Verdict }
+import ./samples
 
 fn charge(night: Night, cost: Size) -> Charge {
   Charge { night, path: "f", cause: :unexplained(:new_name), cost, file: 0, first_stored: 0 }
 }
 
+fn holding(paths: [Str]) -> Snapshot {
+  Snapshot { files: Map.of(paths, path => ("{path}", samples.stored(0, 0))) }
+}
+
 // The standing of an event that struck on these nights, when the latest is night 9.
-fn standing(heading: Heading, nights: [Night]) -> Standing {
-  standing_of(Event { heading, charges: nights.map(night => charge(night, 1)) }, 9)
+fn standing(heading: Heading, nights: [Night], latest: Snapshot = holding(["f"])) -> Standing {
+  standing_of(Event { heading, charges: nights.map(night => charge(night, 1)) }, 9, latest)
 }
 
 expect standing(:nightly(:times), [5, 6, 7]) == :at_work
@@ -16,6 +21,22 @@ expect standing(:once(7, :renamed_folder("a", "b")), [7, 8, 9]) == :not_recurrin
 expect standing(:unexplained, [1, 2, 3, 7]) == :at_work
 expect standing(:unexplained, [1, 2, 3, 6]) == :stopped(6)
 expect standing(:unexplained, [0, 1, 2, 8, 9]) == :not_recurring
+expect standing(each(:nightly(:times), :unexplained), [4, 5, 6], holding([])) == :unsure(6)
+expect standing(:nightly(:times), [5, 6, 7], holding([])) == :at_work
+
+test "only the last night's names count, and one that can't be read isn't missing" {
+  struck: List<(Night, Str)> = [(1, "x"), (2, "y"), (3, "a/f"), (3, "a/g"), (3, "b")]
+  charges = struck.map(((night, path)) => Charge { ..charge(night, 1), path })
+  event = Event { heading: :nightly(:times), charges }
+  expect standing_of(event, 9, holding(["a/f", "b"])) == :stopped(3)
+  expect standing_of(event, 9, holding(["x", "y", "b"])) == :unsure(3)
+  expect standing_of(event, 9, Snapshot {
+    ..holding(["b"]),
+    unread: Set.of([each("", "a", "a/f")]),
+  }) == :stopped(3)
+
+  expect standing_of(event, 9, Snapshot { ..holding([]), unread: Set.of(["b"]) }) == :unsure(3)
+}
 
 fn stored_on(night: Night, cost: Size, verdict: Verdict = :first) -> Entry {
   Entry { id: 0, contents: 0, cost, night, first_name: "f", verdict }
@@ -32,8 +53,7 @@ fn wasted_on(night: Night, cost: Size, event: Size) -> Entry {
 fn blocks_of(entries: [Entry]) -> List<(Group, Int, Int)> {
   ranked = headings.map(heading => Event { heading, charges: [charge(1, 1)] })
   basis = Basis { nights: Nights { first: 1, last: 7 }, free: 0 }
-  forecast =
-    make(entries, ranked, basis, Snapshot { files: Map() }, charge => headings[charge.file])
+  forecast = make(entries, ranked, basis, holding(["f"]), charge => headings[charge.file])
   forecast.blocks.map(block => (block.group, cost_of(block.entries), block.pace))
 }
 

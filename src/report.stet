@@ -217,12 +217,15 @@ pub fn write_outlook(
     text += "\n{describe_block(block, ranked, names, lists_copies)}"
   }
 
-  var stopped = ""
+  missing = "most of those files are missing from {names[forecast.basis.nights.last]}"
+  var closing = ""
   for at, standing in forecast.standings {
-    if standing is :stopped(night) {
-      stopped += line("STOPPED: Event {at + 1}, last on {names[night]}")
+    closing += match standing {
+      :stopped(night) => line("STOPPED: Event {at + 1}, last on {names[night]}")
+      :unsure(night) => line("UNSURE: Event {at + 1}, last on {names[night]}, but {missing}")
+      :at_work | :not_recurring => ""
     }
   }
 
-  if stopped.is_empty() { text } else { "{text}\n{stopped}" }
+  if closing.is_empty() { text } else { "{text}\n{closing}" }
 }

@@ -63,7 +63,7 @@ pub fn Survey.new() -> Survey {
   Survey { ledger: Ledger.new(), last_night: Snapshot { files: Map() }, spans: Spans.new() }
 }
 
-fn is_unread(path: Str, snapshot: Snapshot) -> Bool {
+pub fn is_unread(path: Str, snapshot: Snapshot) -> Bool {
   claim result == snapshot.hides(path)
 
   if snapshot.unread.is_empty() { return false }
