@@ -1150,3 +1150,54 @@ test "it has stopped if just half of them are missing, even if the rest have cha
       """
   })
 }
+
+// Backs up a file on the nights from 1 to the last. It's stored afresh on the first and on those
+// listed, always with the same time, and is linked on the others.
+fn back_up(folder: Str, name: Str, last: Int, afresh: [Int]) {
+  for night in 1..=last {
+    if night == 1 or afresh.has(night) {
+      path: Path = "d/{night}/{folder}/{name}"
+      write_file("{path}", "{folder}/{name}".pad_end(4096, '.'))
+      time = FileTime.from_seconds(0)
+      main_host().run_function(() => file_details.set_times(path, time, time))
+    } else {
+      link("d/{night - 1}/{folder}/{name}", "d/{night}/{folder}", name)
+    }
+  }
+}
+
+test "a full copy every Monday is still at work" with scenarios {
+  with_files("", () => {
+    for name in ["emma", "romola"] { back_up("Books", name, 20, afresh: [6, 11, 16]) }
+    expect titles(run_command("d").stdout) == ["1. UNEXPLAINED, ON AND OFF"]
+    expect outlook_of("d", "--nights 16 --free 1MB") == """
+      OUTLOOK: 16 nights, from 5 to 20
+         stored 24.6 kB in 6 copies
+         pace   1.5 kB a night
+         free   1.0 MB
+         room   651 nights, or no limit if the waste stops
+
+      STILL AT WORK: Event 1
+         cost   24.6 kB in 6 copies, 1.5 kB a night
+         where  Books/emma (12.3 kB)
+                Books/romola (12.3 kB)
+         fix    look for duplicates, and check that --link-dest names the last snapshot
+
+      """
+  })
+}
+
+test "the unexplained group is on and off in a folder just if that folder's copies are"
+    with scenarios {
+  with_files("", () => {
+    back_up("Books", "emma", 12, afresh: [2, 7, 12])
+    for name in ["a", "b"] { back_up("Letters", name, 12, afresh: [7, 12]) }
+    back_up("Plays", "vera", 12, afresh: [4, 9])
+    expect titles(run_command("d").stdout) == ["1. UNEXPLAINED"]
+    expect titles(run_command("d --only Books").stdout) == ["1. UNEXPLAINED, ON AND OFF"]
+
+    for name in ["romola", "nana"] { back_up("Books", name, 12, afresh: [2, 7, 12]) }
+    expect titles(run_command("d").stdout) == ["1. UNEXPLAINED, ON AND OFF"]
+    expect titles(run_command("d --only Letters").stdout) == ["1. UNEXPLAINED"]
+  })
+}
