@@ -1,0 +1,79 @@
+// Draws causes that last, and accidents beside them, and checks which are told to be which.
+import system { FileTime }
+import ./causes { Cause, Clue }
+import ./copies { Night, Owner, Snapshot }
+import ./events
+import ./ledger { Charge, Entry }
+import ./outlook { Basis, Nights }
+import ./recurrence
+
+fn explained_causes() -> List<Cause> {
+  zero = FileTime.from_seconds(0)
+  [
+    :shifted_time(zero, FileTime.from_seconds(1)),
+    :shifted_time(zero, FileTime.from_seconds(3600)),
+    :shifted_time(zero, FileTime.from_seconds(86_400)),
+    :changed_mode(0o644, 0o600),
+    :changed_owner(Owner { user: 0, group: 0 }, Owner { user: 1, group: 1 }),
+    :renamed(:file("a", "b")),
+    :incomplete_night(0),
+  ]
+}
+
+// Charges `count` files, numbered from `file`, on one night.
+fn strike(night: Int, cause: Cause, file: Int, count: Int) -> List<Charge> {
+  List.filled_by(Size(count), offset => Charge {
+    night: Night(night),
+    path: "f",
+    cause,
+    cost: 1,
+    file: Size(file + offset),
+    first_stored: 0,
+  })
+}
+
+// Returns the copies that are STILL AT WORK, in an outlook on every night up to the last.
+fn still_at_work(unsorted: [Charge], last: Night) -> List<Charge> {
+  charges = unsorted.sorted_by(charge => charge.night)
+  entries = charges.map(charge => Entry {
+    id: 0,
+    contents: 0,
+    cost: charge.cost,
+    night: charge.night,
+    first_name: charge.path,
+    verdict: :needless(charge),
+  })
+
+  patterns = recurrence.find(charges)
+  ranked = events.rank(charges, charge => patterns.heading(charge))
+  basis = Basis { nights: Nights { first: 1, last }, free: 0 }
+  latest = Snapshot { files: Map(), unread: Set.of([""]) }
+  forecast = outlook.make(entries, ranked, basis, latest, charge => patterns.heading(charge))
+  forecast.blocks
+    .filter(block => block.group is :at_work(_))
+    .flat_map(block => ledger.charges_among(block.entries))
+}
+
+type Gap = Int where 2 <= it <= 8
+type Gaps = List<Gap> where 3 <= it.size <= 6
+type Files = Int where 1 <= it <= 12
+
+test "a job that keeps coming back to the same files is still at work, whatever it does to them" (
+  gaps: Gaps,
+  files: Files,
+  nightly_files: Files?,  // others, which were struck in the same way on the first nights
+) {
+  for cause in explained_causes() + Clue.all.map(clue => Cause.unexplained(clue)) {
+    var job = List<Charge>(), others = List<Charge>(), night = 0
+    for gap in gaps {
+      night += gap
+      job += strike(night, cause, 0, files)
+    }
+
+    if nightly_files is some(count) {
+      for early in 1..=4 { others += strike(early, cause, 100, count) }
+    }
+
+    expect still_at_work(job + others, Night(night + 5)).filter(charge => charge.file < 100) == job
+  }
+}
