@@ -122,7 +122,12 @@ Recurrence:
 - A mishap is on and off if it keeps returning to mostly the same files, on three nights or more.
   A night counts if at least half of its copies are of files that the mishap hit on three nights.
 - The unexplained group is marked nightly if it grew three nights running. The first snapshot's
-  duplicates don't count toward that, or toward its cost each night.
+  duplicates don't count toward that, toward its being on and off, or toward its cost each night.
+- The whole group is on and off if its copies pass the test for that, less each file's own nightly
+  streaks. The outlook then treats it as an ON AND OFF event, even if it's marked NIGHTLY. If it
+  isn't, its title is "UNEXPLAINED, ON AND OFF".
+- A file's own streak is its three nights running, and what pauses join to them. A new file that was
+  only taken into others' streaks has none.
 
 One folder:
 
@@ -147,7 +152,7 @@ The outlook:
 - A copy belongs to the night on which it was first seen. One that takes no space is in no block,
   and isn't counted in "stored". Empty blocks aren't printed.
 - Each ON AND OFF event, and each NIGHTLY one that hasn't stopped, has a STILL AT WORK block, with a
-  fix to try. That includes the unexplained group if it's marked NIGHTLY. Other events' copies are
+  fix to try. That includes the unexplained group if it's marked as either. Other events' copies are
   SET ASIDE. Every copy that isn't charged is NOT WASTE, even one that couldn't be judged.
 - A NIGHTLY event has stopped if it has no copy in the last three snapshots, whichever nights are
   covered. A copy that takes no space counts here, as it does in the report.

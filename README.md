@@ -72,6 +72,17 @@ Sixty nights of 40,000 small files, in 630,000 stored copies, took 20 s and 760 
 cache. An outlook on seven of them adds almost nothing, and one on all of them adds 240 MB.
 `--only` takes about as long, and adds up to 160 MB.
 
+## What recurs
+
+A cause is NIGHTLY if it strikes on three nights running, whether the same files or different ones.
+It's ON AND OFF if it keeps coming back to mostly the same files, on three nights or more, as a
+weekly job does. The unexplained group is marked in the same ways, so a full copy every Monday is
+`UNEXPLAINED, ON AND OFF`. The rules have limits:
+
+- The unexplained group is judged as a whole. Once it's on and off, any stray duplicate is STILL AT
+  WORK with it, and it never gets a STOPPED line. A weekly job that strikes different files each
+  time isn't seen to recur, whether or not it's explained.
+
 ## One folder
 
 `--only FOLDER` counts just the copies that were stored in that folder, at any depth, in the
@@ -83,8 +94,8 @@ whole names, with no wildcards, and needn't be in every snapshot. The first line
 
 The whole drive is still surveyed. So a file that moved into the folder is charged there, and an
 event that's NIGHTLY on the drive keeps that title even if it struck this folder once. The
-unexplained group is marked NIGHTLY only if it grew nightly in the folder. A copy with several names
-counts under just one of them. If a client's folder was renamed, ask about each of its names.
+unexplained group is marked NIGHTLY or ON AND OFF by the folder's copies alone. A copy with several
+names counts under just one of them. If a client's folder was renamed, ask about each of its names.
 
 It exits with 2, and prints no report, if FOLDER is empty, begins with a slash or has `..` as a
 part, or if `--outlook` is given too. It also does if no snapshot has a file in the folder, unless

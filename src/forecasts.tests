@@ -6,6 +6,7 @@ import ./outlook { Basis, Group, Nights }
 import ./samples
 
 type Day = Int where 0 <= it <= 7
+type FileNumber = Int where 0 <= it <= 1
 type Wanted = Int where 1 <= it <= 8
 
 // What stored a copy. All but the first are events.
@@ -24,11 +25,11 @@ table Weight | cost: Size {
 // What the latest snapshot shows of a copy's name.
 type Fate = kept | missing | unreadable
 
-data Copied { night: Day, source: Source, weight: Weight, fate: Fate }
+data Copied { night: Day, source: Source, weight: Weight, fate: Fate, file: FileNumber }
 
-// A charge has its source in place of its file.
+// A charge has its source in place of the night that its contents were first stored.
 fn heading_of(charge: Charge) -> Heading {
-  match Source.all[charge.file] {
+  match Source.all[charge.first_stored] {
     :writing => panic("writing isn't charged")
     :indexer => :nightly(:times)
     :filing => :nightly(:renames)
@@ -45,8 +46,8 @@ fn entry_of(id: Size, one: Copied) -> Entry {
     path: one.fate.name,
     cause: :unexplained(:new_name),
     cost,
-    file: Size(Int(one.source)),
-    first_stored: 0,
+    file: one.file,
+    first_stored: Size(Int(one.source)),
   }
 
   verdict: Verdict = if one.source is :writing { :first } else { :needless(charge) }
@@ -62,8 +63,34 @@ fn is_marked_nightly(drawn: [Copied], source: Source) -> Bool {
   [1, 2, 3, 4, 5].any(night => [0, 1, 2].all(later => struck(drawn, source, night + later)))
 }
 
+// A streak is three nights running, and any others that pauses of up to two nights join to them.
+fn is_in_streak(copies: [Copied], one: Copied) -> Bool {
+  nights = copies.filter(other => other.file == one.file).map(other => Int(other.night))
+  var joined = nights.filter(night => nights.has(night - 1) and nights.has(night + 1))
+  for _ in 0..7 {
+    joined = nights.filter(night => joined.any(other => (night - other).abs() <= 3))
+  }
+
+  joined.has(one.night)
+}
+
+fn is_on_and_off(drawn: [Copied], source: Source) -> Bool {
+  if source is not :duplicates { return source is :weekly_job }
+  own = drawn.filter(one => one.source == source and one.night > 0)
+  rest = own.filter(one => not is_in_streak(own, one))
+  repeated = [0, 1].filter(file => {
+    [1, 2, 3, 4, 5, 6, 7].count(night => rest.any(one => one.file == file and one.night == night))
+      >= 3
+  })
+
+  nights = rest.group_by(one => one.night).values()
+  nights.count(hit => hit.count(one => repeated.has(one.file)) * 2 >= hit.size) >= 3
+}
+
 fn is_quiet(drawn: [Copied], source: Source) -> Bool {
-  is_marked_nightly(drawn, source) and not [5, 6, 7].any(night => struck(drawn, source, night))
+  is_marked_nightly(drawn, source)
+    and not is_on_and_off(drawn, source)
+    and not [5, 6, 7].any(night => struck(drawn, source, night))
 }
 
 fn has_stopped(drawn: [Copied], source: Source) -> Bool {
@@ -81,7 +108,7 @@ fn model(drawn: [Copied], report: [Source], count: Size) -> List<(Group, Int, Li
     .filter(id => nights.has(drawn[id].night) and drawn[id].weight.cost > 0)
   var paced = List<(Group, Source)>()
   for at, source in report {
-    if source is :weekly_job
+    if is_on_and_off(drawn, source)
         or (is_marked_nightly(drawn, source) and not has_stopped(drawn, source)) {
       paced.push((:at_work(at), source))
     }
@@ -116,7 +143,7 @@ test "the outlook agrees with the model" (draws: List<[Copied; 4]>, wanted: Want
   charges =
     entries.filter_map(entry => if entry.verdict is :needless(charge) { charge } else { none })
   ranked = events.rank(charges, heading_of)
-  report = ranked.map(event => Source.all[event.charges[0].file])
+  report = ranked.map(event => Source.all[event.charges[0].first_stored])
   nights = outlook.choose_nights(Nights { first: 0, last: 7 }, wanted) else panic("there are seven")
   latest = Snapshot {
     files: Map.of_pairs([("kept", samples.stored(0, 0))]),

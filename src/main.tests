@@ -994,7 +994,8 @@ fn copies_listed(report: Str) -> List<(Text, Text)> {
   var listed = List<(Text, Text)>()
   for block in report.split_text("\n\n") {
     rows = block.lines()
-    title = (rows[0].cut_text(". ").1 else rows[0]).trim_suffix(", NIGHTLY")
+    marked = rows[0].cut_text(". ").1 else rows[0]
+    title = marked.trim_suffix(", NIGHTLY").trim_suffix(", ON AND OFF")
     for row in rows {
       if row.starts_with("   copy") { listed.push((title, row)) }
     }

@@ -56,7 +56,7 @@ fn standing_of(event: Event, last_night: Night, latest: Snapshot) -> Standing {
       and (result is :unsure(_)) == lacks_most(latest, event, night)
   }
 
-  if event.heading is :on_and_off(_) { return :at_work }
+  if recurrence.is_on_and_off(event) { return :at_work }
   if not recurrence.is_nightly(event) { return :not_recurring }
   last_struck = event.charges.map(charge => charge.night).max() else panic("an event has copies")
   if last_night - last_struck < nights_to_stop { return :at_work }

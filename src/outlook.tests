@@ -9,9 +9,11 @@ fn holding(paths: [Str]) -> Snapshot {
   Snapshot { files: Map.of(paths, path => ("{path}", samples.stored(0, 0))) }
 }
 
-// The standing of an event that struck on these nights, when the latest is night 9.
+// The standing of an event that struck a different file on each of these nights, when the latest is
+// night 9.
 fn standing(heading: Heading, nights: [Night], latest: Snapshot = holding(["f"])) -> Standing {
-  standing_of(Event { heading, charges: nights.map(night => charge(night, 1)) }, 9, latest)
+  charges = nights.map(night => Charge { ..charge(night, 1), file: night })
+  standing_of(Event { heading, charges }, 9, latest)
 }
 
 expect standing(:nightly(:times), [5, 6, 7]) == :at_work
@@ -23,6 +25,25 @@ expect standing(:unexplained, [1, 2, 3, 6]) == :stopped(6)
 expect standing(:unexplained, [0, 1, 2, 8, 9]) == :not_recurring
 expect standing(each(:nightly(:times), :unexplained), [4, 5, 6], holding([])) == :unsure(6)
 expect standing(:nightly(:times), [5, 6, 7], holding([])) == :at_work
+
+// The standing of the unexplained group, if it struck each file on its nights, of 20.
+fn unexplained_standing(files: [List<Night>]) -> Standing {
+  var charges = List<Charge>()
+  for file, nights in files {
+    charges += nights.map(night => Charge { ..charge(night, 1), file })
+  }
+
+  charges.sort_by(one => one.night)
+  standing_of(Event { heading: :unexplained, charges }, 19, holding(["f"]))
+}
+
+test "the unexplained group is on and off apart from its files' streaks and the first snapshot" {
+  expect unexplained_standing([[1, 6, 11]]) == :at_work
+  expect unexplained_standing([[0, 6, 11]]) == :not_recurring
+  expect unexplained_standing([[1, 6, 11], [11], [11]]) == :not_recurring
+  expect unexplained_standing([[1, 2, 3, 6, 10, 14]]) == :stopped(14)
+  expect unexplained_standing([[1, 2, 3, 7, 10, 14]]) == :at_work
+}
 
 test "only the last night's names count, and one that can't be read isn't missing" {
   struck: List<(Night, Str)> = [(1, "x"), (2, "y"), (3, "a/f"), (3, "a/g"), (3, "b")]

@@ -47,6 +47,15 @@ pub fn is_nightly(event: Event) -> Bool {
   }
 }
 
+// Whether the outlook treats the event as ON AND OFF. The unexplained group may be NIGHTLY too.
+pub fn is_on_and_off(event: Event) -> Bool {
+  if event.heading is not :unexplained { return event.heading is :on_and_off(_) }
+  var charges = growth(event)
+  in_streaks = streak_hits(charges)
+  charges.retain(charge => not in_streaks.has(hit_of(charge)))
+  not on_and_off_nights(charges).is_empty()
+}
+
 // Splits nights that are in order at each long pause, and keeps the parts with a nightly run.
 fn streaks(nights: [Night]) -> List<[Night]> {
   var found = List<[Night]>(), start = 0
@@ -73,14 +82,14 @@ fn hit_of(charge: Charge) -> Hit {
 }
 
 pub type Patterns {
-  nightly_hits: Set<Hit> = Set(),
+  nightly_hits: Set<Hit>,
   nightly_incidents: Set<Incident> = Set(),
   on_and_off_incidents: Set<Incident> = Set(),
   continued_renames: Map<(Night, Text, Text), Night>,
 }
 
-// Finds the files that one kind of cause hits night after night.
-fn Patterns.find_nightly_files(edit self, charges: [Charge]) {
+// Returns each file's own nightly streaks, in which one kind of cause hits it night after night.
+fn streak_hits(charges: [Charge]) -> Set<Hit> {
   var nights_hit = Map<(Size, Kind), List<Night>>()
   for charge in charges {
     hit = hit_of(charge)
@@ -88,11 +97,14 @@ fn Patterns.find_nightly_files(edit self, charges: [Charge]) {
     if nights.last() != hit.night { nights.push(hit.night) }
   }
 
+  var found = Set<Hit>()
   for (file, kind), nights in nights_hit {
     for streak in streaks(nights) {
-      for night in streak { @nightly_hits.add(Hit { file, kind, night }) }
+      for night in streak { found.add(Hit { file, kind, night }) }
     }
   }
+
+  found
 }
 
 // A file that was only just written can't have a streak yet. If it has been hit on every night
@@ -133,9 +145,9 @@ fn Patterns.find_nightly_incidents(edit self, mishap: Mishap, charges: [Charge])
   }
 }
 
-// Finds the nights when a mishap mostly hit files that it keeps coming back to, as a weekly job's
-// would.
-fn Patterns.find_on_and_off(edit self, mishap: Mishap, charges: [Charge]) {
+// Returns the nights when a mishap mostly hit files that it keeps coming back to, as a weekly job's
+// would, if there are enough of them.
+fn on_and_off_nights(charges: [Charge]) -> List<Night> {
   var nights_hit = Map<Size, Set<Night>>()
   for charge in charges {
     nights_hit.get_or_insert(charge.file, Set()).add(charge.night)
@@ -147,8 +159,7 @@ fn Patterns.find_on_and_off(edit self, mishap: Mishap, charges: [Charge]) {
     if repeats * 2 >= hit.size { nights.push(night) }
   }
 
-  if nights.size < times_to_recur { return }
-  for night in nights { @on_and_off_incidents.add(Incident { night, mishap }) }
+  if nights.size < times_to_recur { [] } else { nights }
 }
 
 // Takes the charges in the order of their nights, and the night that a folder's rename began, by
@@ -157,17 +168,16 @@ pub fn find(
   charges: [Charge],
   continued_renames: Map<(Night, Text, Text), Night> = Map(),
 ) -> Patterns {
-  var patterns = Patterns { continued_renames }
-  patterns.find_nightly_files(charges)
+  var patterns = Patterns { nightly_hits: streak_hits(charges), continued_renames }
   patterns.find_young_files(charges)
   rest = charges.filter(charge => patterns.heading(charge) is :once(_, _))
   for mishap, alike in rest.group_by(charge => mishap_of(charge.cause)) {
     // A folder isn't renamed the same way on nights running, though its files may arrive on them.
     if mishap is not :renamed_folder(_, _) { patterns.find_nightly_incidents(mishap, alike) }
-    patterns.find_on_and_off(
-      mishap,
-      alike.filter(charge => patterns.heading(charge) is :once(_, _)),
-    )
+    left = alike.filter(charge => patterns.heading(charge) is :once(_, _))
+    for night in on_and_off_nights(left) {
+      patterns.on_and_off_incidents.add(Incident { night, mishap })
+    }
   }
 
   patterns

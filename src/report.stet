@@ -87,16 +87,18 @@ fn appearances(event: Event) -> List<Appearance> {
   event.charges.map(charge => charge.appearance())
 }
 
+// The unexplained group has no one cause, so its title says what its own copies show.
+fn title(event: Event) -> Text {
+  plain = wording.title(event.heading)
+  if event.heading is not :unexplained { return plain }
+  if recurrence.is_nightly(event) { return "{plain}, NIGHTLY" }
+  if recurrence.is_on_and_off(event) { "{plain}, ON AND OFF" } else { plain }
+}
+
 fn describe(event: Event, names: [Text]) -> Text {
   cost = total_cost(event.charges)
   growth = recurrence.growth(event)
   nights = recurrence.nights_of(growth)
-  pattern = if event.heading is :unexplained and recurrence.is_nightly(event) {
-    ", NIGHTLY"
-  } else {
-    ""
-  }
-
   rate = if nights.size > 1 and event.heading is not :once(_, _) {
     ", about {size(total_cost(growth) / nights.size)} each night it strikes"
   } else {
@@ -105,7 +107,7 @@ fn describe(event: Event, names: [Text]) -> Text {
 
   listed = appearances(event)
   evidence = event.charges.map(charge => (wording.evidence(charge.cause, names), charge.cost))
-  line("{wording.title(event.heading)}{pattern}")
+  line(title(event))
     + field("cost", "{size(cost)} in {copies(event.charges.size)}{rate}")
     + field("when", wording.when(listed, names))
     + breakdown("what", evidence)

@@ -32,6 +32,13 @@ test "the unexplained group says if it grows every night" {
   ]
 }
 
+test "it says if it keeps coming back to the same files, unless it also grows every night" {
+  weekly = [duplicate(1, "f"), duplicate(6, "f"), duplicate(11, "f")]
+  nightly = List.filled_by(3, n => Charge { ..duplicate(12 + n, "g"), file: n + 1 })
+  expect title(Event { heading: :unexplained, charges: weekly }) == "UNEXPLAINED, ON AND OFF"
+  expect title(Event { heading: :unexplained, charges: weekly + nightly }) == "UNEXPLAINED, NIGHTLY"
+}
+
 test "a file's name can't add a line or an escape to the report" {
   event = Event { heading: :unexplained, charges: [duplicate(0, "a\n\u{1b}b")] }
   expect list_copies(appearances(event), ["mon"]) == "   copy   1000 mon/a\u{fffd}\u{fffd}b\n"
