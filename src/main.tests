@@ -1202,3 +1202,40 @@ test "the unexplained group is on and off in a folder just if that folder's copi
     expect titles(run_command("d --only Letters").stdout) == ["1. UNEXPLAINED"]
   })
 }
+
+test "a nightly cause that gets ten times worse is still one event" with scenarios {
+  with_pages(diaries(8) + filing([1, 1, 1, 1, 10, 10, 10]), () => {
+    expect run_command("d --outlook --free 1MB").stdout == """
+      8 snapshots, from n1 to n8
+
+      172.0 kB  42 copies  first copies of their contents
+      139.3 kB  34 copies  needless
+      311.3 kB  76 copies  in all
+
+      1. NIGHTLY: Renamed folders or files
+         cost   139.3 kB in 34 copies, about 19.9 kB each night it strikes
+         when   7 of 8 nights, from n2 to n8 (the latest)
+         what   Inbox/letter-1 became Filed/letter-1 (4.1 kB)
+                Inbox/letter-2 became Filed/letter-2 (4.1 kB)
+                Inbox/letter-3 became Filed/letter-3 (4.1 kB)
+                and 31 more (127.0 kB)
+         where  Filed/
+
+      OUTLOOK: 7 nights, from n2 to n8
+         stored 303.1 kB in 74 copies
+         pace   43.3 kB a night
+         free   1.0 MB
+         room   23 nights, or 42 nights if the waste stops
+
+      NOT WASTE: New and changed files
+         cost   163.8 kB in 40 copies, 23.4 kB a night
+         where  Inbox/
+
+      STILL AT WORK: Event 1
+         cost   139.3 kB in 34 copies, 19.9 kB a night
+         where  Filed/
+         fix    file things before their first backup, or leave out the folder that they wait in
+
+      """
+  })
+}
