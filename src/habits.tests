@@ -2,7 +2,7 @@
 import system { FileTime }
 import ./causes { Cause, Clue }
 import ./copies { Night, Owner, Snapshot }
-import ./events
+import ./events { Heading, kind_of, mishap_of }
 import ./ledger { Charge, Entry }
 import ./outlook { Basis, Nights }
 import ./recurrence
@@ -76,4 +76,36 @@ test "a job that keeps coming back to the same files is still at work, whatever 
 
     expect still_at_work(job + others, Night(night + 5)).filter(charge => charge.file < 100) == job
   }
+}
+
+// Returns each copy with its heading.
+fn headings(unsorted: [Charge]) -> List<(Charge, Heading)> {
+  charges = unsorted.sorted_by(charge => charge.night)
+  patterns = recurrence.find(charges)
+  charges.map(charge => (charge, patterns.heading(charge)))
+}
+
+table Level | files: Int {
+  one       | 1
+  nine      | 9
+  ten       | 10
+  hundred   | 100
+}
+
+type Length = Int where 3 <= it <= 7
+type Stages = List<(Level, Length)> where 1 <= it.size <= 4
+
+test "a cause that strikes new files every night is nightly, however its size changes for good" (
+  stages: Stages,
+) {
+  cause = each(explained_causes())
+  var charges = List<Charge>(), night = 0
+  for (level, length) in stages {
+    for _ in 0..length {
+      night += 1
+      charges += strike(night, cause, charges.size, level.files)
+    }
+  }
+
+  for (_, heading) in headings(charges) { expect heading == :nightly(kind_of(mishap_of(cause))) }
 }
