@@ -119,6 +119,9 @@ Recurrence:
 - Large accidents stay out of a small nightly cause. The usual number is never above the streak's
   median, which is the higher of two middle nights. So of seven nights running that move 1, 20, 1,
   20, 1, 20 and 1 different files, the three large ones are ONE-TIME.
+- The nights that are left out of a nightly cause for their number of copies are judged again by
+  themselves, by the same rule, until no more join. A streak with no usual number has no nightly
+  cause, so none of its nights is judged again.
 - A mishap is on and off if it keeps returning to mostly the same files, on three nights or more.
   A night counts if at least half of its copies are of files that the mishap hit on three nights.
 - The unexplained group is marked nightly if it grew three nights running. The first snapshot's

@@ -79,6 +79,9 @@ It's ON AND OFF if it keeps coming back to mostly the same files, on three night
 weekly job does. The unexplained group is marked in the same ways, so a full copy every Monday is
 `UNEXPLAINED, ON AND OFF`. The rules have limits:
 
+- A night that strikes ten times the usual number of different files is ONE-TIME, until three nights
+  running do. So the room is too hopeful for the first two nights after a cause gets ten times
+  worse, and one that grows tenfold every night or two may never be seen to recur.
 - The unexplained group is judged as a whole. Once it's on and off, any stray duplicate is STILL AT
   WORK with it, and it never gets a STOPPED line. A weekly job that strikes different files each
   time isn't seen to recur, whether or not it's explained.

@@ -11,7 +11,7 @@ pub const times_to_recur = 3
 // A streak survives a weekend, or a night or two when the backup failed.
 const longest_pause = 2
 
-// A night that hits this many times the usual number of copies has had an accident of its own.
+// A night that hits this many times the usual number of copies is left out of a nightly cause.
 const outlier_ratio = 10
 
 // Takes nights in order, with no repeats.
@@ -133,16 +133,30 @@ fn usual_count(counts: [Int]) -> Int? {
   })
 }
 
+// Takes the number of copies that a mishap hit on each night, and returns the nights of a nightly
+// cause. Those that hit far more are judged again by themselves, as the cause may have grown.
+fn nightly_nights(counts: Map<Night, Int>) -> Set<Night> {
+  var joined = Set<Night>(), waiting = counts.keys().sorted()
+  while not waiting.is_empty() {
+    var left_out = List<Night>()
+    for streak in streaks(waiting) {
+      usual = usual_count(streak.map(night => counts[night])) else continue
+      for night in streak {
+        if counts[night] < usual * outlier_ratio { joined.add(night) } else { left_out.push(night) }
+      }
+    }
+
+    waiting = left_out
+  }
+
+  joined
+}
+
 // Finds whether a mishap happens night after night, though to different files.
 fn Patterns.find_nightly_incidents(edit self, mishap: Mishap, charges: [Charge]) {
   var counts = Map<Night, Int>()
   for charge in charges { counts.increment(charge.night) }
-  nights = nights_of(charges)
-  for streak in streaks(nights) {
-    usual = usual_count(streak.map(night => counts[night])) else continue
-    ordinary = streak.filter(night => counts[night] < usual * outlier_ratio)
-    for night in ordinary { @nightly_incidents.add(Incident { night, mishap }) }
-  }
+  for night in nightly_nights(counts) { @nightly_incidents.add(Incident { night, mishap }) }
 }
 
 // Returns the nights when a mishap mostly hit files that it keeps coming back to, as a weekly job's

@@ -185,12 +185,14 @@ test "three large accidents stay out of a small nightly cause" {
 type Count = Int where it is 1 | 2 | 10 | 19 | 20
 type Counts = List<Count> where it.size <= 12
 
-test "a night that hits ten times as many copies as most nights do is an accident" (
+test "a night of ten times as many copies as most is an accident, outside a streak of large ones" (
   counts: Counts,
 ) {
   charges = moves_of(counts.map(count => Int(count)))
   patterns = find(charges)
+  large_streaks = streaks(nights_of(charges).filter(night => counts[night - 1] >= 10))
   for charge in charges {
+    if large_streaks.any(streak => streak.has(charge.night)) { continue }
     tonight = counts[charge.night - 1]
     if counts.count(count => count * 10 <= tonight) * 2 > counts.size {
       expect patterns.heading(charge) == :once(charge.night, :moved_files)
@@ -200,4 +202,19 @@ test "a night that hits ten times as many copies as most nights do is an acciden
 
 test "a cause is large, and nightly, if half of its nights are" {
   expect ranked(moves_of([1, 20, 1, 20, 1, 20])) == [(:nightly(:renames), 63)]
+}
+
+// The nights of the one-time events among those moves.
+fn accidents(charges: [Charge]) -> List<Night> {
+  ranked(charges)
+    .filter_map(((heading, _)) => if heading is :once(night, _) { night } else { none })
+}
+
+test "nights that are left out are judged again, with their own pauses and their own usual" {
+  small = List.filled(8, 1)
+  expect accidents(moves_of(small + [10, 10])) == [9, 10]
+  expect accidents(moves_of(small + [10, 10, 10, 1, 1, 10])) == []
+  expect accidents(moves_of(small + [10, 10, 10, 1, 1, 1, 10])) == [15]
+  expect accidents(moves_of(small + [10, 10, 10, 100])) == [12]
+  expect accidents(moves_of(small + [10, 10, 10, 10, 100, 100, 100])) == []
 }
