@@ -1239,3 +1239,102 @@ test "a nightly cause that gets ten times worse is still one event" with scenari
       """
   })
 }
+
+// A dated folder comes on each night from the first, and goes to the next of these on the next.
+fn dated_folders(parents: [Str]) -> Text {
+  var files = ""
+  for at, parent in parents {
+    scan = "day-{at + 1}/scan-{at + 1}={at}"
+    files += "n{at + 1}/Inbox/{scan} n{at + 2}/{parent}/{scan} "
+  }
+
+  files
+}
+
+test "filing a dated folder every night is nightly, and another rename isn't part of it"
+    with scenarios {
+  renamed = "n2/Clients/Austen/emma=emma n3/Clients/Austen-estate/emma=emma"
+  with_pages(diaries(5) + dated_folders(["Filed", "Filed", "Filed", "Filed"]) + renamed, () => {
+    expect run_command("d --outlook --free 1MB").stdout == """
+      5 snapshots, from n1 to n5
+
+      41.0 kB  10 copies  first copies of their contents
+      20.5 kB   5 copies  needless
+      61.4 kB  15 copies  in all
+
+      1. NIGHTLY: Renamed folders or files
+         cost   16.4 kB in 4 copies, about 4.1 kB each night it strikes
+         when   4 of 5 nights, from n2 to n5 (the latest)
+         what   Inbox/day-1/ became Filed/day-1/ (4.1 kB)
+                Inbox/day-2/ became Filed/day-2/ (4.1 kB)
+                Inbox/day-3/ became Filed/day-3/ (4.1 kB)
+                and 1 more (4.1 kB)
+         where  Filed/day-1/ (4.1 kB)
+                Filed/day-2/ (4.1 kB)
+                Filed/day-3/ (4.1 kB)
+                and 1 more (4.1 kB)
+
+      2. ONE-TIME: Renamed folder
+         cost   4.1 kB in 1 copy
+         when   n3
+         what   Clients/Austen/ became Clients/Austen-estate/
+         where  Clients/Austen-estate/
+
+      OUTLOOK: 4 nights, from n2 to n5
+         stored 53.2 kB in 13 copies
+         pace   12.3 kB a night
+         free   1.0 MB
+         room   81 nights, or 122 nights if the waste stops
+
+      NOT WASTE: New and changed files
+         cost   32.8 kB in 8 copies, 8.2 kB a night
+         where  Inbox/diary (16.4 kB)
+                rest of Inbox/ (12.3 kB)
+                rest of ./ (4.1 kB)
+
+      STILL AT WORK: Event 1
+         cost   16.4 kB in 4 copies, 4.1 kB a night
+         where  Filed/day-1/scan-1 (4.1 kB)
+                Filed/day-2/scan-2 (4.1 kB)
+                Filed/day-3/scan-3 (4.1 kB)
+                Filed/day-4/scan-4 (4.1 kB)
+         fix    file things before their first backup, or leave out the folder that they wait in
+
+      SET ASIDE: Not expected again
+         cost   4.1 kB in 1 copy
+         where  Clients/Austen-estate/emma
+
+      """
+  })
+}
+
+test "folders that go to different parents aren't one mishap" with scenarios {
+  with_pages(diaries(4) + dated_folders(["Filed", "Filed", "Archive"]), () => {
+    expect run_command("d").stdout == """
+      4 snapshots, from n1 to n4
+
+      28.7 kB   7 copies  first copies of their contents
+      12.3 kB   3 copies  needless
+      41.0 kB  10 copies  in all
+
+      1. ONE-TIME: Renamed folder
+         cost   4.1 kB in 1 copy
+         when   n2
+         what   Inbox/day-1/ became Filed/day-1/
+         where  Filed/day-1/
+
+      2. ONE-TIME: Renamed folder
+         cost   4.1 kB in 1 copy
+         when   n3
+         what   Inbox/day-2/ became Filed/day-2/
+         where  Filed/day-2/
+
+      3. ONE-TIME: Renamed folder
+         cost   4.1 kB in 1 copy
+         when   n4 (the latest)
+         what   Inbox/day-3/ became Archive/day-3/
+         where  Archive/day-3/
+
+      """
+  })
+}
