@@ -152,3 +152,59 @@ test "a rename is another event once its old folder has reappeared" {
   expect headings_of(nights).values()
     == [1, 1, 3, 3].map(night => Heading.once(Size(night), move.mishap()))
 }
+
+// What comes before a dated folder's name, before and after it's filed.
+table Filing | from: Str       | to: Str {
+  across     | "Inbox/"        | "Filed/"
+  in_place   | "Inbox/new-"    | "Inbox/old-"
+  from_top   | ""              | "Filed/2026/"
+  to_top     | "Office/Inbox/" | ""
+}
+
+// A folder may be filed on any night. Each of its two files is then left out for some nights.
+type Days = List<[Delay; 2]?> where it.size <= 7
+
+// The headings when the folders are filed on their nights, from 1, and their files have arrived.
+fn filing_headings(filing: Filing, days: Days) -> Map<(Size, Text), Heading> {
+  headings_of(List.filled_by(days.size + 3, night => {
+    var sources: List<Source> = [Source { path: "{filing.from}diary", contents: 99 }]
+    for day, filed in days {
+      delays = filed else continue
+      for file, delay in delays {
+        if day < night <= day + delay { continue }
+        parent = if night <= day { filing.from } else { filing.to }
+        sources.push(Source { path: "{parent}{day}/scan-{day}-{file}", contents: day * 2 + file })
+      }
+    }
+
+    sources
+  }))
+}
+
+test "folders that are filed alike recur just if three nights running each see one begin" (
+  filing: Filing,
+  days: Days,
+) {
+  var began = Map<Text, Int>()  // by the new folder
+  for day, filed in days {
+    if filed is some([a, b]) { began["{filing.to}{day}"] = day + 1 + min(a, b) }
+  }
+
+  // The nights of a run, and then those that a pause of up to two nights parts from them.
+  nights = began.values()
+  var nightly = nights.filter(night => nights.has(night - 1) and nights.has(night + 1))
+  for _ in days {
+    nightly = nights.filter(night => nightly.any(other => (night - other).abs() <= 3))
+  }
+
+  headings = filing_headings(filing, days)
+  expect headings.size == began.size * 2
+  for (_, path), heading in headings {
+    night = began[path.cut_last('/').0]
+    expect if nightly.has(night) {
+      heading == :nightly(:renames)
+    } else {
+      heading is :once(first, :renamed_folder(_, _)) and first == night
+    }
+  }
+}
