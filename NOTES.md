@@ -102,9 +102,9 @@ Blame:
 - Each renamed folder is its own event, and so is each shift by whole quarter hours up to 14 hours.
   Otherwise a night has at most one one-time event each for rounded times, other times, modes,
   owners, moved files and missing files.
-- One folder's rename whose files arrive over several nights is one ONE-TIME event, unless the old
-  folder holds files again between them. Its "when" gives the span, and its cost has no nightly
-  rate.
+- One folder's rename whose files arrive over several nights is one ONE-TIME event, unless it
+  recurs as below, or the old folder holds files again between them. Its "when" gives the span, and
+  its cost has no nightly rate.
 
 Recurrence:
 
@@ -114,8 +114,10 @@ Recurrence:
   pauses of up to two nights, and takes in new files that it has hit since they were written.
 - So is a mishap that happens three nights running to different files, apart from a night that hits
   ten times the usual number of copies. A number is usual only if three nights come within ten times
-  of it. One renamed folder doesn't count, however many nights its files take to arrive. Nightly
-  causes of one kind are one event.
+  of it. Nightly causes of one kind are one event.
+- In that rule, folders' renames with the same old parent and the same new parent are one mishap.
+  The top has no parent, so its move isn't like that of a folder in it. A slow rename counts once,
+  with all of its copies, on the first night that it was charged outside any file's streak.
 - Large accidents stay out of a small nightly cause. The usual number is never above the streak's
   median, which is the higher of two middle nights. So of seven nights running that move 1, 20, 1,
   20, 1, 20 and 1 different files, the three large ones are ONE-TIME.

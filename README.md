@@ -82,6 +82,10 @@ weekly job does. The unexplained group is marked in the same ways, so a full cop
 - A night that strikes ten times the usual number of different files is ONE-TIME, until three nights
   running do. So the room is too hopeful for the first two nights after a cause gets ten times
   worse, and one that grows tenfold every night or two may never be seen to recur.
+- Folders that go from the same parent to the same parent count as one cause, as when Inbox/day-N/
+  becomes Filed/day-N/. So three unrelated renames in Clients/ on three nights running are NIGHTLY
+  too. A filing is missed if its parents change every night or two, and so is a night that leaves
+  Inbox/ with no files, which reads as "Inbox/ became Filed/".
 - The unexplained group is judged as a whole. Once it's on and off, any stray duplicate is STILL AT
   WORK with it, and it never gets a STOPPED line. A weekly job that strikes different files each
   time isn't seen to recur, whether or not it's explained.

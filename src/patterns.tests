@@ -29,14 +29,14 @@ fn headings_of(nights: [List<Source>]) -> Map<(Size, Text), Heading> {
 }
 
 test "three folders that are each renamed once aren't nightly for sharing a contract" {
-  nights = ["a b c", "x b c", "x y c", "x y z"].map(folders => {
+  nights = ["1/a 2/b 3/c", "1/x 2/b 3/c", "1/x 2/y 3/c", "1/x 2/y 3/z"].map(folders => {
     folders.words().map(folder => Source { path: "{folder}/contract", contents: 0 })
   })
 
   expect headings_of(nights).values() == [
-    :once(1, :renamed_folder("a", "x")),
-    :once(2, :renamed_folder("b", "y")),
-    :once(3, :renamed_folder("c", "z")),
+    :once(1, :renamed_folder("1/a", "1/x")),
+    :once(2, :renamed_folder("2/b", "2/y")),
+    :once(3, :renamed_folder("3/c", "3/z")),
   ]
 }
 
@@ -57,11 +57,16 @@ type Delay = Int where 0 <= it <= 2
 data Renamed { night: LaterNight, delays: [Delay; 3] }
 type Folders = List<Renamed> where it.size <= 4
 
-test "a folder that's renamed once never recurs" (folders: Folders) {
+test "a folder that's renamed once never recurs, if just two share a parent" (folders: Folders) {
   nights = List.filled_by(night_count, night => {
     var sources = List<Source>()
     for number, folder in folders {
-      name = if night < folder.night { "old{number}" } else { "new{number}" }
+      name = if night < folder.night {
+        "{number / 2}/old{number}"
+      } else {
+        "{number / 2}/new{number}"
+      }
+
       sources.push(Source { path: "{name}/contract", contents: 0 })
       for file, delay in folder.delays {
         if folder.night <= night < folder.night + delay { continue }
@@ -78,7 +83,7 @@ test "a folder that's renamed once never recurs" (folders: Folders) {
     is_contract_alone =
       folder.delays.all(delay => delay > 0) and folders.any(other => other.night != folder.night)
     for (_, path), heading in headings {
-      if not path.starts_with("new{number}/") { continue }
+      if not path.contains("/new{number}/") { continue }
       expect if is_contract_alone and path.ends_with("contract") {
         heading is :unexplained
       } else {

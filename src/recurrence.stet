@@ -4,6 +4,7 @@
 import ./copies { Night }
 import ./events { Event, Heading, Kind, Mishap, kind_of, mishap_of }
 import ./ledger { Charge }
+import ./moves
 
 // Two can be an accident and its repair.
 pub const times_to_recur = 3
@@ -73,6 +74,20 @@ data Incident { night: Night, mishap: Mishap }
 
 fn incident_of(charge: Charge) -> Incident {
   Incident { night: charge.night, mishap: mishap_of(charge.cause) }
+}
+
+// What a cause does each night, if it strikes different files. Folders that go from one parent to
+// another are one routine, as when a dated folder is filed every day.
+type Routine = mishap(Mishap) | filing(from: Text?, to: Text?)
+
+fn parent_of(folder: Str) -> Text? {
+  if folder.is_empty() { none } else { "{moves.split(folder).0}" }
+}
+
+fn routine_of(charge: Charge) -> Routine {
+  mishap = mishap_of(charge.cause)
+  :renamed_folder(from, to) = mishap else return :mishap(mishap)
+  :filing(parent_of(from), parent_of(to))
 }
 
 data Hit { file: Size, kind: Kind, night: Night }
@@ -152,11 +167,22 @@ fn nightly_nights(counts: Map<Night, Int>) -> Set<Night> {
   joined
 }
 
-// Finds whether a mishap happens night after night, though to different files.
-fn Patterns.find_nightly_incidents(edit self, mishap: Mishap, charges: [Charge]) {
+// Finds whether a routine happens night after night, though to different files. A slow rename
+// counts wholly on the first night that it was charged, or it could make up a run by itself.
+fn Patterns.find_nightly_incidents(edit self, charges: [Charge]) {
+  var first_nights = Map<Heading, Night>(), counted_on = Map<Incident, Night>()
   var counts = Map<Night, Int>()
-  for charge in charges { counts.increment(charge.night) }
-  for night in nightly_nights(counts) { @nightly_incidents.add(Incident { night, mishap }) }
+  for charge in charges {
+    incident = incident_of(charge)
+    night = first_nights.get_or_insert(@one_time(incident), charge.night)
+    counts.increment(night)
+    counted_on[incident] = night
+  }
+
+  nightly = nightly_nights(counts)
+  for incident, night in counted_on {
+    if nightly.has(night) { @nightly_incidents.add(incident) }
+  }
 }
 
 // Returns the nights when a mishap mostly hit files that it keeps coming back to, as a weekly job's
@@ -185,12 +211,13 @@ pub fn find(
   var patterns = Patterns { nightly_hits: streak_hits(charges), continued_renames }
   patterns.find_young_files(charges)
   rest = charges.filter(charge => patterns.heading(charge) is :once(_, _))
-  for mishap, alike in rest.group_by(charge => mishap_of(charge.cause)) {
-    // A folder isn't renamed the same way on nights running, though its files may arrive on them.
-    if mishap is not :renamed_folder(_, _) { patterns.find_nightly_incidents(mishap, alike) }
+  for _, alike in rest.group_by(routine_of) {
+    patterns.find_nightly_incidents(alike)
     left = alike.filter(charge => patterns.heading(charge) is :once(_, _))
-    for night in on_and_off_nights(left) {
-      patterns.on_and_off_incidents.add(Incident { night, mishap })
+    for mishap, same in left.group_by(charge => mishap_of(charge.cause)) {
+      for night in on_and_off_nights(same) {
+        patterns.on_and_off_incidents.add(Incident { night, mishap })
+      }
     }
   }
 
@@ -220,6 +247,11 @@ pub fn Patterns.heading(self, charge: Charge) -> Heading {
   }
 
   if @on_and_off_incidents.has(incident) { return :on_and_off(incident.mishap) }
+  @one_time(incident)
+}
+
+// The incident's heading if it doesn't recur. The nights of a slow rename share one.
+fn Patterns.one_time(self, incident: Incident) -> Heading {
   :renamed_folder(from, to) = incident.mishap else return :once(incident.night, incident.mishap)
   :once(@continued_renames.get((incident.night, from, to)) else incident.night, incident.mishap)
 }

@@ -19,10 +19,12 @@ fn hits(nights: [Night], cause: Cause, file: Size = 0, count: Size = 1) -> List<
   }))
 }
 
+type Continued = Map<(Night, Text, Text), Night>
+
 // Returns each event's heading and number of copies.
-fn ranked(unsorted: [Charge]) -> List<(Heading, Int)> {
+fn ranked(unsorted: [Charge], continued_renames: Continued = Map()) -> List<(Heading, Int)> {
   charges = unsorted.sorted_by(charge => charge.night)
-  patterns = find(charges)
+  patterns = find(charges, continued_renames)
   found = events.rank(charges, charge => patterns.heading(charge))
   found.map(event => (event.heading, event.charges.size))
 }
@@ -217,4 +219,29 @@ test "nights that are left out are judged again, with their own pauses and their
   expect accidents(moves_of(small + [10, 10, 10, 1, 1, 1, 10])) == [15]
   expect accidents(moves_of(small + [10, 10, 10, 100])) == [12]
   expect accidents(moves_of(small + [10, 10, 10, 10, 100, 100, 100])) == []
+}
+
+// Files the folder with this number, of which `count` files arrive on the night.
+fn filed(folder: Size, night: Night, count: Size = 1) -> List<Charge> {
+  hits([night], :renamed(:folder("in/{folder}", "out/{folder}")), folder * 100 + night * 10, count)
+}
+
+test "all of a slow rename's copies count on its first night" {
+  others = filed(1, 1) + filed(2, 2) + filed(3, 3) + filed(4, 4)
+  late: Continued = Map.of_pairs([((6, "in/5", "out/5"), 5)])
+  expect ranked(others + filed(5, 5, 5) + filed(5, 6, 4), late) == [(:nightly(:renames), 13)]
+  expect ranked(others + filed(5, 5, 5) + filed(5, 6, 5), late)
+    == [(:once(5, :renamed_folder("in/5", "out/5")), 10), (:nightly(:renames), 4)]
+}
+
+test "that's the first night that it was charged, even if it began before" {
+  late: Continued = Map.of_pairs([((3, "in/3", "out/3"), 2)])
+  expect ranked(filed(1, 1) + filed(2, 2) + filed(3, 3), late) == [(:nightly(:renames), 3)]
+}
+
+test "renames are alike only if both parents are, and the top has none" {
+  others = hits([1], :renamed(:folder("a", "x")), 1) + hits([2], :renamed(:folder("b", "y")), 2)
+  expect ranked(others + hits([3], :renamed(:folder("c", "z")))) == [(:nightly(:renames), 3)]
+  (from, to) = each(("", "z"), ("c", ""), ("p/c", "z"), ("c", "p/z"))
+  expect ranked(others + hits([3], :renamed(:folder(from, to)))).size == 3
 }
