@@ -1338,3 +1338,61 @@ test "folders that go to different parents aren't one mishap" with scenarios {
       """
   })
 }
+
+// Like `filing`, but the second night's first letter takes two pages.
+fn filing_with_long_letter(counts: [Size]) -> Text {
+  filing(counts).replace("=letter-2a", "={"x".repeat(8192)}")
+}
+
+test "a night that costs a nightly cause ten times its third costliest is an accident"
+    with scenarios {
+  with_pages(diaries(5) + filing_with_long_letter([1, 9, 1, 1]), () => {
+    expect run_command("d").stdout == """
+      5 snapshots, from n1 to n5
+
+       73.7 kB  17 copies  first copies of their contents
+       53.2 kB  12 copies  needless
+      127.0 kB  29 copies  in all
+
+      1. ONE-TIME: Renamed or moved files
+         cost   41.0 kB in 9 copies
+         when   n3
+         what   Inbox/letter-2a became Filed/letter-2a (8.2 kB)
+                Inbox/letter-2b became Filed/letter-2b (4.1 kB)
+                Inbox/letter-2c became Filed/letter-2c (4.1 kB)
+                and 6 more (24.6 kB)
+         where  Filed/
+
+      2. NIGHTLY: Renamed folders or files
+         cost   12.3 kB in 3 copies, about 4.1 kB each night it strikes
+         when   3 of 5 nights, from n2 to n5 (the latest)
+         what   Inbox/letter-1 became Filed/letter-1 (4.1 kB)
+                Inbox/letter-3 became Filed/letter-3 (4.1 kB)
+                Inbox/letter-4 became Filed/letter-4 (4.1 kB)
+         where  Filed/
+
+      """
+  })
+}
+
+test "the event stays whole if that would leave it two nights" with scenarios {
+  with_pages(diaries(4) + filing_with_long_letter([1, 9, 1]), () => {
+    expect run_command("d").stdout == """
+      4 snapshots, from n1 to n4
+
+       65.5 kB  15 copies  first copies of their contents
+       49.2 kB  11 copies  needless
+      114.7 kB  26 copies  in all
+
+      1. NIGHTLY: Renamed folders or files
+         cost   49.2 kB in 11 copies, about 16.4 kB each night it strikes
+         when   3 of 4 nights, from n2 to n4 (the latest)
+         what   Inbox/letter-2a became Filed/letter-2a (8.2 kB)
+                Inbox/letter-1 became Filed/letter-1 (4.1 kB)
+                Inbox/letter-2b became Filed/letter-2b (4.1 kB)
+                and 8 more (32.8 kB)
+         where  Filed/
+
+      """
+  })
+}

@@ -245,3 +245,11 @@ test "renames are alike only if both parents are, and the top has none" {
   (from, to) = each(("", "z"), ("c", ""), ("p/c", "z"), ("c", "p/z"))
   expect ranked(others + hits([3], :renamed(:folder(from, to)))).size == 3
 }
+
+test "new files that get another mode once don't join a small file that flips its mode nightly" {
+  chmod = Cause.changed_mode(0o644, 0o600)
+  arrived =
+    hits([6], chmod, file: 1, count: 200).map(charge => Charge { ..charge, first_stored: 5 })
+  expect ranked(hits([1, 2, 3, 4, 5, 6, 7, 8, 9], chmod) + arrived)
+    == [(:once(6, :modes), 200), (:nightly(:modes), 9)]
+}
