@@ -109,3 +109,37 @@ test "a cause that strikes new files every night is nightly, however its size ch
 
   for (_, heading) in headings(charges) { expect heading == :nightly(kind_of(mishap_of(cause))) }
 }
+
+type MiddleNight = Int where 2 <= it <= 6
+type Ratio = Int where 10 <= it <= 1_000_000
+
+data Accident { night: MiddleNight, files: Files, ratio: Ratio, are_files_new: Bool }
+type Accidents = List<Accident> where 1 <= it.size <= 2
+
+test "an accident that dwarfs a nightly cause of its kind is one-time, and the cause stays nightly" (
+  accidents: Accidents,
+  is_same_file: Bool,
+) {
+  cause = each(explained_causes())
+  var charges = List<Charge>()
+  for night in 1..=7 {
+    charges += strike(night, cause, if is_same_file { 0 } else { night }, 1)
+  }
+
+  for at, accident in accidents {
+    first_stored = Night(if accident.are_files_new { accident.night - 1 } else { 0 })
+    charges += strike(accident.night, cause, 100 * (at + 1), accident.files)
+      .map(charge => Charge { ..charge, cost: Size(accident.ratio), first_stored })
+  }
+
+  // Only a file's own streak tells the cause's copies from the accident's on the same night.
+  for (charge, heading) in headings(charges) {
+    is_own_streak = is_same_file and charge.file == 0
+    expect heading
+      == if accidents.any(one => one.night == charge.night) and not is_own_streak {
+        :once(charge.night, mishap_of(cause))
+      } else {
+        :nightly(kind_of(mishap_of(cause)))
+      }
+  }
+}
