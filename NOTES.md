@@ -126,8 +126,13 @@ Recurrence:
   cause, so none of its nights is judged again.
 - A mishap is on and off if it keeps returning to mostly the same files, on three nights or more.
   A night counts if at least half of its copies are of files that the mishap hit on three nights.
-- The unexplained group is marked nightly if it grew three nights running. The first snapshot's
-  duplicates don't count toward that, toward its being on and off, or toward its cost each night.
+- After all the other rules, a night that costs a NIGHTLY event at least ten times its third
+  costliest is an accident, unless it costs nothing. Its copies become ONE-TIME, grouped as usual,
+  except those in a file's own streak. If that would leave the event fewer than three nights, it
+  stays whole. This is done once, and a slow rename's copies count here on the nights they arrived.
+- The unexplained group is never split. It's marked nightly if it grew three nights running. The
+  first snapshot's duplicates don't count toward that, toward its being on and off, or toward its
+  cost each night.
 - The whole group is on and off if its copies pass the test for that, less each file's own nightly
   streaks. The outlook then treats it as an ON AND OFF event, even if it's marked NIGHTLY. If it
   isn't, its title is "UNEXPLAINED, ON AND OFF".

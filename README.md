@@ -86,8 +86,12 @@ weekly job does. The unexplained group is marked in the same ways, so a full cop
   becomes Filed/day-N/. So three unrelated renames in Clients/ on three nights running are NIGHTLY
   too. A filing is missed if its parents change every night or two, and so is a night that leaves
   Inbox/ with no files, which reads as "Inbox/ became Filed/".
-- The unexplained group is judged as a whole. Once it's on and off, any stray duplicate is STILL AT
-  WORK with it, and it never gets a STOPPED line. A weekly job that strikes different files each
+- A night that costs a NIGHTLY event at least ten times its third costliest is ONE-TIME, along with
+  that night's ordinary copies. So at most two nights are split off, and three accidents of like
+  cost all stay NIGHTLY. So does a file that was itself struck three nights running, and any
+  accident that would leave the event fewer than three nights.
+- The unexplained group is never split. Once it's on and off, any stray duplicate is STILL AT WORK
+  with it, and it never gets a STOPPED line. A weekly job that strikes different files each
   time isn't seen to recur, whether or not it's explained.
 
 ## One folder

@@ -105,15 +105,11 @@ fn group_of(entry: Entry, at_work: Map<Heading, Size>, heading_of: fn(Charge) ->
   if at_work.get(heading_of(charge)) is some(event) { :at_work(event) } else { :set_aside }
 }
 
-// A night that cost a block this many times its third costliest isn't expected again.
-const large_ratio = 10
-
 // Takes a block's copies, with none yet set aside.
 fn large_nights(entries: [Entry]) -> List<Night> {
   var costs = Map<Night, Int>()
   for entry in entries { costs.get_or_insert(entry.night, 0) += entry.cost }
-  third_costliest = costs.values().sorted().reversed().get(2) else return []
-  costs.keys().filter(night => costs[night] / large_ratio >= third_costliest)
+  recurrence.large_nights(costs)
 }
 
 fn find_large(stored: [Entry], group_for: fn(Entry) -> Group) -> Map<Group, List<Night>> {

@@ -15,6 +15,15 @@ const longest_pause = 2
 // A night that hits this many times the usual number of copies is left out of a nightly cause.
 const outlier_ratio = 10
 
+// A night that cost this many times the third costliest isn't expected again.
+const large_ratio = 10
+
+// Takes what each night cost an event, or a block of the outlook.
+pub fn large_nights(costs: Map<Night, Int>) -> List<Night> {
+  third_costliest = costs.values().sorted().reversed().get(2) else return []
+  costs.keys().filter(night => costs[night] > 0 and costs[night] / large_ratio >= third_costliest)
+}
+
 // Takes nights in order, with no repeats.
 pub fn has_nightly_run(nights: [Night]) -> Bool {
   claim result == any i in 2..nights.size { nights[i] == nights[i - 2] + 2 }
@@ -52,7 +61,7 @@ pub fn is_nightly(event: Event) -> Bool {
 pub fn is_on_and_off(event: Event) -> Bool {
   if event.heading is not :unexplained { return event.heading is :on_and_off(_) }
   var charges = growth(event)
-  in_streaks = streak_hits(charges)
+  in_streaks = find_streak_hits(charges)
   charges.retain(charge => not in_streaks.has(hit_of(charge)))
   not on_and_off_nights(charges).is_empty()
 }
@@ -97,14 +106,16 @@ fn hit_of(charge: Charge) -> Hit {
 }
 
 pub type Patterns {
-  nightly_hits: Set<Hit>,
+  streak_hits: Set<Hit>,
+  young_hits: Set<Hit> = Set(),  // of the files that were taken into others' streaks
   nightly_incidents: Set<Incident> = Set(),
   on_and_off_incidents: Set<Incident> = Set(),
+  accidents: Set<(Kind, Night)> = Set(),  // the nights that are split from each nightly event
   continued_renames: Map<(Night, Text, Text), Night>,
 }
 
 // Returns each file's own nightly streaks, in which one kind of cause hits it night after night.
-fn streak_hits(charges: [Charge]) -> Set<Hit> {
+fn find_streak_hits(charges: [Charge]) -> Set<Hit> {
   var nights_hit = Map<(Size, Kind), List<Night>>()
   for charge in charges {
     hit = hit_of(charge)
@@ -127,16 +138,17 @@ fn streak_hits(charges: [Charge]) -> Set<Hit> {
 fn Patterns.find_young_files(edit self, charges: [Charge]) {
   var with_streaks = Set<Incident>()
   for charge in charges {
-    if @nightly_hits.has(hit_of(charge)) { with_streaks.add(incident_of(charge)) }
+    if @streak_hits.has(hit_of(charge)) { with_streaks.add(incident_of(charge)) }
   }
 
   for charge in charges {
     // The files of the first snapshot may be of any age.
     if charge.first_stored == 0 or charge.night == charge.first_stored { continue }
     hit = hit_of(charge)
-    is_always_hit = charge.night == charge.first_stored + 1
-      or @nightly_hits.has(Hit { ..hit, night: charge.night - 1 })
-    if is_always_hit and with_streaks.has(incident_of(charge)) { @nightly_hits.add(hit) }
+    if @streak_hits.has(hit) { continue }
+    before = Hit { ..hit, night: charge.night - 1 }
+    is_always_hit = charge.night == charge.first_stored + 1 or @young_hits.has(before)
+    if is_always_hit and with_streaks.has(incident_of(charge)) { @young_hits.add(hit) }
   }
 }
 
@@ -202,13 +214,30 @@ fn on_and_off_nights(charges: [Charge]) -> List<Night> {
   if nights.size < times_to_recur { [] } else { nights }
 }
 
+// Finds the nights that cost a nightly event far more than its others, if it can spare them.
+fn Patterns.find_accidents(edit self, charges: [Charge]) {
+  var costs = Map<Kind, Map<Night, Int>>(), with_streaks = Set<(Kind, Night)>()
+  for charge in charges {
+    :nightly(kind) = @heading(charge) else continue
+    costs.get_or_insert(kind, Map()).get_or_insert(charge.night, 0) += charge.cost
+    if @streak_hits.has(hit_of(charge)) { with_streaks.add((kind, charge.night)) }
+  }
+
+  for kind, by_night in costs {
+    large = large_nights(by_night)
+    emptied = large.count(night => not with_streaks.has((kind, night)))
+    if by_night.size - emptied < times_to_recur { continue }
+    for night in large { @accidents.add((kind, night)) }
+  }
+}
+
 // Takes the charges in the order of their nights, and the night that a folder's rename began, by
 // each later one on which its files arrived.
 pub fn find(
   charges: [Charge],
   continued_renames: Map<(Night, Text, Text), Night> = Map(),
 ) -> Patterns {
-  var patterns = Patterns { nightly_hits: streak_hits(charges), continued_renames }
+  var patterns = Patterns { streak_hits: find_streak_hits(charges), continued_renames }
   patterns.find_young_files(charges)
   rest = charges.filter(charge => patterns.heading(charge) is :once(_, _))
   for _, alike in rest.group_by(routine_of) {
@@ -221,6 +250,7 @@ pub fn find(
     }
   }
 
+  patterns.find_accidents(charges)
   patterns
 }
 
@@ -242,8 +272,11 @@ pub fn Patterns.heading(self, charge: Charge) -> Heading {
 
   incident = incident_of(charge)
   if incident.mishap is :unexplained { return :unexplained }
-  if @nightly_hits.has(hit_of(charge)) or @nightly_incidents.has(incident) {
-    return :nightly(kind_of(incident.mishap))
+  hit = hit_of(charge)
+  if @streak_hits.has(hit) { return :nightly(hit.kind) }
+  if @young_hits.has(hit) or @nightly_incidents.has(incident) {
+    is_accident = @accidents.has((hit.kind, hit.night))
+    return if is_accident { @one_time(incident) } else { :nightly(hit.kind) }
   }
 
   if @on_and_off_incidents.has(incident) { return :on_and_off(incident.mishap) }

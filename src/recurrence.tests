@@ -253,3 +253,62 @@ test "new files that get another mode once don't join a small file that flips it
   expect ranked(hits([1, 2, 3, 4, 5, 6, 7, 8, 9], chmod) + arrived)
     == [(:once(6, :modes), 200), (:nightly(:modes), 9)]
 }
+
+// Each night, from the first, moves one file of that cost.
+fn moves_costing(costs: [Size]) -> List<Charge> {
+  moves_of(costs.map(_ => 1)).map(charge => Charge { ..charge, cost: costs[charge.night - 1] })
+}
+
+test "a night is an accident from ten times the third costliest, if three nights are left" {
+  expect accidents(moves_costing([3, 29, 3, 1])) == []
+  expect accidents(moves_costing([3, 30, 3, 1])) == [2]
+  expect accidents(moves_costing([3, 30, 300, 1])) == []
+  expect accidents(moves_costing([3, 30, 300, 1, 1])) == [3, 2]
+  expect accidents(moves_costing([30, 30, 30, 1, 1, 1, 1])) == []
+}
+
+test "a night that costs nothing is never an accident" {
+  expect accidents(moves_costing([0, 0, 0, 0])) == []
+  expect accidents(moves_costing([0, 50, 0, 0])) == [2]
+}
+
+test "an accident's copies are grouped as usual, and its night keeps a file's own streak" {
+  moved = Cause.renamed(:file("a", "b"))
+  large = moves_costing([1, 1, 50]) + filed(1, 2) + filed(2, 3) + filed(3, 4)
+  expect ranked(large + hits([2, 3, 4], moved, file: 9)) == [
+    (:once(3, :moved_files), 1),
+    (:nightly(:renames), 7),
+    (:once(3, :renamed_folder("in/2", "out/2")), 1),
+  ]
+}
+
+test "an accident doesn't join an on and off event of its night" {
+  young = Charge { ..hits([3], touched(), file: 2)[0], cost: 100, first_stored: 2 }
+  expect ranked(hits([1, 2, 3], touched()) + hits([3, 10, 17], touched(), file: 1) + [young])
+    == [(:once(3, :reset_times), 1), (:nightly(:times), 3), (:on_and_off(:reset_times), 3)]
+}
+
+test "the unexplained group is never split" {
+  charges =
+    moves_costing([1, 50, 1, 1]).map(one => Charge { ..one, cause: :unexplained(:new_name) })
+  expect ranked(charges) == [(:unexplained, 4)]
+}
+
+// Each draw is a night, a cause, a file and a cost. The file is the one old one, or else a new one.
+test "whatever recurs has struck on three nights, whatever its nights cost" (
+  drawn: List<[(SomeNight, Few, Few, Few); 3]>,
+) {
+  var charges = List<Charge>()
+  for at, (night, cause, file, cost) in drawn.flat_map(three => copy three[..]) {
+    causes: List<Cause> = [touched(), :renamed(:file("a", "b")), :renamed(:folder("{at}", "x"))]
+    charge = hits([night], causes[cause], if file == 0 { 0 } else { at + 1 })[0]
+    charges.push(Charge { ..charge, cost: [0, 1, 100][cost], first_stored: night - file })
+  }
+
+  charges.sort_by(charge => charge.night)
+  patterns = find(charges)
+  for event in events.rank(charges, charge => patterns.heading(charge)) {
+    nights = Set.of(event.charges.map(charge => charge.night)).size
+    expect if event.heading is :once(_, _) { nights == 1 } else { nights >= 3 }
+  }
+}
