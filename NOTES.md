@@ -2,12 +2,7 @@
 
 ## Open questions about the spec
 
-- **With `--only`, is an event NIGHTLY if it recurs on the drive, but struck this folder just
-  once?** We say that it is, since the cause is still there, and its "when" shows the one night. The
-  same goes for ON AND OFF. The unexplained group has no one cause, so it's marked NIGHTLY only if
-  it grew three nights running in the folder. We could judge every event by the folder alone.
-- **Is a folder refused if no file was seen in it, but it couldn't be read in full?** It may have
-  files, so we print a report of no copies, and exit with 1. We could exit with 2 instead.
+None.
 
 ## Rules that must always hold
 
@@ -144,6 +139,9 @@ One folder:
 - `--only` chooses which copies are counted, and the whole drive is still surveyed. So each copy has
   the verdict and the event that it has in the whole report, and "what" may name an old place
   outside the folder. The events are ranked by what they cost in the folder.
+- A NIGHTLY or ON AND OFF event that struck the folder on fewer than three nights has "on the whole
+  drive" in its title. Those nights needn't be running. The unexplained group has no one cause, so
+  the folder's copies alone decide its mark, and which of them are in a file's own streak.
 - A copy is in the folder if the name that it goes under in the outlook is below it. A file with the
   folder's own name isn't in it.
 - The `.` parts and doubled slashes of FOLDER are dropped. Names are compared byte by byte, so one
@@ -151,6 +149,8 @@ One folder:
   `--only` is given twice, the last counts.
 - Any regular file, even an empty one or a link to a copy that goes under a name elsewhere, keeps
   the folder from being refused. So the report may count no copies.
+- A folder that couldn't be read in full isn't refused, even if no file was seen in it, since it may
+  have some. It then gets a report of no copies.
 - Whatever couldn't be read is listed, even if it's outside the folder or the folder is refused. A
   report then exits with 1, since a part outside can change a verdict inside.
 

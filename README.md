@@ -103,10 +103,11 @@ whole names, with no wildcards, and needn't be in every snapshot. The first line
 
     28 snapshots, from 2026-12-01 to 2026-12-28, in Clients/Eliot/ only
 
-The whole drive is still surveyed. So a file that moved into the folder is charged there, and an
-event that's NIGHTLY on the drive keeps that title even if it struck this folder once. The
-unexplained group is marked NIGHTLY or ON AND OFF by the folder's copies alone. A copy with several
-names counts under just one of them. If a client's folder was renamed, ask about each of its names.
+The whole drive is still surveyed. So a file that moved into the folder is charged there, and it's
+the drive that decides whether an event is NIGHTLY or ON AND OFF. One that struck this folder on
+fewer than three nights says so, as in `NIGHTLY on the whole drive: Shifted times`. The unexplained
+group is marked NIGHTLY or ON AND OFF by the folder's copies alone. A copy with several names counts
+under just one of them. If a client's folder was renamed, ask about each of its names.
 
 It exits with 2, and prints no report, if FOLDER is empty, begins with a slash or has `..` as a
 part, or if `--outlook` is given too. It also does if no snapshot has a file in the folder, unless

@@ -968,11 +968,36 @@ fn titles(report: Str) -> List<Text> {
   report.lines().filter(row => row.get(1) == '.' and row.get(2) == ' ').map(row => "{row}")
 }
 
-test "a nightly cause keeps its title in a folder that it struck once" with scenarios {
+test "a nightly cause is said to be the whole drive's in a folder that it struck once"
+    with scenarios {
   with_files(letters().replace("Filed/letter-3", "Filed/Zola/letter-3"), () => {
     report = run_command("d --only Filed/Zola").stdout
-    expect titles(report) == ["1. NIGHTLY: Renamed folders or files"]
+    expect titles(report) == ["1. NIGHTLY on the whole drive: Renamed folders or files"]
     expect report.contains("   cost   512 B in 1 copy\n   when   n4\n")
+  })
+}
+
+test "so it is in a folder that it struck twice" with scenarios {
+  var files = diaries(5) + filing([1, 1, 1, 1])
+  for at, client in ["Woolf", "Eliot", "Eliot", "Woolf"] {
+    files = files.replace("Filed/letter-{at + 1}", "Filed/{client}/letter-{at + 1}")
+  }
+
+  with_pages(files, () => {
+    expect run_command("d --only Filed/Eliot").stdout == """
+      5 snapshots, from n1 to n5, in Filed/Eliot/ only
+
+      8.2 kB  2 copies  needless
+      8.2 kB  2 copies  in all
+
+      1. NIGHTLY on the whole drive: Renamed folders or files
+         cost   8.2 kB in 2 copies, about 4.1 kB each night it strikes
+         when   2 of 5 nights, from n3 to n4
+         what   Inbox/letter-2 became Filed/Eliot/letter-2 (4.1 kB)
+                Inbox/letter-3 became Filed/Eliot/letter-3 (4.1 kB)
+         where  Filed/Eliot/
+
+      """
   })
 }
 
@@ -989,13 +1014,19 @@ data Drawn { is_revised: Bool, is_touched: Bool }
 type Drive = List<[Drawn?; 6]> where 2 <= it.size <= 5
 
 // Returns each line that lists a copy, with its block's title. The unexplained group's mark is left
-// out, as that goes by the folder.
+// out, as that goes by the folder. So is "on the whole drive", once it's checked against "when".
 fn copies_listed(report: Str) -> List<(Text, Text)> {
   var listed = List<(Text, Text)>()
   for block in report.split_text("\n\n") {
     rows = block.lines()
     marked = rows[0].cut_text(". ").1 else rows[0]
-    title = marked.trim_suffix(", NIGHTLY").trim_suffix(", ON AND OFF")
+    if marked.starts_with("NIGHTLY") or marked.starts_with("ON AND OFF") {
+      is_seldom = not rows[2].contains(" nights, ") or rows[2].starts_with("   when   2 of ")
+      expect marked.contains(" on the whole drive: ") == is_seldom
+    }
+
+    title =
+      marked.replace(" on the whole drive", "").trim_suffix(", NIGHTLY").trim_suffix(", ON AND OFF")
     for row in rows {
       if row.starts_with("   copy") { listed.push((title, row)) }
     }

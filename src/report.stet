@@ -87,9 +87,11 @@ fn appearances(event: Event) -> List<Appearance> {
   event.charges.map(charge => charge.appearance())
 }
 
-// The unexplained group has no one cause, so its title says what its own copies show.
+// Takes just the copies that are counted. The unexplained group has no one cause, so those alone
+// decide its mark.
 fn title(event: Event) -> Text {
-  plain = wording.title(event.heading)
+  recurs_here = recurrence.nights_of(event.charges).size >= recurrence.times_to_recur
+  plain = wording.title(event.heading, recurs_here)
   if event.heading is not :unexplained { return plain }
   if recurrence.is_nightly(event) { return "{plain}, NIGHTLY" }
   if recurrence.is_on_and_off(event) { "{plain}, ON AND OFF" } else { plain }

@@ -39,6 +39,17 @@ test "it says if it keeps coming back to the same files, unless it also grows ev
   expect title(Event { heading: :unexplained, charges: weekly + nightly }) == "UNEXPLAINED, NIGHTLY"
 }
 
+test "a cause that struck the copies counted on fewer than three nights is the whole drive's" {
+  (heading, pattern, cause) = each(
+    (Heading.nightly(:times), "NIGHTLY", "Shifted times"),
+    (:on_and_off(:modes), "ON AND OFF", "Changed modes"),
+  )
+
+  twice = [duplicate(1, "f"), duplicate(1, "g"), duplicate(5, "f")]
+  expect title(Event { heading, charges: twice }) == "{pattern} on the whole drive: {cause}"
+  expect title(Event { heading, charges: twice + [duplicate(9, "f")] }) == "{pattern}: {cause}"
+}
+
 test "a file's name can't add a line or an escape to the report" {
   event = Event { heading: :unexplained, charges: [duplicate(0, "a\n\u{1b}b")] }
   expect list_copies(appearances(event), ["mon"]) == "   copy   1000 mon/a\u{fffd}\u{fffd}b\n"

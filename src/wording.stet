@@ -27,11 +27,13 @@ fn mishap_title(mishap: Mishap) -> Text {
   }
 }
 
-pub fn title(heading: Heading) -> Text {
+// A cause may recur on the drive, and yet not in the folder that a report keeps to.
+pub fn title(heading: Heading, recurs_here: Bool = true) -> Text {
+  place = if recurs_here { "" } else { " on the whole drive" }
   match heading {
     :once(_, mishap) => "ONE-TIME: {mishap_title(mishap)}"
-    :nightly(kind) => "NIGHTLY: {kind_title(kind)}"
-    :on_and_off(mishap) => "ON AND OFF: {mishap_title(mishap)}"
+    :nightly(kind) => "NIGHTLY{place}: {kind_title(kind)}"
+    :on_and_off(mishap) => "ON AND OFF{place}: {mishap_title(mishap)}"
     :unexplained => "UNEXPLAINED"
   }
 }

@@ -52,7 +52,8 @@ command = [os.environ["PROGRAM"], "drive", "--only"]
 at_top = subprocess.check_output(command + ["."], text=True, timeout=120)
 assert at_top == report.replace("\n", ", in ./ only\n", 1), at_top
 part = subprocess.check_output(command + ["export-1"], text=True, timeout=120)
-assert "1. NIGHTLY: Renamed folders or files" in part and "\n2. " not in part, part
+assert "1. NIGHTLY on the whole drive: Renamed folders or files" in part, part
+assert "\n2. " not in part, part
 assert f" {twins:,} copies  in all" in part, part
 
 agency = {"1/Forms/contract": "blank"}
