@@ -2,7 +2,12 @@
 
 ## Open questions about the spec
 
-None.
+- **Should a cause be NIGHTLY if it grew so fast that it never had a usual number of copies?** Take
+  nights that move 1, 1, 10, 10, 100, 100 and 100 different files. No nightly cause left the last
+  three out, so they aren't judged again, and all seven are ONE-TIME. We could judge the nights
+  above the median by themselves.
+- **For UNSURE, does a copy with several names count once?** We say that it does, by the name that
+  the report gives it. We could look for each of its names in the latest snapshot.
 
 ## Rules that must always hold
 
@@ -94,9 +99,9 @@ Blame:
 - A name that comes back with other contents than it last held is a real change, however long it was
   gone. It's a rename only if its last file was seen to move, by itself or with its folder, and the
   new one has left another name since.
-- Each renamed folder is its own event, and so is each shift by whole quarter hours up to 14 hours.
-  Otherwise a night has at most one one-time event each for rounded times, other times, modes,
-  owners, moved files and missing files.
+- Unless it recurs, each renamed folder is its own event, and so is each shift by whole quarter
+  hours up to 14 hours. Otherwise a night has at most one one-time event each for rounded times,
+  other times, modes, owners, moved files and missing files.
 - One folder's rename whose files arrive over several nights is one ONE-TIME event, unless it
   recurs as below, or the old folder holds files again between them. Its "when" gives the span, and
   its cost has no nightly rate.
@@ -129,8 +134,8 @@ Recurrence:
   first snapshot's duplicates don't count toward that, toward its being on and off, or toward its
   cost each night.
 - The whole group is on and off if its copies pass the test for that, less each file's own nightly
-  streaks. The outlook then treats it as an ON AND OFF event, even if it's marked NIGHTLY. If it
-  isn't, its title is "UNEXPLAINED, ON AND OFF".
+  streaks. The outlook then treats it as an ON AND OFF event. Its title is "UNEXPLAINED, ON AND
+  OFF", unless it's marked NIGHTLY.
 - A file's own streak is its three nights running, and what pauses join to them. A new file that was
   only taken into others' streaks has none.
 

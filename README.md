@@ -89,10 +89,11 @@ weekly job does. The unexplained group is marked in the same ways, so a full cop
 - A night that costs a NIGHTLY event at least ten times its third costliest is ONE-TIME, along with
   that night's ordinary copies. So at most two nights are split off, and three accidents of like
   cost all stay NIGHTLY. So does a file that was itself struck three nights running, and any
-  accident that would leave the event fewer than three nights.
+  accident that would leave the event fewer than three nights. Of a slow rename, only the costly
+  nights are split off.
 - The unexplained group is never split. Once it's on and off, any stray duplicate is STILL AT WORK
-  with it, and it never gets a STOPPED line. A weekly job that strikes different files each
-  time isn't seen to recur, whether or not it's explained.
+  with it, and it never gets a STOPPED line. A weekly job that strikes different files each time
+  isn't seen to recur, whether or not it's explained.
 
 ## One folder
 
@@ -221,8 +222,11 @@ The outlook:
   cost. The room is the most whole nights that fit at a given pace. Which copies are set aside,
   that a pace isn't too high, and adding up the paces are only tested. So it isn't proved that the
   drive will last as long as the room says.
+- No event is judged to have stopped if the latest snapshot was seen to lack more than half of the
+  names that it struck on its last night, counting one name for each copy.
 - A NIGHTLY event with a known cause is judged to be at work just if one of its copies is in the
-  last three snapshots. That it then gets its block, and the same for the unexplained group, is only
+  last three snapshots. Otherwise it's UNSURE if most of those names are lacking, and has stopped if
+  not. That it then gets its block and its line, and when the unexplained group is at work, are only
   tested. A STOPPED line doesn't prove that the cause has stopped, since its latest copies may have
   been put in ONE-TIME events.
 
@@ -234,8 +238,8 @@ accidents from causes that recur (including that those struck on three nights), 
 closing run of a tier, the order of the outlook's blocks and their "where", passing each step's
 answer to the next, and the text, including that the report is the same with an outlook, and
 differs only in its first line with `--only .`. The tests use examples, slow models, generated
-histories of edits, renames, identical files and bad nights, and a staged month of backups on a real
-disk.
-Owners, second disks, reused inode numbers and denied access are tried only on a simulated disk.
+histories of edits, renames, identical files and bad nights, drawn causes and accidents, and backups
+that are staged on a real disk. Owners, second disks, reused inode numbers and denied access are
+tried only on a simulated disk.
 
 Checked at run time: the program is allowed to read only what its command line names.

@@ -116,7 +116,7 @@ type Ratio = Int where 10 <= it <= 1_000_000
 data Accident { night: MiddleNight, files: Files, ratio: Ratio, are_files_new: Bool }
 type Accidents = List<Accident> where 1 <= it.size <= 2
 
-test "an accident that dwarfs a nightly cause of its kind is one-time, and the cause stays nightly" (
+test "an accident that dwarfs a nightly cause of its kind is one-time, and the cause isn't" (
   accidents: Accidents,
   is_same_file: Bool,
 ) {
