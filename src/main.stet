@@ -108,7 +108,7 @@ fn find_basis(snapshots: [Location], options: Options) -> Basis {
   Basis { nights, free }
 }
 
-fn main() -> u8 {
+pub fn main() -> u8 {
   options = cli.read<Options>("unshared") catch e { return cli.report(e) }
   paths = options.folders.map(folder => folder.path())
   snapshots = shelf.find(paths, options.reverse) catch e {

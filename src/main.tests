@@ -1,23 +1,9 @@
 // These tests run the real main on a simulated machine.
-import file_details
-import io
-import system { FileTime }
 import unix { FileInfo }
 import server/scenarios { CommandResult, main_host, run_command, start_command, write_file }
-
-// Makes a drive where night 10 stored a manuscript afresh, with its time an hour later.
-fn with_drive(scene: fn()) {
-  scenarios.run(main, autostart: false, scene: () => {
-    store("drive/9/novel", 0)
-    store("drive/10/novel", 3600)
-    scene()
-  })
-}
-
-fn store(path: Path, seconds: Int) {
-  write_file("{path}", "It was a dark and stormy night")
-  time = FileTime.from_seconds(seconds)
-  main_host().run_function(() => file_details.set_times(path, time, time))
+import ./command/drives {
+  back_up, deny_access, filing, link, make_folder, make_symlink, numbered, refusal, rewritten,
+  store, titles, with_drive, with_files, with_pages,
 }
 
 test "a whole report" with scenarios {
@@ -48,7 +34,7 @@ test "a drive's own folders, its files and its links aren't snapshots" with scen
   with_drive(() => {
     plain = run_command("drive")
     for path in ["lost+found/f", ".Trash/f", "backup.log"] { write_file("drive/{path}", "x") }
-    main_host().run_function(() => file_details.make_symlink("10", "drive/latest"))
+    make_symlink("10", "drive/latest")
     expect run_command("drive") == plain
     expect run_command("drive/9 drive/10/ drive/latest").stdout
       .starts_with("2 snapshots, from drive/9 to drive/10\n")
@@ -58,7 +44,7 @@ test "a drive's own folders, its files and its links aren't snapshots" with scen
 test "a link that the shell lists first doesn't make the newest snapshot the oldest"
     with scenarios {
   with_drive(() => {
-    main_host().run_function(() => file_details.make_symlink("10", "drive/current"))
+    make_symlink("10", "drive/current")
     expect run_command("drive/current drive/9 drive/10") == run_command("drive/9 drive/10")
   })
 }
@@ -67,7 +53,7 @@ test "naming a link to a named snapshot changes nothing, wherever it stands" wit
   with_drive(() => {
     store("drive/11/novel", 60)
     target: Path = each("9", "10", "11")
-    main_host().run_function(() => file_details.make_symlink(target, "drive/link"))
+    make_symlink(target, "drive/link")
     slash = each("", "/")
     var folders: List<Text> = ["drive/9{slash}", "drive/10{slash}", "drive/11{slash}"]
     plain = run_command(folders.join(" "))
@@ -95,7 +81,7 @@ test "names that count back from the newest get a warning" with scenarios {
 test "a night that can't be read is reported, and isn't called incomplete" with scenarios {
   with_drive(() => {
     store("drive/11/novel", 3600)
-    main_host().run_function(() => file_details.chmod("drive/10", 0))
+    deny_access("drive/10")
     result = run_command("drive")
     expect result.exit_code == 1
     expect result.stderr == """
@@ -112,7 +98,7 @@ test "a night that can't be read isn't blamed for a later one that lacks the fil
   with_drive(() => {
     for night in ["1", "2", "4"] { store("gaps/{night}/x/f", 0) }
     write_file("gaps/3/other", "x")
-    main_host().run_function(() => file_details.chmod("gaps/2/x", 0))
+    deny_access("gaps/2/x")
     result = run_command("gaps")
     expect result.exit_code == 1
     expect result.stdout.contains("1 copy  not judged, as an earlier night couldn't be read\n")
@@ -124,7 +110,7 @@ test "every path that can't be read is listed" with scenarios {
   with_drive(() => {
     for night in ["9", "10"] {
       store("drive/{night}/x/f", 0)
-      main_host().run_function(() => file_details.chmod("drive/{night}/x", 0))
+      deny_access("drive/{night}/x")
     }
 
     expect run_command("drive").stderr == """
@@ -146,10 +132,6 @@ test "it takes four snapshots to tell whether a cause recurs" with scenarios {
   })
 }
 
-fn refusal(message: Str) -> CommandResult {
-  CommandResult { exit_code: 2, stderr: "unshared: {message}\n" }
-}
-
 test "no survey to make" with scenarios {
   with_drive(() => {
     expect run_command(each("x", "drive/9 x")) == refusal(`"x": no such file or folder`)
@@ -166,18 +148,6 @@ test "a reader that goes away ends the tool with 141" with scenarios {
     process = start_command("drive")
     process.close_output()
     expect process.wait_for_exit(1m) == 141
-  })
-}
-
-// Makes the drive d, from words such as "night/folder/file=contents".
-fn with_files(files: Str, scene: fn()) {
-  scenarios.run(main, autostart: false, scene: () => {
-    for word in files.words() {
-      (path, contents) = word.cut('=')
-      write_file("d/{path}", contents else "")
-    }
-
-    scene()
   })
 }
 
@@ -206,7 +176,7 @@ test "snapshots with tier names are put in order of age" with scenarios {
 
 test "a drive whose names don't give their order is refused" with scenarios {
   names = each("daily.0 daily.1 before-upgrade", "Mon Tue Fri")
-  with_files(names.words().map(name => "{name}/diary=1").join(" "), () => {
+  with_files(rewritten("diary", names), () => {
     result = run_command("d")
     expect result.exit_code == 2 and result.stdout == ""
     expect result.stderr.ends_with("name the snapshots oldest first\n")
@@ -234,7 +204,7 @@ test "snapshots with tier names get the report that they would if named by date"
     .of(drawn, ((place, folder)) => (place % names.size, folder))
     .entry_list()
     .sorted_by(night => night.key)
-  scenarios.run(main, autostart: false, scene: () => {
+  with_files("", () => {
     for day, night in nights {
       store("tiers/{names[night.key]}/{night.value.name}/novel", 0)
       store("dates/2027-01-1{day}/{night.value.name}/novel", 0)
@@ -264,7 +234,7 @@ test "a tier beside any other name is refused, and so is a weekday" with scenari
     "tHu",
   )
 
-  with_files(names.words().map(name => "{name}/diary=1").join(" "), () => {
+  with_files(rewritten("diary", names), () => {
     result = run_command(each("d", "d --reverse"))
     expect result.exit_code == 2 and result.stdout == ""
     expect result.stderr.ends_with("name the snapshots oldest first\n")
@@ -287,7 +257,7 @@ test "other names aren't refused, and nor is what isn't a snapshot" with scenari
 test "named snapshots keep their order, with a warning just if one family's are out of order"
     with scenarios {
   oldest_first = ["weekly.0", "daily.10", "daily.9"]
-  with_files(oldest_first.map(name => "{name}/f={name}").join(" "), () => {
+  with_files(rewritten("f", oldest_first.join(" ")), () => {
     places = [each(0..3), each(0..3), each(0..3)]
     if Set.of(places).size < 3 { return }
     slash = each("", "/")
@@ -400,11 +370,6 @@ test "it's shown when nothing is needless too" with scenarios {
   })
 }
 
-// Makes the drive d, whose snapshots each have a new diary.
-fn with_diaries(names: Str, scene: fn()) {
-  with_files(names.words().map(name => "{name}/diary={name}").join(" "), scene)
-}
-
 // Returns what --outlook adds, and checks that the report before it is the same as without it.
 fn outlook_of(arguments: Str, options: Str = "") -> Text {
   (plain, result) = (run_command(arguments), run_command("{arguments} --outlook {options}"))
@@ -414,7 +379,7 @@ fn outlook_of(arguments: Str, options: Str = "") -> Text {
 
 test "an outlook covers seven nights or as many as are asked for, but never the oldest"
     with scenarios {
-  with_diaries("1 2 3 4 5 6 7 8 9 10", () => {
+  with_files(rewritten("diary", "1 2 3 4 5 6 7 8 9 10"), () => {
     (options, nights, stored) = each(
       ("", "7 nights, from 4 to 10", "3.6 kB in 7 copies"),
       ("--nights 1", "1 night, 10", "512 B in 1 copy"),
@@ -428,7 +393,7 @@ test "an outlook covers seven nights or as many as are asked for, but never the 
 }
 
 test "with one family's tier names, an outlook keeps to the closing run" with scenarios {
-  with_diaries("weekly.1 weekly.0 daily.3 daily.2 daily.1 daily.0", () => {
+  with_files(rewritten("diary", "weekly.1 weekly.0 daily.3 daily.2 daily.1 daily.0"), () => {
     write_file("other/diary", "other")
     (arguments, options, nights) = each(
       ("d", "", "3 nights, from daily.2 to daily.0"),
@@ -444,21 +409,21 @@ test "with one family's tier names, an outlook keeps to the closing run" with sc
 }
 
 test "there's no report if the latest snapshot is alone in its tier" with scenarios {
-  with_diaries("weekly.1 weekly.0 daily.0", () => {
+  with_files(rewritten("diary", "weekly.1 weekly.0 daily.0"), () => {
     expect run_command("d --outlook")
       == refusal("an outlook needs the snapshot before daily.0 to be of the same tier")
   })
 }
 
 test "the outlook's options need --outlook" with scenarios {
-  with_diaries("n1 n2", () => {
+  with_files(rewritten("diary", "n1 n2"), () => {
     result = run_command(each("d --nights 3", "d --free 1MB"))
     expect result.exit_code == 2 and result.stdout == "" and result.stderr.contains("--outlook")
   })
 }
 
 test "a bad number of nights or a bad size is refused" with scenarios {
-  with_diaries("n1 n2", () => {
+  with_files(rewritten("diary", "n1 n2"), () => {
     (option, value) =
       each(("--nights", "0"), (each("--nights", "--free"), each("-1", "1.5", "lots", "")))
     result = run_command("d --outlook {option}={value}")
@@ -467,7 +432,7 @@ test "a bad number of nights or a bad size is refused" with scenarios {
 }
 
 test "the free space is the drive's, unless it's given" with scenarios {
-  with_diaries("n1 n2", () => {
+  with_files(rewritten("diary", "n1 n2"), () => {
     main_host().edit_disk(disk => { disk.free_bytes = 4_096_000 })
     expect outlook_of("d").contains("\n   free   4.1 MB\n")
     expect outlook_of("d", "--free 2GB").contains("\n   free   2.0 GB\n")
@@ -476,7 +441,7 @@ test "the free space is the drive's, unless it's given" with scenarios {
 
 test "the latest snapshot's file system is asked, and there's no report if it can't say"
     with scenarios {
-  with_diaries("n1 n2", () => {
+  with_files(rewritten("diary", "n1 n2"), () => {
     FileInfo.disk_space.answer_next(:failed(:unsupported))
     expect run_command("d --outlook")
       == refusal("can't tell how much space is free at n2; give it with --free")
@@ -485,7 +450,7 @@ test "the latest snapshot's file system is asked, and there's no report if it ca
 }
 
 test "each event that has stopped gets a line, however long ago that was" with scenarios {
-  with_diaries("1 2 3 4 5 6 7 8 9", () => {
+  with_files(rewritten("diary", "1 2 3 4 5 6 7 8 9"), () => {
     for night in 1..=5 { store("d/{night}/novel", night * 60) }
     for night in 2..=4 { write_file("d/{night}/spare-{night}", "1") }
     link("d/4/spare-4", "d/9", "spare-4")
@@ -514,7 +479,7 @@ test "nights that stored nothing leave no limit" with scenarios {
 }
 
 test "the room is rounded down, and is given again for when the waste stops" with scenarios {
-  with_diaries("1 2 3 4", () => {
+  with_files(rewritten("diary", "1 2 3 4"), () => {
     for night in 1..=4 { store("d/{night}/novel", night * 60) }
     (free, room) = each(
       (1023, "0 nights, or 1 night"),
@@ -526,35 +491,10 @@ test "the room is rounded down, and is given again for when the waste stops" wit
   })
 }
 
-// Like `with_files`, but each file that isn't empty takes 4,096 bytes, as on most real disks.
-fn with_pages(files: Str, scene: fn()) {
-  padded = files.words().map(word => {
-    (path, contents) = word.cut('=')
-    if contents is some(text) { "{path}={text.pad_end(4096, '.')}" } else { "{path}" }
-  })
-
-  with_files(padded.join(" "), scene)
-}
-
-// A mailbox that changes every night.
-fn mail(nights: Size) -> Text {
-  List.filled_by(nights, at => "n{at + 1}/Mail/inbox=mail-{at} ").join("")
-}
-
-// A letter comes on each of six nights, and is filed on the next.
-fn letters() -> Text {
-  var files = ""
-  for night in 1..=6 {
-    files += "n{night}/Inbox/letter-{night}={night} "
-    if night < 6 { files += "n{night + 1}/Filed/letter-{night}={night} " }
-  }
-
-  files
-}
-
 test "an outlook has the new files, a cause that's still at work, and an accident" with scenarios {
   renamed = "n3/Austen/emma=e n3/Austen/persuasion=p n4/Archive/emma=e n4/Archive/persuasion=p"
-  with_pages(mail(6) + letters() + renamed, () => {
+  files = rewritten("Mail/inbox", numbered(6)) + filing([1; 6], is_last_filed: false) + renamed
+  with_pages(files, () => {
     expect outlook_of("d", "--free 1MB") == """
       OUTLOOK: 5 nights, from n2 to n6
          stored 77.8 kB in 19 copies
@@ -582,16 +522,9 @@ test "an outlook has the new files, a cause that's still at work, and an acciden
   })
 }
 
-// Gives a copy another name, as a backup does for a file that it finds unchanged.
-fn link(from: Path, folder: Path, name: Str) {
-  main_host().run_function(() => {
-    io.make_folders(folder)
-    file_details.make_hard_link(from, "{folder}/{name}")
-  })
-}
-
 test "a cause that has stopped is set aside" with scenarios {
-  with_pages(mail(9) + letters(), () => {
+  files = rewritten("Mail/inbox", numbered(9)) + filing([1; 6], is_last_filed: false)
+  with_pages(files, () => {
     link("d/n6/Filed/letter-5", "d/n9/Filed", "letter-5")
     expect outlook_of("d", "--free 100000") == """
       OUTLOOK: 7 nights, from n3 to n9
@@ -619,7 +552,7 @@ test "a cause that has stopped is set aside" with scenarios {
 }
 
 test "a night of ten times the usual is set aside, and one of nine times isn't" with scenarios {
-  var files = mail(6)
+  var files = rewritten("Mail/inbox", numbered(6))
   for n in 1..=9 { files += "n3/Photos/{n}=photo-{n} " }
   for n in 1..=8 {
     files += "n5/Scans/{if n % 2 == 0 { "a" } else { "b" }}/{n}=scan-{n} "
@@ -700,8 +633,8 @@ test "the unexplained group is still at work if it's nightly" with scenarios {
 }
 
 test "the outlook is printed even if the latest snapshot can't be read" with scenarios {
-  with_diaries("n1 n2 n3", () => {
-    main_host().run_function(() => file_details.chmod("d/n3", 0))
+  with_files(rewritten("diary", "n1 n2 n3"), () => {
+    deny_access("d/n3")
     expect run_command("d --outlook").exit_code == 1
     expect outlook_of("d")
       .starts_with("OUTLOOK: 2 nights, from n2 to n3\n   stored 512 B in 1 copy\n")
@@ -865,11 +798,8 @@ test "there's no outlook for one folder, even the top" with scenarios {
 
 test "a folder that has no file in any snapshot is refused" with scenarios {
   with_pages(clients, () => {
-    main_host().run_function(() => {
-      io.make_folders("d/2/Bare/inner")
-      file_details.make_symlink("../diary.txt", "d/2/Bare/link")
-    })
-
+    make_folder("d/2/Bare/inner")
+    make_symlink("../diary.txt", "d/2/Bare/link")
     folder = each("diary.txt", "Clients/Eli", "Clients/*", "clients", "Eliot", "2/Clients", "Bare")
     expect run_command("d --only {folder}") == refusal("no snapshot has a file in {folder}/")
   })
@@ -891,7 +821,7 @@ fn no_copies(folder: Str) -> Text {
 
 test "the top isn't refused, even if it has no files" with scenarios {
   with_files("", () => {
-    main_host().run_function(() => for night in 1..=2 { io.make_folders("d/{night}") })
+    for night in 1..=2 { make_folder("d/{night}") }
     expect run_command("d --only .") == CommandResult { stdout: no_copies("./") }
   })
 }
@@ -899,11 +829,7 @@ test "the top isn't refused, even if it has no files" with scenarios {
 test "a folder whose files are links to copies that were stored elsewhere costs nothing"
     with scenarios {
   with_files("1/Inbox/letter=Sir", () => {
-    main_host().run_function(() => {
-      io.make_folders("d/2/Filed")
-      file_details.make_hard_link("d/1/Inbox/letter", "d/2/Filed/letter")
-    })
-
+    link("d/1/Inbox/letter", "d/2/Filed", "letter")
     expect run_command("d --only Filed") == CommandResult { stdout: no_copies("Filed/") }
   })
 }
@@ -911,7 +837,7 @@ test "a folder whose files are links to copies that were stored elsewhere costs 
 test "a folder isn't said to have no files if they couldn't be read" with scenarios {
   with_files("1/diary=1 2/Clients/Zola/drafts/nana=nana", () => {
     place: Path = each("d/2", "d/2/Clients", "d/2/Clients/Zola", "d/2/Clients/Zola/drafts")
-    main_host().run_function(() => file_details.chmod(place, 0))
+    deny_access(place)
     expect run_command("d --only Clients/Zola")
       == CommandResult { ..run_command("d"), exit_code: 1, stdout: no_copies("Clients/Zola/") }
   })
@@ -920,7 +846,7 @@ test "a folder isn't said to have no files if they couldn't be read" with scenar
 test "what couldn't be read elsewhere is listed, whether or not the folder is refused"
     with scenarios {
   with_pages(clients, () => {
-    main_host().run_function(() => file_details.chmod("d/1/Clients/Woolf", 0))
+    deny_access("d/1/Clients/Woolf")
     denied = `unshared: "d/1/Clients/Woolf": access is denied` + "\n"
     result = run_command("d --only Clients/Eliot")
     expect result.exit_code == 1 and result.stderr.starts_with(denied)
@@ -964,21 +890,20 @@ test "a copy in the folder is judged against the whole drive" with scenarios {
   })
 }
 
-fn titles(report: Str) -> List<Text> {
-  report.lines().filter(row => row.get(1) == '.' and row.get(2) == ' ').map(row => "{row}")
-}
-
 test "a nightly cause is said to be the whole drive's in a folder that it struck once"
     with scenarios {
-  with_files(letters().replace("Filed/letter-3", "Filed/Zola/letter-3"), () => {
-    report = run_command("d --only Filed/Zola").stdout
-    expect titles(report) == ["1. NIGHTLY on the whole drive: Renamed folders or files"]
-    expect report.contains("   cost   512 B in 1 copy\n   when   n4\n")
-  })
+  with_files(
+    filing([1; 6], is_last_filed: false).replace("Filed/letter-3", "Filed/Zola/letter-3"),
+    () => {
+      report = run_command("d --only Filed/Zola").stdout
+      expect titles(report) == ["1. NIGHTLY on the whole drive: Renamed folders or files"]
+      expect report.contains("   cost   512 B in 1 copy\n   when   n4\n")
+    },
+  )
 }
 
 test "so it is in a folder that it struck twice" with scenarios {
-  var files = diaries(5) + filing([1, 1, 1, 1])
+  var files = rewritten("Inbox/diary", numbered(5)) + filing([1, 1, 1, 1])
   for at, client in ["Woolf", "Eliot", "Eliot", "Woolf"] {
     files = files.replace("Filed/letter-{at + 1}", "Filed/{client}/letter-{at + 1}")
   }
@@ -1042,13 +967,11 @@ test "a folder's report has just the whole report's copies that are in it, under
     var written = List<Text>()
     for night, files in drive {
       top: Path = "d/{night}"
-      main_host().run_function(() => io.make_folders(top))
+      make_folder(top)
       for at, drawn in files {
         file = drawn else continue
         path = top.inside(drawn_paths[at]) else panic("it's a plain path")
-        write_file("{path}", "{at % 3} {file.is_revised}")
-        time = FileTime.from_seconds(if file.is_touched { night * 60 } else { 0 })
-        main_host().run_function(() => file_details.set_times(path, time, time))
+        store(path, if file.is_touched { night * 60 } else { 0 }, "{at % 3} {file.is_revised}")
         written.push(drawn_paths[at])
       }
     }
@@ -1073,26 +996,9 @@ test "a folder's report has just the whole report's copies that are in it, under
   })
 }
 
-// Each night has a new diary in the inbox.
-fn diaries(nights: Size) -> Text {
-  List.filled_by(nights, at => "n{at + 1}/Inbox/diary=diary-{at} ").join("")
-}
-
-// These numbers of letters come on the nights from the first, and each is filed on the next.
-fn filing(counts: [Size]) -> Text {
-  var files = ""
-  for at, count in counts {
-    for n in 0..count {
-      name = "letter-{at + 1}{if count == 1 { "" } else { "abcdefghij"[n..n + 1] }}"
-      files += "n{at + 1}/Inbox/{name}={name} n{at + 2}/Filed/{name}={name} "
-    }
-  }
-
-  files
-}
-
 test "a cause hasn't stopped if most of the files that it last struck are missing" with scenarios {
-  with_pages(mail(9) + letters(), () => {
+  files = rewritten("Mail/inbox", numbered(9)) + filing([1; 6], is_last_filed: false)
+  with_pages(files, () => {
     expect outlook_of("d", "--free 100000") == """
       OUTLOOK: 7 nights, from n3 to n9
          stored 61.4 kB in 15 copies
@@ -1120,7 +1026,8 @@ test "a cause hasn't stopped if most of the files that it last struck are missin
 }
 
 test "the outlook is unsure of it even if none of its nights are covered" with scenarios {
-  with_pages(diaries(7) + filing([1, 1, 3]) + "n7/Filed/letter-3a=reply", () => {
+  files = rewritten("Inbox/diary", numbered(7)) + filing([1, 1, 3]) + "n7/Filed/letter-3a=reply"
+  with_pages(files, () => {
     expect outlook_of("d", "--nights 3 --free 1MB") == """
       OUTLOOK: 3 nights, from n5 to n7
          stored 16.4 kB in 4 copies
@@ -1141,7 +1048,8 @@ test "the outlook is unsure of it even if none of its nights are covered" with s
 
 test "it has stopped if just half of them are missing, even if the rest have changed"
     with scenarios {
-  with_pages(diaries(7) + filing([1, 1, 2]) + "n7/Filed/letter-3a=reply", () => {
+  files = rewritten("Inbox/diary", numbered(7)) + filing([1, 1, 2]) + "n7/Filed/letter-3a=reply"
+  with_pages(files, () => {
     expect run_command("d --outlook --free 1MB").stdout == """
       7 snapshots, from n1 to n7
 
@@ -1183,21 +1091,6 @@ test "it has stopped if just half of them are missing, even if the rest have cha
   })
 }
 
-// Backs up a file on the nights from 1 to the last. It's stored afresh on the first and on those
-// listed, always with the same time, and is linked on the others.
-fn back_up(folder: Str, name: Str, last: Int, afresh: [Int]) {
-  for night in 1..=last {
-    if night == 1 or afresh.has(night) {
-      path: Path = "d/{night}/{folder}/{name}"
-      write_file("{path}", "{folder}/{name}".pad_end(4096, '.'))
-      time = FileTime.from_seconds(0)
-      main_host().run_function(() => file_details.set_times(path, time, time))
-    } else {
-      link("d/{night - 1}/{folder}/{name}", "d/{night}/{folder}", name)
-    }
-  }
-}
-
 test "a full copy every Monday is still at work" with scenarios {
   with_files("", () => {
     for name in ["emma", "romola"] { back_up("Books", name, 20, afresh: [6, 11, 16]) }
@@ -1235,7 +1128,8 @@ test "the unexplained group is on and off in a folder just if that folder's copi
 }
 
 test "a nightly cause that gets ten times worse is still one event" with scenarios {
-  with_pages(diaries(8) + filing([1, 1, 1, 1, 10, 10, 10]), () => {
+  files = rewritten("Inbox/diary", numbered(8)) + filing([1, 1, 1, 1, 10, 10, 10])
+  with_pages(files, () => {
     expect run_command("d --outlook --free 1MB").stdout == """
       8 snapshots, from n1 to n8
 
@@ -1285,7 +1179,10 @@ fn dated_folders(parents: [Str]) -> Text {
 test "filing a dated folder every night is nightly, and another rename isn't part of it"
     with scenarios {
   renamed = "n2/Clients/Austen/emma=emma n3/Clients/Austen-estate/emma=emma"
-  with_pages(diaries(5) + dated_folders(["Filed", "Filed", "Filed", "Filed"]) + renamed, () => {
+  files = rewritten("Inbox/diary", numbered(5))
+    + dated_folders(["Filed", "Filed", "Filed", "Filed"])
+    + renamed
+  with_pages(files, () => {
     expect run_command("d --outlook --free 1MB").stdout == """
       5 snapshots, from n1 to n5
 
@@ -1340,7 +1237,8 @@ test "filing a dated folder every night is nightly, and another rename isn't par
 }
 
 test "folders that go to different parents aren't one mishap" with scenarios {
-  with_pages(diaries(4) + dated_folders(["Filed", "Filed", "Archive"]), () => {
+  files = rewritten("Inbox/diary", numbered(4)) + dated_folders(["Filed", "Filed", "Archive"])
+  with_pages(files, () => {
     expect run_command("d").stdout == """
       4 snapshots, from n1 to n4
 
@@ -1377,7 +1275,8 @@ fn filing_with_long_letter(counts: [Size]) -> Text {
 
 test "a night that costs a nightly cause ten times its third costliest is an accident"
     with scenarios {
-  with_pages(diaries(5) + filing_with_long_letter([1, 9, 1, 1]), () => {
+  files = rewritten("Inbox/diary", numbered(5)) + filing_with_long_letter([1, 9, 1, 1])
+  with_pages(files, () => {
     expect run_command("d").stdout == """
       5 snapshots, from n1 to n5
 
@@ -1407,7 +1306,8 @@ test "a night that costs a nightly cause ten times its third costliest is an acc
 }
 
 test "the event stays whole if that would leave it two nights" with scenarios {
-  with_pages(diaries(4) + filing_with_long_letter([1, 9, 1]), () => {
+  files = rewritten("Inbox/diary", numbered(4)) + filing_with_long_letter([1, 9, 1])
+  with_pages(files, () => {
     expect run_command("d").stdout == """
       4 snapshots, from n1 to n4
 
