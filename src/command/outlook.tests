@@ -1,6 +1,6 @@
 // Runs the command with --outlook.
 import unix { FileInfo }
-import server/scenarios { main_host, run_command, write_file }
+import server/scenarios { CommandResult, main_host, run_command, write_file }
 import ./drives {
   back_up, deny_access, filing, link, numbered, refusal, rewritten, store, titles, with_files,
   with_pages,
@@ -44,6 +44,39 @@ test "with one family's tier names, an outlook keeps to the closing run" with sc
   })
 }
 
+test "an outlook on Greek tiers leaves out a rename that began the closing run" with scenarios {
+  files = rewritten("diary", "gamma.0 beta.0 alpha.2 alpha.1 alpha.0")
+    + "beta.0/Clients/emma=emma alpha.2/Authors/emma=emma"
+  with_pages(files, () => {
+    expect run_command("d --outlook --free 1MB") == CommandResult {
+      stdout: """
+        5 snapshots, from gamma.0 to alpha.0
+
+        24.6 kB  6 copies  first copies of their contents
+         4.1 kB    1 copy  needless
+        28.7 kB  7 copies  in all
+
+        1. ONE-TIME: Renamed folder
+           cost   4.1 kB in 1 copy
+           when   alpha.2
+           what   Clients/ became Authors/
+           where  Authors/
+
+        OUTLOOK: 2 nights, from alpha.1 to alpha.0
+           stored 8.2 kB in 2 copies
+           pace   4.1 kB a night
+           free   1.0 MB
+           room   244 nights
+
+        NOT WASTE: New and changed files
+           cost   8.2 kB in 2 copies, 4.1 kB a night
+           where  diary
+
+        """,
+    }
+  })
+}
+
 test "there's no report if the latest snapshot is alone in its tier" with scenarios {
   with_files(rewritten("diary", "weekly.1 weekly.0 daily.0"), () => {
     expect run_command("d --outlook")
@@ -64,6 +97,13 @@ test "a bad number of nights or a bad size is refused" with scenarios {
       each(("--nights", "0"), (each("--nights", "--free"), each("-1", "1.5", "lots", "")))
     result = run_command("d --outlook {option}={value}")
     expect result.exit_code == 2 and result.stdout == "" and result.stderr.contains(option)
+  })
+}
+
+test "a free space with a fraction is refused, even with a unit" with scenarios {
+  with_files(rewritten("diary", "n1 n2"), () => {
+    result = run_command("d --outlook --free 1.5GB")
+    expect result.exit_code == 2 and result.stdout == "" and result.stderr.contains("--free")
   })
 }
 
@@ -250,6 +290,50 @@ test "a full copy every Monday is still at work" with scenarios {
          fix    look for duplicates, and check that --link-dest names the last snapshot
 
       """
+  })
+}
+
+test "a file that's moved to and fro is ON AND OFF, and still at work after three quiet nights"
+    with scenarios {
+  files = rewritten("In/diary", numbered(10))
+    + rewritten("Out/diary", numbered(10)).replace("=", "=out-")
+    + "n1/In/ledger=L n3/Out/ledger=L n5/In/ledger=L n7/Out/ledger=L"
+  with_pages(files, () => {
+    expect run_command("d --outlook --nights 9 --free 1MB") == CommandResult {
+      stdout: """
+        10 snapshots, from n1 to n10
+
+        86.0 kB  21 copies  first copies of their contents
+        12.3 kB   3 copies  needless
+        98.3 kB  24 copies  in all
+
+        1. ON AND OFF: Renamed or moved files
+           cost   12.3 kB in 3 copies, about 4.1 kB each night it strikes
+           when   3 of 10 nights, from n3 to n7
+           what   In/ledger became Out/ledger (8.2 kB)
+                  Out/ledger became In/ledger (4.1 kB)
+           where  Out/ (8.2 kB)
+                  In/ (4.1 kB)
+
+        OUTLOOK: 9 nights, from n2 to n10
+           stored 86.0 kB in 21 copies
+           pace   9.6 kB a night
+           free   1.0 MB
+           room   104 nights, or 122 nights if the waste stops
+
+        NOT WASTE: New and changed files
+           cost   73.7 kB in 18 copies, 8.2 kB a night
+           where  In/diary (36.9 kB)
+                  Out/diary (36.9 kB)
+
+        STILL AT WORK: Event 1
+           cost   12.3 kB in 3 copies, 1.4 kB a night
+           where  Out/ledger (8.2 kB)
+                  In/ledger (4.1 kB)
+           fix    file things before their first backup, or leave out the folder that they wait in
+
+        """,
+    }
   })
 }
 

@@ -1,5 +1,5 @@
 // Runs the command on causes that recur, and on accidents beside them.
-import server/scenarios { run_command }
+import server/scenarios { CommandResult, run_command }
 import ./drives { filing, numbered, rewritten, store, with_drive, with_pages }
 
 test "it takes four snapshots to tell whether a cause recurs" with scenarios {
@@ -47,6 +47,43 @@ test "a nightly cause that gets ten times worse is still one event" with scenari
          fix    file things before their first backup, or leave out the folder that they wait in
 
       """
+  })
+}
+
+test "a log that's renamed every night is nightly, and one night's other moves aren't"
+    with scenarios {
+  var files = rewritten("In/diary", numbered(5))
+  for night in 1..=5 { files += "n{night}/In/log-{night}=L " }
+  for n in 1..=9 { files += "n2/In/scan-{n}=s{n} n3/Scans/scan-{n}=s{n} " }
+  with_pages(files, () => {
+    expect run_command("d") == CommandResult {
+      stdout: """
+        5 snapshots, from n1 to n5
+
+         61.4 kB  15 copies  first copies of their contents
+         53.2 kB  13 copies  needless
+        114.7 kB  28 copies  in all
+
+        1. ONE-TIME: Renamed or moved files
+           cost   36.9 kB in 9 copies
+           when   n3
+           what   In/scan-1 became Scans/scan-1 (4.1 kB)
+                  In/scan-2 became Scans/scan-2 (4.1 kB)
+                  In/scan-3 became Scans/scan-3 (4.1 kB)
+                  and 6 more (24.6 kB)
+           where  Scans/
+
+        2. NIGHTLY: Renamed folders or files
+           cost   16.4 kB in 4 copies, about 4.1 kB each night it strikes
+           when   4 of 5 nights, from n2 to n5 (the latest)
+           what   In/log-1 became In/log-2 (4.1 kB)
+                  In/log-2 became In/log-3 (4.1 kB)
+                  In/log-3 became In/log-4 (4.1 kB)
+                  and 1 more (4.1 kB)
+           where  In/
+
+        """,
+    }
   })
 }
 

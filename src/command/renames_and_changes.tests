@@ -1,6 +1,6 @@
 // Runs the command on files that were renamed, or that really changed.
 import server/scenarios { CommandResult, run_command }
-import ./drives { with_files }
+import ./drives { with_files, with_pages }
 
 test "moving everything into a new folder is one event" with scenarios {
   paths = "Austen/emma Austen/persuasion Austen/sanditon Eliot/middlemarch Eliot/romola todo"
@@ -40,6 +40,63 @@ test "a rename whose files arrive over three nights is one event, with no nightl
          where  Authors/
 
       """)
+  })
+}
+
+test "two files that swap contents as their folder is renamed are real changes" with scenarios {
+  files = "n1/Clients/emma=E n1/Clients/persuasion=P n1/Clients/sanditon=S "
+    + "n2/Authors/emma=P n2/Authors/persuasion=E n2/Authors/sanditon=S"
+  with_pages(files, () => {
+    expect run_command("d --copies") == CommandResult {
+      stdout: """
+        2 snapshots, from n1 to n2
+
+        12.3 kB  3 copies  first copies of their contents
+         8.2 kB  2 copies  real changes, to contents that were already stored
+         4.1 kB    1 copy  needless
+        24.6 kB  6 copies  in all
+
+        1. ONE-TIME: Renamed folder
+           cost   4.1 kB in 1 copy
+           when   n2 (the latest)
+           what   Clients/ became Authors/
+           where  Authors/
+           copy   4096 n2/Authors/sanditon
+
+        NOT CHARGED: Real changes, to contents that were already stored
+           cost   8.2 kB in 2 copies
+           when   n2 (the latest)
+           where  Authors/
+           copy   4096 n2/Authors/emma
+           copy   4096 n2/Authors/persuasion
+
+        There are too few snapshots to tell whether a cause recurs.
+
+        """,
+    }
+  })
+}
+
+test "a file that moves with an edit, and again with the edit undone, is a real change"
+    with scenarios {
+  with_pages("n1/Inbox/novel=first n2/Reading/novel=second n3/Sent/novel=first", () => {
+    expect run_command("d") == CommandResult {
+      stdout: """
+        3 snapshots, from n1 to n3
+
+         8.2 kB  2 copies  first copies of their contents
+         4.1 kB    1 copy  real changes, to contents that were already stored
+        12.3 kB  3 copies  in all
+
+        No needless copies were found.
+
+        NOT CHARGED: Real changes, to contents that were already stored
+           cost   4.1 kB in 1 copy
+           when   n3 (the latest)
+           where  Sent/
+
+        """,
+    }
   })
 }
 

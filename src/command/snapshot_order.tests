@@ -1,6 +1,6 @@
 // Runs the command, to see which folders it takes for snapshots, and in what order.
 import server/scenarios { CommandResult, run_command, write_file }
-import ./drives { make_symlink, rewritten, store, with_drive, with_files }
+import ./drives { make_symlink, rewritten, store, with_drive, with_files, with_pages }
 
 test "a drive's own folders, its files and its links aren't snapshots" with scenarios {
   with_drive(() => {
@@ -10,6 +10,33 @@ test "a drive's own folders, its files and its links aren't snapshots" with scen
     expect run_command("drive") == plain
     expect run_command("drive/9 drive/10/ drive/latest").stdout
       .starts_with("2 snapshots, from drive/9 to drive/10\n")
+  })
+}
+
+test "n9 comes before n10, and nothing beside the snapshots is counted" with scenarios {
+  files = "n9/Drafts/emma=emma n9/notes n10/Sent/emma=emma "
+    + ".Trash/emma=emma lost+found/emma=emma backup.log=emma"
+  with_pages(files, () => {
+    expect run_command("d --copies") == CommandResult {
+      stdout: """
+        2 snapshots, from n9 to n10
+
+        4.1 kB    1 copy  first copies of their contents
+           0 B    1 copy  empty files
+        4.1 kB    1 copy  needless
+        8.2 kB  3 copies  in all
+
+        1. ONE-TIME: Renamed folder
+           cost   4.1 kB in 1 copy
+           when   n10 (the latest)
+           what   Drafts/ became Sent/
+           where  Sent/
+           copy   4096 n10/Sent/emma
+
+        There are too few snapshots to tell whether a cause recurs.
+
+        """,
+    }
   })
 }
 
@@ -47,6 +74,23 @@ test "names that count back from the newest get a warning" with scenarios {
     expect run_command("rotated").stderr
       == "unshared: taking backup.0 as the oldest; if it's the newest, add --reverse\n"
     expect run_command("rotated --reverse").stderr == ""
+  })
+}
+
+test "names that count back from the newest are still taken in their own order" with scenarios {
+  with_pages(rewritten("diary", "backup.0 backup.1"), () => {
+    expect run_command("d") == CommandResult {
+      stdout: """
+        2 snapshots, from backup.0 to backup.1
+
+        8.2 kB  2 copies  first copies of their contents
+        8.2 kB  2 copies  in all
+
+        No needless copies were found.
+
+        """,
+      stderr: "unshared: taking backup.0 as the oldest; if it's the newest, add --reverse\n",
+    }
   })
 }
 
