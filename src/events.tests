@@ -1,3 +1,5 @@
+import ./samples
+
 fn shift_of(seconds: Int, nanos: Int = 0) -> Mishap {
   mishap_of(:shifted_time(FileTime.from_seconds(0), FileTime.from_seconds(seconds, nanos)))
 }
@@ -15,13 +17,8 @@ expect shift_of(-1, nanos: 5) == :rounded_times
 expect mishap_of(:renamed(:folder("a", "b"))) == :renamed_folder("a", "b")
 
 test "events are ranked by cost, and then by when they began" {
-  charges = [(1, 5), (2, 4), (2, 4), (3, 5)].map(((night, cost)) => Charge {
-    night: Size(night),
-    path: "f",
-    cause: :changed_mode(0o644, 0o600),
-    cost: Size(cost),
-    file: 0,
-    first_stored: 0,
+  charges = [(1, 5), (2, 4), (2, 4), (3, 5)].map(((night, cost)) => {
+    samples.charge(Size(night), cost: Size(cost), cause: :changed_mode(0o644, 0o600))
   })
 
   events = rank(charges, charge => :once(charge.night, mishap_of(charge.cause)))

@@ -1,7 +1,8 @@
-// Compares the outlook with a slow model that's written from the ticket's words.
-import ./copies { Snapshot }
+// Compares the outlook with a slow model of the rules in README.md and NOTES.md.
+import ./causes { Cause }
+import ./copies { Owner, Snapshot }
 import ./events { Heading }
-import ./ledger { Charge, Entry, Verdict }
+import ./ledger { Charge, Entry }
 import ./outlook { Basis, Group, Nights }
 import ./samples
 
@@ -9,8 +10,17 @@ type Day = Int where 0 <= it <= 7
 type FileNumber = Int where 0 <= it <= 1
 type Wanted = Int where 1 <= it <= 8
 
-// What stored a copy. All but the first are events.
-type Source = writing | indexer | filing | weekly_job | accident | duplicates
+const root = Owner { user: 0, group: 0 }
+
+// What stored a copy. All but the first are events, each with a cause of its own.
+table Source | cause: Cause?               | heading: Heading? {
+  writing    | none                        | none
+  indexer    | samples.shifted(86_400)     | :nightly(:times)
+  filing     | :renamed(:file("a", "b"))   | :nightly(:renames)
+  weekly_job | :changed_mode(0o644, 0o600) | :on_and_off(:modes)
+  accident   | :changed_owner(root, Owner { user: 1, group: 1 }) | :once(1, :owners)
+  duplicates | :unexplained(:new_name)     | :unexplained
+}
 
 // With these, nights often tie, or cost about ten times one another.
 table Weight | cost: Size {
@@ -27,31 +37,19 @@ type Fate = kept | missing | unreadable
 
 data Copied { night: Day, source: Source, weight: Weight, fate: Fate, file: FileNumber }
 
-// A charge has its source in place of the night that its contents were first stored.
+fn source_of(charge: Charge) -> Source {
+  Source.all.first_where(source => source.cause == charge.cause)
+    else panic("a source has its cause")
+}
+
 fn heading_of(charge: Charge) -> Heading {
-  match Source.all[charge.first_stored] {
-    :writing => panic("writing isn't charged")
-    :indexer => :nightly(:times)
-    :filing => :nightly(:renames)
-    :weekly_job => :on_and_off(:modes)
-    :accident => :once(1, :owners)
-    :duplicates => :unexplained
-  }
+  source_of(charge).heading else panic("writing isn't charged")
 }
 
 fn entry_of(id: Size, one: Copied) -> Entry {
   (night, cost) = (Size(one.night), one.weight.cost)
-  charge = Charge {
-    night,
-    path: one.fate.name,
-    cause: :unexplained(:new_name),
-    cost,
-    file: one.file,
-    first_stored: Size(Int(one.source)),
-  }
-
-  verdict: Verdict = if one.source is :writing { :first } else { :needless(charge) }
-  Entry { id, contents: 0, cost, night, first_name: "f", verdict }
+  cause = one.source.cause else return samples.entry(night, cost, :first, id)
+  samples.charged_entry(samples.charge(night, one.fate.name, cost, cause, one.file), id)
 }
 
 fn struck(drawn: [Copied], source: Source, night: Int) -> Bool {
@@ -143,13 +141,9 @@ test "the outlook agrees with the model" (draws: List<[Copied; 4]>, wanted: Want
   charges =
     entries.filter_map(entry => if entry.verdict is :needless(charge) { charge } else { none })
   ranked = events.rank(charges, heading_of)
-  report = ranked.map(event => Source.all[event.charges[0].first_stored])
+  report = ranked.map(event => source_of(event.charges[0]))
   nights = outlook.choose_nights(Nights { first: 0, last: 7 }, wanted) else panic("there are seven")
-  latest = Snapshot {
-    files: Map.of_pairs([("kept", samples.stored(0, 0))]),
-    unread: Set.of(["unreadable"]),
-  }
-
+  latest = Snapshot { ..samples.holding(["kept"]), unread: Set.of(["unreadable"]) }
   forecast = outlook.make(entries, ranked, Basis { nights, free: 0 }, latest, heading_of)
 
   expected = model(drawn, report, Size(min(wanted, 7)))

@@ -1,18 +1,17 @@
 // Draws causes that last, and accidents beside them, and checks which are told to be which.
-import system { FileTime }
 import ./causes { Cause, Clue }
 import ./copies { Night, Owner, Snapshot }
 import ./events { Heading, kind_of, mishap_of }
-import ./ledger { Charge, Entry }
+import ./ledger { Charge }
 import ./outlook { Basis, Nights }
 import ./recurrence
+import ./samples { charged_entry, hits, shifted }
 
 fn explained_causes() -> List<Cause> {
-  zero = FileTime.from_seconds(0)
   [
-    :shifted_time(zero, FileTime.from_seconds(1)),
-    :shifted_time(zero, FileTime.from_seconds(3600)),
-    :shifted_time(zero, FileTime.from_seconds(86_400)),
+    shifted(1),
+    shifted(3600),
+    shifted(86_400),
     :changed_mode(0o644, 0o600),
     :changed_owner(Owner { user: 0, group: 0 }, Owner { user: 1, group: 1 }),
     :renamed(:file("a", "b")),
@@ -20,30 +19,10 @@ fn explained_causes() -> List<Cause> {
   ]
 }
 
-// Charges `count` files, numbered from `file`, on one night.
-fn strike(night: Int, cause: Cause, file: Int, count: Int) -> List<Charge> {
-  List.filled_by(Size(count), offset => Charge {
-    night: Night(night),
-    path: "f",
-    cause,
-    cost: 1,
-    file: Size(file + offset),
-    first_stored: 0,
-  })
-}
-
 // Returns the copies that are STILL AT WORK, in an outlook on every night up to the last.
 fn still_at_work(unsorted: [Charge], last: Night) -> List<Charge> {
   charges = unsorted.sorted_by(charge => charge.night)
-  entries = charges.map(charge => Entry {
-    id: 0,
-    contents: 0,
-    cost: charge.cost,
-    night: charge.night,
-    first_name: charge.path,
-    verdict: :needless(charge),
-  })
-
+  entries = charges.map(charge => charged_entry(charge))
   patterns = recurrence.find(charges)
   ranked = events.rank(charges, charge => patterns.heading(charge))
   basis = Basis { nights: Nights { first: 1, last }, free: 0 }
@@ -67,11 +46,11 @@ test "a job that keeps coming back to the same files is still at work, whatever 
     var job = List<Charge>(), others = List<Charge>(), night = 0
     for gap in gaps {
       night += gap
-      job += strike(night, cause, 0, files)
+      job += hits([Night(night)], cause, 0, files)
     }
 
     if nightly_files is some(count) {
-      for early in 1..=4 { others += strike(early, cause, 100, count) }
+      for early in 1..=4 { others += hits([Night(early)], cause, 100, count) }
     }
 
     expect still_at_work(job + others, Night(night + 5)).filter(charge => charge.file < 100) == job
@@ -103,7 +82,7 @@ test "a cause that strikes new files every night is nightly, however its size ch
   for (level, length) in stages {
     for _ in 0..length {
       night += 1
-      charges += strike(night, cause, charges.size, level.files)
+      charges += hits([Night(night)], cause, charges.size, level.files)
     }
   }
 
@@ -123,12 +102,12 @@ test "an accident that dwarfs a nightly cause of its kind is one-time, and the c
   cause = each(explained_causes())
   var charges = List<Charge>()
   for night in 1..=7 {
-    charges += strike(night, cause, if is_same_file { 0 } else { night }, 1)
+    charges += hits([Night(night)], cause, if is_same_file { 0 } else { night }, 1)
   }
 
   for at, accident in accidents {
     first_stored = Night(if accident.are_files_new { accident.night - 1 } else { 0 })
-    charges += strike(accident.night, cause, 100 * (at + 1), accident.files)
+    charges += hits([Night(accident.night)], cause, 100 * (at + 1), accident.files)
       .map(charge => Charge { ..charge, cost: Size(accident.ratio), first_stored })
   }
 

@@ -1,4 +1,4 @@
-import ./samples { stored }
+import ./samples { holding, stored }
 
 fn files(listed: [(Str, Int)]) -> List<File> {
   listed.map(((path, contents)) => File { path, stored: stored(0, Size(contents)) })
@@ -6,8 +6,7 @@ fn files(listed: [(Str, Int)]) -> List<File> {
 
 // Takes tonight's files as words. All of their folders are new.
 fn described(from: Str, to: Str, tonight: Str) -> Rename {
-  snapshot = Snapshot { files: Map.of(tonight.words().list(), path => ("{path}", stored(0, 0))) }
-  describe(from, to, Layout(snapshot, _ => true), _ => true)
+  describe(from, to, Layout(holding(tonight.words().list()), _ => true), _ => true)
 }
 
 expect described("a/x/f", "b/x/f", "b/x/f") == :folder("a", "b")

@@ -30,7 +30,7 @@ type Name = a | b | ab
 type Steps = List<Name> where 1 <= it.size <= 4
 type Cost = Int where 1 <= it <= 6
 
-// The ticket's rule, by recursion on the tree. Returns what it lists at and below this folder.
+// NOTES.md's rule for "where", by recursion. Returns what it lists at and below this folder.
 fn model(files: [Appearance], folder: Str, total: Int) -> List<Share> {
   prefix = if folder.is_empty() { "" } else { "{folder}/" }
   inside = files.filter(file => file.path.starts_with(prefix))

@@ -1,23 +1,7 @@
-import system { FileTime }
 import ./causes { Cause }
-
-fn shifted(seconds: Int) -> Cause {
-  :shifted_time(FileTime.from_seconds(0), FileTime.from_seconds(seconds))
-}
+import ./samples { hits, shifted }
 
 fn touched() -> Cause { shifted(86_400) }
-
-// Charges `count` files, numbered from `file`, on each of the nights.
-fn hits(nights: [Night], cause: Cause, file: Size = 0, count: Size = 1) -> List<Charge> {
-  nights.flat_map(night => List.filled_by(count, offset => Charge {
-    night,
-    path: "f",
-    cause,
-    cost: 1,
-    file: file + offset,
-    first_stored: 0,
-  }))
-}
 
 type Continued = Map<(Night, Text, Text), Night>
 
@@ -128,7 +112,7 @@ type SomeNight = Int where 2 <= it <= 9
 test "whatever recurs has struck on three nights or more" (drawn: List<(SomeNight, Few, Few)>) {
   causes: List<Cause> = [touched(), shifted(3600), :incomplete_night(0)]
   unsorted = drawn.map(((night, cause, file)) => {
-    Charge { ..hits([night], causes[cause], file)[0], first_stored: file }
+    samples.charge(night, cause: causes[cause], file: file, first_stored: file)
   })
 
   charges = unsorted.sorted_by(charge => charge.night)
@@ -283,7 +267,7 @@ test "an accident's copies are grouped as usual, and its night keeps a file's ow
 }
 
 test "an accident doesn't join an on and off event of its night" {
-  young = Charge { ..hits([3], touched(), file: 2)[0], cost: 100, first_stored: 2 }
+  young = samples.charge(3, cost: 100, cause: touched(), file: 2, first_stored: 2)
   expect ranked(hits([1, 2, 3], touched()) + hits([3, 10, 17], touched(), file: 1) + [young])
     == [(:once(3, :reset_times), 1), (:nightly(:times), 3), (:on_and_off(:reset_times), 3)]
 }
@@ -301,7 +285,7 @@ test "whatever recurs has struck on three nights, whatever its nights cost" (
   var charges = List<Charge>()
   for at, (night, cause, file, cost) in drawn.flat_map(three => copy three[..]) {
     causes: List<Cause> = [touched(), :renamed(:file("a", "b")), :renamed(:folder("{at}", "x"))]
-    charge = hits([night], causes[cause], if file == 0 { 0 } else { at + 1 })[0]
+    charge = samples.charge(night, cause: causes[cause], file: if file == 0 { 0 } else { at + 1 })
     charges.push(Charge { ..charge, cost: [0, 1, 100][cost], first_stored: night - file })
   }
 

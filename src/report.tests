@@ -2,14 +2,10 @@ import ./causes
 import ./copies { Night, Stored }
 import ./events { Heading }
 import ./ledger { Charge, Ledger, Name }
-import ./samples { stored }
-
-fn duplicate(night: Size, path: Str, cost: Size = 1000) -> Charge {
-  Charge { night, path, cause: :unexplained(:new_name), cost, file: 0, first_stored: 0 }
-}
+import ./samples { charge, charged_entry, stored }
 
 test "an event lists its costliest folders, and adds up the rest" {
-  charges = List.filled_by(5, n => duplicate(1, "folder {n}/f", 1000 * (n + 1)))
+  charges = List.filled_by(5, n => charge(1, "folder {n}/f", 1000 * (n + 1)))
   expect describe(Event { heading: :unexplained, charges }, ["mon", "tue", "wed"]) == """
     UNEXPLAINED
        cost   15.0 kB in 5 copies
@@ -24,7 +20,11 @@ test "an event lists its costliest folders, and adds up the rest" {
 }
 
 test "the unexplained group says if it grows every night" {
-  event = Event { heading: :unexplained, charges: List.filled_by(3, n => duplicate(n + 1, "f")) }
+  event = Event {
+    heading: :unexplained,
+    charges: List.filled_by(3, n => charge(n + 1, cost: 1000)),
+  }
+
   expect describe(event, ["mon", "tue", "wed", "thu"]).lines().first_items(3) == [
     "UNEXPLAINED, NIGHTLY",
     "   cost   3.0 kB in 3 copies, about 1.0 kB each night it strikes",
@@ -33,8 +33,8 @@ test "the unexplained group says if it grows every night" {
 }
 
 test "it says if it keeps coming back to the same files, unless it also grows every night" {
-  weekly = [duplicate(1, "f"), duplicate(6, "f"), duplicate(11, "f")]
-  nightly = List.filled_by(3, n => Charge { ..duplicate(12 + n, "g"), file: n + 1 })
+  weekly = [charge(1, "f"), charge(6, "f"), charge(11, "f")]
+  nightly = List.filled_by(3, n => charge(12 + n, "g", file: n + 1))
   expect title(Event { heading: :unexplained, charges: weekly }) == "UNEXPLAINED, ON AND OFF"
   expect title(Event { heading: :unexplained, charges: weekly + nightly }) == "UNEXPLAINED, NIGHTLY"
 }
@@ -45,13 +45,13 @@ test "a cause that struck the copies counted on fewer than three nights is the w
     (:on_and_off(:modes), "ON AND OFF", "Changed modes"),
   )
 
-  twice = [duplicate(1, "f"), duplicate(1, "g"), duplicate(5, "f")]
+  twice = [charge(1, "f"), charge(1, "g"), charge(5, "f")]
   expect title(Event { heading, charges: twice }) == "{pattern} on the whole drive: {cause}"
-  expect title(Event { heading, charges: twice + [duplicate(9, "f")] }) == "{pattern}: {cause}"
+  expect title(Event { heading, charges: twice + [charge(9, "f")] }) == "{pattern}: {cause}"
 }
 
 test "a file's name can't add a line or an escape to the report" {
-  event = Event { heading: :unexplained, charges: [duplicate(0, "a\n\u{1b}b")] }
+  event = Event { heading: :unexplained, charges: [charge(0, "a\n\u{1b}b", 1000)] }
   expect list_copies(appearances(event), ["mon"]) == "   copy   1000 mon/a\u{fffd}\u{fffd}b\n"
 }
 
@@ -76,7 +76,7 @@ test "the summary's rows keep their order, whichever was met first" {
 }
 
 test "duplicates that the first snapshot already had aren't nightly growth" {
-  charges = [duplicate(0, "f", 900_000), duplicate(1, "g"), duplicate(2, "h")]
+  charges = [charge(0, "f", 900_000), charge(1, "g", 1000), charge(2, "h", 1000)]
   expect describe(Event { heading: :unexplained, charges }, ["mon", "tue", "wed"])
       .lines()
       .first_items(2)
@@ -96,8 +96,8 @@ test "what the first snapshot holds changes nothing that's said of the nights" (
   old_cost: Cost,
   later: List<(LaterNight, Cost)>,
 ) {
-  charges = later.sorted().map(((night, cost)) => duplicate(night, "f", cost))
-  expect said_of_nights([duplicate(0, "f", old_cost)] + charges)
+  charges = later.sorted().map(((night, cost)) => charge(night, "f", cost))
+  expect said_of_nights([charge(0, "f", old_cost)] + charges)
     == if charges.is_empty() { ("UNEXPLAINED", none) } else { said_of_nights(charges) }
 }
 
@@ -141,16 +141,8 @@ test "the NOT CHARGED block holds just the real changes that the summary counts"
 
 // The lines of a block that's still at work, whose copies have these nights and paths.
 fn at_work_lines(heading: Heading, found: [(Night, Str)]) -> List<Text> {
-  charges = found.map(((night, path)) => duplicate(night, path))
-  entries = charges.map(charge => Entry {
-    id: 0,
-    contents: 0,
-    cost: charge.cost,
-    night: charge.night,
-    first_name: "another name",
-    verdict: :needless(charge),
-  })
-
+  charges = found.map(((night, path)) => charge(night, path, 1000))
+  entries = charges.map(one => charged_entry(one))
   block = Block { group: :at_work(1), entries, pace: 1 }
   ranked = [Event { heading: :once(1, :modes), charges }, Event { heading, charges }]
   describe_block(block, ranked, ["mon", "tue", "wed"], lists_copies: true)

@@ -1,4 +1,5 @@
 import ./copies { Owner }
+import ./samples { shifted }
 
 fn shift_of(seconds: Int) -> Text {
   time_shift(FileTime.from_seconds(0), FileTime.from_seconds(seconds))
@@ -23,14 +24,9 @@ expect evidence(:changed_owner(Owner { user: 1, group: 2 }, Owner { user: 3, gro
 
 test "each cause is reported under its own title" {
   root = Owner { user: 0, group: 0 }
-  zero = FileTime.from_seconds(0)
   cases: List<(Cause, Str, Str)> = [
-    (
-      :shifted_time(zero, FileTime.from_seconds(1)),
-      "Shifted times, as by rounding on another kind of disk",
-      "Shifted times",
-    ),
-    (:shifted_time(zero, FileTime.from_seconds(77)), "Shifted times", "Shifted times"),
+    (shifted(1), "Shifted times, as by rounding on another kind of disk", "Shifted times"),
+    (shifted(77), "Shifted times", "Shifted times"),
     (:changed_mode(0o644, 0o600), "Changed modes", "Changed modes"),
     (:changed_owner(root, Owner { ..root, user: 1 }), "Changed owners", "Changed owners"),
     (:renamed(:folder("a", "b")), "Renamed folder", "Renamed folders or files"),
