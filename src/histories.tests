@@ -1,10 +1,8 @@
 // Compares the survey with generated histories of edits, renames, and incomplete and unreadable
 // nights. The model knows which file is which, where the survey has to work that out.
 import ./causes { Cause }
-import ./copies { Snapshot }
 import ./ledger { Charge }
-import ./samples { stored }
-import ./survey { Survey }
+import ./sample_backups { Source, survey_afresh }
 
 type Draft = first | second
 type Backup = complete | lacks_novel | lacks_folder | unread_folder | unread_novel
@@ -26,18 +24,16 @@ fn History.folder(self, night: Int) -> Text {
 
 fn History.novel(self, night: Int) -> Text { "{@folder(night)}/novel" }
 
-// Stores every file afresh.
-fn History.back_up(self, night: Size, edit snapshot: Snapshot) {
-  (id, contents) = (Size(night * 4 + @client * 2), Size(@client * 3))
-  backup = @nights[night].backup
-  if backup is :unread_folder { snapshot.unread.add(@folder(night)) }
-  if backup is :unread_novel { snapshot.unread.add(@novel(night)) }
-  if backup is :complete | :lacks_novel | :unread_novel {
-    snapshot.files["{@folder(night)}/contract"] = stored(id, contents)
-  }
-
-  if backup is :complete {
-    snapshot.files[@novel(night)] = stored(id + 1, contents + 1 + Int(@nights[night].draft))
+fn History.sources(self, night: Size) -> List<Source> {
+  contents = Size(@client * 3)
+  contract = Source { path: "{@folder(night)}/contract", contents }
+  novel = Source { path: @novel(night), contents: contents + 1 + Int(@nights[night].draft) }
+  match @nights[night].backup {
+    :complete => [contract, novel]
+    :lacks_novel => [contract]
+    :lacks_folder => []
+    :unread_folder => [Source { path: @folder(night), contents: none }]
+    :unread_novel => [contract, Source { ..novel, contents: none }]
   }
 }
 
@@ -69,14 +65,8 @@ fn survey_of(later: Later, reuses_names: Bool) -> (List<History>, List<Charge>) 
     History { nights: [at_first] + later.map(night => night[client]), client, reuses_names }
   })
 
-  var survey = Survey.new()
-  for night in 0..=later.size {
-    var snapshot = Snapshot { files: Map() }
-    for history in histories { history.back_up(night, edit snapshot) }
-    survey.add(snapshot)
-  }
-
-  (histories, survey.ledger.charges())
+  nights = List.filled_by(later.size + 1, night => histories.flat_map(one => one.sources(night)))
+  (histories, survey_afresh(nights).ledger.charges())
 }
 
 fn History.charged_to(self, night: Size, charges: [Charge]) -> Cause? {

@@ -1,27 +1,12 @@
 // Follows backups through the survey, to see which of their events are said to recur.
-import ./copies { Snapshot, Stored }
 import ./events { Heading, Mishap }
 import ./recurrence
-import ./samples { stored }
-import ./survey { Survey }
-
-data Source { path: Text, contents: Size, seconds: Int = 0 }
+import ./sample_backups { Source, survey_of }
 
 // Links what's unchanged since the night before, as a backup does. Returns each needless copy's
 // heading, by its night and path, apart from the first night's duplicates.
 fn headings_of(nights: [List<Source>]) -> Map<(Size, Text), Heading> {
-  var survey = Survey.new(), last_night = Map<Source, Stored>(), id = 0
-  for sources in nights {
-    var tonight = Map<Source, Stored>()
-    for source in sources {
-      tonight[source] = last_night.get(source) else stored(id, source.contents, source.seconds)
-      id += 1
-    }
-
-    survey.add(Snapshot { files: Map.of(sources, source => (source.path, tonight[source])) })
-    last_night = tonight
-  }
-
+  survey = survey_of(nights, _ => true)
   charges = survey.ledger.charges()
   patterns = recurrence.find(charges, survey.spans.continued)
   later = charges.filter(charge => charge.night > 0)

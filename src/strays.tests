@@ -1,7 +1,6 @@
 // Compares the survey with generated histories of two files that each move alone, and may be edited
 // as they go. The model knows which file is which, where the survey has only their file names.
-import ./copies { Snapshot }
-import ./samples { stored }
+import ./sample_backups { Source, survey_afresh }
 import ./survey { Survey }
 
 type Few = Int where 0 <= it <= 2
@@ -12,18 +11,10 @@ type Nights = List<[Whereabouts; 2]> where it.size <= 8
 
 // Stores both files afresh each night, so that a file's entry is at `night * 2 + file`.
 fn survey_of(nights: Nights) -> Survey {
-  var survey = Survey.new()
-  for night, files in nights {
-    var snapshot = Snapshot { files: Map() }
-    for file, now in files {
-      snapshot.files["{file}-{now.folder}/novel-{file}"] =
-        stored(night * 2 + file, file * 3 + now.draft)
-    }
-
-    survey.add(snapshot)
-  }
-
-  survey
+  survey_afresh(nights.map(files => List.filled_by(2, file => Source {
+    path: "{file}-{files[file].folder}/novel-{file}",
+    contents: file * 3 + files[file].draft,
+  })))
 }
 
 test "a file that keeps its file name is never charged for a change" (nights: Nights) {

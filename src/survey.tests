@@ -1,26 +1,17 @@
 import ./causes { Cause }
 import ./ledger { Charge, Verdict }
-import ./samples { stored }
+import ./sample_backups { Source, survey_afresh }
 
 // Takes each night as words such as "a/f=7", where a file has contents 7. Every file is stored
 // afresh each night. A word such as "a?" marks a path that couldn't be examined.
 fn survey_of(nights: [Str]) -> Survey {
-  var survey = Survey.new(), id = 0
-  for night in nights {
-    var snapshot = Snapshot { files: Map() }
-    for word in night.words() {
-      if word.cut('=') is (path, some(contents)) {
-        snapshot.files[path] = stored(id, Size(contents.to_int() else panic("it's a number")))
-        id += 1
-      } else {
-        snapshot.unread.add(word.trim_suffix("?"))
-      }
-    }
+  survey_afresh(nights.map(night => night.words().map(source_of)))
+}
 
-    survey.add(snapshot)
-  }
-
-  survey
+fn source_of(word: Str) -> Source {
+  (path, some(number)) = word.cut('=')
+    else return Source { path: word.trim_suffix("?"), contents: none }
+  Source { path, contents: Size(number.to_int() else panic("it's a number")) }
 }
 
 // The causes of the last night's charges.
@@ -325,13 +316,8 @@ test "whatever the snapshots hold, a renamed folder has no file left outside its
     (one.folders.map(is_a => if is_a { "a/" } else { "b/" }).join("") + "{one.name}", one.contents)
   }))
 
-  words = nights.map(files => {
-    files
-      .map((path, contents) => if contents is some(n) { "{path}={n}" } else { "{path}?" })
-      .join(" ")
-  })
-
-  for charge in survey_of(words.map(night => night[..])).ledger.charges() {
+  sources = nights.map(files => files.map((path, contents) => Source { path, contents }))
+  for charge in survey_afresh(sources).ledger.charges() {
     :renamed(:folder(from, to)) = charge.cause else continue
     for path, contents in nights[charge.night] {
       if contents is none or not (from == "" or path.starts_with("{from}/")) { continue }

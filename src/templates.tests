@@ -1,9 +1,7 @@
 // Compares the survey with generated agencies where one client's folder goes as another's comes.
 // Both hold the blank contract that stays in Forms.
 import ./causes { Cause }
-import ./copies { Snapshot }
-import ./samples { stored }
-import ./survey { Survey }
+import ./sample_backups { Source, survey_of }
 
 // What the new folder holds at the place of one of the old folder's manuscripts.
 type Fate = lost | edited | unchanged
@@ -54,17 +52,12 @@ fn Handover.cause(self) -> Cause {
 test "a blank shows a rename just if other contents do, or half of the files are in place" (
   handover: Handover,
 ) {
-  var survey = Survey.new(), id = 1
-  for files in handover.nights() {
-    var snapshot = Snapshot { files: Map.of_pairs([("Forms/contract", stored(0, 0))]) }
-    for (path, contents) in files {
-      snapshot.files[path] = stored(id, contents)
-      id += 1
-    }
+  form = Source { path: "Forms/contract", contents: 0 }
+  nights = handover.nights().map(files => {
+    [form] + files.map(((path, contents)) => Source { path, contents })
+  })
 
-    survey.add(snapshot)
-  }
-
+  survey = survey_of(nights, path => path == form.path)
   causes = Map.of(survey.ledger.charges(), charge => (charge.path, charge.cause))
   for blank in handover.blanks() { expect causes.get("Zola/{blank}") == handover.cause() }
 }

@@ -1,9 +1,7 @@
 // Compares the survey with generated agencies whose clients all have the same blank contract. Each
 // also has a novel of their own, which is what shows where their folder went.
 import ./causes { Cause }
-import ./copies { Snapshot }
-import ./samples { stored }
-import ./survey { Survey }
+import ./sample_backups { Source, survey_afresh }
 
 type Initial = a | m | z  // It sets a renamed folder's place in the order.
 type Absence = Int where 0 <= it <= 2
@@ -60,20 +58,18 @@ fn Agency.cause(self, number: Int, is_late: Bool) -> Cause {
 
 test "a client's files are all charged to what happened to their folder" (agency: Agency) {
   contracts_night = rename_night + each(0, 1)  // The night of the renames may leave them out.
-  var survey = Survey.new(), id = 0
-  for night in 0..=contracts_night {
-    var snapshot = Snapshot { files: Map() }
+  survey = survey_afresh(List.filled_by(contracts_night + 1, night => {
+    var sources = List<Source>()
     for (folder, novel) in agency.novels(night) {
       if not (rename_night <= night < contracts_night) {
-        snapshot.files["{folder}/contract"] = stored(id, 0)
+        sources.push(Source { path: "{folder}/contract", contents: 0 })
       }
 
-      snapshot.files["{folder}/novel"] = stored(id + 1, novel)
-      id += 2
+      sources.push(Source { path: "{folder}/novel", contents: novel })
     }
 
-    survey.add(snapshot)
-  }
+    sources
+  }))
 
   causes = Map.of(survey.ledger.charges(), charge => ((charge.night, charge.path), charge.cause))
   for number in 0..agency.clients.size {
