@@ -8,39 +8,17 @@ import os
 import random
 import re
 import subprocess
-from dataclasses import dataclass, replace
+from dataclasses import replace
+
+from staging import Drive, File
 
 DAY = 86_400
 UNDONE = ["2026-12-07/Clients/Woolf/draft-0.doc", "2026-12-12/Archive/Austen/draft-7.doc"]
 rng = random.Random(1)
 
 
-@dataclass(frozen=True)
-class File:
-    contents: bytes
-    time: int
-    mode: int = 0o644
-
-
 def written(night, size):
     return File(rng.randbytes(size), 1_796_000_000 + night * DAY + rng.randrange(DAY // 2))
-
-
-def back_up(files, name, last_files, last_name):
-    """Links what's unchanged, as rsync --link-dest does, and returns the paths stored afresh."""
-    stored = []
-    for path, file in files.items():
-        target = f"drive/{name}/{path}"
-        os.makedirs(os.path.dirname(target), exist_ok=True)
-        if last_files.get(path) == file:
-            os.link(f"drive/{last_name}/{path}", target)
-            continue
-        with open(target, "wb") as out:
-            out.write(file.contents)
-        os.chmod(target, file.mode)
-        os.utime(target, (file.time, file.time))
-        stored.append(path)
-    return stored
 
 
 def change(files, folder, how):
@@ -57,7 +35,7 @@ def stage_month():
             files[f"Clients/{client}/draft-{n}.doc"] = written(0, rng.randrange(20_000, 400_000))
     first_draft = files["Clients/Woolf/draft-0.doc"]
 
-    expected, last_files, last_name = {}, {}, None
+    expected, drive = {}, Drive("drive")
     for night in range(1, 29):
         name, title = f"2026-12-{night:02}", None
 
@@ -98,13 +76,12 @@ def stage_month():
         tonight = dict(files)
         if night == 16:
             tonight = {p: f for p, f in files.items() if not re.match("Clients/[EW]", p)}
-        for path in back_up(tonight, name, last_files, last_name):
+        for path in drive.back_up(name, tonight):
             if night == 1 or path in real_changes:
                 continue
             blamed = "NIGHTLY: Shifted times" if path.startswith("Inbox/") else title
             cost = os.stat(f"drive/{name}/{path}").st_blocks * 512
             expected.setdefault(blamed, []).append((cost, f"{name}/{path}"))
-        last_files, last_name = tonight, name
     return expected
 
 
