@@ -13,7 +13,7 @@ test "a time is blamed before a mode, unless it was only rounded" {
   expect explain(past, stored(1, 0, seconds: 1)) is some(:shifted_time(_, _))
 }
 
-test "an owner, another disk, and no difference at all" {
+test "a changed owner is blamed, and another disk or no difference at all is unexplained" {
   past = Past.stayed(stored(0, 0))
   root = Owner { user: 0, group: 0 }
   expect explain(past, Stored { ..stored(1, 0), owner: root }) is some(:changed_owner(_, _))

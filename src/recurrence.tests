@@ -218,7 +218,7 @@ test "all of a slow rename's copies count on its first night" {
     == [(:once(5, :renamed_folder("in/5", "out/5")), 10), (:nightly(:renames), 4)]
 }
 
-test "that's the first night that it was charged, even if it began before" {
+test "a slow rename counts on the first night that it was charged, even if it began before" {
   late: Continued = Map.of_pairs([((3, "in/3", "out/3"), 2)])
   expect ranked(filed(1, 1) + filed(2, 2) + filed(3, 3), late) == [(:nightly(:renames), 3)]
 }

@@ -32,7 +32,7 @@ test "the unexplained group says if it grows every night" {
   ]
 }
 
-test "it says if it keeps coming back to the same files, unless it also grows every night" {
+test "the unexplained group's title says ON AND OFF, unless the group also grows every night" {
   weekly = [charge(1, "f"), charge(6, "f"), charge(11, "f")]
   nightly = List.filled_by(3, n => charge(12 + n, "g", file: n + 1))
   expect title(Event { heading: :unexplained, charges: weekly }) == "UNEXPLAINED, ON AND OFF"

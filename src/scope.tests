@@ -10,7 +10,7 @@ test "a folder is read with or without its closing slash" {
 expect Scope.read(each(".", "./")) == Scope { folder: "" }
 expect Scope.read(each("", "/", "/Clients", "..", "../a", "a/..", "a/../b", "a/../")) is none
 
-test "other dots, spaces and wildcards are parts of names" {
+test "spaces, wildcards and dots that don't stand alone are parts of a folder's name" {
   folder = each("...", "..a/b..", ".hidden", " a ", "*")
   expect Scope.read(folder) == Scope { folder }
 }

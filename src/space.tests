@@ -31,7 +31,7 @@ test "a size is a whole number, alone or with a decimal unit" {
   ]
 }
 
-test "nothing else is a size" {
+test "a size can't have a sign, a fraction, a space or another unit, or reach 2^63" {
   text = each(
     "",
     "kB",

@@ -95,7 +95,7 @@ test "an undone edit is a real change in a renamed folder too" {
   expect last_verdict(before + ["", tonight]) is some(:changed(_))
 }
 
-test "the rest of that folder is still charged to the rename" {
+test "a renamed folder's other files are still charged, if one has an edit undone" {
   expect last_causes(["a/f=1 a/g=5", "a/f=2 a/g=5", "b/f=1 b/g=5"]) == [:renamed(:folder("a", "b"))]
 }
 
@@ -139,7 +139,7 @@ test "a file isn't judged if its place in the old folder couldn't be examined" {
   expect last_verdict(["t=1 a/g=5", "t=1 a/g=5 a/x?", "t=1 b/g=5 b/x/f=1"]) == :unsure
 }
 
-test "nor is one whose folder was renamed, and couldn't be examined under its new name" {
+test "a file isn't judged if its renamed folder couldn't be examined under its new name" {
   expect last_verdict(["a/f=1 a/g=5", "b/g=5", "b?", "", "b/g=5 b/f=1"]) == :unsure
   expect last_verdict(["a/f=1", "b?", "", "b/f=1"]) == :unsure
   expect last_verdict(["t=1 a/f=2 a/g=5", "t=1 b?", "t=1 b/g=5", "t=1 b/g=5 b/f=1"]) == :unsure
@@ -177,7 +177,7 @@ test "a change isn't charged because a twin made its file seem to move" {
   expect last_verdict(["a/f=1 c/f=2", "a/f=1", "b/f=1", "b/f=1 a/f=2"]) is some(:changed(_))
 }
 
-test "nor is it a duplicate, if it comes back as it was" {
+test "a file that comes back as it was isn't a duplicate, though a twin made it seem to move" {
   newcomer = "b/f=1 b/g=3"
   expect last_causes(["a/f=1 a/g=2", newcomer, "a/f=1 a/g=2 {newcomer}"]).first_items(2)
     == [:incomplete_night(0), :incomplete_night(0)]

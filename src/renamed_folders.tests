@@ -87,11 +87,13 @@ test "a novel is charged just if it's known to be unchanged, and to what happene
   check(later, reuses_names: false)
 }
 
-test "the same holds when folders get their old names back" (later: Later) {
+test "a novel is charged to what happened, even when folders get their old names back" (
+  later: Later,
+) {
   check(later, reuses_names: true)
 }
 
-test "every history of one folder over five nights" {
+test "a novel is charged to what happened, in every history of one folder over five nights" {
   var choices = List<Client>()
   for backup in Backup.all {
     for draft in Draft.all {

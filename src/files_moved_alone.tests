@@ -30,7 +30,7 @@ test "a file that keeps its file name is never charged for a change" (nights: Ni
 }
 
 // One that goes back to an old name may be taken for a change to what it last held there.
-test "it's charged if it moves unchanged to a name that it never had" (nights: Nights) {
+test "a file is charged if it moves unchanged to a name that it never had" (nights: Nights) {
   entries = survey_of(nights).ledger.entries
   for night in 1..nights.size {
     for file, now in nights[night] {
