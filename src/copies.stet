@@ -1,5 +1,6 @@
 // What a snapshot holds. Hard links give one stored copy many names, in many snapshots.
 import system { FileTime }
+import ./paths { folders_above, is_within }
 
 // A snapshot's position, from 0 for the oldest.
 pub type Night = Size
@@ -26,14 +27,15 @@ pub data Snapshot {
   unread: Set<Text> = Set(),  // the paths that could not be examined, with "" for the top
 }
 
-// Whether the path is `place` itself, or is somewhere below it.
-pub spec fn is_within(path: Str, place: Str) -> Bool {
-  place.size == 0
-    or place == path
-    or (place.size < path.size and path.starts_with(place) and path.bytes[place.size] == '/')
-}
-
 // Whether the path is in a part that couldn't be examined.
 pub spec fn Snapshot.hides(self, path: Str) -> Bool {
   any place in @unread { is_within(path, place) }
+}
+
+// What `hides` says, for the code to use.
+pub fn Snapshot.is_unread(self, path: Str) -> Bool {
+  claim result == @hides(path)
+
+  if @unread.is_empty() { return false }
+  @unread.has(path) or folders_above(path).any(folder => @unread.has(folder))
 }

@@ -1,49 +1,20 @@
 // Works out which files moved where, from the names that went and the names that came.
 import ./causes { Rename }
-import ./copies { File, Snapshot, is_within }
-
-// Returns the folder, which is "" at the top of a snapshot, and the name in it.
-pub fn split(path: Str) -> (Str, Str) {
-  (before, after) = path.cut_last('/')
-  if after is some(name) { (before, name) } else { ("", path) }
-}
-
-// Returns the folders that hold a path, from the nearest up to "".
-pub fn folders_above(path: Str) -> List<Str> {
-  claim every place: Str {
-    is_within(path, place) == (place == path or result.has(place))
-  }
-
-  var folders = List<Str>(), rest = path
-  while not rest.is_empty() {
-    invariant rest == path or folders.has(rest)
-    invariant every place: Str {
-      if is_within(path, place) {
-        place == path or folders.has(place) or is_within(rest, place)
-      }
-    }
-
-    rest = split(rest).0
-    folders.push(rest)
-  }
-
-  folders
-}
+import ./copies { File, Snapshot }
+import ./paths { file_name, folder_of, folders_above, is_below, rebase }
 
 // Returns each renaming of a folder that would take a file from one path to the other, nearest
 // first. So a/x/f to b/x/f gives a/x to b/x, and a to b.
 fn folder_renames(from: Str, to: Str) -> List<(Text, Text)> {
   var renames = List<(Text, Text)>(), source = from, target = to
-  while not source.is_empty() and split(source).1 == split(target).1 {
-    source = split(source).0
-    target = split(target).0
+  while not source.is_empty() and file_name(source) == file_name(target) {
+    source = folder_of(source)
+    target = folder_of(target)
     renames.push((source, target))
   }
 
   renames
 }
-
-fn is_below(path: Str, folder: Str) -> Bool { folders_above(path).has(folder) }
 
 // What's below a folder, at any depth.
 data Holding { files: Int = 0, new_names: Int = 0, unread: Int = 0 }
@@ -55,7 +26,7 @@ pub fn Layout.new(snapshot: Snapshot, is_new_name: fn(Str) -> Bool) -> Layout {
   var layout = Layout {}
   var paths = List<Str>()
   for path, _ in snapshot.files { paths.push(path) }
-  for siblings in paths.chunks_by(path => split(path).0) {
+  for siblings in paths.chunks_by(path => folder_of(path)) {
     new_names = siblings.count(path => is_new_name(path))
     for folder in folders_above(siblings[0]) {
       edit holding = layout.folders.get_or_insert(folder, Holding {})
@@ -103,12 +74,6 @@ pub fn describe(from: Str, to: Str, tonight: Layout, is_new_folder: fn(Str) -> B
   }
 
   :file(from, to)
-}
-
-// Returns the path that's in the same place below `to` as this one is below `from`.
-pub fn rebase(path: Str, from: Str, to: Str) -> Text {
-  below = path[from.size..].trim_prefix("/")
-  if to.is_empty() { "{below}" } else { "{to}/{below}" }
 }
 
 // Where each folder's files went, or else where they came from.
@@ -173,7 +138,7 @@ pub fn find_folder_moves(
   FolderMoves { forward: Routes.new(forward), back: Routes.new(back), renames }
 }
 
-fn file_name(file: File) -> Text { split(file.path).1 }
+fn name_of(file: File) -> Text { file_name(file.path) }
 
 type Pairing {
   sources: Map<Text, Text> = Map(),  // the old path, by the new one
@@ -201,10 +166,10 @@ fn Pairing.add_expected(
 
 fn Pairing.add_unambiguous(edit self, departures: [File], long_gone: [File], arrivals: [File]) {
   departed = departures.group_by(file => file.stored.contents)
-  namesakes = long_gone.group_by(file => (file.stored.contents, file_name(file)))
+  namesakes = long_gone.group_by(file => (file.stored.contents, name_of(file)))
   for contents, arrived in arrivals.group_by(file => file.stored.contents) {
     [to] = arrived else continue
-    candidates = departed.get(contents) else namesakes.get((contents, file_name(to)))
+    candidates = departed.get(contents) else namesakes.get((contents, name_of(to)))
     if candidates is some([from]) and not @sources.has(to.path) and not @taken.has(from.path) {
       @add(from.path, to.path)
     }
@@ -261,9 +226,9 @@ pub fn find_sources(
   pairing.add_expected(long_gone, arrivals, expected)
   pairing.add_unambiguous(departures, long_gone, arrivals)
   pairing.add_by_folder(departures + long_gone, arrivals)
-  pairing.add_in_order(departures, arrivals, file_name)
+  pairing.add_in_order(departures, arrivals, name_of)
   pairing.add_in_order(departures, arrivals, _ => "")
-  pairing.add_in_order(long_gone, arrivals, file_name)
+  pairing.add_in_order(long_gone, arrivals, name_of)
   pairing.sources
 }
 
@@ -278,10 +243,10 @@ pub fn add_sources_where(
   taken = Set.of(sources.values())
   var free = departures
     .filter(file => not taken.has(file.path))
-    .group_by(file => (file.stored.contents, file_name(file)))
+    .group_by(file => (file.stored.contents, name_of(file)))
   for file in arrivals {
     if sources.has(file.path) { continue }
-    edit namesakes = free.get((file.stored.contents, file_name(file))) else continue
+    edit namesakes = free.get((file.stored.contents, name_of(file))) else continue
     at = namesakes.find_where(from => fits(from.path, file.path)) else continue
     sources[file.path] = namesakes.remove(at).path
   }

@@ -17,9 +17,6 @@ expect described("a/f", "f", "f") == :folder("a", "")
 expect described("a/f", "b/f", "a/g b/f") == :file("a/f", "b/f")
 expect described("a/f", "b/g", "b/g") == :file("a/f", "b/g")
 
-expect rebase("a/x/f", "a", "") == "x/f"
-expect rebase("x/f", "", "a") == "a/x/f"
-
 test "twins follow their own folders, even when those change places in the order" {
   sources = find_sources(
     files([("y/contract", 0), ("y/novel", 2), ("z/contract", 0), ("z/poems", 1)]),

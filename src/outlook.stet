@@ -5,7 +5,6 @@ import ./history { lacks }
 import ./ledger { Charge, Entry }
 import ./recurrence
 import ./space { ByteCount }
-import ./survey { is_unread }
 
 pub type NightCount = Int where it >= 1, "has to be 1 or more"
 
@@ -62,7 +61,7 @@ fn standing_of(event: Event, last_night: Night, latest: Snapshot) -> Standing {
   if last_night - last_struck < nights_to_stop { return :at_work }
   struck = event.charges.filter(charge => charge.night == last_struck)
   missing =
-    struck.count(charge => not latest.files.has(charge.path) and not is_unread(charge.path, latest))
+    struck.count(charge => not latest.files.has(charge.path) and not latest.is_unread(charge.path))
   if missing * 2 > struck.size { :unsure(last_struck) } else { :stopped(last_struck) }
 }
 

@@ -1,6 +1,6 @@
 // Finds the few files and folders that account for what some copies cost.
 import ./ledger { Appearance }
-import ./moves
+import ./paths { folders_above }
 
 // A name can be a file on one night and a folder on another. The top is the folder "".
 pub data Place { path: Text, is_folder: Bool }
@@ -14,8 +14,8 @@ pub data Share {
 // A place is listed if it holds at least one of this many equal parts of the cost.
 const parts = 4
 
-fn folders_above(path: Str) -> List<Place> {
-  moves.folders_above(path).map(folder => Place { path: folder, is_folder: true })
+fn places_above(path: Str) -> List<Place> {
+  folders_above(path).map(folder => Place { path: folder, is_folder: true })
 }
 
 // Returns the costliest first, and then by path.
@@ -23,7 +23,7 @@ pub fn find(listed: [Appearance]) -> List<Share> {
   var unlisted = Map<Place, Int>()
   for one in listed {
     unlisted.get_or_insert(Place { path: one.path, is_folder: false }, 0) += one.cost
-    for folder in folders_above(one.path) { unlisted.get_or_insert(folder, 0) += one.cost }
+    for folder in places_above(one.path) { unlisted.get_or_insert(folder, 0) += one.cost }
   }
 
   enough = listed.sum(one => one.cost).ceil_div(parts)
@@ -35,7 +35,7 @@ pub fn find(listed: [Appearance]) -> List<Share> {
     is_listed = if place.path.is_empty() { cost > 0 } else { cost >= enough }
     if not is_listed { continue }
     shares.push(Share { place, cost, is_rest: above_listed.has(place) })
-    for folder in folders_above(place.path) {
+    for folder in places_above(place.path) {
       unlisted[folder] -= cost
       above_listed.add(folder)
     }

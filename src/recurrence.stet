@@ -4,7 +4,7 @@
 import ./copies { Night }
 import ./events { Event, Heading, Kind, Mishap, kind_of, mishap_of }
 import ./ledger { Charge }
-import ./moves
+import ./paths { folder_of }
 
 // Two can be an accident and its repair.
 pub const times_to_recur = 3
@@ -90,7 +90,7 @@ fn incident_of(charge: Charge) -> Incident {
 type Routine = mishap(Mishap) | filing(from: Text?, to: Text?)
 
 fn parent_of(folder: Str) -> Text? {
-  if folder.is_empty() { none } else { "{moves.split(folder).0}" }
+  if folder.is_empty() { none } else { "{folder_of(folder)}" }
 }
 
 fn routine_of(charge: Charge) -> Routine {

@@ -3,8 +3,8 @@ import printf
 import unicode
 import ./events { Event, total_cost }
 import ./ledger { Appearance, Entry, Verdict }
-import ./moves
 import ./outlook { Block, Outlook }
+import ./paths { folder_of }
 import ./places
 import ./recurrence
 import ./scope { Scope }
@@ -80,7 +80,7 @@ fn fields(caption: Str, rows: [Text]) -> Text {
 fn field(caption: Str, text: Str) -> Text { line("   {caption.pad_end(6)} {text}") }
 
 fn folders(listed: [Appearance]) -> Text {
-  breakdown("where", listed.map(one => (wording.folder(moves.split(one.path).0), one.cost)))
+  breakdown("where", listed.map(one => (wording.folder(folder_of(one.path)), one.cost)))
 }
 
 fn appearances(event: Event) -> List<Appearance> {

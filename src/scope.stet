@@ -1,6 +1,7 @@
 // The folder that a report keeps to.
-import ./copies { Snapshot, is_within }
+import ./copies { Snapshot }
 import ./ledger { Entry }
+import ./paths { is_within }
 import ./wording
 
 // The folder's path from the top of each snapshot, with no closing slash. The top is "".

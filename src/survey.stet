@@ -1,10 +1,11 @@
 // Follows each file through the snapshots, oldest first. Only the latest snapshot is kept in
 // memory, with the names that it lacks.
 import ./causes { Past, Rename, is_borne_out }
-import ./copies { File, Night, Snapshot, Stored, is_within }
+import ./copies { File, Night, Snapshot, Stored }
 import ./history { may_be_edited, shows, shows_cause }
 import ./ledger { Entry, Ledger, Name, is_unchanged }
 import ./moves { FolderMoves, Layout }
+import ./paths { file_name, folders_above }
 import ./spans { Spans }
 import ./templates { OldFolders }
 
@@ -63,19 +64,12 @@ pub fn Survey.new() -> Survey {
   Survey { ledger: Ledger.new(), last_night: Snapshot { files: Map() }, spans: Spans.new() }
 }
 
-pub fn is_unread(path: Str, snapshot: Snapshot) -> Bool {
-  claim result == snapshot.hides(path)
-
-  if snapshot.unread.is_empty() { return false }
-  snapshot.unread.has(path) or moves.folders_above(path).any(folder => snapshot.unread.has(folder))
-}
-
 fn Survey.was_unread_after(self, path: Str, night: Night) -> Bool {
   claim result or every later in night + 1..@nights { not @history[later].hides(path) }
 
   if @last_unread.is_empty() { return false }
   (@last_unread.get(path) else 0) > night
-    or moves.folders_above(path).any(folder => (@last_unread.get(folder) else 0) > night)
+    or folders_above(path).any(folder => (@last_unread.get(folder) else 0) > night)
 }
 
 fn Survey.past_since(self, path: Str, seen: Sighting) -> Past {
@@ -87,7 +81,7 @@ fn Survey.past_of_name(self, path: Str) -> Past {
   claim shows(@history, path, result)
 
   if @last_night.files.get(path) is some(before) { return :stayed(before) }
-  if is_unread(path, @last_night) { return :hidden }
+  if @last_night.is_unread(path) { return :hidden }
   if not @missing.has(path) {
     return if @last_unread.has(path) { :hidden } else { :unseen }
   }
@@ -116,8 +110,8 @@ fn Survey.find_moved(self, tonight: Snapshot) -> Moved {
   }
 
   for path, stored in @last_night.files {
-    if tonight.files.has(path) or moved.followed.has(path) or is_unread(path, tonight) { continue }
-    moved.vanished.get_or_insert(moves.split(path).1, []).push(File { path, stored })
+    if tonight.files.has(path) or moved.followed.has(path) or tonight.is_unread(path) { continue }
+    moved.vanished.get_or_insert(file_name(path), []).push(File { path, stored })
   }
 
   moved
@@ -131,7 +125,7 @@ fn Survey.is_explained(self, path: Str, moved: Moved) -> Bool {
 
 // Whether the name may be that of a file that vanished tonight, and has changed on the way.
 fn Survey.may_be_namesake(self, path: Str, contents: Size, moved: Moved) -> Bool {
-  namesakes = moved.vanished.get(moves.split(path).1) else return false
+  namesakes = moved.vanished.get(file_name(path)) else return false
   not @is_explained(path, moved) and namesakes.any(file => file.stored.contents != contents)
 }
 
@@ -143,7 +137,7 @@ fn Survey.find_superseded(self, tonight: Snapshot, moved: Moved) -> List<Text> {
   for path, _ in tonight.files {
     if @last_night.files.has(path) or @is_explained(path, moved) { continue }
     came_with_folder = moved.origins.of(path).any(name => not @superseded.has(name))
-    if not came_with_folder { newcomers.increment(moves.split(path).1) }
+    if not came_with_folder { newcomers.increment(file_name(path)) }
   }
 
   var superseded = List<Text>()
@@ -309,7 +303,7 @@ fn Survey.find_origins(self, tonight: Snapshot, folders: FolderMoves) -> Origins
 }
 
 fn has_left(path: Str, stored: Stored, tonight: Snapshot) -> Bool {
-  tonight.files.get(path)?.contents != stored.contents and not is_unread(path, tonight)
+  tonight.files.get(path)?.contents != stored.contents and not tonight.is_unread(path)
 }
 
 // The past of a file that may have gone from one name to the other, on any night that it was
@@ -333,7 +327,7 @@ fn Survey.source_of(self, path: Str, contents: Size, tonight: Snapshot, moved: M
   }
 
   from = try moved.sources.get(path)
-  if @missing.has(path) or is_unread(path, @last_night) { return none }
+  if @missing.has(path) or @last_night.is_unread(path) { return none }
   seen = try @sighting_of(from)
   has_left_since = seen.stored.contents == contents
     and has_left(from, seen.stored, tonight)

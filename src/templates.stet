@@ -2,7 +2,8 @@
 // contract does, can be copied into any folder, so they say little about where another one went.
 import ./causes { Rename }
 import ./copies { File, Night, Snapshot }
-import ./moves { Layout, folders_above, rebase, split }
+import ./moves { Layout }
+import ./paths { file_name, folder_of, folders_above, rebase }
 
 data LastFiles { night: Night, paths: List<Str> }
 
@@ -39,11 +40,11 @@ pub fn OldFolders.without_deleted(
   arrivals: [File],
   layout: Layout,
 ) -> List<File> {
-  names = Set.of(arrivals.map(file => split(file.path).1))
+  names = Set.of(arrivals.map(file => file_name(file.path)))
   deleted = Set.of(@by_path.filter_map((folder, last) => {
-    arrived = last.paths.count(path => names.has(split(path).1))
+    arrived = last.paths.count(path => names.has(file_name(path)))
     if layout.files_in(folder) == 0 and arrived * 2 < last.paths.size { folder } else { none }
   }))
 
-  departures.filter(file => not deleted.has(split(file.path).0))
+  departures.filter(file => not deleted.has(folder_of(file.path)))
 }
