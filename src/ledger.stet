@@ -26,7 +26,7 @@ pub type Verdict =
   | first                // no earlier copy holds these contents
   | empty                // there are no contents to share
   | changed(Appearance)  // the file really changed, to contents that happened to be stored already
-  | unsure               // an earlier night couldn't be examined, so the file may have changed
+  | not_judged           // an earlier night couldn't be examined, so the file may have changed
   | needless(Charge)
 
 pub data Entry {
@@ -43,7 +43,7 @@ pub fn Entry.appearance(self) -> Appearance {
   path = match @verdict {
     :needless(charge) => charge.path
     :changed(change) => change.path
-    :first | :empty | :unsure => @first_name
+    :first | :empty | :not_judged => @first_name
   }
 
   Appearance { night: @night, path, cost: @cost }
@@ -118,7 +118,7 @@ fn judge_repeat(
   }
 
   if names.first_where(name => explain(name.past, stored) is none) is some(name) {
-    if name.past is :hidden { return :unsure }
+    if name.past is :hidden { return :not_judged }
     return :changed(Appearance { night, path: name.path, cost: stored.cost })
   }
 

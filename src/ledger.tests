@@ -28,7 +28,7 @@ test "a real change under any of its names lets a copy off" {
 }
 
 test "a copy isn't charged if the night before couldn't be examined" {
-  expect second_copy([named("a", :hidden)]) == :unsure
+  expect second_copy([named("a", :hidden)]) == :not_judged
 }
 
 test "empty files are never charged" {
@@ -52,11 +52,11 @@ test "a copy appears on its first night, under the name that its verdict gives o
   ledger.enter(1, stored(0, 0), [named("a later link", :unseen)])
   ledger.enter(1, stored(1, 0, 60), [named("a", :unseen), named("charged", :stayed(stored(0, 0)))])
   ledger.enter(2, stored(2, 0), [named("a", :unseen), named("changed", :stayed(stored(9, 9)))])
-  ledger.enter(3, stored(3, 0), [named("unsure", :unseen), named("z", :hidden)])
+  ledger.enter(3, stored(3, 0), [named("not judged", :unseen), named("z", :hidden)])
   expect ledger.entries.map(entry => entry.appearance()) == [
     Appearance { night: 0, path: "first", cost: 4096 },
     Appearance { night: 1, path: "charged", cost: 4096 },
     Appearance { night: 2, path: "changed", cost: 4096 },
-    Appearance { night: 3, path: "unsure", cost: 4096 },
+    Appearance { night: 3, path: "not judged", cost: 4096 },
   ]
 }

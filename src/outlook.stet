@@ -104,16 +104,19 @@ fn group_of(entry: Entry, at_work: Map<Heading, Size>, heading_of: fn(Charge) ->
   if at_work.get(heading_of(charge)) is some(event) { :at_work(event) } else { :set_aside }
 }
 
-// Takes a block's copies, with none yet set aside.
-fn large_nights(entries: [Entry]) -> List<Night> {
+fn cost_by_night(entries: [Entry]) -> Map<Night, Int> {
   var costs = Map<Night, Int>()
   for entry in entries { costs.get_or_insert(entry.night, 0) += entry.cost }
-  recurrence.large_nights(costs)
+  costs
 }
 
+// Returns each block's large nights. Takes the copies with none yet set aside.
 fn find_large(stored: [Entry], group_for: fn(Entry) -> Group) -> Map<Group, List<Night>> {
   var large = Map<Group, List<Night>>()
-  for group, entries in stored.group_by(group_for) { large[group] = large_nights(entries) }
+  for group, entries in stored.group_by(group_for) {
+    large[group] = recurrence.large_nights(cost_by_night(entries))
+  }
+
   large
 }
 

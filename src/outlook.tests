@@ -96,7 +96,8 @@ test "paces that round to the same byte go by event number, then NOT WASTE" {
 
 test "every copy that isn't charged is NOT WASTE" {
   changed = Verdict.changed(charge(1, cost: 7).appearance())
-  expect blocks_of([entry(1, 7, each(:first, :empty, :unsure, changed))]) == [(:not_waste, 7, 1)]
+  expect blocks_of([entry(1, 7, each(:first, :empty, :not_judged, changed))])
+    == [(:not_waste, 7, 1)]
 }
 
 test "a copy that's older or takes no space makes no block" {

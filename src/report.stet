@@ -24,7 +24,7 @@ table SummaryRow | label: Str {
   first          | "first copies of their contents"
   empty          | "empty files"
   changed        | "real changes, to contents that were already stored"
-  unsure         | "not judged, as an earlier night couldn't be read"
+  not_judged     | "not judged, as an earlier night couldn't be read"
   needless       | "needless"
 }
 
@@ -32,7 +32,7 @@ table row_of(verdict: Verdict) -> SummaryRow {
   :first       => :first
   :empty       => :empty
   :changed(_)  => :changed
-  :unsure      => :unsure
+  :not_judged  => :not_judged
   :needless(_) => :needless
 }
 

@@ -62,16 +62,16 @@ test "what couldn't be examined isn't taken to be missing or moved" {
 
 test "a name that's first seen after its folder couldn't be examined isn't charged" {
   unread = each("?", "a?", "a/x?", "a/x/g?")
-  expect last_verdict(["f=1", "f=1 {unread}", "f=1 a/x/g=1"]) == :unsure
+  expect last_verdict(["f=1", "f=1 {unread}", "f=1 a/x/g=1"]) == :not_judged
 }
 
 test "a file isn't judged if its place couldn't be examined on any night since it was seen" {
   unread = each("?", "x?", "x/f?")
-  expect last_verdict(["x/f=1", unread, "", "x/f=1"]) == :unsure
-  expect last_verdict(["x/f=1", "", unread, "", "x/f=1"]) == :unsure
-  expect last_verdict(["x/f=1", unread, "", "y/f=1"]) == :unsure
-  expect last_verdict(["x/f=1", unread, "y/f=1"]) == :unsure
-  expect last_verdict(["g=1", "x/f?", "", "x/f=1"]) == :unsure
+  expect last_verdict(["x/f=1", unread, "", "x/f=1"]) == :not_judged
+  expect last_verdict(["x/f=1", "", unread, "", "x/f=1"]) == :not_judged
+  expect last_verdict(["x/f=1", unread, "", "y/f=1"]) == :not_judged
+  expect last_verdict(["x/f=1", unread, "y/f=1"]) == :not_judged
+  expect last_verdict(["g=1", "x/f?", "", "x/f=1"]) == :not_judged
 }
 
 test "a night that couldn't be examined doesn't let off what's seen after it" {
@@ -136,13 +136,13 @@ test "a file that's missing when its folder is renamed goes along with it" {
 }
 
 test "a file isn't judged if its place in the old folder couldn't be examined" {
-  expect last_verdict(["t=1 a/g=5", "t=1 a/g=5 a/x?", "t=1 b/g=5 b/x/f=1"]) == :unsure
+  expect last_verdict(["t=1 a/g=5", "t=1 a/g=5 a/x?", "t=1 b/g=5 b/x/f=1"]) == :not_judged
 }
 
 test "a file isn't judged if its renamed folder couldn't be examined under its new name" {
-  expect last_verdict(["a/f=1 a/g=5", "b/g=5", "b?", "", "b/g=5 b/f=1"]) == :unsure
-  expect last_verdict(["a/f=1", "b?", "", "b/f=1"]) == :unsure
-  expect last_verdict(["t=1 a/f=2 a/g=5", "t=1 b?", "t=1 b/g=5", "t=1 b/g=5 b/f=1"]) == :unsure
+  expect last_verdict(["a/f=1 a/g=5", "b/g=5", "b?", "", "b/g=5 b/f=1"]) == :not_judged
+  expect last_verdict(["a/f=1", "b?", "", "b/f=1"]) == :not_judged
+  expect last_verdict(["t=1 a/f=2 a/g=5", "t=1 b?", "t=1 b/g=5", "t=1 b/g=5 b/f=1"]) == :not_judged
 }
 
 test "a rename doesn't let off a duplicate, or a namesake from another folder" {
@@ -165,13 +165,13 @@ test "a file that comes back is neither end of a rename" {
 
 test "a file that couldn't be read isn't judged when it moves apart from its folder" {
   expect last_verdict(["a/f=1 a/g=2 a/h=3 b/i=4 b/j=5", "a/f?", "x/g=2 x/h=3 y/i=4 y/j=5 y/f=1"])
-    == :unsure
+    == :not_judged
 }
 
 test "a change isn't charged because a twin made its file seem to move" {
   // Night 1 leaves out a's contract, just as a new client gets the same blank one.
   expect last_verdict(["a/f=1 t=2", "b/f=1 t=2", "b/f=1 t=2 a/f=2"]) is some(:changed(_))
-  expect last_verdict(["a/f=1", "b/f=1", "b/f=1 a?", "b/f=1", "b/f=1 a/f=1"]) == :unsure
+  expect last_verdict(["a/f=1", "b/f=1", "b/f=1 a?", "b/f=1", "b/f=1 a/f=1"]) == :not_judged
 
   // The new contents left another name too, but before the file was last seen.
   expect last_verdict(["a/f=1 c/f=2", "a/f=1", "b/f=1", "b/f=1 a/f=2"]) is some(:changed(_))
