@@ -43,3 +43,16 @@ pub fn rebase(path: Str, from: Str, to: Str) -> Text {
   below = path[from.size..].trim_prefix("/")
   if to.is_empty() { "{below}" } else { "{to}/{below}" }
 }
+
+// Returns each renaming of a folder that would take a file from one path to the other, nearest
+// first. So a/x/f to b/x/f gives a/x to b/x, and a to b.
+pub fn folder_renames(from: Str, to: Str) -> List<(Text, Text)> {
+  var renames = List<(Text, Text)>(), source = from, target = to
+  while not source.is_empty() and file_name(source) == file_name(target) {
+    source = folder_of(source)
+    target = folder_of(target)
+    renames.push((source, target))
+  }
+
+  renames
+}

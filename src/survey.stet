@@ -4,10 +4,12 @@ import ./causes { Past, Rename, is_borne_out }
 import ./copies { File, Night, Snapshot, Stored }
 import ./history { may_be_edited, shows, shows_cause }
 import ./ledger { Entry, Ledger, Name, is_unchanged }
-import ./moves { FolderMoves, Layout }
 import ./paths { file_name, folders_above }
-import ./spans { Spans }
-import ./templates { OldFolders }
+import ./renames/folders { FolderMoves, describe, find_folder_moves }
+import ./renames/layout { Layout }
+import ./renames/pairing
+import ./renames/spans { Spans }
+import ./renames/templates { OldFolders }
 
 pub data Sighting { stored: Stored, night: Night }
 
@@ -154,7 +156,7 @@ fn Survey.is_new_name(self, path: Str) -> Bool {
 
 // Says what was renamed, given that a file went from one name to the other.
 fn Survey.rename_of(self, from: Str, to: Str, layout: Layout) -> Rename {
-  moves.describe(from, to, layout, folder => {
+  describe(from, to, layout, folder => {
     layout.is_all_new(folder)
       or (@sighting_of(from) is some(seen) and seen.night < @folders_begun[folder])
   })
@@ -190,9 +192,9 @@ fn Survey.find_renames(self, tonight: Snapshot) -> Moved {
   var moved = Moved { origins: @carried, layout: Layout(tonight, path => @is_new_name(path)) }
   if departures.is_empty() and long_gone.is_empty() { return moved }
   long_gone.sort_by(file => -@last_seen[file.path].night)  // The last to leave is the likeliest.
-  moved.sources = moves.find_sources(arrivals, departures, long_gone, @carried.by_path)
+  moved.sources = pairing.find_sources(arrivals, departures, long_gone, @carried.by_path)
   @drop_invented(edit moved, templates, arrivals, departures, tonight)
-  folders = moves.find_folder_moves(moved.sources, (from, to) => @rename_of(from, to, moved.layout))
+  folders = find_folder_moves(moved.sources, (from, to) => @rename_of(from, to, moved.layout))
   moved.origins = @find_origins(tonight, folders)
   moved.renamed_folders = folders.renames
 
@@ -261,7 +263,7 @@ fn Survey.drop_invented(
   }
 
   // Twins that left on one night were paired in order, which may have passed over the right one.
-  moves.add_sources_where(
+  pairing.add_sources_where(
     edit moved.sources,
     arrivals.filter(file => templates.has(file.stored.contents)),
     old_folders.without_deleted(departures, arrivals, moved.layout),

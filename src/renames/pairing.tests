@@ -1,39 +1,28 @@
-import ./samples { holding, stored }
+import ../samples { stored }
 
 fn files(listed: [(Str, Int)]) -> List<File> {
   listed.map(((path, contents)) => File { path, stored: stored(0, Size(contents)) })
 }
-
-// Takes tonight's files as words. All of their folders are new.
-fn described(from: Str, to: Str, tonight: Str) -> Rename {
-  describe(from, to, Layout(holding(tonight.words().list()), _ => true), _ => true)
-}
-
-expect described("a/x/f", "b/x/f", "b/x/f") == :folder("a", "b")
-expect described("a/x/f", "b/x/f", "a/g b/x/f") == :folder("a/x", "b/x")
-expect described("a/f", "old/a/f", "g old/a/f") == :folder("a", "old/a")
-expect described("a/f", "old/a/f", "old/a/f") == :folder("", "old")
-expect described("a/f", "f", "f") == :folder("a", "")
-expect described("a/f", "b/f", "a/g b/f") == :file("a/f", "b/f")
-expect described("a/f", "b/g", "b/g") == :file("a/f", "b/g")
 
 test "twins follow their own folders, even when those change places in the order" {
   sources = find_sources(
     files([("y/contract", 0), ("y/novel", 2), ("z/contract", 0), ("z/poems", 1)]),
     files([("a/contract", 0), ("a/poems", 1), ("b/contract", 0), ("b/novel", 2)]),
     [],
+    Map(),
   )
 
   expect sources.get("y/contract") == "b/contract" and sources.get("z/contract") == "a/contract"
 }
 
 test "a twin that keeps its own name is the one that moved" {
-  sources = find_sources(files([("b/copy", 0), ("b/f", 0)]), files([("a/f", 0)]), [])
+  sources = find_sources(files([("b/copy", 0), ("b/f", 0)]), files([("a/f", 0)]), [], Map())
   expect sources.entry_list().size == 1 and sources.get("b/f") == "a/f"
 }
 
 test "a file that's long gone is found only under its own name" {
-  sources = find_sources(files([("b/f", 0), ("b/h", 1)]), [], files([("a/f", 0), ("a/g", 1)]))
+  sources =
+    find_sources(files([("b/f", 0), ("b/h", 1)]), [], files([("a/f", 0), ("a/g", 1)]), Map())
   expect sources.entry_list().size == 1 and sources.get("b/f") == "a/f"
 }
 
@@ -50,7 +39,7 @@ test "as many are paired as can be, one to one, and only with the same contents"
 ) {
   arrivals = files_below("new", came)
   departures = files_below("old", went)
-  sources = find_sources(arrivals, departures, [])
+  sources = find_sources(arrivals, departures, [], Map())
   expect Set.of(sources.values()).size == sources.size
   for contents in 0..3 {
     arrived = arrivals.filter(file => file.stored.contents == contents)

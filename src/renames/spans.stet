@@ -1,6 +1,6 @@
 // Remembers when each folder's rename began, so that the files that arrive late join its event.
-import ./copies { Night }
-import ./moves { Layout }
+import ../copies { Night }
+import ./layout { Layout }
 
 pub type Spans {
   // The night that each rename began, by its old and new folder, until the old one reappears.

@@ -1,7 +1,7 @@
 // Compares the survey with generated agencies where one client's folder goes as another's comes.
 // Both hold the blank contract that stays in Forms.
-import ./causes { Cause }
-import ./sample_backups { Source, survey_of }
+import ../causes { Cause }
+import ../sample_backups { Source, survey_of }
 
 // What the new folder holds at the place of one of the old folder's manuscripts.
 type Fate = lost | edited | unchanged

@@ -1,9 +1,9 @@
 // Keeps a template from inventing a rename. Contents that stay put under one name, as a blank
 // contract does, can be copied into any folder, so they say little about where another one went.
-import ./causes { Rename }
-import ./copies { File, Night, Snapshot }
-import ./moves { Layout }
-import ./paths { file_name, folder_of, folders_above, rebase }
+import ../causes { Rename }
+import ../copies { File, Night, Snapshot }
+import ./layout { Layout }
+import ../paths { file_name, folder_of, folders_above, rebase }
 
 data LastFiles { night: Night, paths: List<Str> }
 

@@ -1,0 +1,81 @@
+// Works out which folders moved, from the files that did.
+import ../causes { Rename }
+import ../paths { folder_renames, folders_above, is_below, rebase }
+import ./layout { Layout }
+
+// Blames a move on the highest folder that it fits, of those that are no longer there, or hold
+// nothing but the deeper folder that it went to. That one has to be new since the file was last
+// seen.
+pub fn describe(from: Str, to: Str, tonight: Layout, is_new_folder: fn(Str) -> Bool) -> Rename {
+  for (source, target) in reverse folder_renames(from, to) {
+    is_renamed = tonight.files_in(source) == 0
+      or (tonight.is_vacated(source, target)
+        and tonight.unread_in(source) == tonight.unread_in(target)
+        and is_new_folder(target))
+    if is_renamed { return :folder(source, target) }
+  }
+
+  :file(from, to)
+}
+
+// Where each folder's files went, or else where they came from.
+pub type Routes { by_folder: Map<Text, Text> = Map() }
+
+// Takes the number of files that link each pair of folders. A folder goes the way of the most.
+fn Routes.new(pairs: Map<(Text, Text), Int>) -> Routes {
+  var routes = Routes {}
+  for pair in pairs.entry_list().sorted_by(pair => -pair.value) {
+    if not routes.by_folder.has(pair.key.0) { routes.by_folder[pair.key.0] = pair.key.1 }
+  }
+
+  routes
+}
+
+// Follows the nearest folder above the path that has a route.
+pub fn Routes.follow(self, path: Str) -> Text? {
+  folder = try @nearest(path)
+  rebase(path, folder, @by_folder[folder])
+}
+
+fn Routes.nearest(self, path: Str) -> Str? {
+  for folder in folders_above(path) {
+    if @by_folder.has(folder) { return folder }
+  }
+
+  none
+}
+
+// Follows a path that earlier moves led to. While files are still arriving in a deeper folder, one
+// that's already in it doesn't go in again.
+pub fn Routes.carry(self, path: Str) -> Text {
+  folder = @nearest(path) else return path
+  other = @by_folder[folder]
+  if is_below(other, folder) and is_below(path, other) { path } else { rebase(path, folder, other) }
+}
+
+// It takes both to follow every file, as folders can be merged and split.
+pub data FolderMoves {
+  forward: Routes,             // from the folders that were renamed
+  back: Routes,                // from the folders that files came to
+  renames: Set<(Text, Text)>,  // the ones that are blamed
+}
+
+// Takes the old path of each file that moved, by its new one.
+pub fn find_folder_moves(
+  sources: Map<Text, Text>,
+  rename_of: fn(Str, Str) -> Rename,
+) -> FolderMoves {
+  var forward = Map<(Text, Text), Int>(), back = Map<(Text, Text), Int>()
+  var renames = Set<(Text, Text)>()
+  for to, from in sources {
+    pairs = folder_renames(from, to)
+    for (source, target) in pairs { back.increment((target, source)) }
+    :folder(renamed, new_name) = rename_of(from, to) else continue
+    renames.add((renamed, new_name))
+    for (source, target) in pairs {
+      if source.size >= renamed.size { forward.increment((source, target)) }
+    }
+  }
+
+  FolderMoves { forward: Routes.new(forward), back: Routes.new(back), renames }
+}
