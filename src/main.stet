@@ -62,7 +62,7 @@ fn run(snapshots: [Location], options: Options, outlook_basis: Basis?) -> u8 {
   for snapshot in snapshots {
     survey.add(catalog.read(snapshot.path))
     if options.only is some(scope) and not is_folder_found {
-      is_folder_found = scope.may_have_files(survey.last_night)
+      is_folder_found = scope.may_have_files(survey.memory.last_night)
     }
   }
 
@@ -72,16 +72,20 @@ fn run(snapshots: [Location], options: Options, outlook_basis: Basis?) -> u8 {
   }
 
   // Whether a cause recurs is judged on the whole drive, whichever copies are counted.
-  patterns = recurrence.find(survey.ledger.charges(), survey.spans.continued)
+  patterns = recurrence.find(survey.ledger.charges(), survey.memory.spans.continued)
   selected = options.only?.select(survey.ledger.entries)
   counted: [Entry] = if selected is some(entries) { entries } else { survey.ledger.entries }
   ranked = events.rank(ledger.charges_among(counted), charge => patterns.heading(charge))
   names = snapshots.map(snapshot => snapshot.name)
   var text = report.write(counted, ranked, names, options.copies, options.only)
   if outlook_basis is some(basis) {
-    forecast = outlook.make(survey.ledger.entries, ranked, basis, survey.last_night, charge => {
-      patterns.heading(charge)
-    })
+    forecast = outlook.make(
+      survey.ledger.entries,
+      ranked,
+      basis,
+      survey.memory.last_night,
+      charge => { patterns.heading(charge) },
+    )
 
     text += report.write_outlook(forecast, ranked, names, options.copies)
   }

@@ -1,106 +1,19 @@
-// Follows each file through the snapshots, oldest first. Only the latest snapshot is kept in
-// memory, with the names that it lacks.
+// Follows each file through the snapshots, oldest first, and enters each new copy in the ledger.
 import ./causes { Past, Rename, is_borne_out }
 import ./copies { File, Night, Snapshot, Stored }
 import ./history { may_be_edited, shows, shows_cause }
 import ./ledger { Entry, Ledger, Name, is_unchanged }
-import ./paths { file_name, folders_above }
+import ./memory { Memory }
+import ./paths { file_name }
 import ./renames/folders { FolderMoves, describe, find_folder_moves }
 import ./renames/layout { Layout }
+import ./renames/moves { Moved, Origins }
 import ./renames/pairing
-import ./renames/spans { Spans }
 import ./renames/templates { OldFolders }
 
-pub data Sighting { stored: Stored, night: Night }
+pub type Survey { pub readonly memory: Memory, pub readonly ledger: Ledger }
 
-// The old names that the moves of folders lead to each path, whatever it holds now. There can be
-// several, as when two folders are merged.
-data Origins { by_path: Map<Text, List<Text>> = Map() }
-
-fn Origins.add(edit self, path: Str, old_name: Str) {
-  @by_path.get_or_insert(path, []).push_unique(old_name)
-}
-
-fn Origins.of(self, path: Str) -> [Text] { @by_path.get(path) else [] }
-
-pub type Survey {
-  pub readonly nights: Size = 0,
-  pub readonly ledger: Ledger,
-  pub readonly last_night: Snapshot,
-  // Every name that an earlier night had, and last night didn't.
-  pub readonly last_seen: Map<Text, Sighting> = Map(),
-  // Those names, apart from the ones whose files seemed to move.
-  pub readonly missing: Set<Text> = Set(),
-  // The missing names whose files may have changed and moved, as a namesake came when they went.
-  superseded: Set<Text> = Set(),
-  // The missing names whose folders have moved since, by the names that they would have now.
-  carried: Origins = Origins {},
-  pub readonly spans: Spans,
-  // The latest night on which all of each folder's files had new names.
-  folders_begun: Map<Text, Night> = Map(),
-  // The latest night on which each path couldn't be examined.
-  pub readonly last_unread: Map<Text, Night> = Map(),
-  pub readonly history: ProofOnly<List<Snapshot>> = proof_only([]),
-}
-  claim @history.size == @nights
-  claim if @nights == 0 {
-    @last_night.files.is_empty()
-  } else {
-    identical(@last_night, @history[@nights - 1])
-  }
-  claim every path, seen in @last_seen {
-    seen.night < @nights - 1
-      and @history[seen.night].files.get(path) == seen.stored
-      and every later in seen.night + 1..@nights { not @history[later].files.has(path) }
-  }
-  claim every night in 0..@nights {
-    every path, _ in @history[night].files { @last_night.files.has(path) or @last_seen.has(path) }
-  }
-  claim every night in 0..@nights {
-    every place in @history[night].unread {
-      @last_unread.get(place) is some(last) and night <= last
-    }
-  }
-
-pub fn Survey.new() -> Survey {
-  Survey { ledger: Ledger.new(), last_night: Snapshot { files: Map() }, spans: Spans.new() }
-}
-
-fn Survey.was_unread_after(self, path: Str, night: Night) -> Bool {
-  claim result or every later in night + 1..@nights { not @history[later].hides(path) }
-
-  if @last_unread.is_empty() { return false }
-  (@last_unread.get(path) else 0) > night
-    or folders_above(path).any(folder => (@last_unread.get(folder) else 0) > night)
-}
-
-fn Survey.past_since(self, path: Str, seen: Sighting) -> Past {
-  if @was_unread_after(path, seen.night) { :hidden } else { :returned(seen.stored, seen.night) }
-}
-
-// Returns what a name itself shows of its file's past, before renames are looked for.
-fn Survey.past_of_name(self, path: Str) -> Past {
-  claim shows(@history, path, result)
-
-  if @last_night.files.get(path) is some(before) { return :stayed(before) }
-  if @last_night.is_unread(path) { return :hidden }
-  if not @missing.has(path) {
-    return if @last_unread.has(path) { :hidden } else { :unseen }
-  }
-
-  @past_since(path, @last_seen[path])
-}
-
-// The files that moved since they were last seen.
-data Moved {
-  sources: Map<Text, Text> = Map(),  // the old path, by the new one
-  origins: Origins = Origins {},
-  renamed_folders: Set<(Text, Text)> = Set(),
-  layout: Layout,               // tonight's
-  followed: Set<Text> = Set(),  // the old names whose files were seen to go elsewhere
-  // The other files that have gone since last night, by their file names.
-  vanished: Map<Text, List<File>> = Map(),
-}
+pub fn Survey.new() -> Survey { Survey { memory: Memory.new(), ledger: Ledger.new() } }
 
 fn Survey.find_moved(self, tonight: Snapshot) -> Moved {
   var moved = @find_renames(tonight)
@@ -108,21 +21,24 @@ fn Survey.find_moved(self, tonight: Snapshot) -> Moved {
 
   // A file that turned up where its folder went has moved too, even if it was edited on the way.
   for path, names in moved.origins.by_path {
-    if tonight.files.has(path) and not @last_night.files.has(path) { moved.followed.extend(names) }
+    if tonight.files.has(path) and not @memory.last_night.files.has(path) {
+      moved.followed.extend(names)
+    }
   }
 
-  for path, stored in @last_night.files {
+  for path, stored in @memory.last_night.files {
     if tonight.files.has(path) or moved.followed.has(path) or tonight.is_unread(path) { continue }
     moved.vanished.get_or_insert(file_name(path), []).push(File { path, stored })
   }
 
+  moved.superseded = @find_superseded(tonight, moved)
   moved
 }
 
 // Whether a rename or an incomplete night explains a name that last night didn't have.
 fn Survey.is_explained(self, path: Str, moved: Moved) -> Bool {
-  if moved.sources.get(path) is some(from) { return not @superseded.has(from) }
-  @missing.has(path) and not @superseded.has(path)
+  if moved.sources.get(path) is some(from) { return not @memory.superseded.has(from) }
+  @memory.missing.has(path) and not @memory.superseded.has(path)
 }
 
 // Whether the name may be that of a file that vanished tonight, and has changed on the way.
@@ -137,8 +53,8 @@ fn Survey.find_superseded(self, tonight: Snapshot, moved: Moved) -> List<Text> {
   if moved.vanished.is_empty() { return [] }
   var newcomers = Map<Text, Int>()
   for path, _ in tonight.files {
-    if @last_night.files.has(path) or @is_explained(path, moved) { continue }
-    came_with_folder = moved.origins.of(path).any(name => not @superseded.has(name))
+    if @memory.last_night.files.has(path) or @is_explained(path, moved) { continue }
+    came_with_folder = moved.origins.of(path).any(name => not @memory.superseded.has(name))
     if not came_with_folder { newcomers.increment(file_name(path)) }
   }
 
@@ -150,27 +66,23 @@ fn Survey.find_superseded(self, tonight: Snapshot, moved: Moved) -> List<Text> {
   superseded
 }
 
-fn Survey.is_new_name(self, path: Str) -> Bool {
-  not @last_night.files.has(path) and not @missing.has(path)
-}
-
 // Says what was renamed, given that a file went from one name to the other.
 fn Survey.rename_of(self, from: Str, to: Str, layout: Layout) -> Rename {
   describe(from, to, layout, folder => {
     layout.is_all_new(folder)
-      or (@sighting_of(from) is some(seen) and seen.night < @folders_begun[folder])
+      or (@memory.sighting_of(from) is some(seen) and seen.night < @memory.folders_begun[folder])
   })
 }
 
 fn Survey.find_renames(self, tonight: Snapshot) -> Moved {
   var arrivals = List<File>(), departures = List<File>(), long_gone = List<File>()
   for path, stored in tonight.files {
-    if stored.size > 0 and @is_new_name(path) { arrivals.push(File { path, stored }) }
+    if stored.size > 0 and @memory.is_new_name(path) { arrivals.push(File { path, stored }) }
   }
 
   arrived = Set.of(arrivals.map(file => file.stored.contents))
   var templates = Set<Size>()  // the contents that arrive, and also stay put
-  for path, stored in @last_night.files {
+  for path, stored in @memory.last_night.files {
     if not arrived.has(stored.contents) { continue }
     if has_left(path, stored, tonight) {
       departures.push(File { path, stored })
@@ -179,8 +91,8 @@ fn Survey.find_renames(self, tonight: Snapshot) -> Moved {
     }
   }
 
-  for path in @missing {
-    stored = @last_seen[path].stored
+  for path in @memory.missing {
+    stored = @memory.last_seen[path].stored
     if not arrived.has(stored.contents) { continue }
     if has_left(path, stored, tonight) {
       long_gone.push(File { path, stored })
@@ -189,10 +101,16 @@ fn Survey.find_renames(self, tonight: Snapshot) -> Moved {
     }
   }
 
-  var moved = Moved { origins: @carried, layout: Layout(tonight, path => @is_new_name(path)) }
+  var moved = Moved {
+    origins: @memory.carried,
+    layout: Layout(tonight, path => @memory.is_new_name(path)),
+  }
+
   if departures.is_empty() and long_gone.is_empty() { return moved }
-  long_gone.sort_by(file => -@last_seen[file.path].night)  // The last to leave is the likeliest.
-  moved.sources = pairing.find_sources(arrivals, departures, long_gone, @carried.by_path)
+
+  // The last to leave is the likeliest.
+  long_gone.sort_by(file => -@memory.last_seen[file.path].night)
+  moved.sources = pairing.find_sources(arrivals, departures, long_gone, @memory.carried.by_path)
   @drop_invented(edit moved, templates, arrivals, departures, tonight)
   folders = find_folder_moves(moved.sources, (from, to) => @rename_of(from, to, moved.layout))
   moved.origins = @find_origins(tonight, folders)
@@ -223,8 +141,8 @@ fn Survey.find_doubtful(
   arrivals.retain((rename, paths) => {
     :folder(from, to) = rename else return false
     contents = tonight.files[paths[0]].contents
-    was_shown_before =
-      @spans.is_open(from, to) or paths.any(path => @carried.of(path).has(moved.sources[path]))
+    was_shown_before = @memory.spans.is_open(from, to)
+      or paths.any(path => @memory.carried.of(path).has(moved.sources[path]))
     not was_shown_before
       and templates.has(contents)
       and paths.all(path => tonight.files[path].contents == contents)
@@ -236,8 +154,8 @@ fn Survey.find_doubtful(
 // Has at least the folders that held files on that night or since.
 fn Survey.old_folders(self, since: Night) -> OldFolders {
   var names = List<(Str, Night)>()
-  for path, _ in @last_night.files { names.push((path, @nights - 1)) }
-  for path, seen in @last_seen {
+  for path, _ in @memory.last_night.files { names.push((path, @memory.nights - 1)) }
+  for path, seen in @memory.last_seen {
     if seen.night >= since { names.push((path, seen.night)) }
   }
 
@@ -254,7 +172,9 @@ fn Survey.drop_invented(
   tonight: Snapshot,
 ) {
   doubtful = @find_doubtful(moved, templates, tonight)
-  earliest = doubtful.filter_map((_, paths) => @sighting_of(moved.sources[paths[0]])?.night).min()
+  earliest = doubtful
+      .filter_map((_, paths) => @memory.sighting_of(moved.sources[paths[0]])?.night)
+      .min()
     else return
   old_folders = @old_folders(earliest)
   for rename, paths in doubtful {
@@ -273,28 +193,28 @@ fn Survey.drop_invented(
 
 fn Survey.find_origins(self, tonight: Snapshot, folders: FolderMoves) -> Origins {
   var origins = Origins {}
-  for path, _ in @last_night.files {
+  for path, _ in @memory.last_night.files {
     if folders.forward.follow(path) is some(to) { origins.add(to, path) }
   }
 
-  for path in @missing {
+  for path in @memory.missing {
     if folders.forward.follow(path) is some(to) { origins.add(to, path) }
   }
 
-  for path, names in @carried.by_path {
+  for path, names in @memory.carried.by_path {
     for name in names { origins.add(folders.forward.carry(path), name) }
   }
 
   for path, _ in tonight.files {
-    if @last_night.files.has(path) { continue }
+    if @memory.last_night.files.has(path) { continue }
     from = folders.back.follow(path) else continue
-    carried = @carried.of(from)
+    carried = @memory.carried.of(from)
     for name in carried { origins.add(path, name) }
-    may_have_left = match @past_of_name(from) {
+    may_have_left = match @memory.past_of_name(from) {
       :stayed(before) | :returned(before, _) => has_left(from, before, tonight)
       // A place that was hidden before its file was last seen, under another name, hides nothing.
-      :hidden =>
-        carried.is_empty() or carried.any(name => @was_unread_after(from, @last_seen[name].night))
+      :hidden => carried.is_empty()
+        or carried.any(name => @memory.was_unread_after(from, @memory.last_seen[name].night))
       :moved(_, _) | :edited | :unseen => false
     }
 
@@ -311,13 +231,8 @@ fn has_left(path: Str, stored: Stored, tonight: Snapshot) -> Bool {
 // The past of a file that may have gone from one name to the other, on any night that it was
 // missed.
 fn Survey.past_of_old_name(self, from: Str, to: Str) -> Past {
-  past = @past_of_name(from)
-  if past is :returned(_, night) and @was_unread_after(to, night) { :hidden } else { past }
-}
-
-fn Survey.sighting_of(self, path: Str) -> Sighting? {
-  stored = @last_night.files.get(path) else return @last_seen.get(path)
-  Sighting { stored, night: @nights - 1 }
+  past = @memory.past_of_name(from)
+  if past is :returned(_, night) and @memory.was_unread_after(to, night) { :hidden } else { past }
 }
 
 // Returns the file that this name was paired with. Pairing is a guess, so it only counts if this
@@ -325,25 +240,29 @@ fn Survey.sighting_of(self, path: Str) -> Sighting? {
 // here.
 fn Survey.source_of(self, path: Str, contents: Size, tonight: Snapshot, moved: Moved) -> File? {
   claim if result is not none {
-    not @may_have_changed(path, contents) and not may_be_edited(@history, tonight, path, contents)
+    not @memory.may_have_changed(path, contents)
+      and not may_be_edited(@memory.history, tonight, path, contents)
   }
 
   from = try moved.sources.get(path)
-  if @missing.has(path) or @last_night.is_unread(path) { return none }
-  seen = try @sighting_of(from)
+  if @memory.missing.has(path) or @memory.last_night.is_unread(path) { return none }
+  seen = try @memory.sighting_of(from)
   has_left_since = seen.stored.contents == contents
     and has_left(from, seen.stored, tonight)
-    and (@sighting_of(path)?.night else -1) < seen.night
+    and (@memory.sighting_of(path)?.night else -1) < seen.night
   if has_left_since { File { path: from, stored: seen.stored } } else { none }
 }
 
 fn Survey.past_of(self, path: Str, now: Stored, tonight: Snapshot, moved: Moved) -> Past {
-  claim shows(@history, path, result)
-  claim if is_unchanged(result, now) { not may_be_edited(@history, tonight, path, now.contents) }
-  claim if is_unchanged(result, now) { not @may_have_changed(path, now.contents) }
-  claim if @last_night.files.get(path) is some(before) { result == :stayed(before) }
+  claim shows(@memory.history, path, result)
+  claim if is_unchanged(result, now) {
+    not may_be_edited(@memory.history, tonight, path, now.contents)
+  }
 
-  past = @past_of_name(path)
+  claim if is_unchanged(result, now) { not @memory.may_have_changed(path, now.contents) }
+  claim if @memory.last_night.files.get(path) is some(before) { result == :stayed(before) }
+
+  past = @memory.past_of_name(path)
   source = @source_of(path, now.contents, tonight, moved)
   if past is :stayed(_) or (past is :hidden and source is none) { return past }
 
@@ -365,8 +284,8 @@ fn Survey.past_of(self, path: Str, now: Stored, tonight: Snapshot, moved: Moved)
   if past is not :unseen { return past }
 
   // The name's last file may only have seemed to move, as when a twin of it turned up elsewhere.
-  seen = @last_seen.get(path) else return :unseen
-  @past_since(path, seen)
+  seen = @memory.last_seen.get(path) else return :unseen
+  @memory.past_since(path, seen)
 }
 
 // A copy that no earlier night had, with all of its names.
@@ -382,20 +301,22 @@ fn Survey.find_fresh(self, tonight: Snapshot, moved: Moved) -> Map<Size, Fresh> 
   claim every _, fresh in result {
     every name in fresh.names {
       if is_unchanged(name.past, fresh.stored) {
-        not @may_have_changed(name.path, fresh.stored.contents)
-          and not may_be_edited(@history, tonight, name.path, fresh.stored.contents)
+        not @memory.may_have_changed(name.path, fresh.stored.contents)
+          and not may_be_edited(@memory.history, tonight, name.path, fresh.stored.contents)
       }
     }
   }
 
   claim every _, fresh in result {
-    every name in fresh.names { shows(@history, name.path, name.past) }
+    every name in fresh.names { shows(@memory.history, name.path, name.past) }
   }
 
   claim every id, fresh in result {
     (any _, stored in tonight.files { stored == fresh.stored }) and every name in fresh.names {
       tonight.files.get(name.path)?.id == id
-        and if @last_night.files.get(name.path) is some(before) { name.past == :stayed(before) }
+        and if @memory.last_night.files.get(name.path) is some(before) {
+          name.past == :stayed(before)
+        }
     }
   }
 
@@ -449,119 +370,19 @@ fn enter_all(edit book: Ledger, night: Night, by_id: Map<Size, Fresh>) {
   for _, fresh in by_id { book.enter(night, fresh.stored, fresh.names) }
 }
 
-spec fn is_kept_or_new(
-  path: Str,
-  seen: Sighting,
-  before: Map<Text, Sighting>,
-  night: Night,
-  last_night: Snapshot,
-) -> Bool {
-  before.get(path) == seen
-    or (last_night.files.get(path) == seen.stored and seen.night == night - 1)
-}
-
-// Takes the names that were absent before `night`, and leaves those that are absent after it.
-fn update_last_seen(
-  edit last_seen: Map<Text, Sighting>,
-  night: Night,
-  last_night: Snapshot,
-  tonight: Snapshot,
-) {
-  proved require night > 0 or last_night.files.is_empty()
-  spec before = old last_seen
-  claim every path, seen in last_seen { is_kept_or_new(path, seen, before, night, last_night) }
-  claim every path: Text {
-    last_seen.has(path)
-      == ((before.has(path) or last_night.files.has(path)) and not tonight.files.has(path))
-  }
-
-  for path, stored in last_night.files {
-    invariant every name: Text {
-      last_seen.has(name)
-        == (before.has(name)
-          or (last_night.files.has(name) and not _rest.has(name) and not tonight.files.has(name)))
-    }
-
-    if not tonight.files.has(path) { last_seen[path] = Sighting { stored, night: night - 1 } }
-  }
-
-  last_seen.retain((path, _) => not tonight.files.has(path))
-}
-
-fn update_missing(edit missing: Set<Text>, last_night: Snapshot, tonight: Snapshot, moved: Moved) {
-  for path, _ in last_night.files {
-    if not tonight.files.has(path) { missing.add(path) }
-  }
-
-  for path in moved.followed { _ = missing.swap_remove(path) }
-  missing.retain(path => not tonight.files.has(path))
-}
-
-fn mark_unread(edit last_unread: Map<Text, Night>, night: Night, tonight: Snapshot) {
-  claim every path: Text {
-    last_unread.get(path)
-      == if tonight.unread.has(path) { night } else { (old last_unread).get(path) }
-  }
-
-  for path in tonight.unread { last_unread[path] = night }
-}
-
-// Returns the origins that still have to be followed, as their files haven't turned up.
-fn Origins.still_missing(self, missing: Set<Text>, tonight: Snapshot) -> Origins {
-  var carried = Origins {}
-  for path, names in @by_path {
-    if tonight.files.has(path) { continue }
-    for name in names {
-      if missing.has(name) { carried.add(path, name) }
-    }
-  }
-
-  carried
-}
-
-// Makes tonight the last night, and remembers what it lacked or hid.
-fn Survey.move_on(edit self, take tonight: Snapshot, moved: Moved) {
-  claim identical(@ledger, old @ledger)
-  claim identical(@last_night, old tonight)
-  claim identical(@history, old @history + [old tonight])
-
-  superseded = @find_superseded(tonight, moved)
-  update_last_seen(edit @last_seen, @nights, @last_night, tonight)
-  update_missing(edit @missing, @last_night, tonight, moved)
-  @superseded.extend(superseded)
-  @superseded.retain(path => @missing.has(path))
-  @carried = moved.origins.still_missing(@missing, tonight)
-  for folder in moved.layout.all_new_folders() { @folders_begun[folder] = @nights }
-  @spans.add(@nights, moved.renamed_folders, moved.layout)
-  mark_unread(edit @last_unread, @nights, tonight)
-  @history = proof_only(@history + [tonight])
-  @last_night = tonight
-  @nights += 1
-}
-
-// Whether the name last held other contents, or has since been in a part that couldn't be examined.
-spec fn Survey.may_have_changed(self, path: Str, contents: Size) -> Bool {
-  if @last_night.files.get(path) is some(before) { return before.contents != contents }
-  @last_night.hides(path)
-    or (@missing.has(path)
-      and @last_seen.get(path) is some(seen)
-      and (seen.stored.contents != contents
-        or any night in seen.night + 1..@nights { @history[night].hides(path) }))
-}
-
 pub fn Survey.add(edit self, take tonight: Snapshot) {
   spec earlier = old @ledger.entries
   claim earlier.is_prefix_of(@ledger.entries)
   claim every _, stored in (old tonight).files { @ledger.has(stored) }
-  claim identical(@last_night, old tonight)
-  claim identical(@history, old @history + [old tonight])
+  claim identical(@memory.last_night, old tonight)
+  claim identical(@memory.history, old @memory.history + [old tonight])
 
   // A copy isn't charged if the file really changed, under any of its names.
   claim every entry in @ledger.entries[earlier.size..] {
     every path, stored in (old tonight).files {
       if stored.id == entry.id and entry.verdict is :needless(_) {
-        not (old self).may_have_changed(path, entry.contents)
-          and not may_be_edited(old @history, old tonight, path, entry.contents)
+        not (old @memory).may_have_changed(path, entry.contents)
+          and not may_be_edited(old @memory.history, old tonight, path, entry.contents)
       }
     }
   }
@@ -569,10 +390,11 @@ pub fn Survey.add(edit self, take tonight: Snapshot) {
   // A charge is for a name that the copy has tonight, and the earlier snapshots bear out its cause.
   claim every entry in @ledger.entries[earlier.size..] {
     if entry.verdict is :needless(charge) {
-      charge.night == old @nights
+      charge.night == old @memory.nights
         and (old tonight).files.get(charge.path)?.id == entry.id
         and any _, stored in (old tonight).files {
-          stored.id == entry.id and shows_cause(old @history, charge.path, charge.cause, stored)
+          stored.id == entry.id
+            and shows_cause(old @memory.history, charge.path, charge.cause, stored)
         }
     }
   }
@@ -583,12 +405,13 @@ pub fn Survey.add(edit self, take tonight: Snapshot) {
       or (every other in earlier { other.contents != entry.contents })
       or any path, stored in (old tonight).files {
         stored.id == entry.id
-          and (stored.size == 0 or (old @last_night).files.get(path)?.contents != entry.contents)
+          and (stored.size == 0
+            or (old @memory.last_night).files.get(path)?.contents != entry.contents)
       }
   }
 
   moved = @find_moved(tonight)
   by_id = @find_fresh(tonight, moved)
-  enter_all(edit @ledger, @nights, by_id)
-  @move_on(tonight, moved)
+  enter_all(edit @ledger, @memory.nights, by_id)
+  @memory.move_on(tonight, moved)
 }
