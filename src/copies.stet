@@ -39,3 +39,8 @@ pub fn Snapshot.is_unread(self, path: Str) -> Bool {
   if @unread.is_empty() { return false }
   @unread.has(path) or folders_above(path).any(folder => @unread.has(folder))
 }
+
+// Whether the name was seen not to hold these contents.
+pub fn Snapshot.has_lost(self, path: Str, contents: Size) -> Bool {
+  @files.get(path)?.contents != contents and not @is_unread(path)
+}

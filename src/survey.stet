@@ -4,8 +4,9 @@ import ./copies { File, Night, Snapshot, Stored }
 import ./history { may_be_edited, shows, shows_cause }
 import ./ledger { Entry, Ledger, Name, is_unchanged }
 import ./memory { Memory }
+import ./pasts { Leads, past_of }
 import ./paths { file_name }
-import ./renames/folders { FolderMoves, describe, find_folder_moves }
+import ./renames/folders { FolderMoves, find_folder_moves, rename_of }
 import ./renames/layout { Layout }
 import ./renames/moves { Moved, Origins }
 import ./renames/pairing
@@ -66,14 +67,6 @@ fn Survey.find_superseded(self, tonight: Snapshot, moved: Moved) -> List<Text> {
   superseded
 }
 
-// Says what was renamed, given that a file went from one name to the other.
-fn Survey.rename_of(self, from: Str, to: Str, layout: Layout) -> Rename {
-  describe(from, to, layout, folder => {
-    layout.is_all_new(folder)
-      or (@memory.sighting_of(from) is some(seen) and seen.night < @memory.folders_begun[folder])
-  })
-}
-
 fn Survey.find_renames(self, tonight: Snapshot) -> Moved {
   var arrivals = List<File>(), departures = List<File>(), long_gone = List<File>()
   for path, stored in tonight.files {
@@ -84,7 +77,7 @@ fn Survey.find_renames(self, tonight: Snapshot) -> Moved {
   var templates = Set<Size>()  // the contents that arrive, and also stay put
   for path, stored in @memory.last_night.files {
     if not arrived.has(stored.contents) { continue }
-    if has_left(path, stored, tonight) {
+    if tonight.has_lost(path, stored.contents) {
       departures.push(File { path, stored })
     } else {
       templates.add(stored.contents)
@@ -94,7 +87,7 @@ fn Survey.find_renames(self, tonight: Snapshot) -> Moved {
   for path in @memory.missing {
     stored = @memory.last_seen[path].stored
     if not arrived.has(stored.contents) { continue }
-    if has_left(path, stored, tonight) {
+    if tonight.has_lost(path, stored.contents) {
       long_gone.push(File { path, stored })
     } else {
       templates.add(stored.contents)
@@ -112,16 +105,16 @@ fn Survey.find_renames(self, tonight: Snapshot) -> Moved {
   long_gone.sort_by(file => -@memory.last_seen[file.path].night)
   moved.sources = pairing.find_sources(arrivals, departures, long_gone, @memory.carried.by_path)
   @drop_invented(edit moved, templates, arrivals, departures, tonight)
-  folders = find_folder_moves(moved.sources, (from, to) => @rename_of(from, to, moved.layout))
+  folders = find_folder_moves(moved.sources, @memory, moved.layout)
   moved.origins = @find_origins(tonight, folders)
   moved.renamed_folders = folders.renames
 
   // A file that changed to some contents isn't where the other holder of those went.
   for file in arrivals {
-    if moved.sources.has(file.path)
-        and @past_of(file.path, file.stored, tonight, moved) is :edited | :returned(_, _) {
-      _ = moved.sources.swap_remove(file.path)
-    }
+    source = moved.sources.get(file.path) else continue
+    leads = Leads { source, origins: moved.origins.of(file.path), has_namesake: false }
+    past = past_of(file.path, file.stored, leads, @memory, tonight, moved.layout)
+    if past is :edited | :returned(_, _) { _ = moved.sources.swap_remove(file.path) }
   }
 
   moved
@@ -137,7 +130,7 @@ fn Survey.find_doubtful(
 ) -> Map<Rename, List<Text>> {
   if templates.is_empty() { return Map() }
   var arrivals =
-    moved.sources.keys().group_by(to => @rename_of(moved.sources[to], to, moved.layout))
+    moved.sources.keys().group_by(to => rename_of(moved.sources[to], to, @memory, moved.layout))
   arrivals.retain((rename, paths) => {
     :folder(from, to) = rename else return false
     contents = tonight.files[paths[0]].contents
@@ -187,7 +180,11 @@ fn Survey.drop_invented(
     edit moved.sources,
     arrivals.filter(file => templates.has(file.stored.contents)),
     old_folders.without_deleted(departures, arrivals, moved.layout),
-    (from, to) => old_folders.bears_out(@rename_of(from, to, moved.layout), tonight, moved.layout),
+    (from, to) => old_folders.bears_out(
+      rename_of(from, to, @memory, moved.layout),
+      tonight,
+      moved.layout,
+    ),
   )
 }
 
@@ -211,7 +208,7 @@ fn Survey.find_origins(self, tonight: Snapshot, folders: FolderMoves) -> Origins
     carried = @memory.carried.of(from)
     for name in carried { origins.add(path, name) }
     may_have_left = match @memory.past_of_name(from) {
-      :stayed(before) | :returned(before, _) => has_left(from, before, tonight)
+      :stayed(before) | :returned(before, _) => tonight.has_lost(from, before.contents)
       // A place that was hidden before its file was last seen, under another name, hides nothing.
       :hidden => carried.is_empty()
         or carried.any(name => @memory.was_unread_after(from, @memory.last_seen[name].night))
@@ -222,70 +219,6 @@ fn Survey.find_origins(self, tonight: Snapshot, folders: FolderMoves) -> Origins
   }
 
   origins
-}
-
-fn has_left(path: Str, stored: Stored, tonight: Snapshot) -> Bool {
-  tonight.files.get(path)?.contents != stored.contents and not tonight.is_unread(path)
-}
-
-// The past of a file that may have gone from one name to the other, on any night that it was
-// missed.
-fn Survey.past_of_old_name(self, from: Str, to: Str) -> Past {
-  past = @memory.past_of_name(from)
-  if past is :returned(_, night) and @memory.was_unread_after(to, night) { :hidden } else { past }
-}
-
-// Returns the file that this name was paired with. Pairing is a guess, so it only counts if this
-// name wasn't missing or hidden, and the contents have left the other since anything was last seen
-// here.
-fn Survey.source_of(self, path: Str, contents: Size, tonight: Snapshot, moved: Moved) -> File? {
-  claim if result is not none {
-    not @memory.may_have_changed(path, contents)
-      and not may_be_edited(@memory.history, tonight, path, contents)
-  }
-
-  from = try moved.sources.get(path)
-  if @memory.missing.has(path) or @memory.last_night.is_unread(path) { return none }
-  seen = try @memory.sighting_of(from)
-  has_left_since = seen.stored.contents == contents
-    and has_left(from, seen.stored, tonight)
-    and (@memory.sighting_of(path)?.night else -1) < seen.night
-  if has_left_since { File { path: from, stored: seen.stored } } else { none }
-}
-
-fn Survey.past_of(self, path: Str, now: Stored, tonight: Snapshot, moved: Moved) -> Past {
-  claim shows(@memory.history, path, result)
-  claim if is_unchanged(result, now) {
-    not may_be_edited(@memory.history, tonight, path, now.contents)
-  }
-
-  claim if is_unchanged(result, now) { not @memory.may_have_changed(path, now.contents) }
-  claim if @memory.last_night.files.get(path) is some(before) { result == :stayed(before) }
-
-  past = @memory.past_of_name(path)
-  source = @source_of(path, now.contents, tonight, moved)
-  if past is :stayed(_) or (past is :hidden and source is none) { return past }
-
-  // A file that would be let off under its old name is let off in a renamed folder too.
-  for origin in moved.origins.of(path) {
-    match @past_of_old_name(origin, path) {
-      :stayed(before) | :returned(before, _) if before.contents != now.contents => return :edited
-      :hidden => return :hidden
-      else => {}
-    }
-  }
-
-  if @may_be_namesake(path, now.contents, moved) { return :edited }
-  if source is some(from) {
-    if @past_of_old_name(from.path, path) is :hidden { return :hidden }
-    return :moved(from.stored, @rename_of(from.path, path, moved.layout))
-  }
-
-  if past is not :unseen { return past }
-
-  // The name's last file may only have seemed to move, as when a twin of it turned up elsewhere.
-  seen = @memory.last_seen.get(path) else return :unseen
-  @memory.past_since(path, seen)
 }
 
 // A copy that no earlier night had, with all of its names.
@@ -324,7 +257,14 @@ fn Survey.find_fresh(self, tonight: Snapshot, moved: Moved) -> Map<Size, Fresh> 
   for path, stored in tonight.files {
     if @ledger.has(stored) { continue }
     edit fresh = by_id.get_or_insert(stored.id, Fresh { stored, names: [] })
-    fresh.names.push(Name { path, past: @past_of(path, fresh.stored, tonight, moved) })
+    leads = Leads {
+      source: moved.sources.get(path),
+      origins: moved.origins.of(path),
+      has_namesake: @may_be_namesake(path, fresh.stored.contents, moved),
+    }
+
+    past = past_of(path, fresh.stored, leads, @memory, tonight, moved.layout)
+    fresh.names.push(Name { path, past })
   }
 
   by_id

@@ -1,12 +1,13 @@
 // Works out which folders moved, from the files that did.
 import ../causes { Rename }
+import ../memory { Memory }
 import ../paths { folder_renames, folders_above, is_below, rebase }
 import ./layout { Layout }
 
 // Blames a move on the highest folder that it fits, of those that are no longer there, or hold
 // nothing but the deeper folder that it went to. That one has to be new since the file was last
 // seen.
-pub fn describe(from: Str, to: Str, tonight: Layout, is_new_folder: fn(Str) -> Bool) -> Rename {
+fn describe(from: Str, to: Str, tonight: Layout, is_new_folder: fn(Str) -> Bool) -> Rename {
   for (source, target) in reverse folder_renames(from, to) {
     is_renamed = tonight.files_in(source) == 0
       or (tonight.is_vacated(source, target)
@@ -16,6 +17,14 @@ pub fn describe(from: Str, to: Str, tonight: Layout, is_new_folder: fn(Str) -> B
   }
 
   :file(from, to)
+}
+
+// Says what was renamed, given that a file went from one name to the other.
+pub fn rename_of(from: Str, to: Str, memory: Memory, tonight: Layout) -> Rename {
+  describe(from, to, tonight, folder => {
+    tonight.is_all_new(folder)
+      or (memory.sighting_of(from) is some(seen) and seen.night < memory.folders_begun[folder])
+  })
 }
 
 // Where each folder's files went, or else where they came from.
@@ -61,16 +70,13 @@ pub data FolderMoves {
 }
 
 // Takes the old path of each file that moved, by its new one.
-pub fn find_folder_moves(
-  sources: Map<Text, Text>,
-  rename_of: fn(Str, Str) -> Rename,
-) -> FolderMoves {
+pub fn find_folder_moves(sources: Map<Text, Text>, memory: Memory, tonight: Layout) -> FolderMoves {
   var forward = Map<(Text, Text), Int>(), back = Map<(Text, Text), Int>()
   var renames = Set<(Text, Text)>()
   for to, from in sources {
     pairs = folder_renames(from, to)
     for (source, target) in pairs { back.increment((target, source)) }
-    :folder(renamed, new_name) = rename_of(from, to) else continue
+    :folder(renamed, new_name) = rename_of(from, to, memory, tonight) else continue
     renames.add((renamed, new_name))
     for (source, target) in pairs {
       if source.size >= renamed.size { forward.increment((source, target)) }
