@@ -55,6 +55,15 @@ pub fn Memory.is_new_name(self, path: Str) -> Bool {
   not @last_night.files.has(path) and not @missing.has(path)
 }
 
+// Visits last night's files, and then the missing ones, each with the night when it was last seen.
+pub fn Memory.each_expected(self, visit: fn(Str, Stored, Night)) {
+  for path, stored in @last_night.files { visit(path, stored, @nights - 1) }
+  for path in @missing {
+    seen = @last_seen[path]
+    visit(path, seen.stored, seen.night)
+  }
+}
+
 // Returns what the name last held, and when.
 pub fn Memory.sighting_of(self, path: Str) -> Sighting? {
   stored = @last_night.files.get(path) else return @last_seen.get(path)

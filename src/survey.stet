@@ -1,16 +1,16 @@
 // Follows each file through the snapshots, oldest first, and enters each new copy in the ledger.
-import ./causes { Past, Rename, is_borne_out }
+import ./causes { is_borne_out }
 import ./copies { File, Night, Snapshot, Stored }
 import ./history { may_be_edited, shows, shows_cause }
 import ./ledger { Entry, Ledger, Name, is_unchanged }
 import ./memory { Memory }
 import ./pasts { Leads, past_of }
 import ./paths { file_name }
-import ./renames/folders { FolderMoves, find_folder_moves, rename_of }
+import ./renames/folders { FolderMoves, find_folder_moves }
 import ./renames/layout { Layout }
 import ./renames/moves { Moved, Origins }
 import ./renames/pairing
-import ./renames/templates { OldFolders }
+import ./renames/templates
 
 pub type Survey { pub readonly memory: Memory, pub readonly ledger: Ledger }
 
@@ -68,32 +68,9 @@ fn Survey.find_superseded(self, tonight: Snapshot, moved: Moved) -> List<Text> {
 }
 
 fn Survey.find_renames(self, tonight: Snapshot) -> Moved {
-  var arrivals = List<File>(), departures = List<File>(), long_gone = List<File>()
-  for path, stored in tonight.files {
-    if stored.size > 0 and @memory.is_new_name(path) { arrivals.push(File { path, stored }) }
-  }
-
-  arrived = Set.of(arrivals.map(file => file.stored.contents))
-  var templates = Set<Size>()  // the contents that arrive, and also stay put
-  for path, stored in @memory.last_night.files {
-    if not arrived.has(stored.contents) { continue }
-    if tonight.has_lost(path, stored.contents) {
-      departures.push(File { path, stored })
-    } else {
-      templates.add(stored.contents)
-    }
-  }
-
-  for path in @memory.missing {
-    stored = @memory.last_seen[path].stored
-    if not arrived.has(stored.contents) { continue }
-    if tonight.has_lost(path, stored.contents) {
-      long_gone.push(File { path, stored })
-    } else {
-      templates.add(stored.contents)
-    }
-  }
-
+  candidates = pairing.find_candidates(@memory, tonight)
+  (arrivals, departures, long_gone) =
+    (candidates.arrivals, candidates.departures, candidates.long_gone)
   var moved = Moved {
     origins: @memory.carried,
     layout: Layout(tonight, path => @memory.is_new_name(path)),
@@ -102,9 +79,8 @@ fn Survey.find_renames(self, tonight: Snapshot) -> Moved {
   if departures.is_empty() and long_gone.is_empty() { return moved }
 
   // The last to leave is the likeliest.
-  long_gone.sort_by(file => -@memory.last_seen[file.path].night)
   moved.sources = pairing.find_sources(arrivals, departures, long_gone, @memory.carried.by_path)
-  @drop_invented(edit moved, templates, arrivals, departures, tonight)
+  templates.drop_invented(edit moved.sources, candidates, @memory, tonight, moved.layout)
   folders = find_folder_moves(moved.sources, @memory, moved.layout)
   moved.origins = @find_origins(tonight, folders)
   moved.renamed_folders = folders.renames
@@ -118,74 +94,6 @@ fn Survey.find_renames(self, tonight: Snapshot) -> Moved {
   }
 
   moved
-}
-
-// Returns the new names that each folder's rename accounts for, where a template is all that shows
-// it.
-fn Survey.find_doubtful(
-  self,
-  moved: Moved,
-  templates: Set<Size>,
-  tonight: Snapshot,
-) -> Map<Rename, List<Text>> {
-  if templates.is_empty() { return Map() }
-  var arrivals =
-    moved.sources.keys().group_by(to => rename_of(moved.sources[to], to, @memory, moved.layout))
-  arrivals.retain((rename, paths) => {
-    :folder(from, to) = rename else return false
-    contents = tonight.files[paths[0]].contents
-    was_shown_before = @memory.spans.is_open(from, to)
-      or paths.any(path => @memory.carried.of(path).has(moved.sources[path]))
-    not was_shown_before
-      and templates.has(contents)
-      and paths.all(path => tonight.files[path].contents == contents)
-  })
-
-  arrivals
-}
-
-// Has at least the folders that held files on that night or since.
-fn Survey.old_folders(self, since: Night) -> OldFolders {
-  var names = List<(Str, Night)>()
-  for path, _ in @memory.last_night.files { names.push((path, @memory.nights - 1)) }
-  for path, seen in @memory.last_seen {
-    if seen.night >= since { names.push((path, seen.night)) }
-  }
-
-  OldFolders(names)
-}
-
-// Drops the pairings that would have a template invent a folder's rename.
-fn Survey.drop_invented(
-  self,
-  edit moved: Moved,
-  templates: Set<Size>,
-  arrivals: [File],
-  departures: [File],
-  tonight: Snapshot,
-) {
-  doubtful = @find_doubtful(moved, templates, tonight)
-  earliest = doubtful
-      .filter_map((_, paths) => @memory.sighting_of(moved.sources[paths[0]])?.night)
-      .min()
-    else return
-  old_folders = @old_folders(earliest)
-  for rename, paths in doubtful {
-    if old_folders.bears_out(rename, tonight, moved.layout) { continue }
-    for path in paths { _ = moved.sources.swap_remove(path) }
-  }
-
-  // Twins that left on one night were paired in order, which may have passed over the right one.
-  pairing.add_sources_where(
-    edit moved.sources,
-    arrivals.filter(file => templates.has(file.stored.contents)),
-    old_folders.without_deleted(departures, arrivals, moved.layout),
-    (from, to) => old_folders.bears_out(
-      rename_of(from, to, @memory, moved.layout),
-      tonight,
-      moved.layout,
-    ),
-  )
 }
 
 fn Survey.find_origins(self, tonight: Snapshot, folders: FolderMoves) -> Origins {

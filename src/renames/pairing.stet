@@ -1,6 +1,38 @@
 // Guesses which files moved where, from the names that went and the names that came.
-import ../copies { File }
+import ../copies { File, Snapshot }
+import ../memory { Memory }
 import ../paths { file_name, folder_renames, folders_above, rebase }
+
+// The files that may be either end of a rename. Only contents that arrive tonight are here.
+pub data Candidates {
+  arrivals: List<File>,    // under new names
+  departures: List<File>,  // that left their names since last night
+  long_gone: List<File>,   // that left before, the latest first, as that's the likeliest
+  templates: Set<Size>,    // the contents that arrive, and also stay put
+}
+
+pub fn find_candidates(memory: Memory, tonight: Snapshot) -> Candidates {
+  var arrivals = List<File>(), departures = List<File>(), long_gone = List<File>()
+  for path, stored in tonight.files {
+    if stored.size > 0 and memory.is_new_name(path) { arrivals.push(File { path, stored }) }
+  }
+
+  arrived = Set.of(arrivals.map(file => file.stored.contents))
+  var templates = Set<Size>()
+  memory.each_expected((path, stored, night) => {
+    if not arrived.has(stored.contents) { return }
+    if not tonight.has_lost(path, stored.contents) {
+      templates.add(stored.contents)
+    } else if night == memory.nights - 1 {
+      departures.push(File { path, stored })
+    } else {
+      long_gone.push(File { path, stored })
+    }
+  })
+
+  long_gone.sort_by(file => -memory.last_seen[file.path].night)
+  Candidates { arrivals, departures, long_gone, templates }
+}
 
 fn name_of(file: File) -> Text { file_name(file.path) }
 
