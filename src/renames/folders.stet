@@ -1,8 +1,10 @@
-// Works out which folders moved, from the files that did.
+// Works out which folders moved, from the files that did, and where that leads their other files.
 import ../causes { Rename }
+import ../copies { Snapshot }
 import ../memory { Memory }
 import ../paths { folder_renames, folders_above, is_below, rebase }
 import ./layout { Layout }
+import ./moves { Origins }
 
 // Blames a move on the highest folder that it fits, of those that are no longer there, or hold
 // nothing but the deeper folder that it went to. That one has to be new since the file was last
@@ -41,7 +43,7 @@ fn Routes.new(pairs: Map<(Text, Text), Int>) -> Routes {
 }
 
 // Follows the nearest folder above the path that has a route.
-pub fn Routes.follow(self, path: Str) -> Text? {
+fn Routes.follow(self, path: Str) -> Text? {
   folder = try @nearest(path)
   rebase(path, folder, @by_folder[folder])
 }
@@ -56,7 +58,7 @@ fn Routes.nearest(self, path: Str) -> Str? {
 
 // Follows a path that earlier moves led to. While files are still arriving in a deeper folder, one
 // that's already in it doesn't go in again.
-pub fn Routes.carry(self, path: Str) -> Text {
+fn Routes.carry(self, path: Str) -> Text {
   folder = @nearest(path) else return path
   other = @by_folder[folder]
   if is_below(other, folder) and is_below(path, other) { path } else { rebase(path, folder, other) }
@@ -70,7 +72,7 @@ pub data FolderMoves {
 }
 
 // Takes the old path of each file that moved, by its new one.
-pub fn find_folder_moves(sources: Map<Text, Text>, memory: Memory, tonight: Layout) -> FolderMoves {
+pub fn find_moves(sources: Map<Text, Text>, memory: Memory, tonight: Layout) -> FolderMoves {
   var forward = Map<(Text, Text), Int>(), back = Map<(Text, Text), Int>()
   var renames = Set<(Text, Text)>()
   for to, from in sources {
@@ -84,4 +86,47 @@ pub fn find_folder_moves(sources: Map<Text, Text>, memory: Memory, tonight: Layo
   }
 
   FolderMoves { forward: Routes.new(forward), back: Routes.new(back), renames }
+}
+
+// Returns the old names that may have ended up at each path, if their files went along with their
+// folders. Contents play no part, so this follows a file that changed or is missing too.
+pub fn find_origins(moves: FolderMoves, memory: Memory, tonight: Snapshot) -> Origins {
+  var origins = Origins {}
+
+  // Each old name goes where most of its folder went, even one that earlier moves have carried.
+  for path, _ in memory.last_night.files {
+    if moves.forward.follow(path) is some(to) { origins.add(to, path) }
+  }
+
+  for path in memory.missing {
+    if moves.forward.follow(path) is some(to) { origins.add(to, path) }
+  }
+
+  for path, names in memory.carried.by_path {
+    for name in names { origins.add(moves.forward.carry(path), name) }
+  }
+
+  // Each name that last night lacked comes from where most of its folder came from.
+  for path, _ in tonight.files {
+    if memory.last_night.files.has(path) { continue }
+    from = moves.back.follow(path) else continue
+    for name in memory.carried.of(from) { origins.add(path, name) }
+    if may_have_left(from, memory, tonight) { origins.add(path, from) }
+  }
+
+  origins
+}
+
+// Whether a file has left this name, or may have while it couldn't be examined.
+fn may_have_left(path: Str, memory: Memory, tonight: Snapshot) -> Bool {
+  match memory.past_of_name(path) {
+    :stayed(before) | :returned(before, _) => tonight.has_lost(path, before.contents)
+    :hidden => {
+      // A place that was hidden before its file was last seen, under another name, hides nothing.
+      carried = memory.carried.of(path)
+      carried.is_empty()
+        or carried.any(name => memory.was_unread_after(path, memory.last_seen[name].night))
+    }
+    :moved(_, _) | :edited | :unseen => false
+  }
 }

@@ -25,14 +25,16 @@ pub fn Origins.still_missing(self, missing: Set<Text>, tonight: Snapshot) -> Ori
   carried
 }
 
+// The files that have gone since last night, and weren't seen to go elsewhere, by their file names.
+pub type Vanished = Map<Text, List<File>>
+
 // The files that moved since they were last seen.
 pub data Moved {
-  sources: Map<Text, Text> = Map(),  // the old path, by the new one
-  origins: Origins = Origins {},
-  renamed_folders: Set<(Text, Text)> = Set(),
-  layout: Layout,               // tonight's
-  followed: Set<Text> = Set(),  // the old names whose files were seen to go elsewhere
-  // The other files that have gone since last night, by their file names.
-  vanished: Map<Text, List<File>> = Map(),
-  superseded: List<Text> = [],  // those of them that a namesake may have taken the place of
+  sources: Map<Text, Text>,  // the old path, by the new one
+  origins: Origins,
+  renamed_folders: Set<(Text, Text)>,
+  layout: Layout,       // tonight's
+  followed: Set<Text>,  // the old names whose files were seen to go elsewhere
+  vanished: Vanished,
+  superseded: List<Text>,  // the vanished names that a namesake may have taken the place of
 }
