@@ -23,7 +23,7 @@ fn explained_causes() -> List<Cause> {
 fn still_at_work(unsorted: [Charge], last: Night) -> List<Charge> {
   charges = unsorted.sorted_by(charge => charge.night)
   entries = charges.map(charge => charged_entry(charge))
-  patterns = recurrence.find(charges)
+  patterns = recurrence.find(charges, Map())
   ranked = events.rank(charges, charge => patterns.heading(charge))
   basis = Basis { nights: Nights { first: 1, last }, free: 0 }
   latest = Snapshot { files: Map(), unread: Set.of([""]) }
@@ -60,7 +60,7 @@ test "a job that keeps coming back to the same files is still at work, whatever 
 // Returns each copy with its heading.
 fn headings(unsorted: [Charge]) -> List<(Charge, Heading)> {
   charges = unsorted.sorted_by(charge => charge.night)
-  patterns = recurrence.find(charges)
+  patterns = recurrence.find(charges, Map())
   charges.map(charge => (charge, patterns.heading(charge)))
 }
 

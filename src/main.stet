@@ -72,7 +72,7 @@ fn run(snapshots: [Location], options: Options, outlook_basis: Basis?) -> u8 {
   }
 
   // Whether a cause recurs is judged on the whole drive, whichever copies are counted.
-  patterns = recurrence.find(survey.ledger.charges(), survey.memory.spans.continued)
+  patterns = recurrence.find(survey.ledger.charges(), survey.memory.spans.slow_renames)
   selected = options.only?.select(survey.ledger.entries)
   counted: [Entry] = if selected is some(entries) { entries } else { survey.ledger.entries }
   ranked = events.rank(ledger.charges_among(counted), charge => patterns.heading(charge))

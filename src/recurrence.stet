@@ -5,6 +5,7 @@ import ./copies { Night }
 import ./events { Event, Heading, Kind, Mishap, kind_of, mishap_of }
 import ./ledger { Charge }
 import ./paths { folder_of }
+import ./renames/spans { LateArrival, SlowRenames }
 
 // Two can be an accident and its repair.
 pub const times_to_recur = 3
@@ -85,6 +86,13 @@ fn incident_of(charge: Charge) -> Incident {
   Incident { night: charge.night, mishap: mishap_of(charge.cause) }
 }
 
+// The incident's heading if it doesn't recur. The nights of a slow rename share one.
+fn one_time(incident: Incident, slow_renames: SlowRenames) -> Heading {
+  night = incident.night
+  :renamed_folder(from, to) = incident.mishap else return :once(night, incident.mishap)
+  :once(slow_renames.get(LateArrival { night, from, to }) else night, incident.mishap)
+}
+
 // What a cause does each night, if it strikes different files. Folders that go from one parent to
 // another are one routine, as when a dated folder is filed every day.
 type Routine = mishap(Mishap) | filing(from: Text?, to: Text?)
@@ -103,15 +111,6 @@ data Hit { file: Size, kind: Kind, night: Night }
 
 fn hit_of(charge: Charge) -> Hit {
   Hit { file: charge.file, kind: kind_of(mishap_of(charge.cause)), night: charge.night }
-}
-
-pub type Patterns {
-  streak_hits: Set<Hit>,
-  young_hits: Set<Hit> = Set(),  // of the files that were taken into others' streaks
-  nightly_incidents: Set<Incident> = Set(),
-  on_and_off_incidents: Set<Incident> = Set(),
-  accidents: Set<(Kind, Night)> = Set(),  // the nights that are split from each nightly event
-  continued_renames: Map<(Night, Text, Text), Night>,
 }
 
 // Returns each file's own nightly streaks, in which one kind of cause hits it night after night.
@@ -134,22 +133,25 @@ fn find_streak_hits(charges: [Charge]) -> Set<Hit> {
 }
 
 // A file that was only just written can't have a streak yet. If it has been hit on every night
-// since, along with files that do have one, then it has the same cause.
-fn Patterns.find_young_files(edit self, charges: [Charge]) {
+// since, along with files that do have one, then it has the same cause. Returns those hits.
+fn find_young_hits(charges: [Charge], streak_hits: Set<Hit>) -> Set<Hit> {
   var with_streaks = Set<Incident>()
   for charge in charges {
-    if @streak_hits.has(hit_of(charge)) { with_streaks.add(incident_of(charge)) }
+    if streak_hits.has(hit_of(charge)) { with_streaks.add(incident_of(charge)) }
   }
 
+  var found = Set<Hit>()
   for charge in charges {
     // The files of the first snapshot may be of any age.
     if charge.first_stored == 0 or charge.night == charge.first_stored { continue }
     hit = hit_of(charge)
-    if @streak_hits.has(hit) { continue }
+    if streak_hits.has(hit) { continue }
     before = Hit { ..hit, night: charge.night - 1 }
-    is_always_hit = charge.night == charge.first_stored + 1 or @young_hits.has(before)
-    if is_always_hit and with_streaks.has(incident_of(charge)) { @young_hits.add(hit) }
+    is_always_hit = charge.night == charge.first_stored + 1 or found.has(before)
+    if is_always_hit and with_streaks.has(incident_of(charge)) { found.add(hit) }
   }
+
+  found
 }
 
 // Returns the median, or else the next count down, that three nights come close to. Otherwise an
@@ -179,22 +181,28 @@ fn nightly_nights(counts: Map<Night, Int>) -> Set<Night> {
   joined
 }
 
-// Finds whether a routine happens night after night, though to different files. A slow rename
-// counts wholly on the first night that it was charged, or it could make up a run by itself.
-fn Patterns.find_nightly_incidents(edit self, charges: [Charge]) {
-  var first_nights = Map<Heading, Night>(), counted_on = Map<Incident, Night>()
-  var counts = Map<Night, Int>()
-  for charge in charges {
-    incident = incident_of(charge)
-    night = first_nights.get_or_insert(@one_time(incident), charge.night)
-    counts.increment(night)
-    counted_on[incident] = night
+// Returns the incidents of routines that happen night after night, though to different files. A
+// slow rename counts wholly on the first night that it was charged, or it could make up a run by
+// itself.
+fn find_nightly_incidents(charges: [Charge], slow_renames: SlowRenames) -> Set<Incident> {
+  var found = Set<Incident>()
+  for _, alike in charges.group_by(routine_of) {
+    var first_nights = Map<Heading, Night>(), counted_on = Map<Incident, Night>()
+    var counts = Map<Night, Int>()
+    for charge in alike {
+      incident = incident_of(charge)
+      night = first_nights.get_or_insert(one_time(incident, slow_renames), charge.night)
+      counts.increment(night)
+      counted_on[incident] = night
+    }
+
+    nightly = nightly_nights(counts)
+    for incident, night in counted_on {
+      if nightly.has(night) { found.add(incident) }
+    }
   }
 
-  nightly = nightly_nights(counts)
-  for incident, night in counted_on {
-    if nightly.has(night) { @nightly_incidents.add(incident) }
-  }
+  found
 }
 
 // Returns the nights when a mishap mostly hit files that it keeps coming back to, as a weekly job's
@@ -214,44 +222,86 @@ fn on_and_off_nights(charges: [Charge]) -> List<Night> {
   if nights.size < times_to_recur { [] } else { nights }
 }
 
-// Finds the nights that cost a nightly event far more than its others, if it can spare them.
-fn Patterns.find_accidents(edit self, charges: [Charge]) {
-  var costs = Map<Kind, Map<Night, Int>>(), with_streaks = Set<(Kind, Night)>()
-  for charge in charges {
-    :nightly(kind) = @heading(charge) else continue
-    costs.get_or_insert(kind, Map()).get_or_insert(charge.night, 0) += charge.cost
-    if @streak_hits.has(hit_of(charge)) { with_streaks.add((kind, charge.night)) }
+fn find_on_and_off_incidents(charges: [Charge]) -> Set<Incident> {
+  var found = Set<Incident>()
+  for mishap, same in charges.group_by(charge => mishap_of(charge.cause)) {
+    for night in on_and_off_nights(same) { found.add(Incident { night, mishap }) }
   }
 
+  found
+}
+
+// Returns the nights that cost each kind's nightly event far more than its others, if it can spare
+// them. Such a night is still the event's if a file's own streak is on it.
+fn find_accidents(
+  charges: [Charge],
+  streak_hits: Set<Hit>,
+  is_in_nightly: fn(Charge) -> Bool,
+) -> Set<(Kind, Night)> {
+  var costs = Map<Kind, Map<Night, Int>>(), with_streaks = Set<(Kind, Night)>()
+  for charge in charges {
+    if not is_in_nightly(charge) { continue }
+    hit = hit_of(charge)
+    costs.get_or_insert(hit.kind, Map()).get_or_insert(hit.night, 0) += charge.cost
+    if streak_hits.has(hit) { with_streaks.add((hit.kind, hit.night)) }
+  }
+
+  var found = Set<(Kind, Night)>()
   for kind, by_night in costs {
     large = large_nights(by_night)
     emptied = large.count(night => not with_streaks.has((kind, night)))
     if by_night.size - emptied < times_to_recur { continue }
-    for night in large { @accidents.add((kind, night)) }
+    for night in large { found.add((kind, night)) }
   }
+
+  found
 }
 
-// Takes the charges in the order of their nights, and the night that a folder's rename began, by
-// each later one on which its files arrived.
-pub fn find(
-  charges: [Charge],
-  continued_renames: Map<(Night, Text, Text), Night> = Map(),
-) -> Patterns {
-  var patterns = Patterns { streak_hits: find_streak_hits(charges), continued_renames }
-  patterns.find_young_files(charges)
-  rest = charges.filter(charge => patterns.heading(charge) is :once(_, _))
-  for _, alike in rest.group_by(routine_of) {
-    patterns.find_nightly_incidents(alike)
-    left = alike.filter(charge => patterns.heading(charge) is :once(_, _))
-    for mishap, same in left.group_by(charge => mishap_of(charge.cause)) {
-      for night in on_and_off_nights(same) {
-        patterns.on_and_off_incidents.add(Incident { night, mishap })
-      }
-    }
-  }
+pub type Patterns {
+  streak_hits: Set<Hit>,
+  young_hits: Set<Hit>,  // of the files that were taken into others' streaks
+  nightly_incidents: Set<Incident>,
+  on_and_off_incidents: Set<Incident>,
+  accidents: Set<(Kind, Night)>,  // the nights that are split from each nightly event
+  slow_renames: SlowRenames,
+}
 
-  patterns.find_accidents(charges)
-  patterns
+// Takes the charges in the order of their nights. Each rule sees only the copies that the ones
+// before it left, so that a copy that one cause accounts for can't help another to seem to recur.
+pub fn find(take charges: List<Charge>, slow_renames: SlowRenames) -> Patterns {
+  // The unexplained group is never split.
+  charges.retain(charge => charge.cause is not :unexplained(_))
+
+  // 1. The same files, night after night.
+  streak_hits = find_streak_hits(charges)
+  young_hits = find_young_hits(charges, streak_hits)
+  var rest = charges.filter(charge => {
+    hit = hit_of(charge)
+    not streak_hits.has(hit) and not young_hits.has(hit)
+  })
+
+  // 2. Different files, night after night.
+  nightly_incidents = find_nightly_incidents(rest, slow_renames)
+  rest.retain(charge => not nightly_incidents.has(incident_of(charge)))
+
+  // 3. The same files, now and then.
+  on_and_off_incidents = find_on_and_off_incidents(rest)
+
+  // Only now is it known what each night cost a nightly event. What's split from one is ONE-TIME,
+  // and isn't judged again.
+  accidents = find_accidents(charges, streak_hits, charge => {
+    hit = hit_of(charge)
+    streak_hits.has(hit) or young_hits.has(hit) or nightly_incidents.has(incident_of(charge))
+  })
+
+  Patterns {
+    streak_hits,
+    young_hits,
+    nightly_incidents,
+    on_and_off_incidents,
+    accidents,
+    slow_renames,
+  }
 }
 
 // Whether an event with this heading may be charged for the copy.
@@ -266,6 +316,7 @@ pub spec fn fits(heading: Heading, charge: Charge) -> Bool {
   }
 }
 
+// Returns the heading of the event that the copy is charged to.
 pub fn Patterns.heading(self, charge: Charge) -> Heading {
   claim fits(result, charge)
   claim (result is :unexplained) == (charge.cause is :unexplained(_))
@@ -276,15 +327,9 @@ pub fn Patterns.heading(self, charge: Charge) -> Heading {
   if @streak_hits.has(hit) { return :nightly(hit.kind) }
   if @young_hits.has(hit) or @nightly_incidents.has(incident) {
     is_accident = @accidents.has((hit.kind, hit.night))
-    return if is_accident { @one_time(incident) } else { :nightly(hit.kind) }
+    return if is_accident { one_time(incident, @slow_renames) } else { :nightly(hit.kind) }
   }
 
   if @on_and_off_incidents.has(incident) { return :on_and_off(incident.mishap) }
-  @one_time(incident)
-}
-
-// The incident's heading if it doesn't recur. The nights of a slow rename share one.
-fn Patterns.one_time(self, incident: Incident) -> Heading {
-  :renamed_folder(from, to) = incident.mishap else return :once(incident.night, incident.mishap)
-  :once(@continued_renames.get((incident.night, from, to)) else incident.night, incident.mishap)
+  one_time(incident, @slow_renames)
 }

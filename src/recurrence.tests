@@ -3,12 +3,10 @@ import ./samples { hits, shifted }
 
 fn touched() -> Cause { shifted(86_400) }
 
-type Continued = Map<(Night, Text, Text), Night>
-
 // Returns each event's heading and number of copies.
-fn ranked(unsorted: [Charge], continued_renames: Continued = Map()) -> List<(Heading, Int)> {
+fn ranked(unsorted: [Charge], slow_renames: SlowRenames = Map()) -> List<(Heading, Int)> {
   charges = unsorted.sorted_by(charge => charge.night)
-  patterns = find(charges, continued_renames)
+  patterns = find(charges, slow_renames)
   found = events.rank(charges, charge => patterns.heading(charge))
   found.map(event => (event.heading, event.charges.size))
 }
@@ -116,7 +114,7 @@ test "whatever recurs has struck on three nights or more" (drawn: List<(SomeNigh
   })
 
   charges = unsorted.sorted_by(charge => charge.night)
-  patterns = find(charges)
+  patterns = find(charges, Map())
   for event in events.rank(charges, charge => patterns.heading(charge)) {
     nights = Set.of(event.charges.map(charge => charge.night)).size
     expect if event.heading is :once(_, _) { nights == 1 } else { nights >= 3 }
@@ -143,7 +141,7 @@ test "two nights that dwarf all others are never nightly" (
 
   for night, count in strays { charges += hits([night + 1], touched(), night * 2, count) }
   charges.sort_by(charge => charge.night)
-  patterns = find(charges)
+  patterns = find(charges, Map())
   for charge in charges.filter(charge => charge.file >= 100) {
     expect patterns.heading(charge) == :once(charge.night, :reset_times)
   }
@@ -175,7 +173,7 @@ test "a night of ten times as many copies as most is an accident, outside a stre
   counts: Counts,
 ) {
   charges = moves_of(counts.map(count => Int(count)))
-  patterns = find(charges)
+  patterns = find(charges, Map())
   large_streaks = streaks(nights_of(charges).filter(night => counts[night - 1] >= 10))
   for charge in charges {
     if large_streaks.any(streak => streak.has(charge.night)) { continue }
@@ -212,14 +210,14 @@ fn filed(folder: Size, night: Night, count: Size = 1) -> List<Charge> {
 
 test "all of a slow rename's copies count on its first night" {
   others = filed(1, 1) + filed(2, 2) + filed(3, 3) + filed(4, 4)
-  late: Continued = Map.of_pairs([((6, "in/5", "out/5"), 5)])
+  late: SlowRenames = Map.of_pairs([(LateArrival { night: 6, from: "in/5", to: "out/5" }, 5)])
   expect ranked(others + filed(5, 5, 5) + filed(5, 6, 4), late) == [(:nightly(:renames), 13)]
   expect ranked(others + filed(5, 5, 5) + filed(5, 6, 5), late)
     == [(:once(5, :renamed_folder("in/5", "out/5")), 10), (:nightly(:renames), 4)]
 }
 
 test "a slow rename counts on the first night that it was charged, even if it began before" {
-  late: Continued = Map.of_pairs([((3, "in/3", "out/3"), 2)])
+  late: SlowRenames = Map.of_pairs([(LateArrival { night: 3, from: "in/3", to: "out/3" }, 2)])
   expect ranked(filed(1, 1) + filed(2, 2) + filed(3, 3), late) == [(:nightly(:renames), 3)]
 }
 
@@ -290,7 +288,7 @@ test "whatever recurs has struck on three nights, whatever its nights cost" (
   }
 
   charges.sort_by(charge => charge.night)
-  patterns = find(charges)
+  patterns = find(charges, Map())
   for event in events.rank(charges, charge => patterns.heading(charge)) {
     nights = Set.of(event.charges.map(charge => charge.night)).size
     expect if event.heading is :once(_, _) { nights == 1 } else { nights >= 3 }

@@ -8,7 +8,7 @@ import ./sample_backups { Source, survey_of }
 fn headings_of(nights: [List<Source>]) -> Map<(Size, Text), Heading> {
   survey = survey_of(nights, _ => true)
   charges = survey.ledger.charges()
-  patterns = recurrence.find(charges, survey.memory.spans.continued)
+  patterns = recurrence.find(charges, survey.memory.spans.slow_renames)
   later = charges.filter(charge => charge.night > 0)
   Map.of(later, charge => ((charge.night, charge.path), patterns.heading(charge)))
 }

@@ -2,11 +2,16 @@
 import ../copies { Night }
 import ./layout { Layout }
 
+// A night on which more files arrived, of a folder's rename that had begun before.
+pub data LateArrival { night: Night, from: Text, to: Text }
+
+// The night that each slow rename began, by its late arrivals.
+pub type SlowRenames = Map<LateArrival, Night>
+
 pub type Spans {
   // The night that each rename began, by its old and new folder, until the old one reappears.
   open: Map<(Text, Text), Night> = Map(),
-  // The same, for each later night on which more of a rename's files arrived.
-  pub readonly continued: Map<(Night, Text, Text), Night> = Map(),
+  pub readonly slow_renames: SlowRenames = Map(),
 }
 
 pub fn Spans.new() -> Spans { Spans {} }
@@ -18,6 +23,6 @@ pub fn Spans.add(edit self, night: Night, renames: Set<(Text, Text)>, tonight: L
   @open.retain(((from, to), _) => tonight.is_vacated(from, to))
   for (from, to) in renames {
     began = @open.get_or_insert((from, to), night)
-    if began < night { @continued[(night, from, to)] = began }
+    if began < night { @slow_renames[LateArrival { night, from, to }] = began }
   }
 }
