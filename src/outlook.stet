@@ -55,8 +55,12 @@ fn standing_of(event: Event, last_night: Night, latest: Snapshot) -> Standing {
       and (result is :unsure(_)) == lacks_most(latest, event, night)
   }
 
-  if recurrence.is_on_and_off(event) { return :at_work }
-  if not recurrence.is_nightly(event) { return :not_recurring }
+  match recurrence.mark_of(event) {
+    :unmarked => return :not_recurring
+    :on_and_off | :both => return :at_work
+    :nightly => {}
+  }
+
   last_struck = event.charges.map(charge => charge.night).max() else panic("an event has copies")
   if last_night - last_struck < nights_to_stop { return :at_work }
   struck = event.charges.filter(charge => charge.night == last_struck)

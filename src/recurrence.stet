@@ -26,7 +26,7 @@ pub fn large_nights(costs: Map<Night, Int>) -> List<Night> {
 }
 
 // Takes nights in order, with no repeats.
-pub fn has_nightly_run(nights: [Night]) -> Bool {
+fn has_nightly_run(nights: [Night]) -> Bool {
   claim result == any i in 2..nights.size { nights[i] == nights[i - 2] + 2 }
 
   for last in times_to_recur - 1..nights.size {
@@ -44,27 +44,6 @@ pub fn nights_of(charges: [Charge]) -> List<Night> {
   claim every i in 1..result.size { result[i - 1] < result[i] }
 
   Set.of(charges.map(charge => charge.night)).keys().sorted()
-}
-
-// The first snapshot's duplicates may be of any age, so they say nothing of what a night costs.
-pub fn growth(event: Event) -> List<Charge> { event.charges.filter(charge => charge.night > 0) }
-
-// Whether the report marks the event NIGHTLY.
-pub fn is_nightly(event: Event) -> Bool {
-  match event.heading {
-    :nightly(_) => true
-    :unexplained => has_nightly_run(nights_of(growth(event)))
-    :once(_, _) | :on_and_off(_) => false
-  }
-}
-
-// Whether the outlook treats the event as ON AND OFF. The unexplained group may be NIGHTLY too.
-pub fn is_on_and_off(event: Event) -> Bool {
-  if event.heading is not :unexplained { return event.heading is :on_and_off(_) }
-  var charges = growth(event)
-  in_streaks = find_streak_hits(charges)
-  charges.retain(charge => not in_streaks.has(hit_of(charge)))
-  not on_and_off_nights(charges).is_empty()
 }
 
 // Splits nights that are in order at each long pause, and keeps the parts with a nightly run.
@@ -269,7 +248,7 @@ pub type Patterns {
 // Takes the charges in the order of their nights. Each rule sees only the copies that the ones
 // before it left, so that a copy that one cause accounts for can't help another to seem to recur.
 pub fn find(take charges: List<Charge>, slow_renames: SlowRenames) -> Patterns {
-  // The unexplained group is never split.
+  // The unexplained group is never split. `mark_of` judges it whole.
   charges.retain(charge => charge.cause is not :unexplained(_))
 
   // 1. The same files, night after night.
@@ -333,3 +312,40 @@ pub fn Patterns.heading(self, charge: Charge) -> Heading {
   if @on_and_off_incidents.has(incident) { return :on_and_off(incident.mishap) }
   one_time(incident, @slow_renames)
 }
+
+// The first snapshot's duplicates may be of any age, so they say nothing of what a night costs.
+pub fn growth(event: Event) -> List<Charge> { event.charges.filter(charge => charge.night > 0) }
+
+// How an event recurs, for the report and the outlook alike.
+pub type Mark =
+  | unmarked
+  | nightly
+  | on_and_off
+  | both  // Only the unexplained group can be. It's titled NIGHTLY, but is never taken to stop.
+
+// Takes an event with just the copies that are counted. The unexplained group has no one cause, so
+// those alone decide its mark.
+pub fn mark_of(event: Event) -> Mark {
+  match event.heading {
+    :once(_, _) => :unmarked
+    :nightly(_) => :nightly
+    :on_and_off(_) => :on_and_off
+    :unexplained => mark_of_unexplained(growth(event))
+  }
+}
+
+fn mark_of_unexplained(take charges: List<Charge>) -> Mark {
+  is_nightly = has_nightly_run(nights_of(charges))
+  streak_hits = find_streak_hits(charges)
+  charges.retain(charge => not streak_hits.has(hit_of(charge)))
+  is_on_and_off = not on_and_off_nights(charges).is_empty()
+  match (is_nightly, is_on_and_off) {
+    (false, false) => :unmarked
+    (true, false) => :nightly
+    (false, true) => :on_and_off
+    (true, true) => :both
+  }
+}
+
+// A cause may recur on the drive, and yet not in the folder that a report keeps to.
+pub fn recurs_here(event: Event) -> Bool { nights_of(event.charges).size >= times_to_recur }

@@ -87,16 +87,6 @@ fn appearances(event: Event) -> List<Appearance> {
   event.charges.map(charge => charge.appearance())
 }
 
-// Takes just the copies that are counted. The unexplained group has no one cause, so those alone
-// decide its mark.
-fn title(event: Event) -> Text {
-  recurs_here = recurrence.nights_of(event.charges).size >= recurrence.times_to_recur
-  plain = wording.title(event.heading, recurs_here)
-  if event.heading is not :unexplained { return plain }
-  if recurrence.is_nightly(event) { return "{plain}, NIGHTLY" }
-  if recurrence.is_on_and_off(event) { "{plain}, ON AND OFF" } else { plain }
-}
-
 fn describe(event: Event, names: [Text]) -> Text {
   cost = total_cost(event.charges)
   growth = recurrence.growth(event)
@@ -109,7 +99,7 @@ fn describe(event: Event, names: [Text]) -> Text {
 
   listed = appearances(event)
   evidence = event.charges.map(charge => (wording.evidence(charge.cause, names), charge.cost))
-  line(title(event))
+  line(wording.title(event))
     + field("cost", "{size(cost)} in {copies(event.charges.size)}{rate}")
     + field("when", wording.when(listed, names))
     + breakdown("what", evidence)
@@ -133,7 +123,7 @@ pub fn write(
   ranked: [Event],
   names: [Text],
   lists_copies: Bool,
-  only: Scope? = none,
+  only: Scope?,
 ) -> Text {
   require names.size >= 2
 

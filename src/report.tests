@@ -32,24 +32,6 @@ test "the unexplained group says if it grows every night" {
   ]
 }
 
-test "the unexplained group's title says ON AND OFF, unless the group also grows every night" {
-  weekly = [charge(1, "f"), charge(6, "f"), charge(11, "f")]
-  nightly = List.filled_by(3, n => charge(12 + n, "g", file: n + 1))
-  expect title(Event { heading: :unexplained, charges: weekly }) == "UNEXPLAINED, ON AND OFF"
-  expect title(Event { heading: :unexplained, charges: weekly + nightly }) == "UNEXPLAINED, NIGHTLY"
-}
-
-test "a cause that struck the copies counted on fewer than three nights is the whole drive's" {
-  (heading, pattern, cause) = each(
-    (Heading.nightly(:times), "NIGHTLY", "Shifted times"),
-    (:on_and_off(:modes), "ON AND OFF", "Changed modes"),
-  )
-
-  twice = [charge(1, "f"), charge(1, "g"), charge(5, "f")]
-  expect title(Event { heading, charges: twice }) == "{pattern} on the whole drive: {cause}"
-  expect title(Event { heading, charges: twice + [charge(9, "f")] }) == "{pattern}: {cause}"
-}
-
 test "a file's name can't add a line or an escape to the report" {
   event = Event { heading: :unexplained, charges: [charge(0, "a\n\u{1b}b", 1000)] }
   expect list_copies(appearances(event), ["mon"]) == "   copy   1000 mon/a\u{fffd}\u{fffd}b\n"
@@ -126,7 +108,7 @@ test "the NOT CHARGED block holds just the real changes that the summary counts"
     total += cost
   }
 
-  text = write(ledger.entries, [], ["0", "1", "2", "3", "4"], lists_copies: true)
+  text = write(ledger.entries, [], ["0", "1", "2", "3", "4"], lists_copies: true, only: none)
   counted = text.lines().first_where(row => row.contains("  real changes"))
   (_, some(block)) = text.cut_text("\nNOT CHARGED") else {
     expect listed.is_empty() and counted is none

@@ -2,10 +2,11 @@
 import system { FileTime }
 import ./causes { Cause, is_rounding, nanos_between, nanos_per_second }
 import ./copies { Night }
-import ./events { Heading, Kind, Mishap }
+import ./events { Event, Kind, Mishap }
 import ./ledger { Appearance }
 import ./outlook { Group }
 import ./places { Share }
+import ./recurrence { Mark }
 
 table kind_title(kind: Kind) -> Str {
   :times       => "Shifted times"
@@ -27,14 +28,23 @@ fn mishap_title(mishap: Mishap) -> Text {
   }
 }
 
-// A cause may recur on the drive, and yet not in the folder that a report keeps to.
-pub fn title(heading: Heading, recurs_here: Bool = true) -> Text {
-  place = if recurs_here { "" } else { " on the whole drive" }
-  match heading {
+table unexplained_title(mark: Mark) -> Str {
+  :unmarked         => "UNEXPLAINED"
+  :nightly or :both => "UNEXPLAINED, NIGHTLY"
+  :on_and_off       => "UNEXPLAINED, ON AND OFF"
+}
+
+fn where_it_recurs(event: Event) -> Str {
+  if recurrence.recurs_here(event) { "" } else { " on the whole drive" }
+}
+
+// Takes an event with just the copies that are counted.
+pub fn title(event: Event) -> Text {
+  match event.heading {
     :once(_, mishap) => "ONE-TIME: {mishap_title(mishap)}"
-    :nightly(kind) => "NIGHTLY{place}: {kind_title(kind)}"
-    :on_and_off(mishap) => "ON AND OFF{place}: {mishap_title(mishap)}"
-    :unexplained => "UNEXPLAINED"
+    :nightly(kind) => "NIGHTLY{where_it_recurs(event)}: {kind_title(kind)}"
+    :on_and_off(mishap) => "ON AND OFF{where_it_recurs(event)}: {mishap_title(mishap)}"
+    :unexplained => unexplained_title(recurrence.mark_of(event))
   }
 }
 

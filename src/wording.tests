@@ -1,5 +1,6 @@
 import ./copies { Owner }
-import ./samples { shifted }
+import ./events { Heading }
+import ./samples { charge, hits, shifted }
 
 fn shift_of(seconds: Int) -> Text {
   time_shift(FileTime.from_seconds(0), FileTime.from_seconds(seconds))
@@ -36,8 +37,28 @@ test "each cause is reported under its own title" {
 
   for (cause, once, nightly) in cases {
     mishap = events.mishap_of(cause)
-    expect title(:once(1, mishap)) == "ONE-TIME: {once}"
-    expect title(:on_and_off(mishap)) == "ON AND OFF: {once}"
-    expect title(:nightly(events.kind_of(mishap))) == "NIGHTLY: {nightly}"
+    charges = hits([1, 2, 3], cause)
+    expect title(Event { heading: :once(1, mishap), charges }) == "ONE-TIME: {once}"
+    expect title(Event { heading: :on_and_off(mishap), charges }) == "ON AND OFF: {once}"
+    expect title(Event { heading: :nightly(events.kind_of(mishap)), charges })
+      == "NIGHTLY: {nightly}"
   }
+}
+
+test "the unexplained group's title says ON AND OFF, unless the group also grows every night" {
+  weekly = [charge(1, "f"), charge(6, "f"), charge(11, "f")]
+  nightly = List.filled_by(3, n => charge(12 + n, "g", file: n + 1))
+  expect title(Event { heading: :unexplained, charges: weekly }) == "UNEXPLAINED, ON AND OFF"
+  expect title(Event { heading: :unexplained, charges: weekly + nightly }) == "UNEXPLAINED, NIGHTLY"
+}
+
+test "a cause that struck the copies counted on fewer than three nights is the whole drive's" {
+  (heading, pattern, cause) = each(
+    (Heading.nightly(:times), "NIGHTLY", "Shifted times"),
+    (:on_and_off(:modes), "ON AND OFF", "Changed modes"),
+  )
+
+  twice = [charge(1, "f"), charge(1, "g"), charge(5, "f")]
+  expect title(Event { heading, charges: twice }) == "{pattern} on the whole drive: {cause}"
+  expect title(Event { heading, charges: twice + [charge(9, "f")] }) == "{pattern}: {cause}"
 }
