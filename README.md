@@ -1,118 +1,156 @@
 # unshared
 
-Finds out why hard-linked backup snapshots stopped sharing. It follows each file from night to
-night, finds where unchanged contents were stored afresh, and charges each needless copy to one
-event: shifted times, changed modes or owners, a renamed folder, an incomplete previous night, or
-else the unexplained group. It ranks those by cost, and marks each as one-time, nightly, or on and
-off. It can also say what's still filling the drive, and how long it has. It only reads the backups.
+`unshared` finds out why hard-linked backups have begun to fill their drive.
 
-## Running it
+Backups made by `rsync --link-dest` or rsnapshot keep a snapshot of every night, and should take
+little space, because an unchanged file is only a hard link to the night before's copy. That sharing
+breaks when a file's time, mode or owner changes, when its folder is renamed, or when the night
+before was incomplete. The same contents are then stored again.
 
-Build it with `stet build`, which writes tmp/main, and install that as `unshared`. Then, on Linux:
+This program follows each file from night to night, and finds those needless copies. It charges each
+to one event, or else to an unexplained group. It ranks the events by cost, and tells one-time
+accidents from causes that recur. It can also say how long the drive has left. It runs on Linux, and
+it only reads the backups.
 
-    unshared backups                  # each folder in backups is a snapshot, ordered by name
+## Surveying a drive
+
+Build it with `stet build`, which writes tmp/main, and copy that to a folder on your PATH as
+`unshared`. Give it the folder that holds the snapshots, at a time when no backup is under way.
+
+To try it, run these commands in an empty folder. They make four snapshots that share a novel, until
+its folder is renamed on the last night. A letter never changes, but gets a new time every night.
+
+```sh
+mkdir -p backups/night-1/Clients
+seq 20000 > backups/night-1/Clients/novel.doc
+for n in 2 3; do cp -al backups/night-1 backups/night-$n; done
+mkdir backups/night-4
+cp -a backups/night-3/Clients backups/night-4/Authors
+for n in 1 2 3 4; do
+  echo "Dear agent" > backups/night-$n/letter.doc
+  touch -d "2027-01-0$n 12:00 UTC" backups/night-$n/letter.doc
+done
+unshared backups
+```
+
+On a disk with the usual blocks of 4,096 bytes, this is the whole report:
+
+```text
+4 snapshots, from night-1 to night-4
+
+114.7 kB  2 copies  first copies of their contents
+122.9 kB  4 copies  needless
+237.6 kB  6 copies  in all
+
+1. ONE-TIME: Renamed folder
+   cost   110.6 kB in 1 copy
+   when   night-4 (the latest)
+   what   Clients/ became Authors/
+   where  Authors/
+
+2. NIGHTLY: Shifted times
+   cost   12.3 kB in 3 copies, about 4.1 kB each night it strikes
+   when   3 of 4 nights, from night-2 to night-4 (the latest)
+   what   1 day later
+   where  ./
+```
+
+The summary counts every stored copy, and the events follow, costliest first. An event is NIGHTLY if
+its cause strikes on three nights running, whether the same files or different ones. It's ON AND OFF
+if it keeps coming back to mostly the same files, on three nights or more, as a weekly job does.
+Otherwise it's ONE-TIME. The unexplained group is marked in the same ways, so a full copy every
+Monday is `UNEXPLAINED, ON AND OFF`.
+
+A file that's seen to have really changed is never charged, even if its new contents were already
+stored, as when an edit is undone or a full drive cut it short for a night. After the events, a NOT
+CHARGED block says what those copies cost, and when and where they were stored.
+
+There are other ways to run it:
+
     unshared backups --copies         # also list each block's copies, with their costs in bytes
-    unshared backups --only Clients   # count just the copies that were stored in one folder
     unshared backups --outlook        # follow the report with a forecast
+    unshared backups --only Clients   # count just the copies that were stored in one folder
     unshared backups --reverse        # the first name is the newest, as with backup.0
-    unshared backups/2026-12-0[345]   # just these snapshots, oldest first
+    unshared backups/night-[234]      # survey just these snapshots, oldest first
 
-A drive whose snapshots are all named TIER.NUMBER is ordered by age, with or without `--reverse`.
-The tiers, oldest first, are yearly, monthly, weekly, daily and hourly, or else delta, gamma, beta
-and alpha, and within a tier the highest number is oldest. A drive is refused if it mixes one of
-those families with any other name, or has a snapshot named just for a weekday (Mon or Monday, in
-any case). Then name the snapshots yourself. They keep your order, with a warning if they're one
+Each folder in the drive is a snapshot, and they're put in order by name. But a drive whose
+snapshots are all named TIER.NUMBER is ordered by age, with or without `--reverse`. The tiers,
+oldest first, are yearly, monthly, weekly, daily and hourly, or else delta, gamma, beta and alpha,
+and within a tier the highest number is oldest. A drive is refused if it mixes one of those two
+families with any other name, or has a snapshot named just for a weekday (Mon or Monday, in any
+case). Then name the snapshots yourself. They keep your order, with a warning if they're one
 family's and out of order.
-
-A report begins like this:
-
-    28 snapshots, from 2026-12-01 to 2026-12-28
-
-      7.3 MB   65 copies  first copies of their contents
-    344.1 kB      1 copy  real changes, to contents that were already stored
-     18.9 MB  122 copies  needless
-     26.6 MB  188 copies  in all
-
-    1. ONE-TIME: Shifted times, as by a time zone or summer time
-       cost   6.7 MB in 32 copies
-       when   2026-12-04
-       what   60 minutes earlier
-       where  Clients/Woolf/ (2.0 MB)
-              Clients/Bronte/ (1.9 MB)
-              Clients/Eliot/ (1.7 MB)
-              and 1 more (1.1 MB)
-
-    2. NIGHTLY: Shifted times
-       cost   5.1 MB in 57 copies, about 190.2 kB each night it strikes
-       when   27 of 28 nights, from 2026-12-02 to 2026-12-28 (the latest)
-
-A file that really changed is never charged, even if its new contents were already stored, as when
-an edit is undone or a full drive cut it short for a night. After the events, a NOT CHARGED block
-says what those copies cost, and when and where they were stored.
 
 It exits with 0 after a full survey, whatever it found. It exits with 1 if parts couldn't be read,
 which it lists on standard error, and with 2 if it couldn't make a survey or an outlook, or print
-it. Run it when no backup is under way. NOTES.md has the finer rules.
+it. NOTES.md has the finer rules.
 
-The survey has only names and contents to go by, so it has limits:
+## Limits
 
-- A file that changes as it moves is followed by its folder or by its file name. One whose name and
-  contents change at once can't be followed, so it's charged as a duplicate if its new contents were
-  already stored. So is one that's missing for a night, and then turns up changed in another folder,
-  with no unchanged file to show the move.
-- Contents that also stay put under another name, such as a blank contract, show a folder's rename
-  only if other contents show it too, or at least half of the old folder's files have a file at
-  their place in the new one. So a deleted client can still seem to become a new one, if the old
-  folder held just the blank and one other file, if the two share half of their file names or two
-  different blanks, or if the blank stays nowhere else. And in a real rename, a blank that arrives a
-  night ahead of most of its folder is an unexplained duplicate.
+The most harmful come first. Several are about the outlook, which is described below. Its "pace" is
+what a night costs, and its "room" is how many more nights fit.
 
-A file is read only if another has the same size, and only once however many snapshots share it.
-Sixty nights of 40,000 small files, in 630,000 stored copies, took 20 s and 760 MB from a warm
-cache. An outlook on seven of them adds almost nothing, and one on all of them adds 240 MB.
-`--only` takes about as long, and adds up to 160 MB.
+1. **The room leaves out the folders that each snapshot stores afresh.** 2,200 of them cost 9.0 MB a
+   night, so 100 MB lasts 11 nights where the outlook says 24,414. Compare the pace with what `du`
+   says that a night adds.
+2. **Snapshots can be put in the wrong order, mostly with no warning,** and a rename is then
+   reported backward. That happens with names such as 31-12-2026, 2027-Feb-01, Daily.0, or backup.1
+   for the newest. A stray logs/ is taken for a snapshot, and so are the folders of a snapshot
+   that's named alone. So check the report's first line. If the order is in doubt, name two or more
+   snapshots yourself, oldest first, as in `unshared backups/31-12-2026 backups/01-01-2027`. Use
+   `--reverse` only if the names count straight back from the newest, as backup.1 and backup.2 do.
+3. **A STOPPED line can be wrong.** A snapshot counts as a night, so with hourly snapshots a daily
+   job can be STOPPED. The line may also be wrong if the last three snapshots couldn't be read in
+   full, since the event may have struck in a part that wasn't seen. And it may be wrong if a full
+   drive left half of the last files that were struck, or only cut them short, since just their
+   names are looked for.
+4. **A cause that recurs can be taken for accidents,** which makes the room too hopeful.
+   - A weekly job needs three weeks covered to be told from an accident, so give `--nights 21` or
+     more. One that strikes different files each time is never seen to recur, whether or not it's
+     explained.
+   - A night that strikes ten times the usual number of different files is ONE-TIME, until three
+     nights running do. So the first two nights after a cause gets ten times worse are missed, and
+     one that grows tenfold every night or two may never be seen to recur.
+   - Folders that go from the same parent to the same parent count as one cause, as when
+     Inbox/day-N/ becomes Filed/day-N/. Such a filing is missed if its parents change every night or
+     two. So is a night that leaves Inbox/ with no files, which reads as "Inbox/ became Filed/".
+5. **A pace can be too low.** A new cause's pace is averaged with the nights before it began, and an
+   UNSURE event's with the nights that lacked its files. If that event struck on none of the nights
+   covered, it has no block and no pace at all. What couldn't be read isn't in the pace either,
+   though the outlook is still printed, with exit code 1.
+6. **The room is counted in snapshots,** so with hourly or weekly ones it's in hours or weeks. It
+   assumes that none is deleted. If old ones are rotated out, the drive lasts longer.
+7. **Some waste is taken for real changes.** Files that rotate through numbered names, as mail.0
+   becomes mail.1, count as real changes. So can an unchanged file whose earlier copy couldn't be
+   read.
+8. **A real change can be charged if its file can't be followed.** A file that changes as it moves
+   is followed by its folder or by its file name. One whose name and contents change at once is
+   charged as a duplicate, if its new contents were already stored. One that's missing for a night,
+   and then turns up changed in another folder, with no unchanged file to show the move, can be
+   charged too.
+9. **A cured cause can seem to be at work.** One stray duplicate puts a cured `UNEXPLAINED, NIGHTLY`
+   group back at work, since that group is never split. Once it's on and off, any stray duplicate is
+   STILL AT WORK with it, and it never gets a STOPPED line. And snapshots can't show why files went,
+   so a cured cause stays UNSURE if the files that it last struck were then deleted or moved.
+10. **Accidents can be taken for a cause that recurs.** Three unrelated renames in Clients/, on
+    three nights running, are NIGHTLY. A night that costs a NIGHTLY event at least ten times its
+    third costliest is ONE-TIME, along with that night's ordinary copies. So at most two nights are
+    split off, and three accidents of like cost all stay NIGHTLY. So does a file that was itself
+    struck three nights running, and any accident that would leave the event fewer than three
+    nights. Of a rename whose files arrive over several nights, only the costly nights are split
+    off.
+11. **A blank form can mislead.** Contents that also stay put under another name, such as a blank
+    contract, are weak evidence of a folder's rename. A deleted client can still seem to become a
+    new one, if the old folder held just the blank and one other file, if the two share half of
+    their file names or two different blanks, or if the blank stays nowhere else. And in a real
+    rename, a blank that arrives a night ahead of most of its folder is an unexplained duplicate.
+12. **Two shapes are slow.** Three sparse 16 GB files took 69 s, and a year of weekly filing from a
+    folder that once held 20,000 files took 83 s.
 
-## What recurs
-
-A cause is NIGHTLY if it strikes on three nights running, whether the same files or different ones.
-It's ON AND OFF if it keeps coming back to mostly the same files, on three nights or more, as a
-weekly job does. The unexplained group is marked in the same ways, so a full copy every Monday is
-`UNEXPLAINED, ON AND OFF`. The rules have limits:
-
-- A night that strikes ten times the usual number of different files is ONE-TIME, until three nights
-  running do. So the room is too hopeful for the first two nights after a cause gets ten times
-  worse, and one that grows tenfold every night or two may never be seen to recur.
-- Folders that go from the same parent to the same parent count as one cause, as when Inbox/day-N/
-  becomes Filed/day-N/. So three unrelated renames in Clients/ on three nights running are NIGHTLY
-  too. A filing is missed if its parents change every night or two, and so is a night that leaves
-  Inbox/ with no files, which reads as "Inbox/ became Filed/".
-- A night that costs a NIGHTLY event at least ten times its third costliest is ONE-TIME, along with
-  that night's ordinary copies. So at most two nights are split off, and three accidents of like
-  cost all stay NIGHTLY. So does a file that was itself struck three nights running, and any
-  accident that would leave the event fewer than three nights. Of a slow rename, only the costly
-  nights are split off.
-- The unexplained group is never split. Once it's on and off, any stray duplicate is STILL AT WORK
-  with it, and it never gets a STOPPED line. A weekly job that strikes different files each time
-  isn't seen to recur, whether or not it's explained.
-
-## One folder
-
-`--only FOLDER` counts just the copies that were stored in that folder, at any depth, in the
-summary, the events, the NOT CHARGED block and `--copies`. FOLDER is a path from the top of each
-snapshot, as "where" prints it, with or without its closing slash, and `.` is the top. It matches
-whole names, with no wildcards, and needn't be in every snapshot. The first line names it:
-
-    28 snapshots, from 2026-12-01 to 2026-12-28, in Clients/Eliot/ only
-
-The whole drive is still surveyed. So a file that moved into the folder is charged there, and it's
-the drive that decides whether an event is NIGHTLY or ON AND OFF. One that struck this folder on
-fewer than three nights says so, as in `NIGHTLY on the whole drive: Shifted times`. The unexplained
-group is marked NIGHTLY or ON AND OFF by the folder's copies alone. A copy with several names counts
-under just one of them. If a client's folder was renamed, ask about each of its names.
-
-It exits with 2, and prints no report, if FOLDER is empty, begins with a slash or has `..` as a
-part, or if `--outlook` is given too. It also does if no snapshot has a file in the folder, unless
-that's the top or couldn't be read in full.
+Otherwise it's quick, since a file is read only if another has the same size, and only once however
+many snapshots share it. Sixty nights of 40,000 small files, in 630,000 stored copies, took 20 s and
+760 MB from a warm cache. An outlook on seven of them adds almost nothing, and one on all of them
+adds 240 MB. `--only` takes about as long, and adds up to 160 MB.
 
 ## The outlook
 
@@ -122,32 +160,38 @@ run's oldest, and exits with 2 if that leaves none. The free space is what ordin
 the latest snapshot's file system. `--free 500GB` gives another amount, as a whole number of bytes,
 kB, MB, GB or TB, and is needed if the system can't say.
 
-    OUTLOOK: 7 nights, from 2026-12-22 to 2026-12-28
-       stored 2.1 MB in 30 copies
-       pace   291.4 kB a night
-       free   1.0 GB
-       room   3,431 nights, or 122,070 nights if the waste stops
+On the drive above, this command prints the same report, and then the outlook that's shown below it:
 
-    STILL AT WORK: Event 2
-       cost   2.0 MB in 22 copies, 283.2 kB a night
-       where  Inbox/query-0.doc (630.8 kB)
-              Inbox/query-18.doc (630.8 kB)
-              Inbox/query-9.doc (630.8 kB)
-              rest of ./ (90.1 kB)
-       fix    stop what touches these files, or give rsync --checksum --no-times
+```sh
+unshared backups --outlook --free 1MB
+```
 
-    NOT WASTE: New and changed files
-       cost   49.2 kB in 6 copies, 8.2 kB a night
-       where  Office/diary.txt
+```text
+OUTLOOK: 3 nights, from night-2 to night-4
+   stored 122.9 kB in 4 copies
+   pace   4.1 kB a night
+   free   1.0 MB
+   room   244 nights, or no limit if the waste stops
+
+STILL AT WORK: Event 2
+   cost   12.3 kB in 3 copies, 4.1 kB a night
+   where  letter.doc
+   fix    stop what touches these files, or give rsync --checksum --no-times
+
+SET ASIDE: Not expected again
+   cost   110.6 kB in 1 copy
+   where  Authors/novel.doc
+```
 
 Each copy that took space on those nights is in one block:
 
-- STILL AT WORK is an ON AND OFF event, or a NIGHTLY one that hasn't stopped. One that missed all of
-  the last three snapshots has stopped, and gets a STOPPED line at the end. But if the latest lacks
-  more than half of the names that it struck on its last night, as when the drive is full, it's
-  still at work and gets an UNSURE line.
-- NOT WASTE is what isn't charged, such as a growing mailbox.
-- SET ASIDE is the other events, and any night that cost a block at least ten times its third
+- Each ON AND OFF event has a STILL AT WORK block, with a fix to try, and so does each NIGHTLY one
+  that hasn't stopped. That includes the unexplained group, if it's marked as either. A NIGHTLY
+  event that missed all of the last three snapshots has stopped, and gets a STOPPED line at the end.
+  But if the latest lacks more than half of the names that it struck on its last night, as when the
+  drive is full, it's still at work and gets an UNSURE line.
+- NOT WASTE holds what isn't charged, such as a growing mailbox.
+- SET ASIDE holds the other events, and any night that cost a block at least ten times its third
   costliest. It doesn't count toward the pace.
 
 It's best to stop the cause. The rsync options that a fix suggests, which go after `-a`, each give
@@ -160,27 +204,31 @@ something up:
 - `--no-owner --no-group` gives up owners and groups. Every file belongs to whoever ran the backup.
 - More than one `--link-dest` loses nothing, but takes longer to search, and rsync allows only 20.
 
-The forecast has limits too:
+## One folder
 
-- A snapshot counts as a night, so with hourly or weekly snapshots the room is in hours or weeks.
-- It assumes that no snapshot is deleted. If old ones are rotated out, the drive lasts longer.
-- A weekly job needs three weeks covered to be told from an accident, so give `--nights 21` or more.
-  With less, its cost may be set aside, and the room is then too hopeful.
-- What couldn't be read isn't in the pace. The outlook is still printed, with exit code 1.
-- A STOPPED line may be wrong if the last three snapshots couldn't be read in full, since the event
-  may have struck in a part that wasn't seen. It may also be wrong if a full drive left half of the
-  last files that were struck, or only cut them short, since just their names are looked for.
-- Snapshots can't show why files went. A cause that was cured stays UNSURE if the files that it last
-  struck were then deleted or moved.
-- An UNSURE event's pace is averaged with the nights that lacked its files, so the room is too
-  hopeful. If it struck on none of the nights covered, it has no block and no pace at all.
+`--only FOLDER` counts just the copies that were stored in that folder, at any depth, in the
+summary, the events, the NOT CHARGED block and `--copies`. FOLDER is a path from the top of each
+snapshot, as "where" prints it, with or without its closing slash, and `.` is the top. It matches
+whole names, with no wildcards, and needn't be in every snapshot. The first line names it:
+
+    4 snapshots, from night-1 to night-4, in Authors/ only
+
+The whole drive is still surveyed. So a file that moved into the folder is charged there, and it's
+the drive that decides whether an event is NIGHTLY or ON AND OFF. One that struck this folder on
+fewer than three nights says so, as in `NIGHTLY on the whole drive: Shifted times`. The unexplained
+group is marked NIGHTLY or ON AND OFF by the folder's copies alone. A copy with several names counts
+under just one of them. If a client's folder was renamed, ask about each of its names.
+
+It exits with 2, and prints no report, if FOLDER is empty, begins with a slash or has `..` as a
+part, or if `--outlook` is given too. It also does if no snapshot has a file in the folder, unless
+that's the top or couldn't be read in full.
 
 ## What's proved, and what's tested
 
 The proofs start from the files as they were read, with equal contents already recognized, and stop
 before anything is printed. To "charge" a copy is to count it as needless.
 
-What's charged:
+This is proved about which copies are charged:
 
 - A copy isn't charged if, the night before, any of its names held other contents or was in a part
   that couldn't be read. Nor is it if a name comes back with other contents, or its place couldn't
@@ -194,7 +242,7 @@ What's charged:
   space that it takes. That those files did change, and that the block agrees with the summary, is
   only tested.
 
-What's blamed:
+This is proved about what they're blamed on:
 
 - A copy is blamed on a time, mode or owner only if that differs from the last copy under its name,
   which had the same contents. It's blamed on an incomplete night only if it came back with all of
@@ -204,7 +252,7 @@ What's blamed:
 - Each charged copy is in exactly one event, the events add up to the waste, and the costliest is
   first. Which event it's in, and so that the event's title fits the copy's cause, is only tested.
 
-One folder:
+This is proved about a report on one folder:
 
 - Each copy goes by one name. `--only` selects just the copies whose name is in the folder, and
   `--only .` selects them all. Choosing that name, reading FOLDER, and printing only the selected
@@ -213,7 +261,7 @@ One folder:
   snapshot was read in full, a folder with no file is never taken to have one. The refusal that
   follows is only tested.
 
-The outlook:
+This is proved about the outlook:
 
 - Each copy that took space on its nights is in exactly one block, and the blocks add up to
   "stored". A STILL AT WORK block has only copies charged to its event, which is never ONE-TIME.
@@ -230,16 +278,20 @@ The outlook:
   tested. A STOPPED line doesn't prove that the cause has stopped, since its latest copies may have
   been put in ONE-TIME events.
 
-The compiler checks that the program only reads files, and runs no other program.
+The compiler checks that the program only reads files, and runs no other program. As it runs, it's
+allowed to read only what its command line names.
 
-Only tested: reading the disk and noticing what can't be read, recognizing equal contents (by
-SHA-256), the order of the snapshots, finding renames and joining the nights of a slow one, telling
-accidents from causes that recur (including that those struck on three nights), the free space, the
-closing run of a tier, the order of the outlook's blocks and their "where", passing each step's
-answer to the next, and the text, including that the report is the same with an outlook, and
-differs only in its first line with `--only .`. The tests use examples, slow models, generated
-histories of edits, renames, identical files and bad nights, drawn causes and accidents, and backups
-that are staged on a real disk. Owners, second disks, reused inode numbers and denied access are
-tried only on a simulated disk.
+The rest isn't proved:
 
-Checked at run time: the program is allowed to read only what its command line names.
+- Reading the disk, noticing what can't be read, and recognizing equal contents, by SHA-256, are
+  only tested. So are the order of the snapshots, the closing run of a tier and the free space.
+- Finding renames, joining the nights of a slow one, and telling accidents from causes that recur
+  are only tested, including that those causes struck on three nights.
+- Passing each step's answer to the next is only tested. So is the text, including the order of the
+  outlook's blocks and their "where", and that the report is the same with an outlook, and differs
+  only in its first line with `--only .`.
+
+The tests use examples, slow models, generated histories of edits, renames, identical files and bad
+nights, drawn causes and accidents, and backups that are staged on a real disk. Owners, second
+disks, reused inode numbers and denied access are tried only on a simulated disk. `stet prove` runs
+the proofs, and `stet test --scripts` runs the tests, including this page's example.
