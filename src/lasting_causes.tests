@@ -1,6 +1,6 @@
 // Draws causes that last, and accidents beside them, and checks which are told to be which.
 import ./causes { Cause, Clue }
-import ./copies { Night, Owner, Snapshot }
+import ./copies { Night, Snapshot }
 import ./events { Heading, kind_of, mishap_of }
 import ./ledger { Charge }
 import ./outlook { Basis, Nights }
@@ -13,7 +13,7 @@ fn explained_causes() -> List<Cause> {
     shifted(3600),
     shifted(86_400),
     :changed_mode(0o644, 0o600),
-    :changed_owner(Owner { user: 0, group: 0 }, Owner { user: 1, group: 1 }),
+    samples.chown,
     :renamed(:file("a", "b")),
     :incomplete_night(0),
   ]

@@ -1,5 +1,4 @@
 import ./causes { Cause }
-import ./copies { Owner }
 import ./ledger { Verdict }
 import ./samples { charge, charged_entry, entry, holding }
 
@@ -51,13 +50,11 @@ test "only the last night's names count, and one that can't be read isn't missin
   expect standing_of(event, 9, Snapshot { ..holding([]), unread: Set.of(["b"]) }) == :unsure(3)
 }
 
-const root = Owner { user: 0, group: 0 }
-
 // What a copy is charged to, in the order of the report's events.
-table Culprit | cause: Cause                                      | heading: Heading {
-  chmod       | :changed_mode(0o644, 0o600)                       | :on_and_off(:modes)
-  chown       | :changed_owner(root, Owner { user: 1, group: 1 }) | :on_and_off(:owners)
-  accident    | :incomplete_night(0)                              | :once(1, :incomplete)
+table Culprit | cause: Cause                | heading: Heading {
+  chmod       | :changed_mode(0o644, 0o600) | :on_and_off(:modes)
+  chown       | samples.chown               | :on_and_off(:owners)
+  accident    | :incomplete_night(0)        | :once(1, :incomplete)
 }
 
 fn heading_of(charged: Charge) -> Heading {

@@ -1,6 +1,6 @@
 // Compares the outlook with a slow model of the rules in README.md and NOTES.md.
 import ./causes { Cause }
-import ./copies { Owner, Snapshot }
+import ./copies { Snapshot }
 import ./events { Heading }
 import ./ledger { Charge, Entry }
 import ./outlook { Basis, Group, Nights }
@@ -10,15 +10,13 @@ type Day = Int where 0 <= it <= 7
 type FileNumber = Int where 0 <= it <= 1
 type Wanted = Int where 1 <= it <= 8
 
-const root = Owner { user: 0, group: 0 }
-
 // What stored a copy. All but the first are events, each with a cause of its own.
 table Source | cause: Cause?               | heading: Heading? {
   writing    | none                        | none
   indexer    | samples.shifted(86_400)     | :nightly(:times)
   filing     | :renamed(:file("a", "b"))   | :nightly(:renames)
   weekly_job | :changed_mode(0o644, 0o600) | :on_and_off(:modes)
-  accident   | :changed_owner(root, Owner { user: 1, group: 1 }) | :once(1, :owners)
+  accident   | samples.chown               | :once(1, :owners)
   duplicates | :unexplained(:new_name)     | :unexplained
 }
 

@@ -26,6 +26,8 @@ pub fn shifted(seconds: Int) -> Cause {
   :shifted_time(FileTime.from_seconds(0), FileTime.from_seconds(seconds))
 }
 
+pub const chown = Cause.changed_owner(Owner { user: 0, group: 0 }, Owner { user: 1, group: 1 })
+
 pub fn charge(
   night: Night,
   path: Str = "f",
